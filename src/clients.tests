@@ -1,0 +1,51 @@
+// Gauges and wardens for the scenes, which run the real main on a simulated network, disk and
+// clock. The protocol's numbers are written out here, so that a wrong one in the server shows.
+import server/scenarios { udp_connect_to, write_bytes }
+import ./coap { Message, Option }
+
+pub const settings: List<Text> = ["--listen", "127.0.0.1:8090"]
+
+// A client has a UDP port of its own for as long as it keeps its name.
+pub type Client { name: Text, last_id: u16 = 0 }
+
+pub fn Client.new(name: Str) -> Client {
+  udp_connect_to(name, 8090)
+  Client { name }
+}
+
+// Sends a datagram, unless it's empty, and returns the next message that arrives within the limit.
+pub fn Client.send_bytes(self, bytes: [u8], limit: Duration = 200ms) -> Message? {
+  received = write_bytes(@name, bytes, limit).bytes()
+  if received.is_empty() { return none }
+  coap.decode(received) catch _ { panic("the server sent a malformed message") }
+}
+
+pub fn Client.send(self, message: Message) -> Message? { @send_bytes(message.encode()) }
+
+// Sends a request with a new message ID, and returns the response.
+pub fn Client.ask(edit self, request: Message) -> Message {
+  @last_id += 1
+  reply = @send(Message { ..request, id: @last_id }) else panic("the server didn't respond")
+  expect reply.kind == :acknowledgment and reply.id == @last_id and reply.token == request.token
+  reply
+}
+
+pub fn Client.report(edit self, gauge: Str, reading: Str) -> Text {
+  status(@ask(put("gauges/{gauge}", reading)))
+}
+
+pub fn request(method: u8, path: Str, payload: Str = "") -> Message {
+  options = path.split('/').map(segment => Option { number: 11, value: copy segment.bytes })
+  Message { kind: :confirmable, code: method, id: 0, options, payload: copy payload.bytes }
+}
+
+pub fn put(path: Str, payload: Str) -> Message { request(3, path, payload) }
+
+// A reading from the hour before a scene begins, in the form that the server writes it.
+pub fn reading_at(minute: Int, stage: Str) -> Text {
+  "\{\"stage_m\":{stage},\"measured_at\":\"2027-03-01T08:{minute.zero_pad(2)}:00.000Z\"}"
+}
+
+pub fn status(message: Message) -> Text {
+  "{message.code >> 5}.{Int(message.code & 31).zero_pad(2)}"
+}

@@ -1,0 +1,42 @@
+// river-stage --listen HOST:PORT [--data DIR]
+//
+// A CoAP server that keeps the latest reading from each river gauge, and notifies its subscribers.
+import cli
+import error
+import net
+import serving
+import system
+import tasks
+import server/saved_state
+import ./server
+import ./state { database }
+
+data Options is cli.Cli {
+  listen: net.Address,  // where gauges and wardens send their datagrams
+  data: cli.File?,      // the folder that holds the readings (data by default)
+}
+
+fn serve_until_stopped(address: net.Address) {
+  socket = net.listen_udp(address.host, address.port)
+  Console.line("listening on {address}")
+  was_told_to_stop = tasks.cancel_when(
+    () => {
+      server.serve(socket)
+      tasks.is_canceled()
+    },
+    () => { _ = Signal.wait_for_term() },
+  )
+  if not was_told_to_stop { fail error.other("the socket failed") }
+}
+
+// The exit code is 2 for a bad option, 3 if the data is in use, 4 if it's damaged, and 1 for any
+// other failure.
+fn main() {
+  system.private_file_modes()
+  options = cli.read<Options>("river-stage")
+  _serving = serving.begin()
+  data: Path = options.data?.path() else "data"
+  with saved_state.Store = database.open_in(data) {
+    database.upkeep().run(() => serve_until_stopped(options.listen))
+  }
+}

@@ -1,0 +1,63 @@
+// Receives datagrams, and answers them.
+import net
+import tasks
+import server/rules
+import ./coap { Message }
+import ./reading { GaugeName, Reading }
+import ./request
+import ./response { Response, refusal }
+import ./state { database }
+
+const max_datagram_size = 65_535
+
+data Datagram { sender: net.Peer, bytes: List<u8> }
+
+// Runs until it's canceled, or the socket fails.
+pub fn serve(socket: net.Socket) {
+  tasks.workers<Datagram>(
+    limits: tasks.request_limits,
+    () => next_datagram(socket),
+    datagram => handle_datagram(socket, datagram),
+  )
+}
+
+fn next_datagram(socket: net.Socket) -> tasks.Next<Datagram> {
+  var bytes = List<u8>()
+  match Udp.receive(socket, edit bytes, max_datagram_size) {
+    :ok(_, sender) => :ok(Datagram { sender, bytes })
+    :refused | :timed_out => :not_yet
+    :closed | :canceled | :malformed => :done
+  }
+}
+
+// A datagram that can't be sent is as good as lost, which the protocol already allows for.
+fn send(socket: net.Socket, peer: net.Peer, message: Message) {
+  _ = Udp.reply(socket, peer, message.encode())
+}
+
+fn handle_datagram(socket: net.Socket, datagram: Datagram) {
+  message = coap.decode(datagram.bytes) catch _ { return }
+  if message.is_request() {
+    send(socket, datagram.sender, respond(message).in_reply_to(message))
+  }
+}
+
+fn respond(message: Message) -> Response {
+  match (request.parse(message) catch refused { return refused }) {
+    :report(gauge, reading) => save_report(gauge, reading)
+  }
+}
+
+fn save_report(gauge: GaugeName, reading: Reading) -> Response {
+  outcome = database.change(rules.no_caller(), (state, _) => state.record(gauge, reading)) catch e {
+    Log.line("couldn't save a report from {gauge}: {e}")
+    return refusal(:service_unavailable, "the reading may not be saved, so send it again")
+  }
+
+  match outcome {
+    :first => Response { code: :created }
+    :newer | :repeated => Response { code: :changed }
+    :outdated => refusal(:conflict, "another reading was measured at that time or later")
+    :too_many_gauges => refusal(:service_unavailable, "there's no room for another gauge")
+  }
+}

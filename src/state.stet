@@ -1,0 +1,43 @@
+// The saved data, which is the latest reading from each gauge.
+import server/saved_state
+import server/store
+import ./reading { GaugeName, Reading }
+
+const max_gauges = 100_000
+
+pub type State {
+  pub readonly readings: store.Table<GaugeName, Reading> = store.Table(max_rows: max_gauges),
+}
+
+pub State is store.Tables
+
+pub const database = saved_state.Database<State>.new()
+
+pub State is saved_state.Stored {
+  // This runs after every change, and nothing is saved if the rule is broken.
+  fn rules(before: State, after: State, edit tx: saved_state.Tx) {
+    only_moves_forward = after.readings.all_changes(
+      before.readings,
+      (_, earlier, later) => match (earlier, later) {
+        (none, _) => true
+        (some(_), none) => false
+        (some(was), some(now)) => now == was or now.measured_at > was.measured_at
+      },
+    )
+    tx.guard_rule("a reading gives way only to one that was measured later", only_moves_forward)
+  }
+}
+
+// What became of a report. Only the first two change anything.
+pub type Outcome = first | newer | repeated | outdated | too_many_gauges
+
+pub fn State.record(edit self, gauge: GaugeName, reading: Reading) -> Outcome {
+  outcome: Outcome = match @readings.get(gauge) {
+    none => if @readings.size() < max_gauges { :first } else { :too_many_gauges }
+    some(stored) if reading.supersedes(stored) => :newer
+    some(stored) => if reading == stored { :repeated } else { :outdated }
+  }
+
+  if outcome is :first | :newer { @readings.put(gauge, reading) }
+  outcome
+}
