@@ -34,10 +34,18 @@ pub fn Client.report(edit self, gauge: Str, reading: Str) -> Text {
   status(@ask(put("gauges/{gauge}", reading)))
 }
 
+// Returns the reading, or else the response's code.
+pub fn Client.read(edit self, gauge: Str) -> Text {
+  reply = @ask(get("gauges/{gauge}"))
+  if status(reply) == "2.05" { reply.payload.utf8_lossy() } else { status(reply) }
+}
+
 pub fn request(method: u8, path: Str, payload: Str = "") -> Message {
   options = path.split('/').map(segment => Option { number: 11, value: copy segment.bytes })
   Message { kind: :confirmable, code: method, id: 0, options, payload: copy payload.bytes }
 }
+
+pub fn get(path: Str) -> Message { request(1, path) }
 
 pub fn put(path: Str, payload: Str) -> Message { request(3, path, payload) }
 
@@ -48,4 +56,11 @@ pub fn reading_at(minute: Int, stage: Str) -> Text {
 
 pub fn status(message: Message) -> Text {
   "{message.code >> 5}.{Int(message.code & 31).zero_pad(2)}"
+}
+
+pub fn number_option(message: Message, number: u16) -> Int? {
+  option = try message.options.first_where(each => each.number == number)
+  var value = 0
+  for byte in option.value { value = value * 256 + byte }
+  value
 }

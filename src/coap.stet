@@ -28,9 +28,11 @@ pub data Message {
 // A code has a class in its top three bits, and is written as class.detail.
 pub table Code        | number: u8 {
   empty               | 0x00
+  get                 | 0x01
   put                 | 0x03
   created             | 0x41  // 2.01
   changed             | 0x44  // 2.04
+  content             | 0x45  // 2.05
   bad_request         | 0x80  // 4.00
   not_found           | 0x84  // 4.04
   method_not_allowed  | 0x85  // 4.05
@@ -40,6 +42,19 @@ pub table Code        | number: u8 {
 
 pub table OptionName | number: u16 {
   uri_path           | 11
+  content_format     | 12
+  max_age            | 14
+}
+
+pub table Format | number: u32 {
+  json           | 50
+}
+
+// A number is written in as few bytes as it needs, so 0 is empty.
+pub fn Option.of_number(name: OptionName, value: u32) -> Option {
+  bytes = value.be_bytes()
+  start = bytes.find_where(byte => byte != 0) else bytes.size
+  Option { number: name.number, value: copy bytes[start..] }
 }
 
 pub fn Message.is_request(self) -> Bool {

@@ -56,3 +56,6 @@ test "whatever is accepted is written back byte for byte" (first: u8, rest: List
   message = decode(datagram) catch _ { return }
   expect message.encode() == datagram
 }
+
+expect Option.of_number(:max_age, 0).value == []
+expect Option.of_number(:max_age, 0x01_0000).value == [1, 0, 0]

@@ -1,10 +1,25 @@
 // Scenes about reports and reads.
+import tasks
 import server/scenarios { checkpoint, power_loss, send_sigterm, start }
-import ./clients { Client, put, reading_at, request, status }
+import ./clients { Client, get, number_option, put, reading_at, request, status }
 
 with scenarios
 
 fn with_server(scene: fn()) { scenarios.run(main, settings: clients.settings, scene) }
+
+test "a warden reads a gauge's latest reading as JSON" {
+  with_server(() => {
+    var gauge = Client("gauge"), warden = Client("warden")
+    expect warden.read("weir") == "4.04"
+    expect gauge.report("weir", `{"stage_m":2.3,"measured_at":"2027-03-01T09:10:00+01:00"}`)
+      == "2.01"
+
+    reply = warden.ask(get("gauges/weir"))
+    expect reply.payload == `{"stage_m":2.300,"measured_at":"2027-03-01T08:10:00.000Z"}`
+    expect status(reply) == "2.05"
+    expect number_option(reply, 12) == 50 and number_option(reply, 14) == 60
+  })
+}
 
 test "a delayed or repeated report doesn't replace a later reading, even after a power failure" {
   with_server(() => {
@@ -19,6 +34,34 @@ test "a delayed or repeated report doesn't replace a later reading, even after a
     expect gauge.report("weir", reading_at(30, "3.500")) == "4.09"
     expect gauge.report("weir", reading_at(30, "3.000")) == "2.04"
     expect gauge.report("ford", reading_at(20, "2.000")) == "2.01"
+    expect gauge.read("weir") == reading_at(30, "3.000")
+  })
+}
+
+test "of reports that arrive at once, the one measured last is kept" {
+  with_server(() => {
+    simulate(only: [], () => tasks.each_index(3, i => {
+      var relay = Client("relay-{i}")
+      _ = relay.report("weir", reading_at([20, 30, 10][i], "1.000"))
+    }))
+
+    var warden = Client("warden")
+    expect warden.read("weir") == reading_at(30, "1.000")
+  })
+}
+
+test "whatever fails, a confirmed report is kept" {
+  with_server(() => {
+    var gauge = Client("gauge")
+    expect gauge.report("weir", reading_at(10, "1.000")) == "2.01"
+    reply =
+      simulate(() => gauge.send_bytes(put("gauges/weir", reading_at(20, "2.000")).encode(), 10s))
+    was_confirmed = reply is some(message) and status(message) == "2.04"
+
+    var warden = Client("warden")
+    kept = warden.read("weir")
+    expect kept == reading_at(20, "2.000")
+      or (kept == reading_at(10, "1.000") and not was_confirmed)
   })
 }
 

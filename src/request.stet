@@ -6,14 +6,15 @@ import ./coap { Code, Message }
 import ./reading { GaugeName, Reading }
 import ./response { Response, refusal }
 
-pub type Request = report(gauge: GaugeName, reading: Reading)
+pub type Request = read(gauge: GaugeName) | report(gauge: GaugeName, reading: Reading)
 
 pub fn parse(message: Message) -> Request fails Response {
   match message.values(:uri_path).map(segment => segment.utf8_lossy()) {
     ["gauges", name] => {
       gauge = GaugeName.of(name)
         else fail refusal(:bad_request, "a gauge's name is 1 to 64 of a-z, 0-9, - and _")
-      if message.code != Code.put.number { fail refusal(:method_not_allowed, "use PUT") }
+      if message.code == Code.get.number { return :read(gauge) }
+      if message.code != Code.put.number { fail refusal(:method_not_allowed, "use GET or PUT") }
       :report(gauge, parse_reading(message))
     }
     else => fail refusal(:not_found, "no such resource")

@@ -44,8 +44,15 @@ fn handle_datagram(socket: net.Socket, datagram: Datagram) {
 
 fn respond(message: Message) -> Response {
   match (request.parse(message) catch refused { return refused }) {
+    :read(gauge) => read_gauge(gauge)
     :report(gauge, reading) => save_report(gauge, reading)
   }
+}
+
+fn read_gauge(gauge: GaugeName) -> Response {
+  reading = database.state().readings.get(gauge)
+    else return refusal(:not_found, "that gauge has never reported")
+  response.of_reading(reading)
 }
 
 fn save_report(gauge: GaugeName, reading: Reading) -> Response {
