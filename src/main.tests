@@ -65,6 +65,17 @@ test "whatever fails, a confirmed report is kept" {
   })
 }
 
+test "a report from the future doesn't shut out true ones" {
+  with_server(() => {
+    var gauge = Client("gauge")
+    expect gauge.report("weir", `{"stage_m":1,"measured_at":"9999-12-31T23:59:59Z"}`) == "4.00"
+    expect gauge.report("weir", reading_at(10, "2.000")) == "2.01"
+    expect gauge.report("weir", `{"stage_m":1,"measured_at":"2027-03-01T09:06:00Z"}`) == "4.00"
+    expect gauge.read("weir") == reading_at(10, "2.000")
+    expect gauge.report("weir", `{"stage_m":3,"measured_at":"2027-03-01T09:04:00Z"}`) == "2.04"
+  })
+}
+
 test "a report that makes no sense is refused" {
   with_server(() => {
     var gauge = Client("gauge")

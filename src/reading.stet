@@ -3,6 +3,8 @@ must not panic
 
 import json { Json }
 
+const max_clock_lead = 5m  // How far a gauge's clock may be ahead of the server's.
+
 const name_characters = ascii_set_where(c => c is 'a'..='z' | '0'..='9' | '-' | '_')
 
 // A name needs no escapes in a URI, and has only one spelling.
@@ -16,3 +18,34 @@ pub type Stage = Meters where -1000 <= it <= 9000
 pub data Reading is Json { stage_m: Stage, measured_at: Moment }
 
 pub fn Reading.supersedes(self, other: Reading) -> Bool { @measured_at > other.measured_at }
+
+pub table Verdict | is_kept: Bool {
+  first           | true
+  newer           | true
+  repeated        | false
+  outdated        | false
+  from_the_future | false
+}
+
+// Decides what becomes of a report, given the reading that's stored for its gauge.
+pub fn judge(report: Reading, stored: Reading?, now: Moment) -> Verdict {
+  // A report is kept exactly when it's the latest, and isn't dated too far ahead.
+  spec is_latest = stored is not some(other) or report.measured_at > other.measured_at
+  claim result.is_kept == (is_latest and report.measured_at <= now + 5m)
+
+  if stored == report { return :repeated }
+  if report.measured_at > now + max_clock_lead { return :from_the_future }
+  earlier = stored else return :first
+  if report.supersedes(earlier) { :newer } else { :outdated }
+}
+
+// Whatever date a report bears, it can't shut out a true one that's measured over 5 minutes later.
+pub proof fn a_wrong_date_is_outlived(
+  wrong: Reading,
+  stored: Reading?,
+  arrival: Moment,
+  next: Reading,
+) {
+  require next.measured_at - arrival > 5m
+  claim if judge(wrong, stored, arrival).is_kept { judge(next, wrong, next.measured_at).is_kept }
+}

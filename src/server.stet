@@ -6,7 +6,7 @@ import ./coap { Message }
 import ./reading { GaugeName, Reading }
 import ./request
 import ./response { Response, refusal }
-import ./state { database }
+import ./state { TooManyGauges, database }
 
 const max_datagram_size = 65_535
 
@@ -55,16 +55,28 @@ fn read_gauge(gauge: GaugeName) -> Response {
   response.of_reading(reading)
 }
 
-fn save_report(gauge: GaugeName, reading: Reading) -> Response {
-  outcome = database.change(rules.no_caller(), (state, _) => state.record(gauge, reading)) catch e {
+fn save_report(gauge: GaugeName, report: Reading) -> Response {
+  verdict = database.change(
+    rules.no_caller(),
+    (state, tx) => state.record(gauge, report, tx.now),
+  ) catch e {
+    if e is TooManyGauges(_) {
+      return refusal(:service_unavailable, "there's no room for another gauge")
+    }
+
     Log.line("couldn't save a report from {gauge}: {e}")
     return refusal(:service_unavailable, "the reading may not be saved, so send it again")
   }
 
-  match outcome {
+  match verdict {
     :first => Response { code: :created }
     :newer | :repeated => Response { code: :changed }
     :outdated => refusal(:conflict, "another reading was measured at that time or later")
-    :too_many_gauges => refusal(:service_unavailable, "there's no room for another gauge")
+    :from_the_future => {
+      Log.line(
+        "refused a report from {gauge} dated {report.measured_at}: one of our clocks is wrong"
+      )
+      refusal(:bad_request, "measured_at is in the future")
+    }
   }
 }

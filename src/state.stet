@@ -1,7 +1,7 @@
 // The saved data, which is the latest reading from each gauge.
 import server/saved_state
 import server/store
-import ./reading { GaugeName, Reading }
+import ./reading { GaugeName, Reading, Verdict }
 
 const max_gauges = 100_000
 
@@ -28,16 +28,11 @@ pub State is saved_state.Stored {
   }
 }
 
-// What became of a report. Only the first two change anything.
-pub type Outcome = first | newer | repeated | outdated | too_many_gauges
+pub data TooManyGauges {}
 
-pub fn State.record(edit self, gauge: GaugeName, reading: Reading) -> Outcome {
-  outcome: Outcome = match @readings.get(gauge) {
-    none => if @readings.size() < max_gauges { :first } else { :too_many_gauges }
-    some(stored) if reading.supersedes(stored) => :newer
-    some(stored) => if reading == stored { :repeated } else { :outdated }
-  }
-
-  if outcome is :first | :newer { @readings.put(gauge, reading) }
-  outcome
+pub fn State.record(edit self, gauge: GaugeName, report: Reading, now: Moment) -> Verdict {
+  verdict = reading.judge(report, @readings.get(gauge), now)
+  if verdict is :first and @readings.size() >= max_gauges { fail TooManyGauges {} }
+  if verdict.is_kept { @readings.put(gauge, report) }
+  verdict
 }
