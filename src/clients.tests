@@ -49,6 +49,11 @@ pub fn get(path: Str) -> Message { request(1, path) }
 
 pub fn put(path: Str, payload: Str) -> Message { request(3, path, payload) }
 
+pub fn with_option(take message: Message, number: u16, value: coap.OptionValue) -> Message {
+  message.options.push(Option { number, value })
+  message
+}
+
 // A reading from the hour before a scene begins, in the form that the server writes it.
 pub fn reading_at(minute: Int, stage: Str) -> Text {
   "\{\"stage_m\":{stage},\"measured_at\":\"2027-03-01T08:{minute.zero_pad(2)}:00.000Z\"}"

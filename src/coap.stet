@@ -12,6 +12,11 @@ const payload_marker: u8 = 0xff
 pub type Kind = confirmable | non_confirmable | acknowledgment | reset
 
 pub type MessageId = u16
+
+// The server's own message IDs are split in two, so that the halves can't collide. Those from here
+// up are for non-confirmable responses.
+pub const first_response_id: MessageId = 0x8000
+
 pub type Token = List<u8> where it.size <= max_token_size
 pub type OptionValue = List<u8> where it.size <= 0xffff
 pub data Option { number: u16, value: OptionValue }
@@ -34,16 +39,29 @@ pub table Code        | number: u8 {
   changed             | 0x44  // 2.04
   content             | 0x45  // 2.05
   bad_request         | 0x80  // 4.00
+  bad_option          | 0x82  // 4.02
   not_found           | 0x84  // 4.04
   method_not_allowed  | 0x85  // 4.05
+  not_acceptable      | 0x86  // 4.06
   conflict            | 0x89  // 4.09, from RFC 8132
+  too_large           | 0x8d  // 4.13
+  unsupported_format  | 0x8f  // 4.15
   service_unavailable | 0xa3  // 5.03
+  no_proxying         | 0xa5  // 5.05
 }
 
-pub table OptionName | number: u16 {
-  uri_path           | 11
-  content_format     | 12
-  max_age            | 14
+// The options that this server knows, and the sizes that their values may have.
+pub table OptionName | number: u16 | min_size: Int | max_size: Int | may_repeat: Bool {
+  uri_host           | 3           | 1             | 255           | false
+  uri_port           | 7           | 0             | 2             | false
+  uri_path           | 11          | 0             | 255           | true
+  content_format     | 12          | 0             | 2             | false
+  max_age            | 14          | 0             | 4             | false
+  uri_query          | 15          | 0             | 255           | true
+  accept             | 17          | 0             | 2             | false
+  proxy_uri          | 35          | 1             | 1034          | false
+  proxy_scheme       | 39          | 1             | 255           | false
+  size1              | 60          | 0             | 4             | false
 }
 
 pub table Format | number: u32 {
@@ -61,8 +79,30 @@ pub fn Message.is_request(self) -> Bool {
   @kind is :confirmable | :non_confirmable and 0x01 <= @code <= 0x1f
 }
 
+pub fn Message.reset(id: MessageId) -> Message {
+  Message { kind: :reset, code: Code.empty.number, id }
+}
+
+// ## Options
+//
+// An option of the wrong size, or a repeat of one that can't be repeated, counts as unknown
+// (section 5.4). An unknown option is ignored unless it's critical, which the odd numbers are.
+
 pub fn Message.values(self, name: OptionName) -> List<OptionValue> {
-  @options.filter(option => option.number == name.number).map(option => option.value)
+  var found = @options.filter(option => option.number == name.number).map(option => option.value)
+  if not name.may_repeat { found.truncate(1) }
+  found.filter(value => name.min_size <= value.size <= name.max_size)
+}
+
+pub fn Message.number(self, name: OptionName) -> u32? {
+  var number = u32(0)
+  for byte in try @values(name).first() { number = (number <<% 8) | byte }
+  number
+}
+
+pub fn Message.has_unknown_critical_option(self) -> Bool {
+  known = OptionName.all.filter(name => name.number % 2 == 1).flat_map(name => @values(name))
+  @options.count(option => option.number % 2 == 1) > known.size
 }
 
 // ## Reading

@@ -2,26 +2,51 @@
 must not panic
 
 import json
-import ./coap { Code, Message }
+import ./coap { Code, Format, Message, Option }
 import ./reading { GaugeName, Reading }
 import ./response { Response, refusal }
+
+// The most that's sure to fit in a datagram on any path (RFC 7252, section 4.6).
+const max_payload_size = 1024
 
 pub type Request = read(gauge: GaugeName) | report(gauge: GaugeName, reading: Reading)
 
 pub fn parse(message: Message) -> Request fails Response {
+  if message.has_unknown_critical_option() { fail refusal(:bad_option, "unsupported option") }
+  if not message.values(:proxy_uri).is_empty() or not message.values(:proxy_scheme).is_empty() {
+    fail refusal(:no_proxying, "this isn't a proxy")
+  }
+
   match message.values(:uri_path).map(segment => segment.utf8_lossy()) {
-    ["gauges", name] => {
-      gauge = GaugeName.of(name)
-        else fail refusal(:bad_request, "a gauge's name is 1 to 64 of a-z, 0-9, - and _")
-      if message.code == Code.get.number { return :read(gauge) }
-      if message.code != Code.put.number { fail refusal(:method_not_allowed, "use GET or PUT") }
-      :report(gauge, parse_reading(message))
-    }
+    ["gauges", name] => parse_for_gauge(message, name)
     else => fail refusal(:not_found, "no such resource")
   }
 }
 
+fn parse_for_gauge(message: Message, name: Str) -> Request fails Response {
+  gauge = GaugeName.of(name)
+    else fail refusal(:bad_request, "a gauge's name is 1 to 64 of a-z, 0-9, - and _")
+  if message.code == Code.put.number { return :report(gauge, parse_reading(message)) }
+  if message.code != Code.get.number { fail refusal(:method_not_allowed, "use GET or PUT") }
+  check_accepts(message, :json)
+  :read(gauge)
+}
+
+fn check_accepts(message: Message, format: Format) fails Response {
+  if message.number(:accept) is some(wanted) and wanted != format.number {
+    fail refusal(:not_acceptable, "the only format is {format.number}")
+  }
+}
+
 fn parse_reading(message: Message) -> Reading fails Response {
+  if message.number(:content_format) is some(format) and format != Format.json.number {
+    fail refusal(:unsupported_format, "a reading is JSON")
+  }
+
+  if message.payload.size > max_payload_size {
+    fail Response { code: :too_large, options: [Option.of_number(:size1, max_payload_size)] }
+  }
+
   // allow(mass-assignment): every field of a reading is the gauge's to set
   json.decode<Reading>(message.payload) catch e { fail refusal(:bad_request, "{e}") }
 }

@@ -23,12 +23,13 @@ pub fn of_reading(reading: Reading) -> Response {
   Response { code: :content, options, payload: json.encode(reading).into_bytes() }
 }
 
-// The response to a confirmable request travels in its acknowledgment.
+// The response to a confirmable request travels in its acknowledgment. Any other needs an ID of the
+// server's, which is made from the request's so that nothing has to be remembered about the client.
 pub fn Response.in_reply_to(self, request: Message) -> Message {
   Message {
     kind: if request.kind is :confirmable { :acknowledgment } else { :non_confirmable },
     code: @code.number,
-    id: request.id,
+    id: if request.kind is :confirmable { request.id } else { request.id | coap.first_response_id },
     token: request.token,
     options: @options,
     payload: @payload,

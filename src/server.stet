@@ -36,9 +36,21 @@ fn send(socket: net.Socket, peer: net.Peer, message: Message) {
 }
 
 fn handle_datagram(socket: net.Socket, datagram: Datagram) {
-  message = coap.decode(datagram.bytes) catch _ { return }
-  if message.is_request() {
-    send(socket, datagram.sender, respond(message).in_reply_to(message))
+  if reply_to(datagram) is some(reply) { send(socket, datagram.sender, reply) }
+}
+
+// A message that can't be used is rejected by a reset if it's confirmable, and otherwise by silence
+// (RFC 7252, sections 4.2 and 4.3). An empty one is how a client pings.
+fn reply_to(datagram: Datagram) -> Message? {
+  message = coap.decode(datagram.bytes) catch e {
+    return if e is :malformed(:confirmable, id) { Message.reset(id) } else { none }
+  }
+
+  match message.kind {
+    :confirmable if not message.is_request() => Message.reset(message.id)
+    :non_confirmable if not message.is_request() or message.has_unknown_critical_option() => none
+    :confirmable | :non_confirmable => respond(message).in_reply_to(message)
+    :acknowledgment | :reset => none
   }
 }
 

@@ -1,0 +1,82 @@
+// Scenes about CoAP's rules for messages and options.
+import server/scenarios
+import ./clients { Client, get, number_option, put, reading_at, request, status, with_option }
+import ./main
+
+with scenarios
+
+fn with_client(scene: fn(edit Client)) {
+  scenarios.run(main.main, settings: clients.settings, () => {
+    var client = Client("client")
+    expect client.report("weir", reading_at(10, "1.000")) == "2.01"
+    scene(edit client)
+  })
+}
+
+test "a ping, a malformed message or a stray response is reset only if it's confirmable" {
+  with_client(client => {
+    rests: List<List<u8>> = [[0, 0, 7], [1, 0, 7, 0xff], [0x45, 0, 7], [0xe1, 0, 7]]
+    for rest in rests {
+      expect client.send_bytes([u8(0x40)] + rest)?.encode() == [0x70, 0, 0, 7]
+      for first in [u8(0x50), 0x60, 0x70, 0x80] { expect client.send_bytes([first] + rest) is none }
+    }
+  })
+}
+
+test "a request in an acknowledgment or a reset isn't carried out" {
+  with_client(client => {
+    report = put("gauges/weir", reading_at(20, "2.000"))
+    expect client.send(Message { ..report, kind: :acknowledgment }) is none
+    expect client.send(Message { ..report, kind: :reset }) is none
+    expect client.read("weir") == reading_at(10, "1.000")
+  })
+}
+
+test "a non-confirmable request gets a non-confirmable response with its token" {
+  with_client(client => {
+    read = Message { ..get("gauges/weir"), kind: :non_confirmable, id: 5, token: [1, 2] }
+    expect client.send(read) is some(reply)
+      and reply.kind == :non_confirmable
+      and reply.id == 0x8005
+      and reply.token == [1, 2]
+      and reply.payload == reading_at(10, "1.000")
+    expect client.send(with_option(read, 9, [])) is none
+  })
+}
+
+test "options are obeyed, ignored or refused as RFC 7252 says" {
+  with_client(client => {
+    cases: List<(u16, coap.OptionValue, Text)> = [
+      (3, ['h'], "2.05"),         // Uri-Host
+      (3, [], "4.02"),            // one that's too short
+      (7, [0x16, 0x33], "2.05"),  // Uri-Port
+      (17, [50], "2.05"),         // Accept
+      (17, [0, 50], "2.05"),      // with a leading zero
+      (17, [], "4.06"),           // text/plain
+      (17, [0, 0, 50], "4.02"),   // too long
+      (4, [1], "2.05"),           // ETag, which is elective
+      (5, [], "4.02"),            // If-None-Match, which is critical
+      (35, ['x'], "5.05"),        // Proxy-Uri
+      (39, ['x'], "5.05"),        // Proxy-Scheme
+    ]
+    for (number, value, expected) in cases {
+      expect status(client.ask(with_option(get("gauges/weir"), number, value))) == expected
+    }
+
+    accepts_twice = with_option(with_option(get("gauges/weir"), 17, [50]), 17, [50])
+    expect status(client.ask(accepts_twice)) == "4.02"
+    expect status(client.ask(request(31, "gauges/weir"))) == "4.05"
+  })
+}
+
+test "a report is JSON of at most 1,024 bytes" {
+  with_client(client => {
+    reading = reading_at(20, "2.000")
+    expect status(client.ask(with_option(put("gauges/weir", reading), 12, [60]))) == "4.15"
+
+    reply = client.ask(put("gauges/weir", reading.pad_end(1025)))
+    expect status(reply) == "4.13" and number_option(reply, 60) == 1024
+    expect status(client.ask(with_option(put("gauges/weir", reading.pad_end(1024)), 12, [50])))
+      == "2.04"
+  })
+}
