@@ -1,0 +1,100 @@
+// One notification's attempts to reach a subscriber, from the first until it's acknowledged or the
+// retries run out (RFC 7252, section 4.2, and RFC 7641, section 4.5.2).
+must not panic
+
+import ./coap { MessageId, Token }
+import ./reading { Reading }
+
+// These are RFC 7252's defaults. The first wait is random, so that retries don't come in step.
+pub const min_first_wait = 2s
+pub const max_first_wait = 3s
+const max_retries = 4
+
+pub type FirstWait = Duration where min_first_wait <= it <= max_first_wait
+type Retries = Int where 0 <= it <= max_retries
+
+pub const id_count = Int(coap.first_response_id)
+pub type NoticeId = MessageId where it < id_count
+
+const sequence_count = 1 << 24
+pub type Sequence = u32 where it < sequence_count
+
+// Numbers what's sent to one subscriber.
+pub type Numbering { pub readonly last_id: NoticeId, last_tick: Moment }
+
+pub fn Numbering.new(last_id: NoticeId) -> Numbering {
+  Numbering { last_id, last_tick: Moment.epoch() }
+}
+
+// Returns the next value of the Observe option, by which a client puts notifications in order. It
+// follows the clock, so that it still increases after a restart (RFC 7641, section 4.4).
+pub fn Numbering.next_sequence(edit self, now: Moment) -> Sequence {
+  @last_tick = max(@last_tick + 1ms, now)
+  Sequence(u32(@last_tick.ms().floor_mod(sequence_count)))
+}
+
+fn Numbering.next_notice(edit self, take token: Token, reading: Reading, now: Moment) -> Notice {
+  @last_id = NoticeId(u16((@last_id + 1) % id_count))
+  Notice { id: @last_id, token, sequence: @next_sequence(now), reading }
+}
+
+// One message. Every copy of it is the same, so its ID says which reading a subscriber has
+// received.
+pub data Notice { id: NoticeId, token: Token, sequence: Sequence, reading: Reading }
+
+pub type Transmission {
+  pub readonly notice: Notice,                     // what the latest attempt carried
+  pub readonly replaced_ids: List<NoticeId> = [],  // the messages that carried older readings
+  pub readonly started: Moment,
+  pub readonly first_wait: FirstWait,
+  pub readonly retries: Retries = 0,
+  pub readonly wait: Duration,
+  pub readonly deadline: Moment,
+}
+  // The wait depends only on the first one and the number of retries.
+  claim @wait == @first_wait * (1 << @retries)
+
+  // IDs count up and wrap around, so the current message never shares one with those it replaced.
+  claim every id in @replaced_ids { 1 <= (Int(@notice.id) - id).floor_mod(id_count) <= @retries }
+
+pub fn start(
+  token: Token,
+  reading: Reading,
+  edit numbering: Numbering,
+  wait: FirstWait,
+  now: Moment,
+) -> Transmission {
+  notice = numbering.next_notice(token, reading, now)
+  Transmission { notice, started: now, first_wait: wait, wait, deadline: now + wait }
+}
+
+pub fn Transmission.can_retry(self) -> Bool { @retries < max_retries }
+
+// Prepares the next attempt.
+pub fn Transmission.retry(edit self, newest: Reading, edit numbering: Numbering, now: Moment) {
+  proved require @can_retry() and numbering.last_id == @notice.id
+
+  // The attempt carries the newest reading, which is a new message exactly if it has changed.
+  claim @notice.reading == newest and @notice.token == old @notice.token
+  claim if newest == old @notice.reading {
+    @notice == old @notice
+  } else {
+    @replaced_ids == old @replaced_ids + [old @notice.id] and not @replaced_ids.has(@notice.id)
+  }
+
+  // The schedule goes on, whatever the reading.
+  claim @retries == old @retries + 1 and @wait == old @wait * 2 and @deadline == now + @wait
+
+  if newest != @notice.reading {
+    @replaced_ids.push(@notice.id)
+    @notice = numbering.next_notice(@notice.token, newest, now)
+  }
+
+  @retries += 1
+  @wait = @wait * 2
+  @deadline = now + @wait
+}
+
+pub fn Transmission.has_sent(self, id: MessageId) -> Bool {
+  id == @notice.id or @replaced_ids.any(replaced => replaced == id)
+}
