@@ -8,6 +8,9 @@ const header_size = 4
 const max_token_size = 8
 const payload_marker: u8 = 0xff
 
+// How long after a message is first sent a copy of it, or an answer to it, may arrive.
+pub const exchange_lifetime = 247s
+
 // The cases are in the order of their numbers in a header.
 pub type Kind = confirmable | non_confirmable | acknowledgment | reset
 

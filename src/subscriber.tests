@@ -1,0 +1,81 @@
+const weir: Token = [1]
+const ford: Token = [2]
+
+fn at(seconds: Int) -> Moment { Moment.from_seconds(1_800_000_000 + seconds) }
+
+fn reading_at(seconds: Int) -> Reading { Reading { stage_m: 1.5, measured_at: at(seconds) } }
+
+// A subscriber to two gauges, whose first notification about the weir went out at second 1.
+fn notified() -> (Subscriber, Notice) {
+  var subscriber = Subscriber(0)
+  _ = subscriber.subscribe(weir, "weir", reading_at(0), at(0))
+  _ = subscriber.subscribe(ford, "ford", reading_at(0), at(0))
+  subscriber.offer(weir, reading_at(1))
+  first = subscriber.sends(at(1))
+  (subscriber, first)
+}
+
+fn Subscriber.sends(edit self, now: Moment) -> Notice {
+  :send(notice) = @step(2s, now) else panic("nothing was sent")
+  notice
+}
+
+test "an acknowledgment delivers only the reading that its message carried" {
+  var (subscriber, first) = notified()
+  subscriber.offer(weir, reading_at(2))
+  subscriber.acknowledge(first.id, at(2))
+  second = subscriber.sends(at(2))
+  expect second.reading == reading_at(2) and subscriber.due() == at(4)
+
+  subscriber.offer(weir, reading_at(3))
+  third = subscriber.sends(at(4))
+  for late in [first, second] { subscriber.acknowledge(late.id, at(5)) }
+  expect subscriber.step(2s, at(7)) is :not_yet
+  expect subscriber.sends(at(8)) == third
+
+  subscriber.acknowledge(third.id, at(9))
+  expect subscriber.due() == at(3600)
+}
+
+test "a reading that's offered out of order is ignored" {
+  var (subscriber, _) = notified()
+  for seconds in [3, 2] { subscriber.offer(weir, reading_at(seconds)) }
+  expect subscriber.sends(at(3)).reading == reading_at(3)
+}
+
+test "gauges take turns, one notification at a time" {
+  var (subscriber, first) = notified()
+  for token in [weir, ford] { subscriber.offer(token, reading_at(2)) }
+  expect subscriber.step(2s, at(1)) is :not_yet
+
+  subscriber.acknowledge(first.id, at(1))
+  expect subscriber.due() == at(1) + 10ms
+  expect subscriber.sends(at(2)).token == ford
+}
+
+test "a silent client loses every subscription but those that it registered meanwhile" {
+  var (subscriber, _) = notified()
+  _ = subscriber.subscribe([3], "mill", reading_at(0), at(2))
+  for seconds in [3, 7, 15, 31] { _ = subscriber.sends(at(seconds)) }
+
+  expect subscriber.step(2s, at(62)) is :not_yet
+  expect subscriber.step(2s, at(63)) is :gave_up(ended) and ended.keys() == [weir, ford]
+  expect subscriber.subscriptions.keys() == [[3]]
+}
+
+test "a renewal starts the retries again, and doesn't count as delivery" {
+  var (subscriber, first) = notified()
+  sequence = subscriber.subscribe(weir, "weir", reading_at(1), at(2))
+  expect subscriber.token_rejected_by(first.id) is none
+
+  again = subscriber.sends(at(2))
+  expect again.reading == reading_at(1) and again.id != first.id
+  expect first.sequence < sequence < again.sequence
+}
+
+test "a subscriber is forgotten only once its messages can no longer be answered" {
+  var (subscriber, _) = notified()
+  for token in [weir, ford] { _ = subscriber.unsubscribe(token) }
+  expect subscriber.step(2s, at(247)) is :not_yet
+  expect subscriber.step(2s, at(248)) is :forget
+}
