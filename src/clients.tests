@@ -40,6 +40,27 @@ pub fn Client.read(edit self, gauge: Str) -> Text {
   if status(reply) == "2.05" { reply.payload.utf8_lossy() } else { status(reply) }
 }
 
+pub fn Client.subscribe(edit self, gauge: Str, token: u8 = 1) -> Message {
+  @ask(observe(gauge, token, []))
+}
+
+pub fn Client.receive(self, limit: Duration) -> Message? { @send_bytes([], limit) }
+
+// Returns the next notification, which has to come within the limit.
+pub fn Client.notification(self, limit: Duration = 200ms) -> Message {
+  message = @receive(limit) else panic("no notification came")
+  expect message.kind == :confirmable and status(message) == "2.05"
+  message
+}
+
+pub fn acknowledgment(message: Message) -> Message {
+  Message { kind: :acknowledgment, code: 0, id: message.id }
+}
+
+pub fn observe(gauge: Str, token: u8, value: coap.OptionValue) -> Message {
+  with_option(Message { ..get("gauges/{gauge}"), token: [token] }, 6, value)
+}
+
 pub fn request(method: u8, path: Str, payload: Str = "") -> Message {
   options = path.split('/').map(segment => Option { number: 11, value: copy segment.bytes })
   Message { kind: :confirmable, code: method, id: 0, options, payload: copy payload.bytes }
@@ -68,4 +89,11 @@ pub fn number_option(message: Message, number: u16) -> Int? {
   var value = 0
   for byte in option.value { value = value * 256 + byte }
   value
+}
+
+// RFC 7641's test of whether a client takes a notification as newer than the last (section 3.4).
+pub fn is_fresher(later: Message, earlier: Message) -> Bool {
+  (v1, v2) =
+    (number_option(earlier, 6) else return false, number_option(later, 6) else return false)
+  (v1 < v2 and v2 - v1 < (1 << 23)) or (v1 > v2 and v1 - v2 > (1 << 23))
 }

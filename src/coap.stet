@@ -56,6 +56,7 @@ pub table Code        | number: u8 {
 // The options that this server knows, and the sizes that their values may have.
 pub table OptionName | number: u16 | min_size: Int | max_size: Int | may_repeat: Bool {
   uri_host           | 3           | 1             | 255           | false
+  observe            | 6           | 0             | 3             | false
   uri_port           | 7           | 0             | 2             | false
   uri_path           | 11          | 0             | 255           | true
   content_format     | 12          | 0             | 2             | false

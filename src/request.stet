@@ -9,7 +9,11 @@ import ./response { Response, refusal }
 // The most that's sure to fit in a datagram on any path (RFC 7252, section 4.6).
 const max_payload_size = 1024
 
-pub type Request = read(gauge: GaugeName) | report(gauge: GaugeName, reading: Reading)
+pub type Request =
+  | read(gauge: GaugeName)
+  | subscribe(gauge: GaugeName)
+  | unsubscribe(gauge: GaugeName)
+  | report(gauge: GaugeName, reading: Reading)
 
 pub fn parse(message: Message) -> Request fails Response {
   if message.has_unknown_critical_option() { fail refusal(:bad_option, "unsupported option") }
@@ -29,7 +33,11 @@ fn parse_for_gauge(message: Message, name: Str) -> Request fails Response {
   if message.code == Code.put.number { return :report(gauge, parse_reading(message)) }
   if message.code != Code.get.number { fail refusal(:method_not_allowed, "use GET or PUT") }
   check_accepts(message, :json)
-  :read(gauge)
+  match message.number(:observe) {
+    some(0) => :subscribe(gauge)
+    some(1) => :unsubscribe(gauge)
+    else => :read(gauge)
+  }
 }
 
 fn check_accepts(message: Message, format: Format) fails Response {

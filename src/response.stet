@@ -2,8 +2,9 @@
 must not panic
 
 import json
-import ./coap { Code, Format, Message, Option }
+import ./coap { Code, Format, Kind, Message, MessageId, Option, Token }
 import ./reading { Reading }
+import ./transmission { Notice, Sequence }
 
 // How long a client may take a reading for the current one.
 const max_age_seconds = 60
@@ -23,15 +24,23 @@ pub fn of_reading(reading: Reading) -> Response {
   Response { code: :content, options, payload: json.encode(reading).into_bytes() }
 }
 
+pub fn of_observed(reading: Reading, sequence: Sequence) -> Response {
+  var response = of_reading(reading)
+  response.options.push(Option.of_number(:observe, sequence))
+  response
+}
+
+pub fn notification(notice: Notice) -> Message {
+  of_observed(notice.reading, notice.sequence).message(:confirmable, notice.id, notice.token)
+}
+
 // The response to a confirmable request travels in its acknowledgment. Any other needs an ID of the
 // server's, which is made from the request's so that nothing has to be remembered about the client.
 pub fn Response.in_reply_to(self, request: Message) -> Message {
-  Message {
-    kind: if request.kind is :confirmable { :acknowledgment } else { :non_confirmable },
-    code: @code.number,
-    id: if request.kind is :confirmable { request.id } else { request.id | coap.first_response_id },
-    token: request.token,
-    options: @options,
-    payload: @payload,
-  }
+  if request.kind is :confirmable { return @message(:acknowledgment, request.id, request.token) }
+  @message(:non_confirmable, request.id | coap.first_response_id, request.token)
+}
+
+fn Response.message(self, kind: Kind, id: MessageId, token: Token) -> Message {
+  Message { kind, code: @code.number, id, token, options: @options, payload: @payload }
 }

@@ -1,70 +1,138 @@
-// Receives datagrams, and answers them.
+// The server's tasks, which answer datagrams and send notifications.
 import net
 import tasks
 import server/rules
 import ./coap { Message }
 import ./reading { GaugeName, Reading }
+import ./registry { Registration, Registry, Subscribers, timer_set }
 import ./request
 import ./response { Response, refusal }
 import ./state { TooManyGauges, database }
+import ./transmission { FirstWait, NoticeId, max_first_wait, min_first_wait }
 
 const max_datagram_size = 65_535
 
 data Datagram { sender: net.Peer, bytes: List<u8> }
 
+type Server { socket: read net.Socket, started: Moment, started_steady: MonotonicTime }
+
 // Runs until it's canceled, or the socket fails.
 pub fn serve(socket: net.Socket) {
+  server = Server { socket, started: Clock.now(), started_steady: Clock.monotonic() }
+  with Subscribers = Registry.new() {
+    tasks.cancel_when(() => server.answer_datagrams(), () => server.send_notifications())
+  }
+}
+
+// The time for subscribers' timers and sequence numbers. Setting the machine's clock doesn't move
+// it.
+fn Server.now(self) -> Moment { @started + (Clock.monotonic() - @started_steady) }
+
+// A datagram that can't be sent is as good as lost, which the protocol already allows for.
+fn Server.send(self, peer: net.Peer, message: Message) {
+  _ = Udp.reply(@socket, peer, message.encode())
+}
+
+// ## Notifications
+
+fn Server.send_notifications(self) {
+  // Yielding lets acknowledgments be read during a long run of notifications.
+  while tasks.yield_now() {
+    due = Subscribers.next_due()
+    delay = due.map(moment => moment - @now()) else forever
+    if delay > 0s {
+      _ = timer_set.wait_until(delay, () => Subscribers.next_due() != due)
+    } else if Subscribers.step(random_first_wait(), @now()) is some((peer, notice)) {
+      @send(peer, response.notification(notice))
+    }
+  }
+}
+
+fn random_first_wait() -> FirstWait {
+  FirstWait(min_first_wait + Random.below((max_first_wait - min_first_wait).ms()) * 1ms)
+}
+
+// ## Datagrams
+
+fn Server.answer_datagrams(self) {
   tasks.workers<Datagram>(
     limits: tasks.request_limits,
-    () => next_datagram(socket),
-    datagram => handle_datagram(socket, datagram),
+    () => @next_datagram(),
+    datagram => {
+      if @handle(datagram) is some(reply) { @send(datagram.sender, reply) }
+    },
   )
 }
 
-fn next_datagram(socket: net.Socket) -> tasks.Next<Datagram> {
+fn Server.next_datagram(self) -> tasks.Next<Datagram> {
   var bytes = List<u8>()
-  match Udp.receive(socket, edit bytes, max_datagram_size) {
+  match Udp.receive(@socket, edit bytes, max_datagram_size) {
     :ok(_, sender) => :ok(Datagram { sender, bytes })
     :refused | :timed_out => :not_yet
     :closed | :canceled | :malformed => :done
   }
 }
 
-// A datagram that can't be sent is as good as lost, which the protocol already allows for.
-fn send(socket: net.Socket, peer: net.Peer, message: Message) {
-  _ = Udp.reply(socket, peer, message.encode())
-}
-
-fn handle_datagram(socket: net.Socket, datagram: Datagram) {
-  if reply_to(datagram) is some(reply) { send(socket, datagram.sender, reply) }
-}
-
-// A message that can't be used is rejected by a reset if it's confirmable, and otherwise by silence
-// (RFC 7252, sections 4.2 and 4.3). An empty one is how a client pings.
-fn reply_to(datagram: Datagram) -> Message? {
+// Returns the reply. A message that can't be used is rejected by a reset if it's confirmable, and
+// otherwise by silence (RFC 7252, sections 4.2 and 4.3). An empty one is how a client pings.
+fn Server.handle(self, datagram: Datagram) -> Message? {
   message = coap.decode(datagram.bytes) catch e {
     return if e is :malformed(:confirmable, id) { Message.reset(id) } else { none }
   }
 
+  peer = datagram.sender
   match message.kind {
-    :confirmable if not message.is_request() => Message.reset(message.id)
-    :non_confirmable if not message.is_request() or message.has_unknown_critical_option() => none
-    :confirmable | :non_confirmable => respond(message).in_reply_to(message)
-    :acknowledgment | :reset => none
+    :confirmable if not message.is_request() => return Message.reset(message.id)
+    :non_confirmable if not message.is_request() or message.has_unknown_critical_option() => {}
+    :confirmable | :non_confirmable => return @respond(peer, message).in_reply_to(message)
+    :acknowledgment | :reset if message.code != coap.Code.empty.number => {}
+    :acknowledgment => Subscribers.acknowledge(peer, message.id, @now())
+    :reset => Subscribers.reject(peer, message.id)
+  }
+
+  none
+}
+
+// ## Requests
+
+fn Server.respond(self, peer: net.Peer, message: Message) -> Response {
+  token = message.token
+  {
+    match request.parse(message) {
+      :read(gauge) => response.of_reading(latest_reading(gauge))
+      :subscribe(gauge) => @subscribe(Registration { peer, token, gauge })
+      :unsubscribe(gauge) => {
+        Subscribers.unsubscribe(Registration { peer, token, gauge })
+        response.of_reading(latest_reading(gauge))
+      }
+      :report(gauge, reading) => {
+        outcome = save_report(gauge, reading)
+
+        // Even a save that failed may have gone through.
+        if database.state().readings.get(gauge) is some(latest) {
+          Subscribers.publish(gauge, latest)
+        }
+
+        outcome
+      }
+    }
+  } catch refused {
+    refused
   }
 }
 
-fn respond(message: Message) -> Response {
-  match (request.parse(message) catch refused { return refused }) {
-    :read(gauge) => read_gauge(gauge)
-    :report(gauge, reading) => save_report(gauge, reading)
-  }
+fn latest_reading(gauge: GaugeName) -> Reading fails Response {
+  database.state().readings.get(gauge)
+    else fail refusal(:not_found, "that gauge has never reported")
 }
 
-fn read_gauge(gauge: GaugeName) -> Response {
-  reading = database.state().readings.get(gauge)
-    else return refusal(:not_found, "that gauge has never reported")
-  response.of_reading(reading)
+fn Server.subscribe(self, registration: Registration) -> Response fails Response {
+  random_id = NoticeId(u16(Random.below(transmission.id_count)))
+
+  // Nothing may wait between these two lines, or a reading that's saved meanwhile could be missed.
+  current = latest_reading(registration.gauge)
+  sequence = Subscribers.subscribe(registration, current, random_id, @now())
+  response.of_observed(current, sequence)
 }
 
 fn save_report(gauge: GaugeName, report: Reading) -> Response {
