@@ -1,5 +1,6 @@
 // Scenes about subscribing and being notified.
-import server/scenarios
+import tasks
+import server/scenarios { kill, move_clock, start, wait }
 import ./clients { Client, acknowledgment, is_fresher, number_option, observe, reading_at, status }
 import ./coap { Message }
 import ./main
@@ -79,5 +80,167 @@ test "a token stands for one subscription, to the gauge that it was last registe
     notification = warden.notification()
     expect notification.payload == reading(1)
     expect warden.send(acknowledgment(notification)) is none and warden.receive(10s) is none
+  })
+}
+
+// ## Lost and late messages
+
+// Listens without answering, and returns the five attempts at a notification. Each wait has to be
+// twice the last. A scene's client notices a datagram a little late, hence the margin.
+fn Client.ignore_attempts(self, after_each: fn(Int)) -> List<Message> {
+  var attempts = List<Message>(), times = List<MonotonicTime>()
+  for attempt in 0..5 {
+    attempts.push(@notification(25s))
+    times.push(Clock.monotonic())
+    after_each(attempt)
+  }
+
+  waits = List.filled_by(4, i => (times[i + 1] - times[i]).ms())
+  expect 16_000 - 50 <= waits[3] <= 24_000 + 50
+  for i in 0..3 { expect (waits[i] - waits[i + 1] / 2).abs() <= 150 }
+  attempts
+}
+
+test "an unacknowledged notification is repeated four times, and then its subscriber is dropped" {
+  with_clients((gauge, warden) => {
+    _ = warden.subscribe("weir")
+    gauge.rise(1)
+    attempts = warden.ignore_attempts(_ => {})
+    expect attempts.all(attempt => attempt == attempts[0])
+
+    expect warden.receive(49s) is none
+    gauge.rise(2)
+    expect warden.receive(1m) is none
+  })
+}
+
+test "while the river rises, each attempt is a new message, and the schedule stays the same" {
+  with_clients((gauge, warden) => {
+    _ = warden.subscribe("weir")
+    gauge.rise(1)
+    attempts = warden.ignore_attempts(attempt => {
+      gauge.rise(2 * attempt + 2)
+      gauge.rise(2 * attempt + 3)
+    })
+
+    for i, attempt in attempts { expect attempt.payload == reading(2 * i + 1) }
+    for i in 1..5 { expect is_fresher(attempts[i], attempts[i - 1]) }
+    expect Set.of(attempts.map(attempt => attempt.id)).size == 5
+
+    for minute in 20..40 {
+      expect warden.receive(5s) is none
+      gauge.rise(minute)
+    }
+  })
+}
+
+test "a subscriber that acknowledges the last attempt is kept, and starts with a short wait again" {
+  with_clients((gauge, warden) => {
+    _ = warden.subscribe("weir")
+    gauge.rise(1)
+    attempts = warden.ignore_attempts(_ => {})
+    gauge.rise(2)
+    wait(30s)
+
+    expect warden.send(acknowledgment(attempts[4])) is some(next)
+      and next.payload == reading(2)
+      and warden.notification(3s) == next
+  })
+}
+
+test "a late acknowledgment, or a stranger's, doesn't deliver the newer message" {
+  with_clients((gauge, warden) => {
+    _ = warden.subscribe("weir")
+    gauge.rise(1)
+    older = warden.notification()
+    gauge.rise(2)
+    newer = warden.notification(3s)
+
+    expect warden.send(acknowledgment(older)) is none
+    expect gauge.send(acknowledgment(newer)) is none and gauge.send(Message.reset(newer.id)) is none
+    expect warden.notification(6s) == newer
+    expect warden.send(acknowledgment(newer)) is none and warden.receive(2m) is none
+  })
+}
+
+test "a late reset still ends the subscription" {
+  with_clients((gauge, warden) => {
+    _ = warden.subscribe("weir")
+    gauge.rise(1)
+    older = warden.notification()
+    gauge.rise(2)
+    _ = warden.notification(3s)
+    expect warden.send(Message.reset(older.id)) is none and warden.receive(1m) is none
+  })
+}
+
+test "a steady river's reading is sent again after an hour" {
+  with_clients((_, warden) => {
+    _ = warden.subscribe("weir")
+    wait(59m)
+    expect warden.receive(50s) is none
+    expect warden.notification(20s).payload == reading(0)
+  })
+}
+
+test "setting the machine's clock doesn't disturb the retries" {
+  with_clients((gauge, warden) => {
+    _ = warden.subscribe("weir")
+    gauge.rise(1)
+    _ = warden.ignore_attempts(attempt => move_clock(if attempt % 2 == 0 { 3h } else { -4h }))
+  })
+}
+
+test "after a restart, a warden who subscribes again is told the saved reading, as fresher" {
+  with_clients((gauge, warden) => {
+    _ = warden.subscribe("weir")
+    gauge.rise(1)
+    before = warden.notification()
+
+    kill()
+    start([])
+    after = warden.subscribe("weir")
+    expect after.payload == reading(1) and is_fresher(after, before)
+  })
+}
+
+// Subscribes, acknowledges every notification, and returns the freshest reading. A notification may
+// overtake the response, as any datagram may overtake another.
+fn Client.follow_weir(self) -> List<u8> {
+  var received = List<Message>(), outgoing = observe("weir", 1, []).encode()
+  while @send_bytes(outgoing, 5s) is some(message) {
+    outgoing = if message.kind is :confirmable { acknowledgment(message).encode() } else { [] }
+    received.push(message)
+  }
+
+  expect received.count(message => message.kind is :acknowledgment) == 1
+  freshest = received.first_where(a => received.all(b => a == b or is_fresher(a, b)))
+  (freshest else panic("the sequence numbers have no order")).payload
+}
+
+test "wardens who subscribe while reports race each other all end up with the newest reading" {
+  with_clients((_, _) => {
+    (_, readings) = simulate(
+      only: [],
+      () => tasks.all(
+        () => tasks.each_index(3, i => {
+          var relay = Client("relay-{i}")
+          _ = relay.report("weir", reading([2, 3, 1][i]))
+        }),
+        () => tasks.map_index(2, i => Client("warden-{i}").follow_weir()),
+      ),
+    )
+    expect readings.all(last => last == reading(3))
+  })
+}
+
+test "whatever fails, a subscriber is never told a reading that isn't saved" {
+  with_clients((gauge, warden) => {
+    _ = warden.subscribe("weir")
+    _ = simulate(() => gauge.send_bytes(clients.put("gauges/weir", reading(1)).encode(), 1s))
+    if warden.receive(200ms) is some(notification) {
+      var reader = Client("reader")
+      expect notification.payload == reading(1) and reader.read("weir") == reading(1)
+    }
   })
 }
