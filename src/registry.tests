@@ -174,6 +174,29 @@ test "a late reset still ends the subscription" {
   })
 }
 
+test "a late copy of a request to subscribe or unsubscribe doesn't undo a later one" {
+  with_clients((gauge, warden) => {
+    joining = Message { ..observe("weir", 1, []), id: 100 }
+    leaving = Message { ..observe("weir", 1, [1]), id: 101 }
+    joined = warden.send(joining)
+    left = warden.send(leaving)
+    expect joined is not none and warden.send(joining) == joined
+    gauge.rise(1)
+    expect warden.receive(10s) is none
+
+    _ = warden.subscribe("weir")
+    expect left is not none and warden.send(leaving) == left
+    gauge.rise(2)
+    expect warden.send(acknowledgment(warden.notification())) is none
+
+    // By now the client may use the ID again.
+    wait(247s)
+    expect warden.send(leaving)?.payload == reading(2).into_bytes()
+    gauge.rise(3)
+    expect warden.receive(10s) is none
+  })
+}
+
 test "a steady river's reading is sent again after an hour" {
   with_clients((_, warden) => {
     _ = warden.subscribe("weir")

@@ -3,6 +3,7 @@ import net
 import tasks
 import server/rules
 import ./coap { Message }
+import ./duplicates { Answered, Exchange, Responses, respond_once }
 import ./reading { GaugeName, Reading }
 import ./registry { Registration, Registry, Subscribers, timer_set }
 import ./request
@@ -19,7 +20,7 @@ type Server { socket: read net.Socket, started: Moment, started_steady: Monotoni
 // Runs until it's canceled, or the socket fails.
 pub fn serve(socket: net.Socket) {
   server = Server { socket, started: Clock.now(), started_steady: Clock.monotonic() }
-  with Subscribers = Registry.new() {
+  with Subscribers = Registry.new(), Answered = Responses.new() {
     tasks.cancel_when(() => server.answer_datagrams(), () => server.send_notifications())
   }
 }
@@ -96,43 +97,53 @@ fn Server.handle(self, datagram: Datagram) -> Message? {
 // ## Requests
 
 fn Server.respond(self, peer: net.Peer, message: Message) -> Response {
-  token = message.token
-  {
-    match request.parse(message) {
-      :read(gauge) => response.of_reading(latest_reading(gauge))
-      :subscribe(gauge) => @subscribe(Registration { peer, token, gauge })
-      :unsubscribe(gauge) => {
-        Subscribers.unsubscribe(Registration { peer, token, gauge })
-        response.of_reading(latest_reading(gauge))
-      }
-      :report(gauge, reading) => {
-        outcome = save_report(gauge, reading)
-
-        // Even a save that failed may have gone through.
-        if database.state().readings.get(gauge) is some(latest) {
-          Subscribers.publish(gauge, latest)
-        }
-
-        outcome
-      }
+  Message { id, token, .. } = message
+  asked = request.parse(message) catch refused { return refused }
+  match asked {
+    :read(gauge) => read_gauge(gauge)
+    :subscribe(gauge) => {
+      registration = Registration { peer, token, gauge }
+      respond_once(
+        Exchange { id, registration, is_subscribing: true },
+        () => @subscribe(registration),
+      )
     }
-  } catch refused {
-    refused
+    :unsubscribe(gauge) => {
+      registration = Registration { peer, token, gauge }
+      respond_once(
+        Exchange { id, registration, is_subscribing: false },
+        () => unsubscribe(registration),
+      )
+    }
+    :report(gauge, reading) => {
+      outcome = save_report(gauge, reading)
+
+      // Even a save that failed may have gone through.
+      if latest_reading(gauge) is some(latest) { Subscribers.publish(gauge, latest) }
+      outcome
+    }
   }
 }
 
-fn latest_reading(gauge: GaugeName) -> Reading fails Response {
-  database.state().readings.get(gauge)
-    else fail refusal(:not_found, "that gauge has never reported")
+const unknown_gauge = refusal(:not_found, "that gauge has never reported")
+
+fn latest_reading(gauge: GaugeName) -> Reading? { database.state().readings.get(gauge) }
+
+fn read_gauge(gauge: GaugeName) -> Response {
+  response.of_reading(latest_reading(gauge) else return unknown_gauge)
 }
 
-fn Server.subscribe(self, registration: Registration) -> Response fails Response {
+// This mustn't wait, or it could miss a reading that's saved between the read and the subscription.
+fn Server.subscribe(self, registration: Registration) -> Response {
+  current = latest_reading(registration.gauge) else return unknown_gauge
   random_id = NoticeId(u16(Random.below(transmission.id_count)))
-
-  // Nothing may wait between these two lines, or a reading that's saved meanwhile could be missed.
-  current = latest_reading(registration.gauge)
   sequence = Subscribers.subscribe(registration, current, random_id, @now())
   response.of_observed(current, sequence)
+}
+
+fn unsubscribe(registration: Registration) -> Response {
+  Subscribers.unsubscribe(registration)
+  read_gauge(registration.gauge)
 }
 
 fn save_report(gauge: GaugeName, report: Reading) -> Response {
