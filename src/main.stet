@@ -8,6 +8,7 @@ import serving
 import system
 import tasks
 import server/saved_state
+import ./quotas { Quotas }
 import ./server
 import ./state { database }
 
@@ -16,12 +17,12 @@ data Options is cli.Cli {
   data: cli.File?,      // the folder that holds the readings (data by default)
 }
 
-fn serve_until_stopped(address: net.Address) {
+fn serve_until_stopped(address: net.Address, quotas: Quotas) {
   socket = net.listen_udp(address.host, address.port)
   Console.line("listening on {address}")
   was_told_to_stop = tasks.cancel_when(
     () => {
-      server.serve(socket)
+      server.serve(socket, quotas)
       tasks.is_canceled()
     },
     () => { _ = Signal.wait_for_term() },
@@ -31,12 +32,14 @@ fn serve_until_stopped(address: net.Address) {
 
 // The exit code is 2 for a bad option, 3 if the data is in use, 4 if it's damaged, and 1 for any
 // other failure.
-fn main() {
+fn main() { run(Quotas {}) }
+
+pub fn run(quotas: Quotas) {
   system.private_file_modes()
   options = cli.read<Options>("river-stage")
   _serving = serving.begin()
   data: Path = options.data?.path() else "data"
   with saved_state.Store = database.open_in(data) {
-    database.upkeep().run(() => serve_until_stopped(options.listen))
+    database.upkeep().run(() => serve_until_stopped(options.listen, quotas))
   }
 }

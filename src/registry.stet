@@ -6,6 +6,7 @@ import net
 import sorted { SortedMap }
 import tasks
 import ./coap { MessageId, Token }
+import ./quotas { Quotas }
 import ./reading { GaugeName, Reading }
 import ./subscriber { Subscriber, Subscription }
 import ./transmission { FirstWait, Notice, NoticeId, Sequence }
@@ -33,21 +34,25 @@ pub type Registry {
   followers: Map<GaugeName, Set<(net.Peer, Token)>> = Map(),
   timers: SortedMap<Timer, net.Peer> = SortedMap.new(),
   last_serial: u64 = 0,
+  subscription_count: Int = 0,
+  quotas: Quotas,
 }
 
-pub fn Registry.new() -> Registry { Registry {} }
+pub fn Registry.new(quotas: Quotas) -> Registry { Registry { quotas } }
 
 pub data Registration { peer: net.Peer, token: Token, gauge: GaugeName }
 
-// Returns the sequence number for the response. A new subscriber's message IDs follow `random_id`.
+// Returns the sequence number for the response, or none if there's no room. A new subscriber's
+// message IDs follow `random_id`.
 pub fn Registry.subscribe(
   edit self,
   registration: Registration,
   current: Reading,
   random_id: NoticeId,
   now: Moment,
-) -> Sequence {
+) -> Sequence? {
   Registration { peer, token, gauge } = registration
+  if not @has_room_for(peer, token) { return none }
   if not @entries.has(peer) {
     @last_serial +%= 1
     @entries[peer] = Entry { subscriber: Subscriber(random_id), timer: (now, @last_serial) }
@@ -55,8 +60,16 @@ pub fn Registry.subscribe(
 
   // A token stands for one gauge at a time.
   if @gauge_of(peer, token) is some(previous) { @unfollow(peer, token, previous) }
-  _ = @followers.get_or_insert(gauge, Set()).add((peer, token))
+  @follow(peer, token, gauge)
   @update(peer, subscriber => subscriber.subscribe(token, gauge, current, now))
+}
+
+// A renewal always fits.
+fn Registry.has_room_for(self, peer: net.Peer, token: Token) -> Bool {
+  if @gauge_of(peer, token) is not none { return true }
+  if @subscription_count >= @quotas.subscriptions { return false }
+  entry = @entries.get(peer) else return @entries.size < @quotas.subscribers
+  entry.subscriber.subscriptions.size < @quotas.subscriptions_each
 }
 
 pub fn Registry.unsubscribe(edit self, registration: Registration) {
@@ -114,8 +127,14 @@ fn Registry.gauge_of(self, peer: net.Peer, token: Token) -> GaugeName? {
   (try (try @entries.get(peer)).subscriber.subscriptions.get(token)).gauge
 }
 
+fn Registry.follow(edit self, peer: net.Peer, token: Token, gauge: GaugeName) {
+  _ = @followers.get_or_insert(gauge, Set()).add((peer, token))
+  @subscription_count += 1
+}
+
 fn Registry.unfollow(edit self, peer: net.Peer, token: Token, gauge: GaugeName) {
   edit followers = @followers.get(gauge) else panic("every subscription is indexed")
   followers.swap_remove((peer, token))
   if followers.is_empty() { @followers.swap_remove(gauge) }
+  @subscription_count -= 1
 }

@@ -9,11 +9,20 @@ import ./transmission { Notice, Sequence }
 // How long a client may take a reading for the current one.
 const max_age_seconds = 60
 
+const retry_after_seconds = 5
+
 pub data Response { code: Code, options: List<Option> = [], payload: List<u8> = [] }
 
 // The reason is a diagnostic payload, which is for people to read.
 pub fn refusal(code: Code, reason: Str) -> Response {
   Response { code, payload: copy reason.bytes }
+}
+
+pub fn try_later(reason: Str) -> Response {
+  Response {
+    ..refusal(:service_unavailable, reason),
+    options: [Option.of_number(:max_age, retry_after_seconds)],
+  }
 }
 
 pub fn of_reading(reading: Reading) -> Response {

@@ -1,9 +1,11 @@
 // The server's tasks, which answer datagrams and send notifications.
 import net
+import semaphore { Semaphore }
 import tasks
 import server/rules
 import ./coap { Message }
 import ./duplicates { Answered, Exchange, Responses, respond_once }
+import ./quotas { Quotas }
 import ./reading { GaugeName, Reading }
 import ./registry { Registration, Registry, Subscribers, timer_set }
 import ./request
@@ -13,15 +15,25 @@ import ./transmission { FirstWait, NoticeId, max_first_wait, min_first_wait }
 
 const max_datagram_size = 65_535
 
+// Only some of the workers may wait for the disk. If a slow one held them all, acknowledgments
+// would go unread, and subscribers would be dropped as silent.
+shared port Saves = Semaphore
+const spare_workers = 1000
+
 data Datagram { sender: net.Peer, bytes: List<u8> }
 
 type Server { socket: read net.Socket, started: Moment, started_steady: MonotonicTime }
 
 // Runs until it's canceled, or the socket fails.
-pub fn serve(socket: net.Socket) {
+pub fn serve(socket: net.Socket, quotas: Quotas) {
   server = Server { socket, started: Clock.now(), started_steady: Clock.monotonic() }
-  with Subscribers = Registry.new(), Answered = Responses.new() {
-    tasks.cancel_when(() => server.answer_datagrams(), () => server.send_notifications())
+  with Subscribers = Registry.new(quotas),
+      Answered = Responses.new(),
+      Saves = Semaphore.new(quotas.saves) {
+    tasks.cancel_when(
+      () => server.answer_datagrams(quotas.saves + spare_workers),
+      () => server.send_notifications(),
+    )
   }
 }
 
@@ -55,8 +67,9 @@ fn random_first_wait() -> FirstWait {
 
 // ## Datagrams
 
-fn Server.answer_datagrams(self) {
+fn Server.answer_datagrams(self, max_tasks: Int) {
   tasks.workers<Datagram>(
+    max_tasks,
     limits: tasks.request_limits,
     () => @next_datagram(),
     datagram => {
@@ -116,7 +129,13 @@ fn Server.respond(self, peer: net.Peer, message: Message) -> Response {
       )
     }
     :report(gauge, reading) => {
-      outcome = save_report(gauge, reading)
+      outcome = semaphore.with_permit(
+        Saves,
+        timeout: 0s,
+        () => save_report(gauge, reading),
+      ) catch _ {
+        return response.try_later("too many reports are waiting to be saved")
+      }
 
       // Even a save that failed may have gone through.
       if latest_reading(gauge) is some(latest) { Subscribers.publish(gauge, latest) }
@@ -137,7 +156,10 @@ fn read_gauge(gauge: GaugeName) -> Response {
 fn Server.subscribe(self, registration: Registration) -> Response {
   current = latest_reading(registration.gauge) else return unknown_gauge
   random_id = NoticeId(u16(Random.below(transmission.id_count)))
+
+  // A response without the Observe option tells the client that it isn't subscribed.
   sequence = Subscribers.subscribe(registration, current, random_id, @now())
+    else return response.of_reading(current)
   response.of_observed(current, sequence)
 }
 
@@ -156,7 +178,7 @@ fn save_report(gauge: GaugeName, report: Reading) -> Response {
     }
 
     Log.line("couldn't save a report from {gauge}: {e}")
-    return refusal(:service_unavailable, "the reading may not be saved, so send it again")
+    return response.try_later("the reading may not be saved, so send it again")
   }
 
   match verdict {

@@ -1,0 +1,80 @@
+// Scenes about a server that's full, or whose disk is in trouble.
+import server/scenarios { set_disk_fault, wait }
+import ./clients { Client, acknowledgment, number_option, observe, put, reading_at, status }
+import ./main
+
+with scenarios
+
+fn exit_code(quotas: Quotas) -> u8 {
+  main.run(quotas) catch _ { return 1 }
+  0
+}
+
+fn with_gauge(quotas: Quotas, scene: fn(edit Client)) {
+  scenarios.run(() => exit_code(quotas), settings: clients.settings, () => {
+    var gauge = Client("gauge")
+    expect gauge.report("weir", reading_at(0, "0.000")) == "2.01"
+    scene(edit gauge)
+  })
+}
+
+// A warden who's turned away still gets the reading.
+fn Client.is_admitted(edit self, token: u8) -> Bool {
+  reply = @subscribe("weir", token)
+  expect status(reply) == "2.05"
+  number_option(reply, 6) is not none
+}
+
+test "a subscription over a quota is turned away, but a renewal isn't" {
+  with_gauge(Quotas { subscriptions: 3, subscriptions_each: 2 }, _ => {
+    var ann = Client("ann"), bo = Client("bo")
+    expect ann.is_admitted(1) and ann.is_admitted(2) and not ann.is_admitted(3)
+    expect bo.is_admitted(1) and not bo.is_admitted(2)
+    expect ann.is_admitted(2)
+
+    _ = ann.ask(observe("weir", 1, [1]))
+    expect bo.is_admitted(2)
+  })
+}
+
+test "a silent subscriber's room is given back" {
+  with_gauge(Quotas { subscribers: 1, subscriptions: 2 }, gauge => {
+    var ann = Client("ann"), bo = Client("bo")
+    expect ann.is_admitted(1) and not bo.is_admitted(1) and ann.is_admitted(2)
+
+    expect gauge.report("weir", reading_at(1, "1.000")) == "2.04"
+    wait(45s + 247s)
+    expect bo.is_admitted(1) and bo.is_admitted(2)
+  })
+}
+
+test "while the disk is slow, extra reports are turned away and wardens are still served" {
+  with_gauge(Quotas { saves: 1 }, gauge => {
+    var warden = Client("warden"), other = Client("other")
+    _ = warden.subscribe("weir")
+    expect gauge.report("weir", reading_at(1, "1.000")) == "2.04"
+    notification = warden.notification()
+
+    set_disk_fault(:slow(10s))
+    expect gauge.send(put("gauges/weir", reading_at(2, "2.000"))) is none
+    refused = other.ask(put("gauges/ford", reading_at(2, "2.000")))
+    expect status(refused) == "5.03" and number_option(refused, 14) == 5
+    expect warden.send(acknowledgment(notification)) is none
+    expect warden.read("weir") == reading_at(1, "1.000")
+
+    expect gauge.receive(30s).map(reply => status(reply)) == "2.04"
+    expect warden.notification().payload == reading_at(2, "2.000")
+  })
+}
+
+test "a report that can't be saved is refused, and can be sent again" {
+  with_gauge(Quotas {}, gauge => {
+    set_disk_fault(:full)
+    expect gauge.report("weir", reading_at(1, "1.000")) == "5.03"
+    expect gauge.read("weir") == reading_at(0, "0.000")
+
+    set_disk_fault(:ok)
+    wait(5s)
+    expect gauge.report("weir", reading_at(1, "1.000")) == "2.04"
+  })
+}
