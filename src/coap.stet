@@ -69,6 +69,7 @@ pub table OptionName | number: u16 | min_size: Int | max_size: Int | may_repeat:
 }
 
 pub table Format | number: u32 {
+  links          | 40
   json           | 50
 }
 

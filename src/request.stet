@@ -10,6 +10,7 @@ import ./response { Response, refusal }
 const max_payload_size = 1024
 
 pub type Request =
+  | list(after: GaugeName?)
   | read(gauge: GaugeName)
   | subscribe(gauge: GaugeName)
   | unsubscribe(gauge: GaugeName)
@@ -22,14 +23,30 @@ pub fn parse(message: Message) -> Request fails Response {
   }
 
   match message.values(:uri_path).map(segment => segment.utf8_lossy()) {
+    [".well-known", "core"] => parse_listing(message)
     ["gauges", name] => parse_for_gauge(message, name)
     else => fail refusal(:not_found, "no such resource")
   }
 }
 
-fn parse_for_gauge(message: Message, name: Str) -> Request fails Response {
-  gauge = GaugeName.of(name)
+fn parse_name(name: Str) -> GaugeName fails Response {
+  GaugeName.of(name)
     else fail refusal(:bad_request, "a gauge's name is 1 to 64 of a-z, 0-9, - and _")
+}
+
+// Other queries are filters, which RFC 6690 lets a server ignore.
+fn parse_listing(message: Message) -> Request fails Response {
+  if message.code != Code.get.number { fail refusal(:method_not_allowed, "use GET") }
+  check_accepts(message, :links)
+  for query in message.values(:uri_query) {
+    if query.strip_prefix("after=") is some(name) { return :list(parse_name(name.utf8_lossy())) }
+  }
+
+  :list(none)
+}
+
+fn parse_for_gauge(message: Message, name: Str) -> Request fails Response {
+  gauge = parse_name(name)
   if message.code == Code.put.number { return :report(gauge, parse_reading(message)) }
   if message.code != Code.get.number { fail refusal(:method_not_allowed, "use GET or PUT") }
   check_accepts(message, :json)

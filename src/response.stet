@@ -3,13 +3,16 @@ must not panic
 
 import json
 import ./coap { Code, Format, Kind, Message, MessageId, Option, Token }
-import ./reading { Reading }
+import ./reading { GaugeName, Reading }
 import ./transmission { Notice, Sequence }
 
 // How long a client may take a reading for the current one.
 const max_age_seconds = 60
 
 const retry_after_seconds = 5
+
+// With the longest names, this many links and one to the next page fit in 1,024 bytes.
+pub const links_per_page = 10
 
 pub data Response { code: Code, options: List<Option> = [], payload: List<u8> = [] }
 
@@ -23,6 +26,18 @@ pub fn try_later(reason: Str) -> Response {
     ..refusal(:service_unavailable, reason),
     options: [Option.of_number(:max_age, retry_after_seconds)],
   }
+}
+
+// Lists the first page of these gauges in the CoRE link format (RFC 6690).
+pub fn of_gauges(names: [GaugeName]) -> Response {
+  page = names.first_items(links_per_page)
+  var links = page.map(name => "</gauges/{name}>;ct={Format.json.number};obs")
+  if names.size > page.size and page.last() is some(last) {
+    links.push("</.well-known/core?after={last}>;rel=\"next\"")
+  }
+
+  options: List<Option> = [Option.of_number(:content_format, Format.links.number)]
+  Response { code: :content, options, payload: links.join(",").into_bytes() }
 }
 
 pub fn of_reading(reading: Reading) -> Response {

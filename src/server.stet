@@ -113,6 +113,8 @@ fn Server.respond(self, peer: net.Peer, message: Message) -> Response {
   Message { id, token, .. } = message
   asked = request.parse(message) catch refused { return refused }
   match asked {
+    :list(after) =>
+      response.of_gauges(database.state().gauge_names(after, response.links_per_page + 1))
     :read(gauge) => read_gauge(gauge)
     :subscribe(gauge) => {
       registration = Registration { peer, token, gauge }

@@ -80,3 +80,25 @@ test "a report is JSON of at most 1,024 bytes" {
       == "2.04"
   })
 }
+
+test "the gauges are listed a page at a time, and a page fits in 1,024 bytes" {
+  with_client(client => {
+    core = get(".well-known/core")
+    reply = client.ask(core)
+    expect reply.payload == "</gauges/weir>;ct=50;obs" and number_option(reply, 12) == 40
+
+    names = List.filled_by(10, i => "{i}".repeat(64))
+    for name in names {
+      expect client.report(name, reading_at(10, "1.000")) == "2.01"
+    }
+
+    links = names.map(name => "</gauges/{name}>;ct=50;obs").join(",")
+    page = client.ask(core).payload
+    expect page == "{links},</.well-known/core?after={names[9]}>;rel=\"next\"" and page.size <= 1024
+
+    rest = client.ask(with_option(core, 15, "after={names[9]}".into_bytes()))
+    expect rest.payload == "</gauges/weir>;ct=50;obs"
+    expect status(client.ask(with_option(core, 17, [50]))) == "4.06"
+    expect status(client.ask(put(".well-known/core", ""))) == "4.05"
+  })
+}

@@ -28,6 +28,11 @@ pub State is saved_state.Stored {
   }
 }
 
+pub fn State.gauge_names(self, after: GaugeName?, limit: Size) -> List<GaugeName> {
+  rows = if after is some(name) { @readings.all().after(name) } else { @readings.all() }
+  rows.limit(limit).keys()
+}
+
 pub data TooManyGauges {}
 
 pub fn State.record(edit self, gauge: GaugeName, report: Reading, now: Moment) -> Verdict {
