@@ -67,11 +67,49 @@ pub fn Subscriber.unsubscribe(edit self, token: Token) -> Subscription? {
 
 // Saves may finish in any order, so this can be given a reading that's already out of date.
 pub fn Subscriber.offer(edit self, token: Token, reading: Reading) {
+  // A new reading doesn't touch the notification in flight, its retry count or its deadline.
+  claim identical(self, Subscriber { ..old self, subscriptions: @subscriptions })
+
+  // The later of the two readings is kept, and nothing counts as delivered that didn't before.
+  claim if (old @subscriptions).get(token) is some(before) {
+    @subscriptions.get(token) == Subscription {
+      ..before,
+      newest: if reading.measured_at > before.newest.measured_at { reading } else { before.newest },
+    }
+  }
+
+  claim every other: Token {
+    other == token or @subscriptions.get(other) == (old @subscriptions).get(other)
+  }
+
   edit subscription = @subscriptions.get(token) else return
   if reading.supersedes(subscription.newest) { subscription.newest = reading }
 }
 
 pub fn Subscriber.acknowledge(edit self, id: MessageId, now: Moment) {
+  // A late acknowledgment of a replaced message changes nothing, and nor does any other but that of
+  // the message in flight.
+  claim if old @in_flight is some(sent) and sent.replaced_ids.any(older => older == id) {
+    identical(self, old self)
+  }
+
+  claim if old @in_flight is not some(sent) or sent.notice.id != id { identical(self, old self) }
+
+  // That one delivers the reading that it carried, so a newer one is still owed.
+  claim if old @in_flight is some(sent) and sent.notice.id == id {
+    @in_flight is none
+      and @subscriptions.get(sent.notice.token) == Subscription {
+        ..(old @subscriptions)[sent.notice.token],
+        delivered: sent.notice.reading,
+        confirmed: now,
+      }
+  }
+
+  claim every other: Token {
+    other == (old @in_flight)?.notice.token
+      or @subscriptions.get(other) == (old @subscriptions).get(other)
+  }
+
   notice = copy (@in_flight?.notice else return)
   if id != notice.id { return }
 
@@ -99,8 +137,22 @@ pub fn Subscriber.due(self) -> Moment {
 }
 
 fn Subscriber.next_token(self) -> Token? {
+  claim (result is none) == @subscriptions.is_empty()
+  claim if result is some(first) {
+    @subscriptions.has(first)
+      and every _, other in @subscriptions { @subscriptions[first].due() <= other.due() }
+  }
+
   var next: (Token, Moment)? = none
   for token, subscription in @subscriptions {
+    invariant if next is some((first, due)) {
+      @subscriptions.has(first) and @subscriptions[first].due() == due
+    }
+
+    invariant every seen, other in @subscriptions {
+      _rest.has(seen) or (next is some((_, due)) and due <= other.due())
+    }
+
     if next is not some((_, due)) or subscription.due() < due { next = (token, subscription.due()) }
   }
 
@@ -109,6 +161,51 @@ fn Subscriber.next_token(self) -> Token? {
 
 // `first_wait` is used if this starts a notification.
 pub fn Subscriber.step(edit self, first_wait: FirstWait, now: Moment) -> Step {
+  // Whatever is sent is the newest reading, and sending it doesn't count as delivery.
+  claim if result is :send(notice) {
+    identical(@subscriptions, old @subscriptions)
+      and @subscriptions.get(notice.token)?.newest == notice.reading
+      and @in_flight?.notice == notice
+  }
+
+  // The first attempt is followed by four more, each with twice the wait, and then the subscription
+  // ends. None of this depends on a reading.
+  claim if old @in_flight is none and @in_flight is some(sent) {
+    sent.retries == 0 and sent.first_wait == first_wait and sent.deadline == now + first_wait
+  }
+
+  claim if old @in_flight is some(before) {
+    if now < before.deadline {
+      result is :not_yet and identical(self, old self)
+    } else if before.retries < 4 {
+      result is :send(_)
+        and @in_flight is some(after)
+        and after.notice.token == before.notice.token
+        and after.retries == before.retries + 1
+        and after.wait == before.wait * 2
+        and after.deadline == now + after.wait
+    } else {
+      result is :gave_up(_) and not @subscriptions.has(before.notice.token)
+    }
+  }
+
+  // A retry with another reading is a new message, and one with the same reading is a copy.
+  claim if old @in_flight is some(before) and result is :send(notice) {
+    if notice.reading == before.notice.reading {
+      notice == before.notice
+    } else {
+      notice.id != before.notice.id and not before.replaced_ids.has(notice.id)
+    }
+  }
+
+  // Nobody is dropped without those attempts, and nobody who's owed a reading is left waiting.
+  claim if old @in_flight is none { identical(@subscriptions, old @subscriptions) }
+  claim if old @in_flight is none and now >= old @last_attempt + 10ms {
+    every _, owed in old @subscriptions {
+      if owed.newest != owed.delivered and owed.confirmed <= now { result is :send(_) }
+    }
+  }
+
   if now < @due() { return :not_yet }
 
   if edit @in_flight is some(sent) {
