@@ -79,3 +79,67 @@ test "a subscriber is forgotten only once its messages can no longer be answered
   expect subscriber.step(2s, at(247)) is :not_yet
   expect subscriber.step(2s, at(248)) is :forget
 }
+
+// ## A bad link
+
+// Any message that was ever sent can arrive or be acknowledged, late and more than once.
+type Event = rise(is_weir: Bool) | pass(tenths: u8) | arrive(age: u8) | answer(age: u8)
+
+type Link {
+  subscriber: Subscriber,
+  now: Moment,
+  river: Map<Token, Reading> = Map(),
+  sent: List<Notice> = [],
+  arrived: List<Notice> = [],
+}
+
+fn Link.pass(edit self, duration: Duration) {
+  end = @now + duration
+  while @subscriber.due() <= end and not @subscriber.subscriptions.is_empty() {
+    @now = max(@now, @subscriber.due())
+    :send(notice) = @subscriber.step(2s, @now) else continue
+    expect notice.reading == @river[notice.token]
+    expect @sent.all(earlier => earlier.id != notice.id or earlier == notice)
+    @sent.push(notice)
+  }
+
+  @now = end
+}
+
+fn pick(notices: [Notice], age: u8) -> Notice? { notices.get(notices.size - 1 - age % 4) }
+
+fn Link.happen(edit self, event: Event) {
+  match event {
+    :rise(is_weir) => {
+      token = if is_weir { weir } else { ford }
+      @river[token].measured_at += 1s
+      @subscriber.offer(token, @river[token])
+    }
+    :pass(tenths) => @pass(100ms * tenths)
+    :arrive(age) => if pick(@sent, age) is some(notice) { @arrived.push(notice) }
+    :answer(age) => if pick(@arrived, age) is some(notice) {
+      @subscriber.acknowledge(notice.id, @now)
+    }
+  }
+}
+
+test "once a bad link recovers, a warden who's still subscribed has the newest readings" (
+  events: List<Event>,
+  last_id: NoticeId,
+) {
+  var link = Link { subscriber: Subscriber(last_id), now: at(0) }
+  for token in [weir, ford] {
+    link.river[token] = reading_at(0)
+    _ = link.subscriber.subscribe(token, "gauge", reading_at(0), at(0))
+  }
+
+  for event in events { link.happen(event) }
+  for _ in 0..4 {
+    for event in [Event.arrive(0), :answer(0), :pass(1)] { link.happen(event) }
+  }
+
+  for token, _ in link.subscriber.subscriptions {
+    last = link.arrived.filter(notice => notice.token == token).max_by(notice => notice.sequence)
+    expect (last?.reading else reading_at(0)) == link.river[token]
+  }
+}
