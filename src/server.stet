@@ -2,22 +2,18 @@
 import net
 import semaphore { Semaphore }
 import tasks
-import server/rules
 import ./coap { Message }
-import ./duplicates { Answered, Exchange, Responses, respond_once }
+import ./duplicates { Answered, Responses }
+import ./handlers { Saves }
 import ./quotas { Quotas }
-import ./reading { GaugeName, Reading }
-import ./registry { Registration, Registry, Subscribers, timer_set }
-import ./request
-import ./response { Response, refusal }
-import ./state { TooManyGauges, database }
-import ./transmission { FirstWait, NoticeId, max_first_wait, min_first_wait }
+import ./registry { Registry, Subscribers, timer_set }
+import ./response
+import ./transmission { FirstWait, max_first_wait, min_first_wait }
 
 const max_datagram_size = 65_535
 
-// Only some of the workers may wait for the disk. If a slow one held them all, acknowledgments
-// would go unread, and subscribers would be dropped as silent.
-shared port Saves = Semaphore
+// These are for datagrams that don't wait for the disk. If a slow one held every worker,
+// acknowledgments would go unread, and subscribers would be dropped as silent.
 const spare_workers = 1000
 
 data Datagram { sender: net.Peer, bytes: List<u8> }
@@ -98,100 +94,12 @@ fn Server.handle(self, datagram: Datagram) -> Message? {
   match message.kind {
     :confirmable if not message.is_request() => return Message.reset(message.id)
     :non_confirmable if not message.is_request() or message.has_unknown_critical_option() => {}
-    :confirmable | :non_confirmable => return @respond(peer, message).in_reply_to(message)
+    :confirmable | :non_confirmable =>
+      return handlers.respond(peer, message, @now()).in_reply_to(message)
     :acknowledgment | :reset if message.code != coap.Code.empty.number => {}
     :acknowledgment => Subscribers.acknowledge(peer, message.id, @now())
     :reset => Subscribers.reject(peer, message.id)
   }
 
   none
-}
-
-// ## Requests
-
-fn Server.respond(self, peer: net.Peer, message: Message) -> Response {
-  Message { id, token, .. } = message
-  asked = request.parse(message) catch refused { return refused }
-  match asked {
-    :list(after) =>
-      response.of_gauges(database.state().gauge_names(after, response.links_per_page + 1))
-    :read(gauge) => read_gauge(gauge)
-    :subscribe(gauge) => {
-      registration = Registration { peer, token, gauge }
-      respond_once(
-        Exchange { id, registration, is_subscribing: true },
-        () => @subscribe(registration),
-      )
-    }
-    :unsubscribe(gauge) => {
-      registration = Registration { peer, token, gauge }
-      respond_once(
-        Exchange { id, registration, is_subscribing: false },
-        () => unsubscribe(registration),
-      )
-    }
-    :report(gauge, reading) => {
-      outcome = semaphore.with_permit(
-        Saves,
-        timeout: 0s,
-        () => save_report(gauge, reading),
-      ) catch _ {
-        return response.try_later("too many reports are waiting to be saved")
-      }
-
-      // Even a save that failed may have gone through.
-      if latest_reading(gauge) is some(latest) { Subscribers.publish(gauge, latest) }
-      outcome
-    }
-  }
-}
-
-const unknown_gauge = refusal(:not_found, "that gauge has never reported")
-
-fn latest_reading(gauge: GaugeName) -> Reading? { database.state().readings.get(gauge) }
-
-fn read_gauge(gauge: GaugeName) -> Response {
-  response.of_reading(latest_reading(gauge) else return unknown_gauge)
-}
-
-// This mustn't wait, or it could miss a reading that's saved between the read and the subscription.
-fn Server.subscribe(self, registration: Registration) -> Response {
-  current = latest_reading(registration.gauge) else return unknown_gauge
-  random_id = NoticeId(u16(Random.below(transmission.id_count)))
-
-  // A response without the Observe option tells the client that it isn't subscribed.
-  sequence = Subscribers.subscribe(registration, current, random_id, @now())
-    else return response.of_reading(current)
-  response.of_observed(current, sequence)
-}
-
-fn unsubscribe(registration: Registration) -> Response {
-  Subscribers.unsubscribe(registration)
-  read_gauge(registration.gauge)
-}
-
-fn save_report(gauge: GaugeName, report: Reading) -> Response {
-  verdict = database.change(
-    rules.no_caller(),
-    (state, tx) => state.record(gauge, report, tx.now),
-  ) catch e {
-    if e is TooManyGauges(_) {
-      return refusal(:service_unavailable, "there's no room for another gauge")
-    }
-
-    Log.line("couldn't save a report from {gauge}: {e}")
-    return response.try_later("the reading may not be saved, so send it again")
-  }
-
-  match verdict {
-    :first => Response { code: :created }
-    :newer | :repeated => Response { code: :changed }
-    :outdated => refusal(:conflict, "another reading was measured at that time or later")
-    :from_the_future => {
-      Log.line(
-        "refused a report from {gauge} dated {report.measured_at}: one of our clocks is wrong"
-      )
-      refusal(:bad_request, "measured_at is in the future")
-    }
-  }
 }

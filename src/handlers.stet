@@ -1,0 +1,102 @@
+// Carries out requests, on the saved readings and the subscribers.
+import net
+import semaphore { Semaphore }
+import server/rules
+import ./coap { Message }
+import ./duplicates { Exchange, respond_once }
+import ./reading { GaugeName, Reading }
+import ./registry { Registration, Subscribers }
+import ./request
+import ./response { Response, refusal }
+import ./state { TooManyGauges, database }
+import ./transmission { NoticeId }
+
+// Limits how many reports may wait for the disk.
+pub shared port Saves = Semaphore
+
+pub fn respond(peer: net.Peer, message: Message, now: Moment) -> Response {
+  Message { id, token, .. } = message
+  asked = request.parse(message) catch refused { return refused }
+  match asked {
+    :list(after) => list_gauges(after)
+    :read(gauge) => read_gauge(gauge)
+    :subscribe(gauge) => {
+      registration = Registration { peer, token, gauge }
+      exchange = Exchange { id, registration, is_subscribing: true }
+      respond_once(exchange, () => subscribe(registration, now))
+    }
+    :unsubscribe(gauge) => {
+      registration = Registration { peer, token, gauge }
+      exchange = Exchange { id, registration, is_subscribing: false }
+      respond_once(exchange, () => unsubscribe(registration))
+    }
+    :report(gauge, reading) => take_report(gauge, reading)
+  }
+}
+
+// ## Wardens
+
+const unknown_gauge = refusal(:not_found, "that gauge has never reported")
+
+fn latest_reading(gauge: GaugeName) -> Reading? { database.state().readings.get(gauge) }
+
+// The extra name shows whether there's another page.
+fn list_gauges(after: GaugeName?) -> Response {
+  response.of_gauges(database.state().gauge_names(after, limit: response.links_per_page + 1))
+}
+
+fn read_gauge(gauge: GaugeName) -> Response {
+  response.of_reading(latest_reading(gauge) else return unknown_gauge)
+}
+
+// This mustn't wait, or it could miss a reading that's saved between the read and the subscription.
+fn subscribe(registration: Registration, now: Moment) -> Response {
+  current = latest_reading(registration.gauge) else return unknown_gauge
+  random_id = NoticeId(u16(Random.below(transmission.id_count)))
+
+  // A response without the Observe option tells the client that it isn't subscribed.
+  sequence = Subscribers.subscribe(registration, current, random_id, now)
+    else return response.of_reading(current)
+  response.of_observed(current, sequence)
+}
+
+fn unsubscribe(registration: Registration) -> Response {
+  Subscribers.unsubscribe(registration)
+  read_gauge(registration.gauge)
+}
+
+// ## Gauges
+
+fn take_report(gauge: GaugeName, report: Reading) -> Response {
+  outcome = semaphore.with_permit(Saves, timeout: 0s, () => save(gauge, report)) catch _ {
+    return response.try_later("too many reports are waiting to be saved")
+  }
+
+  // Even a save that failed may have gone through.
+  if latest_reading(gauge) is some(latest) { Subscribers.publish(gauge, latest) }
+  outcome
+}
+
+fn save(gauge: GaugeName, report: Reading) -> Response {
+  verdict = database.change(
+    rules.no_caller(),
+    (state, tx) => state.record(gauge, report, tx.now),
+  ) catch e {
+    if e is TooManyGauges(_) {
+      return refusal(:service_unavailable, "there's no room for another gauge")
+    }
+
+    Log.line("couldn't save a report from {gauge}: {e}")
+    return response.try_later("the reading may not be saved, so send it again")
+  }
+
+  match verdict {
+    :first => Response { code: :created }
+    :newer | :repeated => Response { code: :changed }
+    :outdated => refusal(:conflict, "another reading was measured at that time or later")
+    :from_the_future => {
+      Log.line("refused a report from {gauge} that's dated in the future: {report.measured_at}")
+      refusal(:bad_request, "measured_at is in the future")
+    }
+  }
+}
