@@ -1,0 +1,70 @@
+#!/usr/bin/env python3
+"""Tries the built server on real sockets, a real disk and the real clock."""
+import random
+import time
+
+from wire import ACK, CON, Client, encode, running_server, stage
+
+
+def retry_carries_the_newest_reading(gauge):
+    warden = Client()
+    assert gauge.report("weir", 1) == "2.01" and warden.subscribe("weir")
+    began = time.monotonic()
+    assert gauge.report("weir", 2) == "2.04"
+    older = warden.receive()
+    assert gauge.report("weir", 3) == "2.04"
+    newer = warden.receive()
+    assert time.monotonic() - began >= 2
+    assert (stage(older), stage(newer)) == (2, 3) and newer.kind == CON and newer.id != older.id
+
+    warden.acknowledge(older)
+    assert warden.receive() == newer and time.monotonic() - began >= 6
+    warden.acknowledge(newer)
+
+
+def many_wardens_are_notified(gauge):
+    wardens = [Client() for _ in range(500)]
+    assert gauge.report("ford", 1) == "2.01"
+    assert all(warden.subscribe("ford") for warden in wardens)
+    assert gauge.report("ford", 2) == "2.04"
+    for warden in wardens:
+        notification = warden.receive()
+        assert stage(notification) == 2
+        warden.acknowledge(notification)
+
+
+def hostile_datagrams_do_no_harm():
+    stranger, reader = Client(), Client()
+    largest = 65_507
+    many_segments = encode(CON, 1, 1, options=[(11, b"")]).ljust(largest, b"\0")
+    long_report = encode(CON, 3, 2, b"", [(11, b"gauges"), (11, b"a")], b"[").ljust(largest, b"[")
+    for datagram, code in [(many_segments, "4.04"), (long_report, "4.13")]:
+        stranger.socket.send(datagram)
+        reply = stranger.receive()
+        assert (reply.kind, reply.code) == (ACK, code)
+
+    stranger.send_request(3, "a", payload=b'{"x":'.ljust(1024, b"["))
+    assert stranger.receive().code == "4.00"
+
+    rng = random.Random(1)
+    valid = encode(CON, 1, 3, b"t", [(6, b""), (11, b"gauges"), (11, b"weir"), (17, b"\x32")])
+    for _ in range(200):
+        for _ in range(50):
+            damaged = bytearray(valid)
+            for _ in range(rng.randint(1, 3)):
+                damaged[rng.randrange(len(damaged))] = rng.randrange(256)
+            stranger.socket.send(damaged[: rng.randint(0, 2 * len(damaged))])
+        assert stage(reader.read("weir")) == 3
+
+
+with running_server():
+    retry_carries_the_newest_reading(Client())
+    many_wardens_are_notified(Client())
+    hostile_datagrams_do_no_harm()
+
+# That server was killed.
+with running_server() as server:
+    gauge = Client()
+    assert gauge.report("weir", 2) == "4.09" and stage(gauge.read("weir")) == 3
+    server.terminate()
+    assert server.wait(20) == 0

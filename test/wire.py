@@ -1,0 +1,94 @@
+"""A CoAP client for the scripts, which shares no code with the server."""
+import collections
+import contextlib
+import json
+import os
+import socket
+import subprocess
+
+CON, NON, ACK, RST = range(4)
+ADDRESS = ("127.0.0.1", int(os.environ["PORT"]))
+
+Message = collections.namedtuple("Message", "kind code id token options payload")
+
+
+@contextlib.contextmanager
+def running_server():
+    command = [os.environ["PROGRAM"], "--listen", "%s:%d" % ADDRESS, "--data", "data"]
+    server = subprocess.Popen(command, stdout=subprocess.PIPE)
+    try:
+        assert server.stdout.readline().startswith(b"listening")
+        yield server
+    finally:
+        server.kill()
+        server.wait()
+
+
+def encode(kind, code, message_id, token=b"", options=(), payload=b""):
+    out = bytes([0x40 | kind << 4 | len(token), code]) + message_id.to_bytes(2, "big") + token
+    last = 0
+    for number, value in options:
+        out += bytes([(number - last) << 4 | min(len(value), 13)])
+        out += (bytes([len(value) - 13]) if len(value) >= 13 else b"") + value
+        last = number
+    return out + (b"\xff" + payload if payload else b"")
+
+
+def decode(data):
+    token_end = 4 + (data[0] & 15)
+    at, number, options = token_end, 0, {}
+    while at < len(data) and data[at] != 0xFF:
+        step, size = data[at] >> 4, data[at] & 15
+        if step == 13:
+            at += 1
+            step += data[at]
+        number += step
+        options[number] = int.from_bytes(data[at + 1 : at + 1 + size], "big")
+        at += 1 + size
+    code = "%d.%02d" % (data[1] >> 5, data[1] & 31)
+    message_id = int.from_bytes(data[2:4], "big")
+    return Message(data[0] >> 4 & 3, code, message_id, data[4:token_end], options, data[at + 1 :])
+
+
+def stage(message):
+    return json.loads(message.payload)["stage_m"]
+
+
+class Client:
+    def __init__(self, host="127.0.0.1"):
+        self.socket = socket.socket(socket.AF_INET, socket.SOCK_DGRAM)
+        self.socket.bind((host, 0))
+        self.socket.connect(ADDRESS)
+        self.last_id = 0
+
+    def receive(self, seconds=20):
+        self.socket.settimeout(seconds)
+        try:
+            return decode(self.socket.recv(2048))
+        except socket.timeout:
+            return None
+
+    def send_request(self, code, gauge, token=b"", options=(), payload=b""):
+        self.last_id = (self.last_id + 1) % 65536
+        path = [(11, b"gauges"), (11, gauge.encode())]
+        self.socket.send(encode(CON, code, self.last_id, token, [*options, *path], payload))
+
+    def send_report(self, gauge, meters):
+        """Higher readings are dated later."""
+        reading = {"stage_m": meters, "measured_at": "2020-01-01T00:%02d:00Z" % meters}
+        self.send_request(3, gauge, payload=json.dumps(reading).encode())
+
+    def report(self, gauge, meters):
+        self.send_report(gauge, meters)
+        return self.receive().code
+
+    def read(self, gauge):
+        self.send_request(1, gauge)
+        return self.receive()
+
+    def subscribe(self, gauge, token=b"t"):
+        self.send_request(1, gauge, token, [(6, b"")])
+        return 6 in self.receive().options
+
+    def acknowledge(self, message):
+        self.socket.send(encode(ACK, 0, message.id))
