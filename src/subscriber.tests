@@ -80,6 +80,20 @@ test "a subscriber is forgotten only once its messages can no longer be answered
   expect subscriber.step(2s, at(248)) is :forget
 }
 
+test "however fast the river changes, a message ID rests for 247 seconds before it's used again" {
+  var (subscriber, notice) = notified()
+  var now = at(1), last_used = Map<NoticeId, Moment>()
+  for change in 2..40_000 {
+    if last_used.put(notice.id, now) is some(earlier) { expect now - earlier > 247s }
+    subscriber.acknowledge(notice.id, now)
+    subscriber.offer(weir, reading_at(change))
+    now = max(now, subscriber.due())
+    notice = subscriber.sends(now)
+  }
+
+  expect last_used.size == 0x8000
+}
+
 // ## A bad link
 
 // Any message that was ever sent can arrive or be acknowledged, late and more than once.
