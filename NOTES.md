@@ -18,3 +18,20 @@
    resets the retry count or the wait.
 5. A late acknowledgment of an older message never counts as delivery of a newer one.
 6. A warden who stays subscribed ends up with the newest reading.
+
+## Other rules
+- A later reading is news even if the height is the same, since it shows that the gauge is alive.
+- A gauge exists from its first report, and is never removed.
+- Wardens are told only of readings that are saved, so a full disk stops new ones from reaching them.
+- A subscriber is an address and a port. It has one notification in flight at a time, its gauges take
+  turns, and notifications to it start at least 10 ms apart. A slow one skips to the newest reading.
+- When a notification's retries run out, the subscriber loses its other subscriptions too, apart from
+  those that it registered or renewed during those retries.
+- A late acknowledgment doesn't extend the retries either. A late reset, of any attempt at the
+  notification in flight, ends the subscription.
+- Subscribing again with the same token renews the subscription, or moves it to another gauge. A
+  renewal isn't silence, so a reading that's still unacknowledged is sent with a new round of retries.
+- A subscription with no acknowledgment or renewal for an hour is sent its reading again, so that
+  wardens who have gone are dropped even if the river is steady.
+- A subscriber counts toward the quota until 247 seconds after its last notification.
+- While 1,000 reports are waiting for the disk, more get 5.03.
