@@ -2,13 +2,14 @@
 import net
 import semaphore { Semaphore }
 import server/rules
+import server/saved_state
 import ./coap { Message }
 import ./duplicates { Exchange, respond_once }
-import ./reading { GaugeName, Reading }
+import ./reading { GaugeName, Reading, Verdict }
 import ./registry { Registration, Subscribers }
 import ./request
 import ./response { Response, refusal }
-import ./state { TooManyGauges, database }
+import ./state { State, TooManyGauges, database }
 import ./transmission { NoticeId }
 
 // Limits how many reports may wait for the disk.
@@ -78,6 +79,14 @@ fn take_report(gauge: GaugeName, report: Reading) -> Response {
 }
 
 fn save(gauge: GaugeName, report: Reading) -> Response {
+  // The report is recorded as it came, and is confirmed exactly when the store says it's saved.
+  claim before State.record(_, name, recorded, _) { name == gauge and recorded == report }
+  claim saved_state.Database.change called
+  claim (result.code is :created | :changed)
+    == any saved_state.Database<State>.change<Verdict>(_, _) returned verdict {
+      verdict is :first | :newer | :repeated
+    }
+
   verdict = database.change(
     rules.no_caller(),
     (state, tx) => state.record(gauge, report, tx.now),

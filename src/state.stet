@@ -24,7 +24,17 @@ pub State is saved_state.Stored {
         (some(was), some(now)) => now == was or now.measured_at > was.measured_at
       },
     )
-    tx.guard_rule("a reading gives way only to one that was measured later", only_moves_forward)
+    kept_moving_forward =
+      tx.keeps_rule("a reading gives way only to one that was measured later", only_moves_forward)
+    proved require kept_moving_forward
+
+    is_timely = after.readings.all_new_values(
+      before.readings,
+      saved => saved.measured_at,
+      measured_at => measured_at <= tx.now + 5m,
+    )
+    kept_timely = tx.keeps_rule("no reading is dated over 5 minutes ahead", is_timely)
+    proved require kept_timely
   }
 }
 
@@ -36,6 +46,22 @@ pub fn State.gauge_names(self, after: GaugeName?, limit: Size) -> List<GaugeName
 pub data TooManyGauges {}
 
 pub fn State.record(edit self, gauge: GaugeName, report: Reading, now: Moment) -> Verdict {
+  spec stored = (old @readings).row(gauge)
+  spec is_latest = stored is not some(other) or report.measured_at > other.measured_at
+  spec is_worth_keeping = is_latest and report.measured_at <= now + 5m
+
+  // A report that's worth keeping is stored, unless it's from a new gauge and there's no room.
+  claim fails == (is_worth_keeping and stored is none and (old @readings).size() >= 100_000)
+  claim @readings.row(gauge) == if succeeds and is_worth_keeping { report } else { stored }
+  claim every other: GaugeName {
+    other == gauge or @readings.row(other) == (old @readings).row(other)
+  }
+
+  // The verdict, which decides what the gauge is told, says truly whether its reading is stored.
+  claim if succeeds {
+    (result is :first | :newer | :repeated) == (@readings.row(gauge) == report)
+  }
+
   verdict = reading.judge(report, @readings.get(gauge), now)
   if verdict is :first and @readings.size() >= max_gauges { fail TooManyGauges {} }
   if verdict.is_kept { @readings.put(gauge, report) }

@@ -19,3 +19,10 @@ test "the store itself refuses to remove a reading, or to replace it with one th
     expect not is_allowed(before, after)
   }
 }
+
+test "the store itself refuses a reading that's dated over 5 minutes ahead" {
+  for before in [State {}, state_with(1, 20)] {
+    expect is_allowed(before, state_with(2, 100 + 300))
+    expect not is_allowed(before, state_with(2, 100 + 301))
+  }
+}
