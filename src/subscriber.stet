@@ -21,6 +21,11 @@ pub data Subscription {
   confirmed: Moment,   // when it was last registered or acknowledged
 }
 
+// When a subscription is next to be sent, if the subscriber has nothing else to hear.
+pub spec fn Subscription.wanted_at(self) -> Moment {
+  if @newest == @delivered { @confirmed + 1h } else { @confirmed }
+}
+
 // Of the subscriptions that have news, the one confirmed longest ago is first, so they take turns.
 fn Subscription.due(self) -> Moment {
   if @newest != @delivered { @confirmed } else { @confirmed + check_interval }
@@ -28,15 +33,26 @@ fn Subscription.due(self) -> Moment {
 
 pub type Subscriber {
   pub readonly subscriptions: Map<Token, Subscription> = Map(),
-  in_flight: Transmission? = none,
+  pub readonly in_flight: Transmission? = none,
   numbering: Numbering,
-  last_attempt: Moment = Moment.epoch(),
+  pub readonly last_attempt: Moment = Moment.epoch(),
 }
   claim if @in_flight is some(sent) {
     @subscriptions.has(sent.notice.token) and sent.notice.id == @numbering.last_id
   }
 
+pub spec fn Subscriber.is_sending(self, token: Token) -> Bool { @in_flight?.notice.token == token }
+
+// Whether the other subscriptions are as they were, along with any notification that's about them.
+pub spec fn Subscriber.differs_only_at(self, before: Subscriber, token: Token) -> Bool {
+  (every other: Token {
+    other == token or @subscriptions.get(other) == before.subscriptions.get(other)
+  }) and (before.is_sending(token) or identical(@in_flight, before.in_flight))
+}
+
 pub fn Subscriber.new(last_id: NoticeId) -> Subscriber {
+  claim result.subscriptions.is_empty()
+
   Subscriber { numbering: Numbering(last_id) }
 }
 
@@ -50,6 +66,21 @@ pub fn Subscriber.subscribe(
   current: Reading,
   now: Moment,
 ) -> Sequence {
+  claim @subscriptions.get(token) is some(after)
+    and after.gauge == gauge
+    and after.newest == current
+    and after.confirmed == now
+
+  // A renewal delivers nothing, even if it cuts a notification short. Only a new subscription, or
+  // one that has moved to another gauge, starts from the reading in the response.
+  claim @subscriptions.get(token)?.delivered == match (old @subscriptions).get(token) {
+    some(before) if before.gauge == gauge => before.delivered
+    else => current
+  }
+
+  // It ends this token's retries, and can't put off those of another.
+  claim not @is_sending(token) and @differs_only_at(old self, token)
+
   // The response may be lost, so a renewal doesn't count as delivery of what's still owed.
   delivered = match @unsubscribe(token) {
     some(renewed) if renewed.gauge == gauge => renewed.delivered
@@ -61,6 +92,9 @@ pub fn Subscriber.subscribe(
 }
 
 pub fn Subscriber.unsubscribe(edit self, token: Token) -> Subscription? {
+  claim result == (old @subscriptions).get(token) and not @subscriptions.has(token)
+  claim not @is_sending(token) and @differs_only_at(old self, token)
+
   if @in_flight is some(sent) and sent.notice.token == token { @in_flight = none }
   @subscriptions.swap_remove(token)
 }
@@ -122,6 +156,12 @@ pub fn Subscriber.acknowledge(edit self, id: MessageId, now: Moment) {
 // Returns the subscription that a reset with this ID ends. A late one counts, since a client that
 // has forgotten a token would reject the newer message too.
 pub fn Subscriber.token_rejected_by(self, id: MessageId) -> Token? {
+  claim result == match @in_flight {
+    some(sent) if sent.notice.id == id or sent.replaced_ids.any(older => older == id) =>
+      sent.notice.token
+    else => none
+  }
+
   if @in_flight is some(sent) and sent.has_sent(id) { sent.notice.token } else { none }
 }
 
@@ -131,6 +171,12 @@ pub type Step = not_yet | send(Notice) | gave_up(ended: Map<Token, Subscription>
 
 // When `step` will next have something to do.
 pub fn Subscriber.due(self) -> Moment {
+  // A retry is due at its deadline, and no subscription waits unless another is being sent.
+  claim if @in_flight is some(sent) { result == sent.deadline }
+  claim if @in_flight is none {
+    every _, each in @subscriptions { result <= max(each.wanted_at(), @last_attempt + 10ms) }
+  }
+
   if @in_flight is some(sent) { return sent.deadline }
   token = @next_token() else return @last_attempt + coap.exchange_lifetime
   max(@subscriptions[token].due(), @last_attempt + min_notice_gap)
@@ -205,6 +251,34 @@ pub fn Subscriber.step(edit self, first_wait: FirstWait, now: Moment) -> Step {
       if owed.newest != owed.delivered and owed.confirmed <= now { result is :send(_) }
     }
   }
+
+  // A notification starts only when it's wanted, and the one that has waited longest goes first.
+  claim if old @in_flight is none and result is :send(notice) {
+    @subscriptions.get(notice.token) is some(chosen)
+      and chosen.wanted_at() <= now
+      and every _, other in @subscriptions { chosen.wanted_at() <= other.wanted_at() }
+  }
+
+  // When the retries run out, the subscriptions that end are that one and those that the client
+  // hasn't been heard from about since its first attempt. The rest are untouched.
+  claim if result is :gave_up(ended) {
+    old @in_flight is some(failed) and @in_flight is none and every token: Token {
+      spec before = (old @subscriptions).get(token)
+      if token == failed.notice.token or (before is some(it) and it.confirmed <= failed.started) {
+        ended.get(token) == before and not @subscriptions.has(token)
+      } else {
+        @subscriptions.get(token) == before and not ended.has(token)
+      }
+    }
+  }
+
+  // That round of retries is dated from its first attempt.
+  claim if result is :send(_) { @in_flight?.started == ((old @in_flight)?.started else now) }
+
+  // It acts as soon as it's due, and forgets only a subscriber that has nothing left to hear.
+  claim (result is :not_yet) == (now < (old self).due())
+  claim if result is :not_yet | :forget { identical(self, old self) }
+  claim if result is :forget { @subscriptions.is_empty() and now >= @last_attempt + 247s }
 
   if now < @due() { return :not_yet }
 
