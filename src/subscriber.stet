@@ -14,6 +14,9 @@ const check_interval = 1h
 const min_notice_gap = 10ms
 claim min_notice_gap * transmission.id_count > coap.exchange_lifetime
 
+// Arithmetic on a Moment stops at the end of its range, so claims about a wait stop well before.
+pub const end_of_time = Moment.from_seconds(253_402_300_800)  // the year 10000
+
 pub data Subscription {
   gauge: GaugeName,
   newest: Reading,
@@ -36,9 +39,23 @@ pub type Subscriber {
   pub readonly in_flight: Transmission? = none,
   numbering: Numbering,
   pub readonly last_attempt: Moment = Moment.epoch(),
+  last_sent: ProofOnly<SpecMap<NoticeId, Moment>> = proof_only(SpecMap<NoticeId, Moment>()),
 }
   claim if @in_flight is some(sent) {
     @subscriptions.has(sent.notice.token) and sent.notice.id == @numbering.last_id
+  }
+
+  // Only `step` sends anything, so nothing else may touch the record of what was sent.
+  claim every method except [step] { @last_sent == old @last_sent }
+
+  // Attempts are spaced out and IDs count up, so the further back an ID is, the longer it has
+  // rested.
+  claim if @in_flight is some(sent) { sent.deadline >= @last_attempt + min_notice_gap }
+  claim every id: NoticeId {
+    if @last_sent.get(id) is some(sent_at) and @last_attempt < end_of_time {
+      (@last_attempt - sent_at).micros()
+        >= min_notice_gap.micros() * (Int(@numbering.last_id) - id).floor_mod(transmission.id_count)
+    }
   }
 
 pub spec fn Subscriber.is_sending(self, token: Token) -> Bool { @in_flight?.notice.token == token }
@@ -275,6 +292,17 @@ pub fn Subscriber.step(edit self, first_wait: FirstWait, now: Moment) -> Step {
   // That round of retries is dated from its first attempt.
   claim if result is :send(_) { @in_flight?.started == ((old @in_flight)?.started else now) }
 
+  // A new message never takes an ID that was sent in the last 247 seconds, so a late answer to an
+  // earlier notification can't be taken for an answer to this one.
+  claim @last_sent == match result {
+    :send(notice) => (old @last_sent).with_entry(notice.id, now)
+    else => old @last_sent
+  }
+
+  claim if result is :send(notice) and notice != (old @in_flight)?.notice and now < end_of_time {
+    (old @last_sent).get(notice.id) is not some(earlier) or now - earlier > 247s
+  }
+
   // It acts as soon as it's due, and forgets only a subscriber that has nothing left to hear.
   claim (result is :not_yet) == (now < (old self).due())
   claim if result is :not_yet | :forget { identical(self, old self) }
@@ -286,6 +314,7 @@ pub fn Subscriber.step(edit self, first_wait: FirstWait, now: Moment) -> Step {
     if not sent.can_retry() { return :gave_up(@give_up(copy sent)) }
     sent.retry(@subscriptions[sent.notice.token].newest, edit @numbering, now)
     @last_attempt = now
+    @last_sent = proof_only(@last_sent.with_entry(sent.notice.id, now))
     return :send(sent.notice)
   }
 
@@ -293,6 +322,7 @@ pub fn Subscriber.step(edit self, first_wait: FirstWait, now: Moment) -> Step {
   sent = transmission.start(token, @subscriptions[token].newest, edit @numbering, first_wait, now)
   @in_flight = sent
   @last_attempt = now
+  @last_sent = proof_only(@last_sent.with_entry(sent.notice.id, now))
   :send(sent.notice)
 }
 
