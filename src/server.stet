@@ -6,8 +6,9 @@ import ./coap { Message }
 import ./duplicates { Answered, Responses }
 import ./handlers { Saves }
 import ./quotas { Quotas }
-import ./registry { Registry, Subscribers, timer_set }
+import ./registry { Registry, Subscribers }
 import ./response
+import ./schedule { timer_set }
 import ./transmission { FirstWait, max_first_wait, min_first_wait }
 
 const max_datagram_size = 65_535
