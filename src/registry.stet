@@ -4,6 +4,7 @@ must only panic explicitly
 
 import net
 import ./coap { MessageId, Token }
+import ./followers { Followers }
 import ./quotas { Quotas }
 import ./reading { GaugeName, Reading }
 import ./schedule { Schedule }
@@ -22,8 +23,20 @@ pub shared port Subscribers = Registry {
 
 pub type Registry {
   schedule: Schedule = Schedule.new(),
-  followers: Map<GaugeName, Set<(net.Peer, Token)>> = Map(),
+  followers: Followers = Followers.new(),
   quotas: Quotas,
+}
+  // A gauge's followers are exactly the subscriptions to it.
+  claim indexes(@followers, @schedule)
+
+spec fn indexes(followers: Followers, schedule: Schedule) -> Bool {
+  every gauge: GaugeName {
+    every peer: net.Peer {
+      every token: Token {
+        followers.has(gauge, (peer, token)) == (schedule.subscription(peer, token)?.gauge == gauge)
+      }
+    }
+  }
 }
 
 pub fn Registry.new(quotas: Quotas) -> Registry { Registry { quotas } }
@@ -41,11 +54,11 @@ pub fn Registry.subscribe(
 ) -> Sequence? {
   Registration { peer, token, gauge } = registration
   if not @has_room_for(peer, token) { return none }
-  if not @schedule.entries.has(peer) { @schedule.add(peer, Subscriber(random_id)) }
 
   // A token stands for one gauge at a time.
-  if @gauge_of(peer, token) is some(previous) { @unfollow(peer, token, previous) }
-  @follow(peer, token, gauge)
+  if @gauge_of(peer, token) is some(previous) { @followers.remove(previous, (peer, token)) }
+  @followers.add(gauge, (peer, token))
+  if not @schedule.entries.has(peer) { @schedule.add(peer, Subscriber(random_id)) }
   @schedule.update(peer, subscriber => subscriber.subscribe(token, gauge, current, now))
 }
 
@@ -60,13 +73,52 @@ fn Registry.has_room_for(self, peer: net.Peer, token: Token) -> Bool {
 pub fn Registry.unsubscribe(edit self, registration: Registration) {
   Registration { peer, token, gauge } = registration
   if @gauge_of(peer, token) != gauge { return }
-  @unfollow(peer, token, gauge)
+  @followers.remove(gauge, (peer, token))
   _ = @schedule.update(peer, subscriber => subscriber.unsubscribe(token))
 }
 
+// What a subscription becomes when a gauge's reading is published.
+spec fn offered(subscription: Subscription?, gauge: GaugeName, reading: Reading) -> Subscription? {
+  before = try subscription
+  is_news = before.gauge == gauge and reading.measured_at > before.newest.measured_at
+  if is_news { Subscription { ..before, newest: reading } } else { before }
+}
+
 pub fn Registry.publish(edit self, gauge: GaugeName, reading: Reading) {
-  for (peer, token) in (@followers.get(gauge) else return).keys() {
-    if not @schedule.entries.has(peer) { panic("the index names only known subscribers") }
+  // It reaches every subscription to that gauge, and no other.
+  claim every peer: net.Peer {
+    every token: Token {
+      @schedule.subscription(peer, token)
+        == offered((old @schedule).subscription(peer, token), gauge, reading)
+    }
+  }
+
+  // It changes nobody's notification in flight, retry count or deadline.
+  claim every peer: net.Peer {
+    identical(@schedule.in_flight(peer), (old @schedule).in_flight(peer))
+  }
+
+  followers = @followers.of(gauge)
+  for done, (peer, token) in followers {
+    invariant identical(@followers, old @followers)
+    invariant every each: net.Peer {
+      identical(@schedule.in_flight(each), (old @schedule).in_flight(each))
+    }
+
+    invariant every each: net.Peer {
+      every its: Token {
+        spec before = (old @schedule).subscription(each, its)
+        @schedule.subscription(each, its)
+          == if followers[..done].has((each, its)) {
+            offered(before, gauge, reading)
+          } else {
+            before
+          }
+      }
+    }
+
+    prove @followers.has(gauge, (peer, token))
+    prove @schedule.subscription(peer, token) is not none
     @schedule.update(peer, subscriber => subscriber.offer(token, reading))
   }
 }
@@ -92,7 +144,17 @@ pub fn Registry.step(edit self, first_wait: FirstWait, now: Moment) -> (net.Peer
     :not_yet => {}
     :send(notice) => return (peer, notice)
     :gave_up(ended) => for token, subscription in ended {
-      @unfollow(peer, token, subscription.gauge)
+      invariant every gauge: GaugeName {
+        every each: net.Peer {
+          every its: Token {
+            @followers.has(gauge, (each, its))
+              == ((old @followers).has(gauge, (each, its))
+                and not (each == peer and ended.has(its) and not _rest.has(its)))
+          }
+        }
+      }
+
+      @followers.remove(subscription.gauge, (peer, token))
     }
     :forget => @schedule.remove(peer)
   }
@@ -102,14 +164,4 @@ pub fn Registry.step(edit self, first_wait: FirstWait, now: Moment) -> (net.Peer
 
 fn Registry.gauge_of(self, peer: net.Peer, token: Token) -> GaugeName? {
   (try (try @schedule.get(peer)).subscriptions.get(token)).gauge
-}
-
-fn Registry.follow(edit self, peer: net.Peer, token: Token, gauge: GaugeName) {
-  _ = @followers.get_or_insert(gauge, Set()).add((peer, token))
-}
-
-fn Registry.unfollow(edit self, peer: net.Peer, token: Token, gauge: GaugeName) {
-  edit followers = @followers.get(gauge) else panic("every subscription is indexed")
-  followers.swap_remove((peer, token))
-  if followers.is_empty() { @followers.swap_remove(gauge) }
 }

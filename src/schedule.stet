@@ -4,7 +4,9 @@ must only panic explicitly
 import net
 import sorted { SortedMap }
 import tasks
-import ./subscriber { Subscriber }
+import ./coap { Token }
+import ./subscriber { Subscriber, Subscription }
+import ./transmission { Transmission }
 
 // Woken whenever a subscriber's timer is set.
 pub const timer_set = tasks.Notify.new()
@@ -37,6 +39,14 @@ pub type Schedule {
 
   claim @subscription_count == @entries.values().sum(entry => entry.subscriber.subscriptions.size)
 
+pub spec fn Schedule.subscription(self, peer: net.Peer, token: Token) -> Subscription? {
+  (try @entries.get(peer)).subscriber.subscriptions.get(token)
+}
+
+pub spec fn Schedule.in_flight(self, peer: net.Peer) -> Transmission? {
+  (try @entries.get(peer)).subscriber.in_flight
+}
+
 pub spec fn Schedule.differs_only_at(self, before: Schedule, peer: net.Peer) -> Bool {
   every other: net.Peer {
     other == peer or identical(@entries.get(other), before.entries.get(other))
@@ -57,7 +67,9 @@ pub fn Schedule.get(self, peer: net.Peer) -> read Subscriber? {
 pub fn Schedule.first(self) -> (net.Peer, Moment)? {
   claim (result is none) == @entries.is_empty()
   claim if result is some((peer, due)) {
-    @get(peer)?.due() == due and every _, other in @entries { due <= other.subscriber.due() }
+    @entries.get(peer) is some(first)
+      and first.subscriber.due() == due
+      and every _, other in @entries { due <= other.subscriber.due() }
   }
 
   timer = try @timers.first()
@@ -90,6 +102,9 @@ pub fn Schedule.remove(edit self, peer: net.Peer) {
 // Every edit to a subscriber goes through here, which keeps its timer and the count right.
 pub fn Schedule.update<R: Owned>(edit self, peer: net.Peer, change: fn(edit Subscriber) -> R) -> R {
   require @entries.has(peer)
+  claim @entries.has(peer)
+    and @differs_only_at(old self, peer)
+    and @entries.size == old @entries.size
 
   edit entry = @entries[peer]
   @subscription_count -= entry.subscriber.subscriptions.size
