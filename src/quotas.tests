@@ -37,6 +37,12 @@ test "a subscription over a quota is turned away, but a renewal isn't" {
   })
 }
 
+test "a quota of zero admits nobody" {
+  quotas =
+    each(Quotas { subscribers: 0 }, Quotas { subscriptions: 0 }, Quotas { subscriptions_each: 0 })
+  with_gauge(quotas, gauge => { expect not gauge.is_admitted(1) })
+}
+
 test "a silent subscriber's room is given back" {
   with_gauge(Quotas { subscribers: 1, subscriptions: 2 }, gauge => {
     var ann = Client("ann"), bo = Client("bo")

@@ -8,7 +8,7 @@ import ./followers { Followers }
 import ./quotas { Quotas }
 import ./reading { GaugeName, Reading }
 import ./schedule { Schedule }
-import ./subscriber { Subscriber, Subscription }
+import ./subscriber { Step, Subscriber, Subscription }
 import ./transmission { FirstWait, Notice, NoticeId, Sequence }
 
 pub shared port Subscribers = Registry {
@@ -29,6 +29,13 @@ pub type Registry {
   // A gauge's followers are exactly the subscriptions to it.
   claim indexes(@followers, @schedule)
 
+  // No quota is ever exceeded.
+  claim @schedule.entries.size <= @quotas.subscribers
+  claim @schedule.subscription_count <= @quotas.subscriptions
+  claim every _, entry in @schedule.entries {
+    entry.subscriber.subscriptions.size <= @quotas.subscriptions_each
+  }
+
 spec fn indexes(followers: Followers, schedule: Schedule) -> Bool {
   every gauge: GaugeName {
     every peer: net.Peer {
@@ -39,9 +46,26 @@ spec fn indexes(followers: Followers, schedule: Schedule) -> Bool {
   }
 }
 
+// Whether every other subscription is as it was, along with any notification that's about it.
+spec fn Registry.differs_only_at(self, before: Registry, peer: net.Peer, token: Token) -> Bool {
+  @schedule.differs_only_at(before.schedule, peer)
+    and (every other: Token {
+      other == token
+        or @schedule.subscription(peer, other) == before.schedule.subscription(peer, other)
+    })
+    and (before.schedule.in_flight(peer)?.notice.token == token
+      or identical(@schedule.in_flight(peer), before.schedule.in_flight(peer)))
+}
+
 pub fn Registry.new(quotas: Quotas) -> Registry { Registry { quotas } }
 
 pub data Registration { peer: net.Peer, token: Token, gauge: GaugeName }
+
+spec fn Registry.is_under_quotas(self, peer: net.Peer) -> Bool {
+  @schedule.subscription_count < @quotas.subscriptions
+    and (@schedule.subscriber(peer)?.subscriptions.size else 0) < @quotas.subscriptions_each
+    and (@schedule.entries.has(peer) or @schedule.entries.size < @quotas.subscribers)
+}
 
 // Returns the sequence number for the response, or none if there's no room. A new subscriber's
 // message IDs follow `random_id`.
@@ -52,25 +76,75 @@ pub fn Registry.subscribe(
   random_id: NoticeId,
   now: Moment,
 ) -> Sequence? {
+  spec before = (old @schedule).subscription(registration.peer, registration.token)
+
+  // Only a new subscription is ever turned away, and only by a quota.
+  claim (result is not none)
+    == (before is not none or (old self).is_under_quotas(registration.peer))
+  claim if result is none { identical(self, old self) }
+
+  // A renewal delivers nothing.
+  claim if result is not none {
+    @schedule.subscription(registration.peer, registration.token) == Subscription {
+      gauge: registration.gauge,
+      newest: current,
+      delivered: if before is some(renewed) and renewed.gauge == registration.gauge {
+        renewed.delivered
+      } else {
+        current
+      },
+      confirmed: now,
+    }
+  }
+
+  claim @differs_only_at(old self, registration.peer, registration.token)
+
   Registration { peer, token, gauge } = registration
   if not @has_room_for(peer, token) { return none }
+  if not @schedule.entries.has(peer) { @schedule.add(peer, Subscriber(random_id)) }
+  prove @schedule.entries.has(peer)
+  prove every each: net.Peer {
+    every its: Token {
+      @schedule.subscription(each, its) == (old @schedule).subscription(each, its)
+    }
+  }
 
   // A token stands for one gauge at a time.
   if @gauge_of(peer, token) is some(previous) { @followers.remove(previous, (peer, token)) }
   @followers.add(gauge, (peer, token))
-  if not @schedule.entries.has(peer) { @schedule.add(peer, Subscriber(random_id)) }
-  @schedule.update(peer, subscriber => subscriber.subscribe(token, gauge, current, now))
+  sequence = @schedule.update(peer, subscriber => subscriber.subscribe(token, gauge, current, now))
+  prove @schedule.subscription(peer, token)?.gauge == gauge
+  prove every each: net.Peer {
+    every its: Token {
+      (each == peer and its == token)
+        or @schedule.subscription(each, its) == (old @schedule).subscription(each, its)
+    }
+  }
+
+  sequence
 }
 
 // A renewal always fits.
 fn Registry.has_room_for(self, peer: net.Peer, token: Token) -> Bool {
+  claim result == (@schedule.subscription(peer, token) is not none or @is_under_quotas(peer))
+
   if @gauge_of(peer, token) is not none { return true }
   if @schedule.subscription_count >= @quotas.subscriptions { return false }
-  subscriber = @schedule.get(peer) else return @schedule.entries.size < @quotas.subscribers
+  subscriber = @schedule.get(peer)
+    else return @schedule.entries.size < @quotas.subscribers and @quotas.subscriptions_each > 0
   subscriber.subscriptions.size < @quotas.subscriptions_each
 }
 
 pub fn Registry.unsubscribe(edit self, registration: Registration) {
+  // It ends that subscription, but only if it's to that gauge.
+  claim if (old @schedule).subscription(registration.peer, registration.token)?.gauge
+      == registration.gauge {
+    @schedule.subscription(registration.peer, registration.token) is none
+      and @differs_only_at(old self, registration.peer, registration.token)
+  } else {
+    identical(self, old self)
+  }
+
   Registration { peer, token, gauge } = registration
   if @gauge_of(peer, token) != gauge { return }
   @followers.remove(gauge, (peer, token))
@@ -124,21 +198,70 @@ pub fn Registry.publish(edit self, gauge: GaugeName, reading: Reading) {
 }
 
 pub fn Registry.acknowledge(edit self, peer: net.Peer, id: MessageId, now: Moment) {
+  // It counts only for the message that's in flight to its sender, and delivers what that carried.
+  claim if (old @schedule).in_flight(peer)?.notice is some(notice) and notice.id == id {
+    (old @schedule).subscription(peer, notice.token) is some(before)
+      and @schedule.subscription(peer, notice.token)
+        == Subscription { ..before, delivered: notice.reading, confirmed: now }
+      and @schedule.in_flight(peer) is none
+      and @differs_only_at(old self, peer, notice.token)
+  } else {
+    identical(@schedule.subscriber(peer), (old @schedule).subscriber(peer))
+      and @schedule.differs_only_at(old @schedule, peer)
+  }
+
   if @schedule.entries.has(peer) {
     @schedule.update(peer, subscriber => subscriber.acknowledge(id, now))
   }
 }
 
 pub fn Registry.reject(edit self, peer: net.Peer, id: MessageId) {
+  // It counts only for an attempt at the notification that's in flight to its sender.
+  claim if (old @schedule).in_flight(peer) is some(sent)
+      and (sent.notice.id == id or sent.replaced_ids.any(older => older == id)) {
+    @schedule.subscription(peer, sent.notice.token) is none
+      and @differs_only_at(old self, peer, sent.notice.token)
+  } else {
+    identical(self, old self)
+  }
+
   token = (@schedule.get(peer) else return).token_rejected_by(id) else return
   gauge = @gauge_of(peer, token) else panic("a notification in flight has a subscription")
   @unsubscribe(Registration { peer, token, gauge })
 }
 
-pub fn Registry.next_due(self) -> Moment? { (try @schedule.first()).1 }
+pub fn Registry.next_due(self) -> Moment? {
+  // No subscriber is due any sooner.
+  claim every _, entry in @schedule.entries {
+    result is some(due) and due <= entry.subscriber.due()
+  }
+
+  (try @schedule.first()).1
+}
+
+// This is `Subscriber.step` in a form that a claim can call.
+fn stepped(take subscriber: Subscriber, first_wait: FirstWait, now: Moment) -> (Subscriber, Step) {
+  outcome = subscriber.step(first_wait, now)
+  (subscriber, outcome)
+}
 
 // Attends to the subscriber that's due first, and returns what to send it, if anything.
 pub fn Registry.step(edit self, first_wait: FirstWait, now: Moment) -> (net.Peer, Notice)? {
+  // That subscriber takes its next step, and gets whatever the step sends. Nobody else is touched.
+  claim if (old @schedule).first() is some((peer, _)) {
+    (old @schedule).subscriber(peer) is some(before)
+      and stepped(before, first_wait, now) is (after, outcome)
+      and @schedule.differs_only_at(old @schedule, peer)
+      and (if outcome is :forget {
+        @schedule.subscriber(peer) is none
+      } else {
+        identical(@schedule.subscriber(peer), some(after))
+      })
+      and (if outcome is :send(notice) { result == (peer, notice) } else { result is none })
+  } else {
+    result is none and identical(self, old self)
+  }
+
   (peer, _) = try @schedule.first()
   match @schedule.update(peer, subscriber => subscriber.step(first_wait, now)) {
     :not_yet => {}
@@ -163,5 +286,7 @@ pub fn Registry.step(edit self, first_wait: FirstWait, now: Moment) -> (net.Peer
 }
 
 fn Registry.gauge_of(self, peer: net.Peer, token: Token) -> GaugeName? {
+  claim result == @schedule.subscription(peer, token)?.gauge
+
   (try (try @schedule.get(peer)).subscriptions.get(token)).gauge
 }

@@ -39,6 +39,10 @@ pub type Schedule {
 
   claim @subscription_count == @entries.values().sum(entry => entry.subscriber.subscriptions.size)
 
+pub spec fn Schedule.subscriber(self, peer: net.Peer) -> Subscriber? {
+  (try @entries.get(peer)).subscriber
+}
+
 pub spec fn Schedule.subscription(self, peer: net.Peer, token: Token) -> Subscription? {
   (try @entries.get(peer)).subscriber.subscriptions.get(token)
 }
@@ -78,7 +82,7 @@ pub fn Schedule.first(self) -> (net.Peer, Moment)? {
 
 pub fn Schedule.add(edit self, peer: net.Peer, take subscriber: Subscriber) {
   require not @entries.has(peer)
-  claim @entries.get(peer) is some(entry) and identical(entry.subscriber, old subscriber)
+  claim @entries.has(peer) and identical(@entries[peer].subscriber, old subscriber)
   claim @differs_only_at(old self, peer) and @entries.size == old @entries.size + 1
   claim @subscription_count == old @subscription_count + old subscriber.subscriptions.size
 
@@ -101,10 +105,13 @@ pub fn Schedule.remove(edit self, peer: net.Peer) {
 
 // Every edit to a subscriber goes through here, which keeps its timer and the count right.
 pub fn Schedule.update<R: Owned>(edit self, peer: net.Peer, change: fn(edit Subscriber) -> R) -> R {
-  require @entries.has(peer)
+  proved require @entries.has(peer)
   claim @entries.has(peer)
     and @differs_only_at(old self, peer)
     and @entries.size == old @entries.size
+  claim @subscription_count - old @subscription_count
+    == @entries[peer].subscriber.subscriptions.size
+      - (old @entries)[peer].subscriber.subscriptions.size
 
   edit entry = @entries[peer]
   @subscription_count -= entry.subscriber.subscriptions.size

@@ -95,6 +95,9 @@ pub fn Subscriber.subscribe(
     else => current
   }
 
+  claim @subscriptions.size
+    == old @subscriptions.size + if (old @subscriptions).has(token) { 0 } else { 1 }
+
   // It ends this token's retries, and can't put off those of another.
   claim not @is_sending(token) and @differs_only_at(old self, token)
 
