@@ -39,7 +39,13 @@ pub fn respond(peer: net.Peer, message: Message, now: Moment) -> Response {
 
 const unknown_gauge = refusal(:not_found, "that gauge has never reported")
 
-fn latest_reading(gauge: GaugeName) -> Reading? { database.state().readings.get(gauge) }
+fn latest_reading(gauge: GaugeName) -> Reading? {
+  claim any saved_state.Database<State>.state(_) returned synced {
+    result == synced.readings.row(gauge)
+  }
+
+  database.state().readings.get(gauge)
+}
 
 // The extra name shows whether there's another page.
 fn list_gauges(after: GaugeName?) -> Response {
@@ -52,6 +58,17 @@ fn read_gauge(gauge: GaugeName) -> Response {
 
 // This mustn't wait, or it could miss a reading that's saved between the read and the subscription.
 fn subscribe(registration: Registration, now: Moment) -> Response {
+  // A subscription starts from the saved reading, which is also the one in the response.
+  claim before Subscribers.subscribe(asked, first, _, at) {
+    asked == registration
+      and at == now
+      and last latest_reading(name) returned some(saved)
+      and name == asked.gauge
+      and saved == first
+  }
+
+  claim after latest_reading(_) returned some(_) { Subscribers.subscribe called }
+
   current = latest_reading(registration.gauge) else return unknown_gauge
   random_id = NoticeId(u16(Random.below(transmission.id_count)))
 
@@ -69,6 +86,17 @@ fn unsubscribe(registration: Registration) -> Response {
 // ## Gauges
 
 fn take_report(gauge: GaugeName, report: Reading) -> Response {
+  // Wardens are told only what's read back from the store, and that follows every attempt to save.
+  claim before Subscribers.publish(name, published) {
+    name == gauge
+      and last latest_reading(read) returned some(saved)
+      and read == gauge
+      and saved == published
+  }
+
+  claim after save(_, _) returned _ { latest_reading(gauge) called }
+  claim after latest_reading(_) returned some(_) { Subscribers.publish called }
+
   outcome = semaphore.with_permit(Saves, timeout: 0s, () => save(gauge, report)) catch _ {
     return response.try_later("too many reports are waiting to be saved")
   }

@@ -55,6 +55,9 @@ pub fn of_observed(reading: Reading, sequence: Sequence) -> Response {
 }
 
 pub fn notification(notice: Notice) -> Message {
+  claim result.kind == :confirmable and result.id == notice.id and result.token == notice.token
+  claim result.payload == json.encode(notice.reading).bytes
+
   of_observed(notice.reading, notice.sequence).message(:confirmable, notice.id, notice.token)
 }
 

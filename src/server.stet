@@ -46,6 +46,13 @@ fn Server.send(self, peer: net.Peer, message: Message) {
 // ## Notifications
 
 fn Server.send_notifications(self) {
+  // What's sent is the notification that the latest step gave, to the subscriber that it's for.
+  claim before Server.send(_, receiver, message) {
+    last Subscribers.step(_, _) returned some((peer, notice))
+      and receiver == peer
+      and message == response.notification(notice)
+  }
+
   // Yielding lets acknowledgments be read during a long run of notifications.
   while tasks.yield_now() {
     due = Subscribers.next_due()
@@ -84,9 +91,31 @@ fn Server.next_datagram(self) -> tasks.Next<Datagram> {
   }
 }
 
+spec fn is_answer(message: Message, kind: coap.Kind) -> Bool {
+  message.kind == kind and message.code == 0
+}
+
 // Returns the reply. A message that can't be used is rejected by a reset if it's confirmable, and
 // otherwise by silence (RFC 7252, sections 4.2 and 4.3). An empty one is how a client pings.
 fn Server.handle(self, datagram: Datagram) -> Message? {
+  // Only an empty acknowledgment or reset is taken for one, with its own sender and ID.
+  claim before Subscribers.acknowledge(sender, id, _) {
+    sender == datagram.sender and any coap.decode(_) returned answer {
+      is_answer(answer, :acknowledgment) and answer.id == id
+    }
+  }
+
+  claim before Subscribers.reject(sender, id) {
+    sender == datagram.sender
+      and any coap.decode(_) returned answer { is_answer(answer, :reset) and answer.id == id }
+  }
+
+  // None is ever ignored.
+  claim after coap.decode(_) returned answer {
+    (not is_answer(answer, :acknowledgment) or Subscribers.acknowledge called)
+      and (not is_answer(answer, :reset) or Subscribers.reject called)
+  }
+
   message = coap.decode(datagram.bytes) catch e {
     return if e is :malformed(:confirmable, id) { Message.reset(id) } else { none }
   }
