@@ -1,0 +1,277 @@
+// Wardens on a bad link, through the whole server. The test sees all that the server sends, and
+// holds it to a model that's written from SPEC.md and NOTES.md. A message that the warden never
+// answers is as good as lost, and one that it answers out of turn is as good as delayed.
+import server/scenarios { wait }
+import ./clients { Client, acknowledgment, is_fresher, number_option, observe, reading_at }
+import ./coap { Message }
+import ./main
+
+with scenarios
+
+type Gauge = weir | ford
+type Who = ann | bo
+type Token = u8 where it <= 1
+type Age = Int where 0 <= it <= 3  // 0 is the last notification that was sent to that warden.
+type Payload = List<u8>
+
+table Pause | time: Duration {
+  short     | 3s
+  medium    | 20s
+  long      | 100s
+}
+
+type Event =
+  | rise(Gauge)
+  | repeat_old_report(Gauge)
+  | pass(Pause)
+  | subscribe(Who, Token, Gauge, is_response_lost: Bool)
+  | cancel(Who, Token, Gauge)
+  | acknowledge(Who, Age)
+  | reset(Who, Age)
+
+type Events = List<Event> where it.size <= 40
+
+// The test looks for messages this often, so it may see one a little late.
+const tick = 200ms
+const margin = 800ms
+
+// ## What one warden should hear
+
+data Subscription {
+  gauge: Gauge,
+  delivered: Payload,
+  shown: Message,   // the freshest message that got through
+  is_recent: Bool,  // whether it was registered since the first of the current attempts
+}
+
+type Warden {
+  client: Client,
+  last_id: u16 = 0,
+  subscriptions: Map<u8, Subscription> = Map(),
+  notifications: List<Message> = [],
+  attempts: List<Message> = [],  // those of the notification that's unanswered
+  last_heard: MonotonicTime,
+}
+
+fn Warden.silence(self) -> Duration { Clock.monotonic() - @last_heard }
+fn Warden.shortest_wait(self) -> Duration { 1s * (1 << @attempts.size) }
+fn Warden.longest_wait(self) -> Duration { 1.5s * (1 << @attempts.size) }
+
+// The first wait is random, so near a deadline the model can't tell what an event would meet.
+fn Warden.is_near_deadline(self) -> Bool {
+  not @attempts.is_empty() and @silence() > @shortest_wait() - margin
+}
+
+fn Warden.end(edit self, token: u8) {
+  @subscriptions.swap_remove(token)
+  if @attempts.first()?.token[0] == token { @attempts.clear() }
+}
+
+fn Warden.run_out_of_retries(edit self) {
+  expect @attempts.size == 5
+  @end(@attempts[0].token[0])
+  @subscriptions.retain((_, subscription) => subscription.is_recent)
+}
+
+fn Warden.hear(edit self, message: Message, river: [Payload]) {
+  if not @attempts.is_empty() { expect @silence() >= @shortest_wait() - margin }
+  if @attempts.size == 5 { @run_out_of_retries() }
+
+  subscription = @subscriptions.get(message.token[0]) else panic("it isn't subscribed")
+  expect message.kind == :confirmable and message.payload == river[Int(subscription.gauge)]
+  expect message.payload != subscription.delivered
+
+  if @attempts.last() is some(previous) and previous.payload == message.payload {
+    expect message == previous
+  } else {
+    expect @notifications.all(earlier => earlier.id != message.id and is_fresher(message, earlier))
+    expect @attempts.all(earlier => earlier.token == message.token)
+  }
+
+  if @attempts.is_empty() {
+    for token in @subscriptions.keys() { @subscriptions[token].is_recent = false }
+  }
+
+  @attempts.push(message)
+  @notifications.push(message)
+  @last_heard = Clock.monotonic()
+}
+
+// Hears all that has been sent, and checks that nothing is overdue.
+fn Warden.listen(edit self, river: [Payload]) {
+  while @client.receive(20ms) is some(message) { @hear(message, river) }
+  if not @attempts.is_empty() and @silence() > @longest_wait() + margin { @run_out_of_retries() }
+  if @attempts.is_empty() {
+    expect @subscriptions.all((_, each) => each.delivered == river[Int(each.gauge)])
+  }
+}
+
+// ## What one warden does
+
+// Returns the response, and any notifications that overtook it.
+fn Warden.ask(edit self, request: Message) -> (Message, List<Message>) {
+  @last_id += 1
+  var outgoing = Message { ..request, id: @last_id }.encode(), overtaking = List<Message>()
+  loop {
+    message = @client.send_bytes(outgoing) else panic("the server didn't respond")
+    if message.kind is :acknowledgment { return (message, overtaking) }
+    overtaking.push(message)
+    outgoing = []
+  }
+}
+
+// A client repeats a first request until it's answered, so only a renewal's response can be lost.
+fn Warden.subscribe(edit self, token: u8, gauge: Gauge, is_response_lost: Bool, river: [Payload]) {
+  (response, overtaking) = @ask(observe(gauge.name, token, []))
+  expect response.payload == river[Int(gauge)] and number_option(response, 6) is not none
+
+  var subscription = Subscription {
+    gauge,
+    delivered: response.payload,
+    shown: response,
+    is_recent: true,
+  }
+
+  if @subscriptions.get(token) is some(before) and before.gauge == gauge {
+    subscription.delivered = before.delivered
+    if is_response_lost { subscription.shown = before.shown }
+  }
+
+  @end(token)
+  @subscriptions[token] = subscription
+  for message in overtaking { @hear(message, river) }
+}
+
+fn Warden.cancel(edit self, token: u8, gauge: Gauge, river: [Payload]) {
+  (response, overtaking) = @ask(observe(gauge.name, token, [1]))
+  expect response.payload == river[Int(gauge)] and number_option(response, 6) is none
+  if @subscriptions.get(token)?.gauge == gauge { @end(token) }
+  for message in overtaking { @hear(message, river) }
+}
+
+fn Warden.acknowledge(edit self, age: Age, river: [Payload]) {
+  message = copy (@notifications.get(@notifications.size - 1 - age) else return)
+  if edit @subscriptions.get(message.token[0]) is some(subscription) {
+    if is_fresher(message, subscription.shown) { subscription.shown = message }
+    if @attempts.last() == message {
+      subscription.delivered = message.payload
+      @attempts.clear()
+    }
+  }
+
+  if @client.send(acknowledgment(message)) is some(next) { @hear(next, river) }
+}
+
+fn Warden.reset(edit self, age: Age, river: [Payload]) {
+  message = copy (@notifications.get(@notifications.size - 1 - age) else return)
+  if @attempts.has(message) { @end(message.token[0]) }
+  if @client.send(Message.reset(message.id)) is some(next) { @hear(next, river) }
+}
+
+// ## The whole river
+
+// Every report is from a new minute, so no two readings are alike.
+type World {
+  relay: Client,
+  wardens: List<Warden>,
+  river: List<Payload> = [[], []],
+  minute: Int = 0,
+}
+
+fn World.listen(edit self) {
+  for edit warden in @wardens { warden.listen(@river) }
+}
+
+fn World.pass(edit self, time: Duration) {
+  end = Clock.monotonic() + time
+  @listen()
+  while Clock.monotonic() < end or @wardens.any(warden => warden.is_near_deadline()) {
+    wait(tick)
+    @listen()
+  }
+}
+
+fn World.happen(edit self, event: Event) {
+  match event {
+    :rise(gauge) => {
+      @minute += 1
+      reading = reading_at(@minute, "{@minute}.000")
+      expect @relay.report(gauge.name, reading) is "2.01" | "2.04"
+      @river[Int(gauge)] = reading.into_bytes()
+    }
+    :repeat_old_report(gauge) => {
+      expect @relay.report(gauge.name, reading_at(0, "0.000")) == "4.09"
+    }
+    :pass(pause) => @pass(pause.time)
+    :subscribe(who, token, gauge, is_response_lost) =>
+      @wardens[Int(who)].subscribe(token, gauge, is_response_lost, @river)
+    :cancel(who, token, gauge) => @wardens[Int(who)].cancel(token, gauge, @river)
+    :acknowledge(who, age) => @wardens[Int(who)].acknowledge(age, @river)
+    :reset(who, age) => @wardens[Int(who)].reset(age, @river)
+  }
+
+  @pass(0s)
+}
+
+// The link works again, so everyone who's still subscribed has to end up with the newest reading.
+fn World.recover(edit self) {
+  for who in Who.all {
+    while not @wardens[Int(who)].attempts.is_empty() { @happen(:acknowledge(who, 0)) }
+    for _, each in @wardens[Int(who)].subscriptions {
+      expect each.shown.payload == @river[Int(each.gauge)]
+    }
+  }
+}
+
+// Ann begins by following both gauges, and Bo the weir, which then rises. Returns how many
+// subscriptions each has at the end.
+fn play(events: Events) -> List<Int> {
+  var left = List<Int>()
+  scenarios.run(main.main, settings: clients.settings, () => {
+    wardens = Who.all.map(who => Warden { client: Client(who.name), last_heard: Clock.monotonic() })
+    var world = World { relay: Client("relay"), wardens }
+    opening: List<Event> = [
+      :rise(:weir),
+      :rise(:ford),
+      :subscribe(:ann, 0, :weir, false),
+      :subscribe(:ann, 1, :ford, false),
+      :subscribe(:bo, 0, :weir, false),
+      :rise(:weir),
+    ]
+    for event in opening + events { world.happen(event) }
+    world.recover()
+
+    // A last rise has to reach just the subscriptions that the model says are left.
+    for gauge in Gauge.all { world.happen(:rise(gauge)) }
+    world.recover()
+    left = world.wardens.map(warden => warden.subscriptions.size)
+  })
+
+  left
+}
+
+test "over a bad link, each warden hears what it should, and is dropped only when it should be" (
+  events: Events,
+) {
+  set_time_limit(120s)
+  _ = play(events)
+}
+
+test "one warden's silence ends its own subscriptions, and nobody else's" {
+  expect play([:acknowledge(:bo, 0), :pass(:long)]) == [0, 1]
+}
+
+test "a subscription that's renewed during another's retries outlasts them, and is still owed" {
+  expect play([:rise(:ford), :subscribe(:ann, 1, :ford, true), :pass(:long)]) == [1, 0]
+}
+
+test "late acknowledgments don't keep a warden, and a renewal does" {
+  late: List<Event> = [:rise(:weir), :pass(:medium), :acknowledge(:ann, 3), :pass(:medium)]
+  renewal: List<Event> = [:subscribe(:bo, 0, :weir, true)]
+  expect play(late + renewal + [:pass(:medium), :pass(:medium), :pass(:short)]) == [0, 1]
+}
+
+test "a reset or a cancellation lets the next gauge's reading through" {
+  ending = each<Event>(:reset(:ann, 0), :cancel(:ann, 0, :weir))
+  expect play([:rise(:ford), ending]) == [1, 1]
+}
