@@ -84,3 +84,32 @@ test "a report that can't be saved is refused, and can be sent again" {
     expect gauge.report("weir", reading_at(1, "1.000")) == "2.04"
   })
 }
+
+test "a reading that's saved after a long stall still reaches the wardens" {
+  with_gauge(Quotas {}, gauge => {
+    var warden = Client("warden")
+    _ = warden.subscribe("weir")
+    set_disk_fault(:slow(1m))
+    expect gauge.send(put("gauges/weir", reading_at(1, "1.000"))) is none
+    expect warden.receive(25s) is none
+
+    // The save takes several syncs, and the gauge doesn't send its report again.
+    expect gauge.receive(5m).map(reply => status(reply)) == "2.04"
+    expect warden.notification().payload == reading_at(1, "1.000")
+    expect warden.read("weir") == reading_at(1, "1.000")
+  })
+}
+
+test "wardens hear nothing of a report that can't be saved, until it's sent again and is saved" {
+  with_gauge(Quotas {}, gauge => {
+    var warden = Client("warden")
+    _ = warden.subscribe("weir")
+    set_disk_fault(each<scenarios.DiskFault>(:full, :error))
+    expect gauge.report("weir", reading_at(1, "1.000")) == "5.03"
+
+    set_disk_fault(:ok)
+    expect warden.receive(1m) is none and warden.read("weir") == reading_at(0, "0.000")
+    expect gauge.report("weir", reading_at(1, "1.000")) == "2.04"
+    expect warden.notification().payload == reading_at(1, "1.000")
+  })
+}

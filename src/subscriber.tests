@@ -105,13 +105,20 @@ type Link {
   river: Map<Token, Reading> = Map(),
   sent: List<Notice> = [],
   arrived: List<Notice> = [],
+  unanswered: Int = 0,  // attempts since the latest message was last acknowledged
+  has_run_out: Bool = false,
 }
 
 fn Link.pass(edit self, duration: Duration) {
   end = @now + duration
   while @subscriber.due() <= end and not @subscriber.subscriptions.is_empty() {
     @now = max(@now, @subscriber.due())
-    :send(notice) = @subscriber.step(2s, @now) else continue
+    step = @subscriber.step(2s, @now)
+    @has_run_out = @unanswered == 5
+    expect (step is :gave_up(_)) == @has_run_out
+
+    :send(notice) = step else continue
+    @unanswered += 1
     expect notice.reading == @river[notice.token]
     expect @sent.all(earlier => earlier.id != notice.id or earlier == notice)
     @sent.push(notice)
@@ -133,6 +140,7 @@ fn Link.happen(edit self, event: Event) {
     :arrive(age) => if pick(@sent, age) is some(notice) { @arrived.push(notice) }
     :answer(age) => if pick(@arrived, age) is some(notice) {
       @subscriber.acknowledge(notice.id, @now)
+      if notice == @sent.last() { @unanswered = 0 }
     }
   }
 }
@@ -152,6 +160,7 @@ test "once a bad link recovers, a warden who's still subscribed has the newest r
     for event in [Event.arrive(0), :answer(0), :pass(1)] { link.happen(event) }
   }
 
+  expect link.subscriber.subscriptions.size == if link.has_run_out { 0 } else { 2 }
   for token, _ in link.subscriber.subscriptions {
     last = link.arrived.filter(notice => notice.token == token).max_by(notice => notice.sequence)
     expect (last?.reading else reading_at(0)) == link.river[token]
