@@ -8,9 +8,16 @@ import serving
 import system
 import tasks
 import server/saved_state
+import ./handlers
 import ./quotas { Quotas }
+import ./registry { Subscribers }
 import ./server
 import ./state { database }
+
+// These functions' claims say what they pass on, and there's no other way to do what they do.
+claim never uses Subscribers.publish except [handlers.take_report]
+claim never uses Subscribers.subscribe except [handlers.subscribe]
+claim never uses Subscribers.step except [server.Server.send_notifications]
 
 data Options is cli.Cli {
   listen: net.Address,  // where gauges and wardens send their datagrams

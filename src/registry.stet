@@ -225,9 +225,9 @@ pub fn Registry.reject(edit self, peer: net.Peer, id: MessageId) {
     identical(self, old self)
   }
 
-  token = (@schedule.get(peer) else return).token_rejected_by(id) else return
-  gauge = @gauge_of(peer, token) else panic("a notification in flight has a subscription")
-  @unsubscribe(Registration { peer, token, gauge })
+  subscriber = @schedule.get(peer) else return
+  token = subscriber.token_rejected_by(id) else return
+  @unsubscribe(Registration { peer, token, gauge: subscriber.subscriptions[token].gauge })
 }
 
 pub fn Registry.next_due(self) -> Moment? {
