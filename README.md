@@ -57,25 +57,76 @@ subscriber may have 1,000. All that takes about 230 MB.
 
 ## What's proved, and what isn't
 
-These are proved of the functions that make the decisions, in src/reading.stet, src/transmission.stet
-and src/subscriber.stet:
-- A report is judged worth keeping exactly when it was measured later than the stored reading, and
-  isn't dated over 5 minutes ahead. So a wrong date can't shut out true readings for longer than that.
-- Every attempt carries the newest reading that the subscription has been given. A retry with another
-  reading has an ID that no earlier attempt at that notification had, and any other is an exact copy.
+`stet prove --list-claims` prints the claims behind these sentences.
+
+### Proved
+
+**Saving a report** (src/reading.stet, src/state.stet and src/handlers.stet)
+- A report is stored exactly when it was measured later than the stored reading, isn't dated over 5
+  minutes ahead, and isn't from a new gauge when there's no room. Other gauges are left alone. So a
+  wrong date can't shut out true readings for longer than 5 minutes.
+- No change to the store removes a reading, replaces it with one that isn't later, or saves one that's
+  dated over 5 minutes ahead. That's also checked on every save.
+- Saving a report gives 2.01 or 2.04 exactly when the store confirms the change, and that reading is
+  the one stored.
+
+**One subscriber** (src/transmission.stet, src/subscriber.stet and src/silence.stet)
+- Every attempt carries the newest reading that the subscription has been given. A retry with the same
+  reading is an exact copy. Any other attempt is a new message, with an ID that the subscriber hasn't
+  been sent in the last 247 seconds. A subscriber isn't forgotten until 247 seconds after its last one.
 - A new reading doesn't change the retry count or the deadline. There are four retries, each with twice
-  the wait, and then the subscription ends. Nobody is dropped as silent without such a round.
+  the wait. If each is made on time, silence ends the subscription after 62 to 93 seconds, whatever
+  is reported meanwhile. Nobody is dropped as silent without such a round.
+- The other subscriptions that end then are exactly those that weren't registered or renewed after the
+  round's first attempt.
 - An acknowledgment of any ID but the latest message's changes nothing. The right one delivers only the
-  reading that its message carried, and a subscriber who's still owed one gets another notification.
+  reading that its message carried. A subscriber who's still owed one gets another notification, and
+  the subscription that has waited longest goes first.
+- A renewal doesn't count as delivery. It ends its own token's retries, as a cancellation does, and
+  neither touches another subscription or its retries.
 
-It's also proved that no datagram can make the code that parses it panic.
+**All the subscribers** (src/registry.stet, src/schedule.stet and src/followers.stet)
+- The lists of followers, the timers and the count always agree with the subscriptions.
+- A published reading is given to every subscription to that gauge that has an older one, and to no
+  other.
+- A request, an acknowledgment or a reset affects only its sender. A reset ends a subscription exactly
+  when it names an attempt at that subscription's notification in flight.
+- The subscriber that's due first is attended to first, and nobody else is changed by that.
+- The three quotas on subscribers and subscriptions are never exceeded. Only a new subscription is
+  turned away for lack of room, and only when one of them is full.
 
-Checked on every save: a stored reading is never removed, and gives way only to one measured later.
+**Between those** (src/handlers.stet, src/server.stet and src/main.stet)
+- After every attempt to save a report, the gauge's saved reading is published. Nothing else is ever
+  published, and a subscription starts from the saved reading too.
+- Every empty acknowledgment or reset that's decoded is passed on, with its own sender and ID, and
+  nothing else is taken for one.
+- A notification goes to the subscriber that it's for, and is confirmable, with its ID, its token and
+  its reading.
 
-The rest is only tested, mostly on a simulated network, disk and clock. That includes the wire format,
-passing each saved reading and each acknowledgment to the right subscriber, running the timers on time,
-renewals, resets, duplicates, sequence numbers, quotas, that a notification's ID isn't used again within
-247 seconds, and that a confirmed report survives a crash.
+No datagram can make the code that parses it panic.
+
+### Where the proofs stop
+
+- They take the store's and the other libraries' word for what those do. They say nothing about a
+  crash or a restart, after which a subscriber's IDs start from a random one.
+- Apart from the one about parsing, they're about calls that finish without a panic. Those about the
+  247 seconds and the whole round hold until the year 10000.
+- They're about the time that a function is given, and not about the clock.
+- That a warden ends up with the newest reading is proved a step at a time. That the steps all get
+  their turn is only tested.
+
+### Only tested
+
+This is mostly on a simulated network, disk and clock.
+- The wire format, which handler a request goes to, and what its response says.
+- Running the timers on time, and sending every notification that's due.
+- Races between reports and subscriptions, duplicate requests, sequence numbers, and the limit on
+  reports that wait for the disk.
+- That a confirmed report survives a crash.
+
+src/bad_link.tests draws reports, renewals, cancellations, resets, and lost or late answers for two
+wardens, and holds the whole server to a model of what each should hear and when it should be dropped.
+Its events keep clear of the moments when a retry may be due.
 
 test/run.py tries the built server with a separate client, and slow/full.py fills every quota. It
 hasn't been tried against anyone else's CoAP software.
