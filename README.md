@@ -81,7 +81,7 @@ subscriber may have 1,000. All that takes about 230 MB.
   round's first attempt.
 - An acknowledgment of any ID but the latest message's changes nothing. The right one delivers only the
   reading that its message carried. A subscriber who's still owed one gets another notification, and
-  the subscription that has waited longest goes first.
+  of those owed, the subscription that was last acknowledged or renewed longest ago goes first.
 - A renewal doesn't count as delivery. It ends its own token's retries, as a cancellation does, and
   neither touches another subscription or its retries.
 
@@ -89,8 +89,8 @@ subscriber may have 1,000. All that takes about 230 MB.
 - The lists of followers, the timers and the count always agree with the subscriptions.
 - A published reading is given to every subscription to that gauge that has an older one, and to no
   other.
-- A request, an acknowledgment or a reset affects only its sender. A reset ends a subscription exactly
-  when it names an attempt at that subscription's notification in flight.
+- Subscribing, canceling, an acknowledgment or a reset affects only its sender. A reset ends a
+  subscription exactly when it names an attempt at that subscription's notification in flight.
 - The subscriber that's due first is attended to first, and nobody else is changed by that.
 - The three quotas on subscribers and subscriptions are never exceeded. Only a new subscription is
   turned away for lack of room, and only when one of them is full.
