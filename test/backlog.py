@@ -1,0 +1,46 @@
+#!/usr/bin/env python3
+"""Checks that a backlog of reports costs little, however many subscriptions their gauge has.
+
+The server does one thing at a time, so while it's busy with a backlog no warden is served. This
+measures its CPU time, which a slow disk or a busy machine doesn't add to. It needs Linux.
+"""
+import json
+import os
+import pathlib
+import signal
+
+from wire import Client, running_server
+
+BACKLOG_SIZE = 200  # few enough to fit in the server's socket
+
+
+def cpu_seconds(server):
+    fields = pathlib.Path(f"/proc/{server.pid}/stat").read_text().rpartition(")")[2].split()
+    return (int(fields[11]) + int(fields[12])) / os.sysconf("SC_CLK_TCK")
+
+
+def deliver(server, gauge, times):
+    """Has a report from each time arrive at once. Returns the codes, and the CPU time they took."""
+    before = cpu_seconds(server)
+    server.send_signal(signal.SIGSTOP)
+    for time in times:
+        reading = {"stage_m": 1, "measured_at": "2020-01-01T00:00:00.%06dZ" % time}
+        gauge.send_request(3, "weir", payload=json.dumps(reading).encode())
+    server.send_signal(signal.SIGCONT)
+    codes = [gauge.receive(60).code for _ in times]
+    return codes, cpu_seconds(server) - before
+
+
+with running_server() as server:
+    gauge, wardens = Client(), [Client() for _ in range(500)]
+    assert deliver(server, gauge, [0])[0] == ["2.01"]
+    for warden in wardens:
+        assert all(warden.subscribe("weir", b"%d" % token) for token in range(200))
+
+    latest = BACKLOG_SIZE + 1
+    codes, cost_of_one = deliver(server, gauge, [latest])
+    assert codes == ["2.04"]
+
+    codes, cost = deliver(server, gauge, range(1, latest))
+    assert codes == ["4.09"] * BACKLOG_SIZE
+    assert cost <= 5 * cost_of_one + 0.1, f"{cost:.2f} s, and one report took {cost_of_one:.2f} s"
