@@ -1,5 +1,5 @@
 #!/usr/bin/env python3
-"""Checks that a backlog of reports costs little, however many subscriptions their gauge has.
+"""Checks that only new readings cost much, however many subscriptions their gauge has.
 
 The server does one thing at a time, so while it's busy with a backlog no warden is served. This
 measures its CPU time, which a slow disk or a busy machine doesn't add to. It needs Linux.
@@ -7,6 +7,7 @@ measures its CPU time, which a slow disk or a busy machine doesn't add to. It ne
 import json
 import os
 import pathlib
+import random
 import signal
 
 from wire import Client, running_server
@@ -41,6 +42,25 @@ with running_server() as server:
     codes, cost_of_one = deliver(server, gauge, [latest])
     assert codes == ["2.04"]
 
-    codes, cost = deliver(server, gauge, range(1, latest))
-    assert codes == ["4.09"] * BACKLOG_SIZE
-    assert cost <= 5 * cost_of_one + 0.1, f"{cost:.2f} s, and one report took {cost_of_one:.2f} s"
+    # These are times after the gauge's latest reading.
+    rng = random.Random(1)
+    backlogs = {
+        "delayed": range(-BACKLOG_SIZE, 0),
+        "repeated": [0] * BACKLOG_SIZE,
+        "one new and its copies": [1] * BACKLOG_SIZE,
+        "new, oldest first": range(1, BACKLOG_SIZE + 1),
+        "new, newest first": range(BACKLOG_SIZE, 0, -1),
+        **{f"drawn {n}": rng.choices(range(-50, 50), k=BACKLOG_SIZE) for n in range(3)},
+    }
+    too_costly = {}
+    for kind, offsets in backlogs.items():
+        codes, cost = deliver(server, gauge, [latest + offset for offset in offsets])
+        leads = [offset - max([0, *offsets[:at]]) for at, offset in enumerate(offsets)]
+        assert sorted(codes) == sorted("2.04" if lead >= 0 else "4.09" for lead in leads), kind
+        latest += max(0, *offsets)
+
+        new_readings = sum(lead > 0 for lead in leads)
+        if cost > (new_readings + 5) * cost_of_one + 0.1:
+            too_costly[kind] = round(cost, 2)
+
+    assert not too_costly, f"one report took {cost_of_one:.2f} s, and backlogs took {too_costly}"
