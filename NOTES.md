@@ -18,6 +18,8 @@
    resets the retry count or the wait.
 5. A late acknowledgment of an older message never counts as delivery of a newer one.
 6. A warden who stays subscribed ends up with the newest reading.
+7. A report that isn't news costs nothing per subscriber, so delayed and repeated ones can't hold up
+   the wardens.
 
 ## Other rules
 - A later reading is news even if the height is the same, since it shows that the gauge is alive.

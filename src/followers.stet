@@ -1,4 +1,5 @@
-// The subscriptions to each gauge, so that a reading needn't visit every subscriber.
+// The subscriptions to each gauge, so that a reading needn't visit every subscriber, and one that
+// isn't news needn't visit any.
 must only panic explicitly
 
 import net
@@ -7,10 +8,17 @@ import ./reading { GaugeName }
 
 pub type Follower = (net.Peer, Token)
 
-pub type Followers { by_gauge: Map<GaugeName, Set<Follower>> = Map() }
+// Every member has been given a reading that was measured at `told_until` or later.
+type Audience { members: Set<Follower> = Set(), told_until: Moment }
+
+pub type Followers { by_gauge: Map<GaugeName, Audience> = Map() }
 
 pub spec fn Followers.has(self, gauge: GaugeName, follower: Follower) -> Bool {
-  @by_gauge.get(gauge) is some(followers) and followers.has(follower)
+  @by_gauge.get(gauge) is some(audience) and audience.members.has(follower)
+}
+
+pub spec fn Followers.told_until(self, gauge: GaugeName) -> Moment {
+  @by_gauge.get(gauge)?.told_until else Moment.epoch()
 }
 
 pub fn Followers.new() -> Followers {
@@ -21,20 +29,46 @@ pub fn Followers.new() -> Followers {
   Followers {}
 }
 
-pub fn Followers.of(self, gauge: GaugeName) -> List<Follower> {
-  claim every follower: Follower { result.has(follower) == @has(gauge, follower) }
+// Returns the followers that may lack a reading from that time. The caller has to give it to them.
+pub fn Followers.catch_up(edit self, gauge: GaugeName, measured_at: Moment) -> List<Follower> {
+  spec before = (old self).told_until(gauge)
+  claim every follower: Follower {
+    result.has(follower) == (@has(gauge, follower) and measured_at > before)
+  }
 
-  (@by_gauge.get(gauge) else return []).keys()
+  claim every name: GaugeName {
+    every each: Follower { @has(name, each) == (old self).has(name, each) }
+  }
+
+  claim if @by_gauge.has(gauge) { @told_until(gauge) == max(before, measured_at) }
+  claim every name: GaugeName {
+    name == gauge or @told_until(name) == (old self).told_until(name)
+  }
+
+  edit audience = @by_gauge.get(gauge) else return []
+  if measured_at <= audience.told_until { return [] }
+  audience.told_until = measured_at
+  audience.members.keys()
 }
 
-pub fn Followers.add(edit self, gauge: GaugeName, follower: Follower) {
+// The follower starts with a reading from `measured_at`.
+pub fn Followers.add(edit self, gauge: GaugeName, follower: Follower, measured_at: Moment) {
   claim every name: GaugeName {
     every each: Follower {
       @has(name, each) == ((old self).has(name, each) or (name == gauge and each == follower))
     }
   }
 
-  _ = @by_gauge.get_or_insert(gauge, Set()).add(follower)
+  claim @told_until(gauge) <= measured_at
+  claim every name: GaugeName {
+    every each: Follower {
+      if (old self).has(name, each) { @told_until(name) <= (old self).told_until(name) }
+    }
+  }
+
+  edit audience = @by_gauge.get_or_insert(gauge, Audience { told_until: measured_at })
+  audience.told_until = min(audience.told_until, measured_at)
+  _ = audience.members.add(follower)
 }
 
 pub fn Followers.remove(edit self, gauge: GaugeName, follower: Follower) {
@@ -44,7 +78,13 @@ pub fn Followers.remove(edit self, gauge: GaugeName, follower: Follower) {
     }
   }
 
-  edit followers = @by_gauge.get(gauge) else return
-  followers.swap_remove(follower)
-  if followers.is_empty() { @by_gauge.swap_remove(gauge) }
+  claim every name: GaugeName {
+    every each: Follower {
+      if @has(name, each) { @told_until(name) == (old self).told_until(name) }
+    }
+  }
+
+  edit audience = @by_gauge.get(gauge) else return
+  audience.members.swap_remove(follower)
+  if audience.members.is_empty() { @by_gauge.swap_remove(gauge) }
 }

@@ -4,7 +4,7 @@ must only panic explicitly
 
 import net
 import ./coap { MessageId, Token }
-import ./followers { Followers }
+import ./followers { Follower, Followers }
 import ./quotas { Quotas }
 import ./reading { GaugeName, Reading }
 import ./schedule { Schedule }
@@ -28,6 +28,15 @@ pub type Registry {
 }
   // A gauge's followers are exactly the subscriptions to it.
   claim indexes(@followers, @schedule)
+
+  // A reading that's skipped as old news is one that no subscription lacks.
+  claim every peer: net.Peer {
+    every token: Token {
+      if @schedule.subscription(peer, token) is some(subscription) {
+        @followers.told_until(subscription.gauge) <= subscription.newest.measured_at
+      }
+    }
+  }
 
   // No quota is ever exceeded.
   claim @schedule.entries.size <= @quotas.subscribers
@@ -111,13 +120,22 @@ pub fn Registry.subscribe(
 
   // A token stands for one gauge at a time.
   if @gauge_of(peer, token) is some(previous) { @followers.remove(previous, (peer, token)) }
-  @followers.add(gauge, (peer, token))
+  @followers.add(gauge, (peer, token), current.measured_at)
   sequence = @schedule.update(peer, subscriber => subscriber.subscribe(token, gauge, current, now))
   prove @schedule.subscription(peer, token)?.gauge == gauge
   prove every each: net.Peer {
     every its: Token {
       (each == peer and its == token)
         or @schedule.subscription(each, its) == (old @schedule).subscription(each, its)
+    }
+  }
+
+  prove every each: net.Peer {
+    every its: Token {
+      if (old @schedule).subscription(each, its) is some(other) and (each, its) != (peer, token) {
+        (old @followers).has(other.gauge, (each, its))
+          and @followers.told_until(other.gauge) <= (old @followers).told_until(other.gauge)
+      }
     }
   }
 
@@ -172,9 +190,17 @@ pub fn Registry.publish(edit self, gauge: GaugeName, reading: Reading) {
     identical(@schedule.in_flight(peer), (old @schedule).in_flight(peer))
   }
 
-  followers = @followers.of(gauge)
+  // A reading visits nobody if it, or a later one, has been published to them already.
+  claim if reading.measured_at <= (old @followers).told_until(gauge) {
+    Schedule.update never called
+  }
+
+  claim every follower: Follower {
+    if @followers.has(gauge, follower) { reading.measured_at <= @followers.told_until(gauge) }
+  }
+
+  followers = @followers.catch_up(gauge, reading.measured_at)
   for done, (peer, token) in followers {
-    invariant identical(@followers, old @followers)
     invariant every each: net.Peer {
       identical(@schedule.in_flight(each), (old @schedule).in_flight(each))
     }
