@@ -44,6 +44,15 @@ test "a non-confirmable request gets a non-confirmable response with its token" 
   })
 }
 
+test "two non-confirmable requests get responses with different IDs" {
+  with_client(client => {
+    read = Message { ..get("gauges/weir"), kind: :non_confirmable }
+    expect client.send(Message { ..read, id: 0x0005, token: [1] }) is some(first)
+      and client.send(Message { ..read, id: 0x8005, token: [2] }) is some(second)
+      and first.id != second.id
+  })
+}
+
 test "options are obeyed, ignored or refused as RFC 7252 says" {
   with_client(client => {
     cases: List<(u16, coap.OptionValue, Text)> = [
