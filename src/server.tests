@@ -1,6 +1,8 @@
 // Scenes about CoAP's rules for messages and options.
-import server/scenarios
-import ./clients { Client, get, number_option, put, reading_at, request, status, with_option }
+import server/scenarios { wait }
+import ./clients {
+  Client, acknowledgment, get, number_option, put, reading_at, request, status, with_option,
+}
 import ./main
 
 with scenarios
@@ -50,6 +52,32 @@ test "two non-confirmable requests get responses with different IDs" {
     expect client.send(Message { ..read, id: 0x0005, token: [1] }) is some(first)
       and client.send(Message { ..read, id: 0x8005, token: [2] }) is some(second)
       and first.id != second.id
+  })
+}
+
+// Four rounds of the test below fit in the 247 seconds for which an ID mustn't be used again.
+type RequestIds = List<u16> where it.size <= 4
+
+test "whatever IDs a client picks, each message that the server numbers has its own" (
+  picked: RequestIds,
+) {
+  with_client(gauge => {
+    var warden = Client("warden"), asked = Set<u16>(), heard = Set<u16>()
+    _ = warden.subscribe("weir")
+    for round, base in picked {
+      // IDs that differ in a single bit are the likeliest to be confused.
+      for id in [base] + List.filled_by(16, bit => base ^ u16(1 << bit)) {
+        if not asked.add(id) { continue }
+        read = Message { ..get("gauges/weir"), kind: :non_confirmable, id }
+        expect warden.send(read) is some(reply) and heard.add(reply.id)
+        expect gauge.send(read) is not none
+      }
+
+      expect gauge.report("weir", reading_at(20 + round, "2.000")) == "2.04"
+      notification = warden.notification()
+      expect heard.add(notification.id) and warden.send(acknowledgment(notification)) is none
+      wait(55s)
+    }
   })
 }
 
