@@ -51,6 +51,8 @@ subscriber may have 1,000. All that takes about 230 MB.
 - Separate responses. A response always travels in the request's acknowledgment.
 - Non-confirmable notifications. A reset of the response to a non-confirmable request is ignored, so
   that subscription lasts until its first notification is reset.
+- Slowing down a client that makes over 32,768 non-confirmable requests in 247 seconds. Its
+  responses' IDs come round again, so it may drop some as duplicates.
 - Filters on `/.well-known/core`, and settings for the timeouts.
 - Remembering the responses to reads and reports. A duplicate is carried out again, which is harmless
   and which RFC 7252 allows, but its response may differ, such as 2.04 in place of 2.01.

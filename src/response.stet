@@ -4,6 +4,7 @@ must not panic
 import json
 import ./coap { Code, Format, Kind, Message, MessageId, Option, Token }
 import ./reading { GaugeName, Reading }
+import ./response_ids { ResponseId }
 import ./transmission { Notice, Sequence }
 
 // How long a client may take a reading for the current one.
@@ -61,11 +62,13 @@ pub fn notification(notice: Notice) -> Message {
   of_observed(notice.reading, notice.sequence).message(:confirmable, notice.id, notice.token)
 }
 
-// The response to a confirmable request travels in its acknowledgment. Any other needs an ID of the
-// server's, which is made from the request's so that nothing has to be remembered about the client.
-pub fn Response.in_reply_to(self, request: Message) -> Message {
-  if request.kind is :confirmable { return @message(:acknowledgment, request.id, request.token) }
-  @message(:non_confirmable, request.id | coap.first_response_id, request.token)
+// The response to a confirmable request travels in its acknowledgment.
+pub fn Response.acknowledging(self, request: Message) -> Message {
+  @message(:acknowledgment, request.id, request.token)
+}
+
+pub fn Response.non_confirmable(self, id: ResponseId, token: Token) -> Message {
+  @message(:non_confirmable, id, token)
 }
 
 fn Response.message(self, kind: Kind, id: MessageId, token: Token) -> Message {

@@ -8,6 +8,7 @@ import ./handlers { Saves }
 import ./quotas { Quotas }
 import ./registry { Registry, Subscribers }
 import ./response
+import ./response_ids { RecentIds, ResponseIds }
 import ./schedule { timer_set }
 import ./transmission { FirstWait, max_first_wait, min_first_wait }
 
@@ -26,6 +27,7 @@ pub fn serve(socket: net.Socket, quotas: Quotas) {
   server = Server { socket, started: Clock.now(), started_steady: Clock.monotonic() }
   with Subscribers = Registry.new(quotas),
       Answered = Responses.new(),
+      ResponseIds = RecentIds.new(),
       Saves = Semaphore.new(quotas.saves) {
     tasks.cancel_when(
       () => server.answer_datagrams(quotas.saves + spare_workers),
@@ -124,8 +126,12 @@ fn Server.handle(self, datagram: Datagram) -> Message? {
   match message.kind {
     :confirmable if not message.is_request() => return Message.reset(message.id)
     :non_confirmable if not message.is_request() or message.has_unknown_critical_option() => {}
-    :confirmable | :non_confirmable =>
-      return handlers.respond(peer, message, @now()).in_reply_to(message)
+    :confirmable => return handlers.respond(peer, message, @now()).acknowledging(message)
+    :non_confirmable => {
+      outcome = handlers.respond(peer, message, @now())
+      id = ResponseIds.for_request(peer, message.id, Clock.monotonic())
+      return outcome.non_confirmable(id, message.token)
+    }
     :acknowledgment | :reset if message.code != coap.Code.empty.number => {}
     :acknowledgment => Subscribers.acknowledge(peer, message.id, @now())
     :reset => Subscribers.reject(peer, message.id)

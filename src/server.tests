@@ -55,6 +55,24 @@ test "two non-confirmable requests get responses with different IDs" {
   })
 }
 
+test "a late copy of a non-confirmable request gets a response that's known for a duplicate" {
+  with_client(client => {
+    read = Message { ..get("gauges/weir"), kind: :non_confirmable, id: 5 }
+    first = client.send(read)
+    expect client.send(Message { ..read, id: 9 }) is not none
+    wait(4m)
+    expect first is not none and client.send(read) == first
+  })
+}
+
+test "the IDs of non-confirmable responses wrap around without meeting those of notifications" {
+  with_client(client => {
+    read = Message { ..get("gauges/weir"), kind: :non_confirmable }
+    expect client.send(Message { ..read, id: 0xffff })?.id == 0xffff
+    expect client.send(Message { ..read, id: 7 })?.id == 0x8000
+  })
+}
+
 // Four rounds of the test below fit in the 247 seconds for which an ID mustn't be used again.
 type RequestIds = List<u16> where it.size <= 4
 
