@@ -97,6 +97,17 @@ test "a report that makes no sense is refused" {
   })
 }
 
+test "a report that's dated before the year 0 in UTC is refused" {
+  with_server(() => {
+    var gauge = Client("gauge")
+    for date in ["0000-01-01T00:00:00+01:00", "-000100-01-01T00:00:00Z"] {
+      expect gauge.report("weir", "\{\"stage_m\":1,\"measured_at\":\"{date}\"}") == "4.00"
+    }
+
+    expect gauge.report("weir", `{"stage_m":1,"measured_at":"0000-01-01T00:00:00Z"}`) == "2.01"
+  })
+}
+
 test "a shutdown is prompt" {
   with_server(() => {
     since = checkpoint()
