@@ -9,6 +9,10 @@ import ./response { Response, refusal }
 // The most that's sure to fit in a datagram on any path (RFC 7252, section 4.6).
 const max_payload_size = 1024
 
+// RFC 3339 has only the years 0 to 9999, and a Moment's JSON has more.
+const year_0 = Moment.from_seconds(-62_167_219_200)
+const year_10000 = Moment.from_seconds(253_402_300_800)
+
 pub type Request =
   | list(after: GaugeName?)
   | read(gauge: GaugeName)
@@ -73,5 +77,10 @@ fn parse_reading(message: Message) -> Reading fails Response {
   }
 
   // allow(mass-assignment): every field of a reading is the gauge's to set
-  json.decode<Reading>(message.payload) catch e { fail refusal(:bad_request, "{e}") }
+  report = json.decode<Reading>(message.payload) catch e { fail refusal(:bad_request, "{e}") }
+  if not (year_0 <= report.measured_at < year_10000) {
+    fail refusal(:bad_request, "measured_at isn't in the years 0 to 9999")
+  }
+
+  report
 }
