@@ -1,17 +1,26 @@
 # Notes
 
 ## Open questions
+- **Should a warden who answers late be kept?** While the river changes between attempts, one whose
+  acknowledgments all come after the next attempt is dropped as silent, with its other subscriptions.
+  SPEC.md says to keep the retry count, but RFC 7641 (section 4.5.2) advises against dropping such a
+  client. The alternative is another round of retries for it, with the newer reading still owed.
 - **Who may report a reading?** SPEC.md names no credentials, so anyone who can reach the port can
-  report for any gauge. Until that's decided, the server belongs on a closed network.
+  report for any gauge, or fill the quotas. Until that's decided, the server belongs on a closed
+  network.
 - **What if a gauge's clock is fast?** A reading dated next year would shut out every true one until
   then. So a report dated more than 5 minutes after the server's clock is refused.
+- **What if the server's clock is wrong?** It's trusted. While it's over 5 minutes slow, fresh reports
+  get 4.00 and are lost. While it's fast, a report from the future can be saved, and then shuts out
+  true ones until its date, even after the clock is put right. There's no way to remove a reading.
 - **What if two reports have the same time and different heights?** Neither was measured later, so
   the first is kept and the second is refused.
 
 ## Rules that must always hold
 1. A delayed or repeated report never replaces a reading that was measured later, even across a
    restart.
-2. One report with a wrong date can't hide the river from the wardens for more than 5 minutes.
+2. While the server's clock is right, one report with a wrong date can't hide the river from the
+   wardens for more than 5 minutes.
 3. Every attempt at a notification carries the newest reading, and a different reading is always a
    new message.
 4. A silent subscriber is dropped on schedule, however often the river changes: a new reading never
@@ -33,6 +42,10 @@
   notification in flight, ends the subscription.
 - Subscribing again with the same token renews the subscription, or moves it to another gauge. A
   renewal isn't silence, so a reading that's still unacknowledged is sent with a new round of retries.
+- A refused request to subscribe, such as one for an unknown gauge, leaves its token's subscription
+  as it was.
+- A copy of a request to subscribe or cancel changes nothing if it comes within 247 seconds, and
+  before 200,000 other such requests. A later one is carried out again.
 - A subscription with no acknowledgment or renewal for an hour is sent its reading again, so that
   wardens who have gone are dropped even if the river is steady.
 - A subscriber counts toward the quota until 247 seconds after its last notification.

@@ -12,6 +12,9 @@ carries it as a new message, and the count and the wait go on from where they we
     stet build
     tmp/main --listen 127.0.0.1:5683 --data data
 
+On a machine with several addresses, listen on the one that wardens send to, and not on 0.0.0.0. With
+over 16,384 clients, a notification could otherwise come from another address, and be ignored.
+
 There's no sign-in or encryption, and a sender's address can be forged, so keep it on a closed
 network. Any CoAP client will do. Without one, this reports a reading and reads it back, in bash:
 
@@ -36,13 +39,15 @@ It prints `60 41 00 01`, which is 2.01 Created, and then
 
 A name is 1 to 64 of `a-z`, `0-9`, `-` and `_`. A reading is JSON (format 50) of at most 1,024 bytes.
 `stage_m` is in meters, from -1,000 to 9,000, with up to three decimals. `measured_at` is an RFC 3339
-time, at most 5 minutes ahead of the server's clock.
+time, from the year 0 in UTC to 5 minutes ahead of the server's clock.
 
 **A warden's client should subscribe again when it has heard nothing for Max-Age, which is 60
 seconds.** It isn't told when it's dropped, and subscriptions don't outlast a restart.
 
 There's room for 100,000 gauges, 100,000 subscribers and 200,000 subscriptions, of which one
-subscriber may have 1,000. All that takes about 230 MB.
+subscriber may have 1,000. All that takes about 260 MB. A new reading holds up the server for about
+50 ms per 100,000 subscriptions to its gauge, or up to 0.6 seconds if they belong to a few
+subscribers. So a long run of new readings from so popular a gauge makes other notifications late.
 
 ## What's left out
 
@@ -51,6 +56,7 @@ subscriber may have 1,000. All that takes about 230 MB.
 - Separate responses. A response always travels in the request's acknowledgment.
 - Non-confirmable notifications. A reset of the response to a non-confirmable request is ignored, so
   that subscription lasts until its first notification is reset.
+- Keeping a subscriber who acknowledges only messages that were already replaced. It counts as silent.
 - Slowing down a client that makes over 32,768 non-confirmable requests in 247 seconds. Its
   responses' IDs come round again, so it may drop some as duplicates.
 - Filters on `/.well-known/core`, and settings for the timeouts.
@@ -66,7 +72,7 @@ subscriber may have 1,000. All that takes about 230 MB.
 **Saving a report** (src/reading.stet, src/state.stet and src/handlers.stet)
 - A report is stored exactly when it was measured later than the stored reading, isn't dated over 5
   minutes ahead, and isn't from a new gauge when there's no room. Other gauges are left alone. So a
-  wrong date can't shut out true readings for longer than 5 minutes.
+  wrong date can't shut out true readings for longer than 5 minutes, if the server's clock is right.
 - No change to the store removes a reading, replaces it with one that isn't later, or saves one that's
   dated over 5 minutes ahead. That's also checked on every save.
 - Saving a report gives 2.01 or 2.04 exactly when the store confirms the change, and that reading is
@@ -90,7 +96,7 @@ subscriber may have 1,000. All that takes about 230 MB.
 **All the subscribers** (src/registry.stet, src/schedule.stet and src/followers.stet)
 - The lists of followers, the timers and the count always agree with the subscriptions.
 - A published reading is given to every subscription to that gauge that has an older one, and to no
-  other.
+  other. Publishing it again straight away visits no subscriber.
 - Subscribing, canceling, an acknowledgment or a reset affects only its sender. A reset ends a
   subscription exactly when it names an attempt at that subscription's notification in flight.
 - The subscriber that's due first is attended to first, and nobody else is changed by that.
@@ -120,11 +126,13 @@ No datagram can make the code that parses it panic.
 ### Only tested
 
 This is mostly on a simulated network, disk and clock.
-- The wire format, which handler a request goes to, and what its response says.
+- The wire format, which handler a request goes to and with what sender and token, and its response,
+  including the ID of a non-confirmable one.
 - Running the timers on time, and sending every notification that's due.
 - Races between reports and subscriptions, duplicate requests, sequence numbers, and the limit on
   reports that wait for the disk.
 - That a confirmed report survives a crash.
+- That delayed and repeated reports cost little, which test/backlog.py measures.
 
 src/bad_link.tests draws reports, renewals, cancellations, resets, and lost or late answers for two
 wardens, and holds the whole server to a model of what each should hear and when it should be dropped.
