@@ -111,6 +111,8 @@ pub fn Registry.subscribe(
   Registration { peer, token, gauge } = registration
   if not @has_room_for(peer, token) { return none }
   if not @schedule.entries.has(peer) { @schedule.add(peer, Subscriber(random_id)) }
+
+  // The subscriber now exists, and no subscription has changed yet.
   prove @schedule.entries.has(peer)
   prove every each: net.Peer {
     every its: Token {
@@ -130,6 +132,7 @@ pub fn Registry.subscribe(
     }
   }
 
+  // The time that the other subscriptions were told of can only have gone back.
   prove every each: net.Peer {
     every its: Token {
       if (old @schedule).subscription(each, its) is some(other) and (each, its) != (peer, token) {
