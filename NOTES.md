@@ -1,20 +1,7 @@
 # Notes
 
 ## Open questions
-- **Should a warden who answers late be kept?** While the river changes between attempts, one whose
-  acknowledgments all come after the next attempt is dropped as silent, with its other subscriptions.
-  SPEC.md says to keep the retry count, but RFC 7641 (section 4.5.2) advises against dropping such a
-  client. The alternative is another round of retries for it, with the newer reading still owed.
-- **Who may report a reading?** SPEC.md names no credentials, so anyone who can reach the port can
-  report for any gauge, or fill the quotas. Until that's decided, the server belongs on a closed
-  network.
-- **What if a gauge's clock is fast?** A reading dated next year would shut out every true one until
-  then. So a report dated more than 5 minutes after the server's clock is refused.
-- **What if the server's clock is wrong?** It's trusted. While it's over 5 minutes slow, fresh reports
-  get 4.00 and are lost. While it's fast, a report from the future can be saved, and then shuts out
-  true ones until its date, even after the clock is put right. There's no way to remove a reading.
-- **What if two reports have the same time and different heights?** Neither was measured later, so
-  the first is kept and the second is refused.
+None.
 
 ## Rules that must always hold
 1. A delayed or repeated report never replaces a reading that was measured later, even across a
@@ -23,23 +10,37 @@
    wardens for more than 5 minutes.
 3. Every attempt at a notification carries the newest reading, and a different reading is always a
    new message.
-4. A silent subscriber is dropped on schedule, however often the river changes: a new reading never
-   resets the retry count or the wait.
+4. A warden who falls silent is dropped on schedule, at the end of the first round that it leaves
+   wholly unanswered, however often the river changes and whatever old acknowledgments arrive. Neither
+   a new reading nor a late acknowledgment changes a round's count or waits.
 5. A late acknowledgment of an older message never counts as delivery of a newer one.
 6. A warden who stays subscribed ends up with the newest reading.
 7. A report that isn't news costs nothing per subscriber, so delayed and repeated ones can't hold up
    the wardens.
+8. A warden who acknowledges any message of a round while that round lasts isn't dropped at its end.
 
 ## Other rules
+- There's no sign-in, since the server is for a closed network. Anyone who can reach the port can
+  report for any gauge, or fill the quotas.
+- A report dated more than 5 minutes ahead of the server's clock is refused, and that clock is trusted.
+- Of two reports with the same time and different heights, the first is kept and the second is refused.
 - A later reading is news even if the height is the same, since it shows that the gauge is alive.
 - A gauge exists from its first report, and is never removed.
 - Wardens are told only of readings that are saved, so a full disk stops new ones from reaching them.
 - A subscriber is an address and a port. It has one notification in flight at a time, its gauges take
   turns, and notifications to it start at least 10 ms apart. A slow one skips to the newest reading.
-- When a notification's retries run out, the subscriber loses its other subscriptions too, apart from
-  those that it registered or renewed during those retries.
-- A late acknowledgment doesn't extend the retries either. A late reset, of any attempt at the
-  notification in flight, ends the subscription.
+- A round is the five attempts at one notification, with the wait after the last. When one runs out
+  unanswered, the subscriber loses its other subscriptions too, apart from those that it registered or
+  renewed during that round.
+- An acknowledgment is late if it comes from the subscriber, during a round, for one of that round's
+  messages that a newer one has replaced. Several count as one. One for an earlier round's message,
+  for an ID that wasn't sent, or from another sender keeps nobody.
+- When a round runs out after a late acknowledgment, the subscriber loses nothing. The newest reading
+  is still owed, and goes out as a new notification, with a new ID and a full round.
+- Before that, each of its other subscriptions that has news gets a turn, even if it's renewed while
+  it waits. Otherwise a renewal sends a subscription to the back of the line.
+- A reset of any attempt at the notification in flight ends the subscription, even after a late
+  acknowledgment.
 - Subscribing again with the same token renews the subscription, or moves it to another gauge. A
   renewal isn't silence, so a reading that's still unacknowledged is sent with a new round of retries.
 - A refused request to subscribe, such as one for an unknown gauge, leaves its token's subscription
