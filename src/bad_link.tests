@@ -49,7 +49,8 @@ type Warden {
   last_id: u16 = 0,
   subscriptions: Map<u8, Subscription> = Map(),
   notifications: List<Message> = [],
-  attempts: List<Message> = [],  // those of the notification that's unanswered
+  attempts: List<Message> = [],     // those of the notification that's unanswered
+  was_answered_late: Bool = false,  // whether one of those was acknowledged once it was replaced
   last_heard: MonotonicTime,
 }
 
@@ -69,8 +70,12 @@ fn Warden.end(edit self, token: u8) {
 
 fn Warden.run_out_of_retries(edit self) {
   expect @attempts.size == 5
-  @end(@attempts[0].token[0])
-  @subscriptions.retain((_, subscription) => subscription.is_recent)
+  if @was_answered_late {
+    @attempts.clear()
+  } else {
+    @end(@attempts[0].token[0])
+    @subscriptions.retain((_, subscription) => subscription.is_recent)
+  }
 }
 
 fn Warden.hear(edit self, message: Message, river: [Payload]) {
@@ -90,6 +95,7 @@ fn Warden.hear(edit self, message: Message, river: [Payload]) {
 
   if @attempts.is_empty() {
     for token in @subscriptions.keys() { @subscriptions[token].is_recent = false }
+    @was_answered_late = false
   }
 
   @attempts.push(message)
@@ -159,6 +165,7 @@ fn Warden.acknowledge(edit self, age: Age, river: [Payload]) {
     }
   }
 
+  if @attempts.has(message) { @was_answered_late = true }
   if @client.send(acknowledgment(message)) is some(next) { @hear(next, river) }
 }
 
@@ -265,10 +272,16 @@ test "a subscription that's renewed during another's retries outlasts them, and 
   expect play([:rise(:ford), :subscribe(:ann, 1, :ford, true), :pass(:long)]) == [1, 0]
 }
 
-test "late acknowledgments don't keep a warden, and a renewal does" {
+test "a late acknowledgment keeps a warden, and so does a renewal" {
   late: List<Event> = [:rise(:weir), :pass(:medium), :acknowledge(:ann, 3), :pass(:medium)]
   renewal: List<Event> = [:subscribe(:bo, 0, :weir, true)]
-  expect play(late + renewal + [:pass(:medium), :pass(:medium), :pass(:short)]) == [0, 1]
+  expect play(late + renewal + [:pass(:medium), :pass(:medium), :pass(:short)]) == [2, 1]
+}
+
+test "a late acknowledgment keeps a warden for one more round, and no longer" {
+  late: List<Event> = [:rise(:weir), :pass(:short), :acknowledge(:ann, 1)]
+  expect play(late + [:pass(:long)]) == [2, 0]
+  expect play(late + [:pass(:long), :pass(:long)]) == [0, 0]
 }
 
 test "a reset or a cancellation lets the next gauge's reading through" {

@@ -227,13 +227,20 @@ pub fn Registry.publish(edit self, gauge: GaugeName, reading: Reading) {
 }
 
 pub fn Registry.acknowledge(edit self, peer: net.Peer, id: MessageId, now: Moment) {
-  // It counts only for the message that's in flight to its sender, and delivers what that carried.
+  // It counts only for the round that's in flight to its sender. The latest message's delivers what
+  // that carried, and a replaced one's is only noted.
   claim if (old @schedule).in_flight(peer)?.notice is some(notice) and notice.id == id {
     (old @schedule).subscription(peer, notice.token) is some(before)
       and @schedule.subscription(peer, notice.token)
         == Subscription { ..before, delivered: notice.reading, confirmed: now }
       and @schedule.in_flight(peer) is none
       and @differs_only_at(old self, peer, notice.token)
+  } else if (old @schedule).in_flight(peer) is some(sent)
+      and sent.replaced_ids.any(older => older == id) {
+    @schedule.subscriber(peer) is some(after)
+      and (old @schedule).subscriber(peer) is some(before)
+      and after.has_only_noted_late_answer(before)
+      and @schedule.differs_only_at(old @schedule, peer)
   } else {
     identical(@schedule.subscriber(peer), (old @schedule).subscriber(peer))
       and @schedule.differs_only_at(old @schedule, peer)
@@ -293,7 +300,7 @@ pub fn Registry.step(edit self, first_wait: FirstWait, now: Moment) -> (net.Peer
 
   (peer, _) = try @schedule.first()
   match @schedule.update(peer, subscriber => subscriber.step(first_wait, now)) {
-    :not_yet => {}
+    :not_yet | :kept => {}
     :send(notice) => return (peer, notice)
     :gave_up(ended) => for token, subscription in ended {
       invariant every gauge: GaugeName {

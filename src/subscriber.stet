@@ -67,6 +67,17 @@ pub spec fn Subscriber.differs_only_at(self, before: Subscriber, token: Token) -
   }) and (before.is_sending(token) or identical(@in_flight, before.in_flight))
 }
 
+// Whether the round in flight is marked as answered late, and all else is as it was.
+pub spec fn Subscriber.has_only_noted_late_answer(self, before: Subscriber) -> Bool {
+  @in_flight is some(sent)
+    and before.in_flight is some(earlier)
+    and sent.was_answered_late
+    and sent.is_same_attempt(earlier)
+    and identical(@subscriptions, before.subscriptions)
+    and identical(@numbering, before.numbering)
+    and @last_attempt == before.last_attempt
+}
+
 pub fn Subscriber.new(last_id: NoticeId) -> Subscriber {
   claim result.subscriptions.is_empty()
 
@@ -141,15 +152,18 @@ pub fn Subscriber.offer(edit self, token: Token, reading: Reading) {
 }
 
 pub fn Subscriber.acknowledge(edit self, id: MessageId, now: Moment) {
-  // A late acknowledgment of a replaced message changes nothing, and nor does any other but that of
-  // the message in flight.
+  // A late acknowledgment is noted. It delivers nothing, and leaves the count and the waits alone.
   claim if old @in_flight is some(sent) and sent.replaced_ids.any(older => older == id) {
+    @has_only_noted_late_answer(old self)
+  }
+
+  // One that isn't for a message of this round changes nothing.
+  claim if old @in_flight is not some(sent)
+      or (sent.notice.id != id and not sent.replaced_ids.any(older => older == id)) {
     identical(self, old self)
   }
 
-  claim if old @in_flight is not some(sent) or sent.notice.id != id { identical(self, old self) }
-
-  // That one delivers the reading that it carried, so a newer one is still owed.
+  // That of the latest message delivers the reading that it carried, so a newer one is still owed.
   claim if old @in_flight is some(sent) and sent.notice.id == id {
     @in_flight is none
       and @subscriptions.get(sent.notice.token) == Subscription {
@@ -164,6 +178,7 @@ pub fn Subscriber.acknowledge(edit self, id: MessageId, now: Moment) {
       or @subscriptions.get(other) == (old @subscriptions).get(other)
   }
 
+  if edit @in_flight is some(sent) { sent.note_if_late(id) }
   notice = copy (@in_flight?.notice else return)
   if id != notice.id { return }
 
@@ -187,7 +202,7 @@ pub fn Subscriber.token_rejected_by(self, id: MessageId) -> Token? {
 
 // ## What time does
 
-pub type Step = not_yet | send(Notice) | gave_up(ended: Map<Token, Subscription>) | forget
+pub type Step = not_yet | send(Notice) | kept | gave_up(ended: Map<Token, Subscription>) | forget
 
 // When `step` will next have something to do.
 pub fn Subscriber.due(self) -> Moment {
@@ -235,9 +250,13 @@ pub fn Subscriber.step(edit self, first_wait: FirstWait, now: Moment) -> Step {
   }
 
   // The first attempt is followed by four more, each with twice the wait, and then the subscription
-  // ends. None of this depends on a reading.
+  // ends, unless this round was answered late. None of this depends on a reading.
   claim if old @in_flight is none and @in_flight is some(sent) {
-    sent.retries == 0 and sent.first_wait == first_wait and sent.deadline == now + first_wait
+    sent.retries == 0
+      and sent.first_wait == first_wait
+      and sent.deadline == now + first_wait
+      and sent.replaced_ids.is_empty()
+      and not sent.was_answered_late
   }
 
   claim if old @in_flight is some(before) {
@@ -250,6 +269,9 @@ pub fn Subscriber.step(edit self, first_wait: FirstWait, now: Moment) -> Step {
         and after.retries == before.retries + 1
         and after.wait == before.wait * 2
         and after.deadline == now + after.wait
+        and after.was_answered_late == before.was_answered_late
+    } else if before.was_answered_late {
+      result is :kept and @in_flight is none and identical(@subscriptions, old @subscriptions)
     } else {
       result is :gave_up(_) and not @subscriptions.has(before.notice.token)
     }
@@ -279,7 +301,7 @@ pub fn Subscriber.step(edit self, first_wait: FirstWait, now: Moment) -> Step {
       and every _, other in @subscriptions { chosen.wanted_at() <= other.wanted_at() }
   }
 
-  // When the retries run out, the subscriptions that end are that one and those that the client
+  // When a round goes unanswered, the subscriptions that end are that one and those that the client
   // hasn't been heard from about since its first attempt. The rest are untouched.
   claim if result is :gave_up(ended) {
     old @in_flight is some(failed) and @in_flight is none and every token: Token {
@@ -314,7 +336,7 @@ pub fn Subscriber.step(edit self, first_wait: FirstWait, now: Moment) -> Step {
   if now < @due() { return :not_yet }
 
   if edit @in_flight is some(sent) {
-    if not sent.can_retry() { return :gave_up(@give_up(copy sent)) }
+    if not sent.can_retry() { return @end_round(copy sent) }
     sent.retry(@subscriptions[sent.notice.token].newest, edit @numbering, now)
     @last_attempt = now
     @last_sent = proof_only(@last_sent.with_entry(sent.notice.id, now))
@@ -329,6 +351,13 @@ pub fn Subscriber.step(edit self, first_wait: FirstWait, now: Moment) -> Step {
   :send(sent.notice)
 }
 
+// A client that answered late is slow and not silent. It was delivered nothing, so the newest
+// reading is still owed, and a later step sends it (RFC 7641, section 4.5.2).
+fn Subscriber.end_round(edit self, round: Transmission) -> Step {
+  @in_flight = none
+  if round.was_answered_late { :kept } else { :gave_up(@give_up(round)) }
+}
+
 // The client's other subscriptions end too, or each would keep a silent client for another round of
 // retries. Those that it registered during this round stay, since it has just been told they stand.
 fn Subscriber.give_up(edit self, failed: Transmission) -> Map<Token, Subscription> {
@@ -336,7 +365,6 @@ fn Subscriber.give_up(edit self, failed: Transmission) -> Map<Token, Subscriptio
     (token, subscription) => token == failed.notice.token
       or subscription.confirmed <= failed.started
   )
-  @in_flight = none
   @subscriptions.retain((token, _) => not ended.has(token))
   ended
 }

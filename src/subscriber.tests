@@ -105,8 +105,14 @@ type Link {
   river: Map<Token, Reading> = Map(),
   sent: List<Notice> = [],
   arrived: List<Notice> = [],
-  unanswered: Int = 0,  // attempts since the latest message was last acknowledged
+  round: List<Notice> = [],  // the attempts at the notification that's in flight
+  was_answered_late: Bool = false,
   has_run_out: Bool = false,
+}
+
+fn Link.end_round(edit self) {
+  @round.clear()
+  @was_answered_late = false
 }
 
 fn Link.pass(edit self, duration: Duration) {
@@ -114,11 +120,13 @@ fn Link.pass(edit self, duration: Duration) {
   while @subscriber.due() <= end and not @subscriber.subscriptions.is_empty() {
     @now = max(@now, @subscriber.due())
     step = @subscriber.step(2s, @now)
-    @has_run_out = @unanswered == 5
+    @has_run_out = @round.size == 5 and not @was_answered_late
     expect (step is :gave_up(_)) == @has_run_out
+    expect (step is :kept) == (@round.size == 5 and @was_answered_late)
+    if @round.size == 5 { @end_round() }
 
     :send(notice) = step else continue
-    @unanswered += 1
+    @round.push(notice)
     expect notice.reading == @river[notice.token]
     expect @sent.all(earlier => earlier.id != notice.id or earlier == notice)
     @sent.push(notice)
@@ -140,7 +148,8 @@ fn Link.happen(edit self, event: Event) {
     :arrive(age) => if pick(@sent, age) is some(notice) { @arrived.push(notice) }
     :answer(age) => if pick(@arrived, age) is some(notice) {
       @subscriber.acknowledge(notice.id, @now)
-      if notice == @sent.last() { @unanswered = 0 }
+      if notice == @round.last() { @end_round() }
+      if @round.has(notice) { @was_answered_late = true }
     }
   }
 }

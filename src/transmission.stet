@@ -45,6 +45,7 @@ pub data Notice { id: NoticeId, token: Token, sequence: Sequence, reading: Readi
 pub type Transmission {
   pub readonly notice: Notice,                     // what the latest attempt carried
   pub readonly replaced_ids: List<NoticeId> = [],  // the messages that carried older readings
+  pub readonly was_answered_late: Bool = false,    // whether one of those has been acknowledged
   pub readonly started: Moment,
   pub readonly first_wait: FirstWait,
   pub readonly retries: Retries = 0,
@@ -77,7 +78,7 @@ pub fn Transmission.retry(edit self, newest: Reading, edit numbering: Numbering,
   // The attempt carries the newest reading, which is a new message exactly if it has changed.
   claim @notice.reading == newest and @notice.token == old @notice.token
   claim if newest == old @notice.reading {
-    @notice == old @notice
+    @notice == old @notice and @replaced_ids == old @replaced_ids
   } else {
     @replaced_ids == old @replaced_ids + [old @notice.id] and not @replaced_ids.has(@notice.id)
   }
@@ -95,6 +96,18 @@ pub fn Transmission.retry(edit self, newest: Reading, edit numbering: Numbering,
   @deadline = now + @wait
 }
 
-pub fn Transmission.has_sent(self, id: MessageId) -> Bool {
-  id == @notice.id or @replaced_ids.any(replaced => replaced == id)
+fn Transmission.has_replaced(self, id: MessageId) -> Bool {
+  @replaced_ids.any(replaced => replaced == id)
+}
+
+pub fn Transmission.has_sent(self, id: MessageId) -> Bool { id == @notice.id or @has_replaced(id) }
+
+// Whether this is `before` in all but `was_answered_late`.
+pub spec fn Transmission.is_same_attempt(self, before: Transmission) -> Bool {
+  identical(self, Transmission { ..before, was_answered_late: @was_answered_late })
+}
+
+// An acknowledgment of a replaced message delivers nothing, but shows that the subscriber is there.
+pub fn Transmission.note_if_late(edit self, id: MessageId) {
+  if @has_replaced(id) { @was_answered_late = true }
 }
