@@ -42,6 +42,8 @@ data Subscription {
   delivered: Payload,
   shown: Message,   // the freshest message that got through
   is_recent: Bool,  // whether it was registered since the first of the current attempts
+  // the tokens that get a turn first, since its round was answered late
+  waits_for: Set<u8> = Set(),
 }
 
 type Warden {
@@ -63,14 +65,23 @@ fn Warden.is_near_deadline(self) -> Bool {
   not @attempts.is_empty() and @silence() > @shortest_wait() - margin
 }
 
+fn Warden.stop_waiting_for(edit self, token: u8) {
+  for _, edit subscription in @subscriptions { subscription.waits_for.swap_remove(token) }
+}
+
 fn Warden.end(edit self, token: u8) {
   @subscriptions.swap_remove(token)
   if @attempts.first()?.token[0] == token { @attempts.clear() }
 }
 
-fn Warden.run_out_of_retries(edit self) {
+fn Warden.run_out_of_retries(edit self, river: [Payload]) {
   expect @attempts.size == 5
   if @was_answered_late {
+    last = @attempts[0].token[0]
+    waiting = @subscriptions.filter(
+      (token, each) => token != last and each.delivered != river[Int(each.gauge)]
+    )
+    @subscriptions[last].waits_for = Set.of(waiting.keys())
     @attempts.clear()
   } else {
     @end(@attempts[0].token[0])
@@ -80,11 +91,12 @@ fn Warden.run_out_of_retries(edit self) {
 
 fn Warden.hear(edit self, message: Message, river: [Payload]) {
   if not @attempts.is_empty() { expect @silence() >= @shortest_wait() - margin }
-  if @attempts.size == 5 { @run_out_of_retries() }
+  if @attempts.size == 5 { @run_out_of_retries(river) }
 
   subscription = @subscriptions.get(message.token[0]) else panic("it isn't subscribed")
   expect message.kind == :confirmable and message.payload == river[Int(subscription.gauge)]
-  expect message.payload != subscription.delivered
+  expect message.payload != subscription.delivered and subscription.waits_for.is_empty()
+  @stop_waiting_for(message.token[0])
 
   if @attempts.last() is some(previous) and previous.payload == message.payload {
     expect message == previous
@@ -106,7 +118,10 @@ fn Warden.hear(edit self, message: Message, river: [Payload]) {
 // Hears all that has been sent, and checks that nothing is overdue.
 fn Warden.listen(edit self, river: [Payload]) {
   while @client.receive(20ms) is some(message) { @hear(message, river) }
-  if not @attempts.is_empty() and @silence() > @longest_wait() + margin { @run_out_of_retries() }
+  if not @attempts.is_empty() and @silence() > @longest_wait() + margin {
+    @run_out_of_retries(river)
+  }
+
   if @attempts.is_empty() {
     expect @subscriptions.all((_, each) => each.delivered == river[Int(each.gauge)])
   }
@@ -140,7 +155,10 @@ fn Warden.subscribe(edit self, token: u8, gauge: Gauge, is_response_lost: Bool, 
 
   if @subscriptions.get(token) is some(before) and before.gauge == gauge {
     subscription.delivered = before.delivered
+    subscription.waits_for = before.waits_for
     if is_response_lost { subscription.shown = before.shown }
+  } else {
+    @stop_waiting_for(token)
   }
 
   @end(token)
@@ -151,7 +169,11 @@ fn Warden.subscribe(edit self, token: u8, gauge: Gauge, is_response_lost: Bool, 
 fn Warden.cancel(edit self, token: u8, gauge: Gauge, river: [Payload]) {
   (response, overtaking) = @ask(observe(gauge.name, token, [1]))
   expect response.payload == river[Int(gauge)] and number_option(response, 6) is none
-  if @subscriptions.get(token)?.gauge == gauge { @end(token) }
+  if @subscriptions.get(token)?.gauge == gauge {
+    @end(token)
+    @stop_waiting_for(token)
+  }
+
   for message in overtaking { @hear(message, river) }
 }
 
@@ -282,6 +304,11 @@ test "a late acknowledgment keeps a warden for one more round, and no longer" {
   late: List<Event> = [:rise(:weir), :pass(:short), :acknowledge(:ann, 1)]
   expect play(late + [:pass(:long)]) == [2, 0]
   expect play(late + [:pass(:long), :pass(:long)]) == [0, 0]
+}
+
+test "after a round that's answered late, the other gauge has its turn" {
+  late: List<Event> = [:rise(:weir), :rise(:ford), :pass(:short), :acknowledge(:ann, 1)]
+  expect play(late + [:pass(:long)]) == [2, 0]
 }
 
 test "a reset or a cancellation lets the next gauge's reading through" {

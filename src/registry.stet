@@ -92,7 +92,7 @@ pub fn Registry.subscribe(
     == (before is not none or (old self).is_under_quotas(registration.peer))
   claim if result is none { identical(self, old self) }
 
-  // A renewal delivers nothing.
+  // A renewal delivers nothing. It keeps a place that's held for it, unless its turn has come.
   claim if result is not none {
     @schedule.subscription(registration.peer, registration.token) == Subscription {
       gauge: registration.gauge,
@@ -103,6 +103,13 @@ pub fn Registry.subscribe(
         current
       },
       confirmed: now,
+      held_place: if before is some(renewed)
+          and renewed.gauge == registration.gauge
+          and (old @schedule).in_flight(registration.peer)?.notice.token != registration.token {
+        renewed.held_place
+      } else {
+        none
+      },
     }
   }
 
@@ -232,7 +239,7 @@ pub fn Registry.acknowledge(edit self, peer: net.Peer, id: MessageId, now: Momen
   claim if (old @schedule).in_flight(peer)?.notice is some(notice) and notice.id == id {
     (old @schedule).subscription(peer, notice.token) is some(before)
       and @schedule.subscription(peer, notice.token)
-        == Subscription { ..before, delivered: notice.reading, confirmed: now }
+        == Subscription { ..before, delivered: notice.reading, confirmed: now, held_place: none }
       and @schedule.in_flight(peer) is none
       and @differs_only_at(old self, peer, notice.token)
   } else if (old @schedule).in_flight(peer) is some(sent)

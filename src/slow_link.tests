@@ -134,6 +134,10 @@ fn Link.hear_rounds(edit self, count: Int) -> MonotonicTime {
   end
 }
 
+fn Link.gauges_of_rounds(self) -> List<Text> {
+  @heard.chunks(5).map(round => @gauges[round[0].message.token[0]])
+}
+
 // The warden has to hear that many rounds and be dropped as they end, so only an acknowledgment
 // that comes before then can bring it more news.
 fn Link.expect_drop_after(edit self, rounds: Int) {
@@ -153,6 +157,28 @@ test "a warden who answers 50 seconds late hears round after round" {
     link.report_every(10s)
     _ = link.hear_rounds(4)
     expect link.heard[19].at - link.heard[0].at > 200s
+  })
+}
+
+test "a slow warden's gauges take turns" {
+  with_link(["a", "b"], :acknowledge_after(50s), link => {
+    link.report_every(10s)
+    _ = link.hear_rounds(3)
+    expect link.gauges_of_rounds() == ["a", "b", "a"]
+  })
+}
+
+test "a slow warden who renews the gauges that are waiting still hears each in turn" {
+  with_link(["a", "b", "c"], :acknowledge_after(50s), link => {
+    link.report_every(10s)
+    for round in 0..6 {
+      link.hear_attempts(5 * round + 5)
+      for token, gauge in copy link.gauges {
+        if token != round % 3 { _ = link.warden.subscribe(gauge, u8(token)) }
+      }
+    }
+
+    expect link.gauges_of_rounds() == ["a", "b", "c", "a", "b", "c"]
   })
 }
 

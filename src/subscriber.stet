@@ -22,16 +22,23 @@ pub data Subscription {
   newest: Reading,
   delivered: Reading,  // the last one acknowledged, or else the one that it was registered with
   confirmed: Moment,   // when it was last registered or acknowledged
+
+  // When a round runs out after a late answer, each subscription's place in line is fixed until it
+  // has had a turn. A slow client renews while it waits, which would otherwise cost it that turn.
+  held_place: Moment? = none,
 }
+
+// Of the subscriptions that have news, the one with the earliest place is first, so they take
+// turns.
+fn Subscription.place(self) -> Moment { @held_place else @confirmed }
 
 // When a subscription is next to be sent, if the subscriber has nothing else to hear.
 pub spec fn Subscription.wanted_at(self) -> Moment {
-  if @newest == @delivered { @confirmed + 1h } else { @confirmed }
+  if @newest == @delivered { @confirmed + 1h } else { @held_place else @confirmed }
 }
 
-// Of the subscriptions that have news, the one confirmed longest ago is first, so they take turns.
 fn Subscription.due(self) -> Moment {
-  if @newest != @delivered { @confirmed } else { @confirmed + check_interval }
+  if @newest != @delivered { @place() } else { @confirmed + check_interval }
 }
 
 pub type Subscriber {
@@ -106,19 +113,27 @@ pub fn Subscriber.subscribe(
     else => current
   }
 
+  // It keeps a place that's held for it, unless its turn has come.
+  claim @subscriptions.get(token)?.held_place == match (old @subscriptions).get(token) {
+    some(before) if before.gauge == gauge and not (old self).is_sending(token) => before.held_place
+    else => none
+  }
+
   claim @subscriptions.size
     == old @subscriptions.size + if (old @subscriptions).has(token) { 0 } else { 1 }
 
   // It ends this token's retries, and can't put off those of another.
   claim not @is_sending(token) and @differs_only_at(old self, token)
 
-  // The response may be lost, so a renewal doesn't count as delivery of what's still owed.
-  delivered = match @unsubscribe(token) {
-    some(renewed) if renewed.gauge == gauge => renewed.delivered
-    else => current
+  has_had_turn = @in_flight is some(sent) and sent.notice.token == token
+  var subscription = Subscription { gauge, newest: current, delivered: current, confirmed: now }
+  if @unsubscribe(token) is some(renewed) and renewed.gauge == gauge {
+    // The response may be lost, so a renewal doesn't count as delivery of what's still owed.
+    subscription.delivered = renewed.delivered
+    if not has_had_turn { subscription.held_place = renewed.held_place }
   }
 
-  @subscriptions[token] = Subscription { gauge, newest: current, delivered, confirmed: now }
+  @subscriptions[token] = subscription
   @numbering.next_sequence(now)
 }
 
@@ -170,6 +185,7 @@ pub fn Subscriber.acknowledge(edit self, id: MessageId, now: Moment) {
         ..(old @subscriptions)[sent.notice.token],
         delivered: sent.notice.reading,
         confirmed: now,
+        held_place: none,
       }
   }
 
@@ -185,6 +201,7 @@ pub fn Subscriber.acknowledge(edit self, id: MessageId, now: Moment) {
   edit subscription = @subscriptions[notice.token]
   subscription.delivered = notice.reading
   subscription.confirmed = now
+  subscription.held_place = none
   @in_flight = none
 }
 
@@ -240,6 +257,13 @@ fn Subscriber.next_token(self) -> Token? {
   (try next).0
 }
 
+// What a subscription becomes when a round runs out after a late answer.
+spec fn requeued(subscription: Subscription?, has_had_turn: Bool, now: Moment) -> Subscription? {
+  before = try subscription
+  place = before.held_place else before.confirmed
+  Subscription { ..before, held_place: if has_had_turn { now } else { min(place, now - 1us) } }
+}
+
 // `first_wait` is used if this starts a notification.
 pub fn Subscriber.step(edit self, first_wait: FirstWait, now: Moment) -> Step {
   // Whatever is sent is the newest reading, and sending it doesn't count as delivery.
@@ -271,7 +295,7 @@ pub fn Subscriber.step(edit self, first_wait: FirstWait, now: Moment) -> Step {
         and after.deadline == now + after.wait
         and after.was_answered_late == before.was_answered_late
     } else if before.was_answered_late {
-      result is :kept and @in_flight is none and identical(@subscriptions, old @subscriptions)
+      result is :kept
     } else {
       result is :gave_up(_) and not @subscriptions.has(before.notice.token)
     }
@@ -290,7 +314,7 @@ pub fn Subscriber.step(edit self, first_wait: FirstWait, now: Moment) -> Step {
   claim if old @in_flight is none { identical(@subscriptions, old @subscriptions) }
   claim if old @in_flight is none and now >= old @last_attempt + 10ms {
     every _, owed in old @subscriptions {
-      if owed.newest != owed.delivered and owed.confirmed <= now { result is :send(_) }
+      if owed.newest != owed.delivered and owed.wanted_at() <= now { result is :send(_) }
     }
   }
 
@@ -314,7 +338,19 @@ pub fn Subscriber.step(edit self, first_wait: FirstWait, now: Moment) -> Step {
     }
   }
 
-  // That round of retries is dated from its first attempt.
+  // After one that was answered late, nothing ends and nothing counts as delivered. Its
+  // subscription is behind all the others, which keep their order.
+  claim if result is :kept {
+    old @in_flight is some(round)
+      and @in_flight is none
+      and @subscriptions.size == old @subscriptions.size
+      and every token: Token {
+        @subscriptions.get(token)
+          == requeued((old @subscriptions).get(token), token == round.notice.token, now)
+      }
+  }
+
+  // A round is dated from its first attempt.
   claim if result is :send(_) { @in_flight?.started == ((old @in_flight)?.started else now) }
 
   // A new message never takes an ID that was sent in the last 247 seconds, so a late answer to an
@@ -336,7 +372,7 @@ pub fn Subscriber.step(edit self, first_wait: FirstWait, now: Moment) -> Step {
   if now < @due() { return :not_yet }
 
   if edit @in_flight is some(sent) {
-    if not sent.can_retry() { return @end_round(copy sent) }
+    if not sent.can_retry() { return @end_round(copy sent, now) }
     sent.retry(@subscriptions[sent.notice.token].newest, edit @numbering, now)
     @last_attempt = now
     @last_sent = proof_only(@last_sent.with_entry(sent.notice.id, now))
@@ -353,9 +389,18 @@ pub fn Subscriber.step(edit self, first_wait: FirstWait, now: Moment) -> Step {
 
 // A client that answered late is slow and not silent. It was delivered nothing, so the newest
 // reading is still owed, and a later step sends it (RFC 7641, section 4.5.2).
-fn Subscriber.end_round(edit self, round: Transmission) -> Step {
+fn Subscriber.end_round(edit self, round: Transmission, now: Moment) -> Step {
   @in_flight = none
-  if round.was_answered_late { :kept } else { :gave_up(@give_up(round)) }
+  if not round.was_answered_late { return :gave_up(@give_up(round)) }
+  @send_to_back(round.notice.token, now)
+  :kept
+}
+
+// Even a subscription that was renewed in this very microsecond goes ahead.
+fn Subscriber.send_to_back(edit self, last: Token, now: Moment) {
+  for token, edit subscription in @subscriptions {
+    subscription.held_place = if token == last { now } else { min(subscription.place(), now - 1us) }
+  }
 }
 
 // The client's other subscriptions end too, or each would keep a silent client for another round of

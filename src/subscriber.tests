@@ -63,6 +63,48 @@ test "a silent client loses every subscription but those that it registered mean
   expect subscriber.subscriptions.keys() == [[3]]
 }
 
+// Answers the first attempt late, and plays the rest of its round, up to the last wait.
+fn Subscriber.answer_late(edit self, first: Notice) {
+  @offer(first.token, Reading { ..first.reading, measured_at: first.reading.measured_at + 1s })
+  for _ in 0..4 { _ = @sends(@due()) }
+  @acknowledge(first.id, @due() - 1s)
+}
+
+test "a gauge that's renewed just as another's round runs out still goes first" {
+  var (subscriber, first) = notified()
+  subscriber.offer(ford, reading_at(2))
+  subscriber.answer_late(first)
+  _ = subscriber.subscribe(ford, "ford", reading_at(2), at(63))
+  expect subscriber.step(2s, at(63)) is :kept and subscriber.sends(at(63)).token == ford
+}
+
+test "a gauge's turn ends however it's answered, so it can't keep a slow warden from the rest" {
+  var (subscriber, first) = notified()
+  subscriber.offer(ford, reading_at(2))
+  subscriber.answer_late(first)
+  expect subscriber.step(2s, at(63)) is :kept
+
+  turn = subscriber.sends(at(63))
+  subscriber.offer(ford, reading_at(3))
+  if each(true, false) {
+    subscriber.acknowledge(turn.id, at(64))
+  } else {
+    _ = subscriber.subscribe(ford, "ford", reading_at(3), at(64))
+  }
+
+  expect turn.token == ford and subscriber.sends(at(64)).token == weir
+}
+
+test "a late answer about one gauge doesn't keep a client that ignores the next one's round" {
+  var (subscriber, first) = notified()
+  subscriber.offer(ford, reading_at(2))
+  subscriber.answer_late(first)
+  expect subscriber.step(2s, at(63)) is :kept
+
+  for seconds in [63, 65, 69, 77, 93] { expect subscriber.sends(at(seconds)).token == ford }
+  expect subscriber.step(2s, at(125)) is :gave_up(ended) and ended.keys() == [weir, ford]
+}
+
 test "a renewal starts the retries again, and doesn't count as delivery" {
   var (subscriber, first) = notified()
   sequence = subscriber.subscribe(weir, "weir", reading_at(1), at(2))
