@@ -320,9 +320,29 @@ pub fn Registry.step(edit self, first_wait: FirstWait, now: Moment) -> (net.Peer
         }
       }
 
+      invariant every gauge: GaugeName {
+        every each: Follower {
+          if @followers.has(gauge, each) {
+            @followers.told_until(gauge) == (old @followers).told_until(gauge)
+          }
+        }
+      }
+
       @followers.remove(subscription.gauge, (peer, token))
     }
     :forget => @schedule.remove(peer)
+  }
+
+  // Each subscription that's left has the reading that it had, and is still its gauge's follower.
+  prove every each: net.Peer {
+    every its: Token {
+      if @schedule.subscription(each, its) is some(after) {
+        (old @schedule).subscription(each, its) is some(before)
+          and after.gauge == before.gauge
+          and after.newest == before.newest
+          and @followers.has(after.gauge, (each, its))
+      }
+    }
   }
 
   none

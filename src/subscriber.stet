@@ -341,13 +341,19 @@ pub fn Subscriber.step(edit self, first_wait: FirstWait, now: Moment) -> Step {
   // After one that was answered late, nothing ends and nothing counts as delivered. Its
   // subscription is behind all the others, which keep their order.
   claim if result is :kept {
-    old @in_flight is some(round)
-      and @in_flight is none
-      and @subscriptions.size == old @subscriptions.size
-      and every token: Token {
-        @subscriptions.get(token)
-          == requeued((old @subscriptions).get(token), token == round.notice.token, now)
-      }
+    old @in_flight is some(round) and @in_flight is none and every token: Token {
+      @subscriptions.get(token)
+        == requeued((old @subscriptions).get(token), token == round.notice.token, now)
+    }
+  }
+
+  // No step adds a subscription, or changes what one is owed.
+  claim @subscriptions.size <= old @subscriptions.size
+  claim every token: Token {
+    if @subscriptions.get(token) is some(after) {
+      (old @subscriptions).get(token) is some(before)
+        and after == Subscription { ..before, held_place: after.held_place }
+    }
   }
 
   // A round is dated from its first attempt.
@@ -390,8 +396,8 @@ pub fn Subscriber.step(edit self, first_wait: FirstWait, now: Moment) -> Step {
 // A client that answered late is slow and not silent. It was delivered nothing, so the newest
 // reading is still owed, and a later step sends it (RFC 7641, section 4.5.2).
 fn Subscriber.end_round(edit self, round: Transmission, now: Moment) -> Step {
-  @in_flight = none
   if not round.was_answered_late { return :gave_up(@give_up(round)) }
+  @in_flight = none
   @send_to_back(round.notice.token, now)
   :kept
 }
@@ -410,6 +416,7 @@ fn Subscriber.give_up(edit self, failed: Transmission) -> Map<Token, Subscriptio
     (token, subscription) => token == failed.notice.token
       or subscription.confirmed <= failed.started
   )
+  @in_flight = none
   @subscriptions.retain((token, _) => not ended.has(token))
   ended
 }
