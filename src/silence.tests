@@ -1,12 +1,28 @@
 fn rise(measured_at: Moment) -> Reading { Reading { stage_m: 2, measured_at } }
 
-test "the shortest and the longest round of retries" {
-  start = Moment.from_seconds(1_800_000_000)
-  at = start + 1s
-  rising = [rise(at), rise(at + 2s), rise(at + 6s), rise(at + 14s), rise(at + 30s)]
-  var silent = Subscriber(0)
-  _ = silent.subscribe([1], "weir", Reading { stage_m: 1, measured_at: start - 1h }, start - 1h)
+const start = Moment.from_seconds(1_800_000_000)
+const at = start + 1s
+const rising = [rise(at), rise(at + 2s), rise(at + 6s), rise(at + 14s), rise(at + 30s)]
+const steady = Reading { stage_m: 1, measured_at: start - 1h }
 
-  expect time_to_drop(silent, rising, 2s, start) == 62s
-  expect time_to_drop(silent, rising, 3s, start) == 93s
+// Its hourly check is due at `start`, and will have the ID 1.
+fn subscribed() -> Subscriber {
+  var warden = Subscriber(0)
+  _ = warden.subscribe([1], "weir", steady, start - 1h)
+  warden
+}
+
+test "the shortest and the longest round of retries" {
+  strays: [MessageId; 5] = [0, 3, 0x7fff, 0x8001, 0]
+  expect time_to_drop(subscribed(), rising, strays, 2s, start) == 62s
+  expect time_to_drop(subscribed(), rising, strays, 3s, start) == 93s
+}
+
+test "after a late answer to any attempt, in any wait, the last reading is owed as the round ends" {
+  attempt = Attempt(each(0..4))
+  wait = Attempt(each(attempt + 1..5))
+  expect answer_once(subscribed(), rising, attempt, wait, 2s, start) is some((warden, _))
+    and warden.subscriptions[[1]].delivered == steady
+    and warden.subscriptions[[1]].newest == rising[4]
+    and warden.due() == start + 62s
 }

@@ -301,12 +301,15 @@ pub fn Subscriber.step(edit self, first_wait: FirstWait, now: Moment) -> Step {
     }
   }
 
-  // A retry with another reading is a new message, and one with the same reading is a copy.
+  // A retry with another reading is a new message, and one with the same reading is a copy. The
+  // round remembers just the messages that it has replaced.
   claim if old @in_flight is some(before) and result is :send(notice) {
     if notice.reading == before.notice.reading {
-      notice == before.notice
+      notice == before.notice and @in_flight?.replaced_ids == before.replaced_ids
     } else {
-      notice.id != before.notice.id and not before.replaced_ids.has(notice.id)
+      notice.id != before.notice.id
+        and not before.replaced_ids.has(notice.id)
+        and @in_flight?.replaced_ids == before.replaced_ids + [before.notice.id]
     }
   }
 
