@@ -1,6 +1,6 @@
 // Scenes about reports and reads.
 import tasks
-import server/scenarios { checkpoint, power_loss, send_sigterm, start }
+import server/scenarios { checkpoint, move_clock, power_loss, send_sigterm, start }
 import ./clients { Client, get, number_option, put, reading_at, request, status }
 
 with scenarios
@@ -73,6 +73,28 @@ test "a report from the future doesn't shut out true ones" {
     expect gauge.report("weir", `{"stage_m":1,"measured_at":"2027-03-01T09:06:00Z"}`) == "4.00"
     expect gauge.read("weir") == reading_at(10, "2.000")
     expect gauge.report("weir", `{"stage_m":3,"measured_at":"2027-03-01T09:04:00Z"}`) == "2.04"
+  })
+}
+
+test "while the server's clock is slow, fresh reports are refused" {
+  with_server(() => {
+    var gauge = Client("gauge")
+    move_clock(-10m)
+    expect gauge.report("weir", reading_at(59, "1.000")) == "4.00"
+    move_clock(10m)
+    expect gauge.read("weir") == "4.04" and gauge.report("weir", reading_at(59, "1.000")) == "2.01"
+  })
+}
+
+test "a report that a fast clock lets in shuts out true ones until its date" {
+  with_server(() => {
+    var gauge = Client("gauge")
+    move_clock(3h)
+    expect gauge.report("weir", `{"stage_m":1,"measured_at":"2027-03-01T12:00:00Z"}`) == "2.01"
+    move_clock(-3h)
+    expect gauge.report("weir", reading_at(59, "2.000")) == "4.09"
+    move_clock(3h + 1m)
+    expect gauge.report("weir", `{"stage_m":2,"measured_at":"2027-03-01T12:01:00Z"}`) == "2.04"
   })
 }
 
