@@ -3,9 +3,16 @@
 A CoAP server (RFC 7252) on UDP, with Observe (RFC 7641). Gauges report the river's height, and
 flood wardens read it or subscribe to it. Each gauge's latest reading is saved on disk.
 
-A notification is tried five times. The first wait is 2 to 3 seconds and each one doubles, so a
-silent subscriber is dropped after 62 to 93 seconds. If a newer reading has arrived, the next attempt
-carries it as a new message, and the count and the wait go on from where they were.
+A notification is tried five times, which with the wait after the last makes a round. The first wait
+is 2 to 3 seconds and each one doubles, so a silent subscriber is dropped after 62 to 93 seconds. If a
+newer reading has arrived, the next attempt carries it as a new message, and the count and the wait go
+on from where they were.
+
+A warden on a slow link may acknowledge a message after a newer one has replaced it. That delivers
+nothing, and the round goes on, but the warden isn't dropped when it runs out. Its other gauges that
+have news each get a turn, and then the newest reading goes out in a new round. An acknowledgment
+counts only during its own message's round, so a warden is dropped at the end of the first round that
+it leaves wholly unanswered.
 
 ## Running it
 
@@ -26,6 +33,14 @@ network. Any CoAP client will do. Without one, this reports a reading and reads 
 
 It prints `60 41 00 01`, which is 2.01 Created, and then
 `{"stage_m":2.315,"measured_at":"2027-01-06T05:00:00.000Z"}`.
+
+### Keep the clock right
+
+The server trusts the machine's clock to judge a report's date.
+- While it's over 5 minutes slow, fresh reports get 4.00 and are lost, so wardens hear nothing new.
+- While it's fast, a report from the future can be saved. That shuts out its gauge's true readings
+  until its date, even after the clock is put right. There's no way to remove a reading.
+- Setting it doesn't disturb the retries.
 
 ## Resources
 
@@ -56,7 +71,7 @@ subscribers. So a long run of new readings from so popular a gauge makes other n
 - Separate responses. A response always travels in the request's acknowledgment.
 - Non-confirmable notifications. A reset of the response to a non-confirmable request is ignored, so
   that subscription lasts until its first notification is reset.
-- Keeping a subscriber who acknowledges only messages that were already replaced. It counts as silent.
+- Longer waits for a slow link. A warden whose answers all take longer than a round counts as silent.
 - Slowing down a client that makes over 32,768 non-confirmable requests in 247 seconds. Its
   responses' IDs come round again, so it may drop some as duplicates.
 - Filters on `/.well-known/core`, and settings for the timeouts.
@@ -84,12 +99,17 @@ subscribers. So a long run of new readings from so popular a gauge makes other n
   been sent in the last 247 seconds. A subscriber isn't forgotten until 247 seconds after its last one.
 - A new reading doesn't change the retry count or the deadline. There are four retries, each with twice
   the wait. If each is made on time, silence ends the subscription after 62 to 93 seconds, whatever
-  is reported meanwhile. Nobody is dropped as silent without such a round.
+  is reported meanwhile, and whatever is acknowledged that isn't one of the round's messages. Nobody is
+  dropped as silent without such a round.
 - The other subscriptions that end then are exactly those that weren't registered or renewed after the
   round's first attempt.
-- An acknowledgment of any ID but the latest message's changes nothing. The right one delivers only the
-  reading that its message carried. A subscriber who's still owed one gets another notification, and
-  of those owed, the subscription that was last acknowledged or renewed longest ago goes first.
+- A subscriber who acknowledges any message of a round while it lasts loses no subscription at its end.
+- An acknowledgment of the latest message delivers only the reading that it carried. A late one
+  delivers nothing, and doesn't change the count or the deadline. Any other changes nothing.
+- A subscriber who's still owed a reading gets another notification, with a full round. Of those owed,
+  the subscription that was last acknowledged or renewed longest ago goes first. But when a round runs
+  out after a late acknowledgment, its subscription goes behind all the others, and each of those keeps
+  its place, even through a renewal, until it has had a turn.
 - A renewal doesn't count as delivery. It ends its own token's retries, as a cancellation does, and
   neither touches another subscription or its retries.
 
@@ -122,6 +142,8 @@ No datagram can make the code that parses it panic.
 - They're about the time that a function is given, and not about the clock.
 - That a warden ends up with the newest reading is proved a step at a time. That the steps all get
   their turn is only tested.
+- A round that runs out after a late acknowledgment is proved to leave the newest and the delivered
+  readings as they were. That they then differ, so that a new round follows, is only tested.
 
 ### Only tested
 
@@ -131,12 +153,14 @@ This is mostly on a simulated network, disk and clock.
 - Running the timers on time, and sending every notification that's due.
 - Races between reports and subscriptions, duplicate requests, sequence numbers, and the limit on
   reports that wait for the disk.
-- That a confirmed report survives a crash.
+- That a confirmed report survives a crash, and what happens while the clock is wrong.
 - That delayed and repeated reports cost little, which test/backlog.py measures.
 
 src/bad_link.tests draws reports, renewals, cancellations, resets, and lost or late answers for two
 wardens, and holds the whole server to a model of what each should hear and when it should be dropped.
-Its events keep clear of the moments when a retry may be due.
+Its events keep clear of the moments when a retry may be due. src/slow_link.tests times a slow warden's
+rounds, and the moment when it's dropped.
 
-test/run.py tries the built server with a separate client, and slow/full.py fills every quota. It
-hasn't been tried against anyone else's CoAP software.
+test/run.py tries the built server with a separate client, slow/full.py fills every quota, and
+slow/late.py has wardens with 200,000 subscriptions answer late. It hasn't been tried against anyone
+else's CoAP software.
