@@ -247,6 +247,7 @@ fn Subscriber.next_token(self) -> Token? {
       @subscriptions.has(first) and @subscriptions[first].due() == due
     }
 
+    // No subscription that has been seen so far is due any sooner.
     invariant every seen, other in @subscriptions {
       _rest.has(seen) or (next is some((_, due)) and due <= other.due())
     }
