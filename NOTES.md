@@ -1,7 +1,9 @@
 # Notes
 
 ## Open questions
-None.
+- Should a delayed copy of a request to set a watch be recognized after a restart? It has the limits of
+  a copy of a request to subscribe, and those are remembered only in memory. So today a copy that
+  arrives after a restart is carried out again, and can put back the older levels.
 
 ## Rules that must always hold
 1. A delayed or repeated report never replaces a reading that was measured later, even across a
@@ -18,6 +20,14 @@ None.
 7. A report that isn't news costs nothing per subscriber, so delayed and repeated ones can't hold up
    the wardens.
 8. A warden who acknowledges any message of a round while that round lasts isn't dropped at its end.
+9. No flood is lost. Once a watched gauge's new reading at or above the flood level is confirmed, it
+   belongs to a counted flood whose peak is no lower than it, even across a crash.
+10. A warden who stays subscribed to a status ends up with the current one, and so learns of a flood
+    that was over before its link came back.
+11. A gauge's watch and floods survive a crash or a restart, and always agree with its saved reading.
+
+Rules 3 to 8, and the rules about subscriptions below, also hold for a subscription to a status, with
+the newest status in place of the newest reading.
 
 ## Other rules
 - There's no sign-in, since the server is for a closed network. Anyone who can reach the port can
@@ -27,8 +37,9 @@ None.
 - A later reading is news even if the height is the same, since it shows that the gauge is alive.
 - A gauge exists from its first report, and is never removed.
 - Wardens are told only of readings that are saved, so a full disk stops new ones from reaching them.
-- A subscriber is an address and a port. It has one notification in flight at a time, its gauges take
-  turns, and notifications to it start at least 10 ms apart. A slow one skips to the newest reading.
+- A subscriber is an address and a port. It has one notification in flight at a time, whichever
+  kinds it follows. Its subscriptions take turns, and notifications to it start at least 10 ms apart.
+  A slow one skips to the newest reading.
 - A round is the five attempts at one notification, with the wait after the last. When one runs out
   unanswered, the subscriber loses its other subscriptions too, apart from those that it registered or
   renewed during that round.
@@ -41,13 +52,25 @@ None.
   it waits. Otherwise a renewal sends a subscription to the back of the line.
 - A reset of any attempt at the notification in flight ends the subscription, even after a late
   acknowledgment.
-- Subscribing again with the same token renews the subscription, or moves it to another gauge. A
-  renewal isn't silence, so a reading that's still unacknowledged is sent with a new round of retries.
-- A refused request to subscribe, such as one for an unknown gauge, leaves its token's subscription
-  as it was.
+- Subscribing again with the same token renews the subscription, or moves it to another gauge, or
+  between a gauge and a status. A renewal isn't silence, so a reading that's still unacknowledged is
+  sent with a new round of retries.
+- A refused request to subscribe, such as one for an unknown gauge or for a watch, leaves its token's
+  subscription as it was.
 - A copy of a request to subscribe or cancel changes nothing if it comes within 247 seconds, and
   before 200,000 other such requests. A later one is carried out again.
 - A subscription with no acknowledgment or renewal for an hour is sent its reading again, so that
   wardens who have gone are dropped even if the river is steady.
 - A subscriber counts toward the quota until 247 seconds after its last notification.
-- While 1,000 reports are waiting for the disk, more get 5.03.
+- While 1,000 reports and watches are waiting for the disk, more get 5.03.
+- A flood's times are its readings' `measured_at`. Its peak is its highest reading, and the earliest of
+  equals. It stays in the status after it ends, until another begins.
+- Setting or changing a watch judges the latest reading at once by the new levels, and keeps the count
+  and the last flood. So one reading can begin a flood, end it, and begin another.
+- Silence doesn't end a flood. It follows the machine's clock, even when that's set forward or back.
+- A gauge's going silent is sent within a second, unless the warden has another notification in flight.
+- A status's subscribers aren't notified of a reading or a watch that leaves it the same. One that has
+  changed and changed back is news, and goes out as a new message.
+- A copy of a request to set a watch changes nothing if it comes within 247 seconds, and before 200,000
+  other requests to set one. It gets the first one's response, even if that was 4.04 or 5.03, and no
+  response while the first is waiting for the disk.
