@@ -34,9 +34,13 @@ pub fn Client.report(edit self, gauge: Str, reading: Str) -> Text {
   status(@ask(put("gauges/{gauge}", reading)))
 }
 
-// Returns the reading, or else the response's code.
-pub fn Client.read(edit self, gauge: Str) -> Text {
-  reply = @ask(get("gauges/{gauge}"))
+pub fn Client.set_watch(edit self, gauge: Str, watch: Str) -> Text {
+  status(@ask(put("gauges/{gauge}/watch", watch)))
+}
+
+// Returns what's at that path under /gauges, or else the response's code.
+pub fn Client.read(edit self, path: Str) -> Text {
+  reply = @ask(get("gauges/{path}"))
   if status(reply) == "2.05" { reply.payload.utf8_lossy() } else { status(reply) }
 }
 
@@ -78,6 +82,10 @@ pub fn with_option(take message: Message, number: u16, value: coap.OptionValue) 
 // A reading from the hour before a scene begins, in the form that the server writes it.
 pub fn reading_at(minute: Int, stage: Str) -> Text {
   "\{\"stage_m\":{stage},\"measured_at\":\"2027-03-01T08:{minute.zero_pad(2)}:00.000Z\"}"
+}
+
+pub fn watch_of(flood: Str, clear: Str, seconds: Int = 86_400) -> Text {
+  "\{\"flood_m\":{flood},\"clear_m\":{clear},\"silent_after_s\":{seconds}}"
 }
 
 pub fn status(message: Message) -> Text {

@@ -1,4 +1,4 @@
-// Carries out requests, on the saved readings and the subscribers.
+// Carries out requests, on the saved data and the subscribers.
 import net
 import semaphore { Semaphore }
 import server/rules
@@ -9,10 +9,11 @@ import ./reading { GaugeName, Reading, Verdict }
 import ./registry { Registration, Subscribers }
 import ./request
 import ./response { Response, refusal }
-import ./state { State, TooManyGauges, database }
+import ./state { NeverReported, State, TooManyGauges, database }
 import ./transmission { NoticeId }
+import ./watch { Watch }
 
-// Limits how many reports may wait for the disk.
+// Limits how many reports and watches may wait for the disk.
 pub shared port Saves = Semaphore
 
 pub fn respond(peer: net.Peer, message: Message, now: Moment) -> Response {
@@ -32,6 +33,8 @@ pub fn respond(peer: net.Peer, message: Message, now: Moment) -> Response {
       respond_once(exchange, () => unsubscribe(registration))
     }
     :report(gauge, reading) => take_report(gauge, reading)
+    :read_watch(gauge) => read_watch(gauge)
+    :set_watch(gauge, watch) => set_watch(gauge, watch)
   }
 }
 
@@ -136,4 +139,32 @@ fn save(gauge: GaugeName, report: Reading) -> Response {
       refusal(:bad_request, "measured_at is in the future")
     }
   }
+}
+
+// ## Watches
+
+const no_watch = refusal(:not_found, "that gauge has no watch")
+
+fn read_watch(gauge: GaugeName) -> Response {
+  watched = database.state().watches.get(gauge) else return no_watch
+  response.of_watch(watched.watch)
+}
+
+fn set_watch(gauge: GaugeName, watch: Watch) -> Response {
+  semaphore.with_permit(Saves, timeout: 0s, () => save_watch(gauge, watch)) catch _ {
+    response.try_later("too many changes are waiting to be saved")
+  }
+}
+
+fn save_watch(gauge: GaugeName, watch: Watch) -> Response {
+  is_first = database.change(
+    rules.no_caller(),
+    (state, _) => state.set_watch(gauge, watch),
+  ) catch e {
+    if e is NeverReported(_) { return unknown_gauge }
+    Log.line("couldn't save a watch for {gauge}: {e}")
+    return response.try_later("the watch may not be saved, so send it again")
+  }
+
+  Response { code: if is_first { :created } else { :changed } }
 }

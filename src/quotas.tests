@@ -1,6 +1,8 @@
 // Scenes about a server that's full, or whose disk is in trouble.
 import server/scenarios { set_disk_fault, wait }
-import ./clients { Client, acknowledgment, number_option, observe, put, reading_at, status }
+import ./clients {
+  Client, acknowledgment, number_option, observe, put, reading_at, status, watch_of,
+}
 import ./main
 
 with scenarios
@@ -111,5 +113,27 @@ test "wardens hear nothing of a report that can't be saved, until it's sent agai
     expect warden.receive(1m) is none and warden.read("weir") == reading_at(0, "0.000")
     expect gauge.report("weir", reading_at(1, "1.000")) == "2.04"
     expect warden.notification().payload == reading_at(1, "1.000")
+  })
+}
+
+test "a watch that can't be saved is refused, and can be sent again" {
+  with_gauge(Quotas {}, gauge => {
+    set_disk_fault(each<scenarios.DiskFault>(:full, :error))
+    refused = gauge.ask(put("gauges/weir/watch", watch_of("3", "2")))
+    expect status(refused) == "5.03" and number_option(refused, 14) == 5
+    expect gauge.read("weir/watch") == "4.04"
+
+    set_disk_fault(:ok)
+    wait(1m)
+    expect gauge.set_watch("weir", watch_of("3", "2")) == "2.01"
+  })
+}
+
+test "while the disk is slow, extra watches are turned away" {
+  with_gauge(Quotas { saves: 1 }, gauge => {
+    var warden = Client("warden")
+    set_disk_fault(:slow(10s))
+    expect gauge.send(put("gauges/weir", reading_at(1, "1.000"))) is none
+    expect warden.set_watch("weir", watch_of("3", "2")) == "5.03"
   })
 }

@@ -5,6 +5,7 @@ import json
 import ./coap { Code, Format, Message, Option }
 import ./reading { GaugeName, Reading }
 import ./response { Response, refusal }
+import ./watch { Watch }
 
 // The most that's sure to fit in a datagram on any path (RFC 7252, section 4.6).
 const max_payload_size = 1024
@@ -19,6 +20,8 @@ pub type Request =
   | subscribe(gauge: GaugeName)
   | unsubscribe(gauge: GaugeName)
   | report(gauge: GaugeName, reading: Reading)
+  | read_watch(gauge: GaugeName)
+  | set_watch(gauge: GaugeName, watch: Watch)
 
 pub fn parse(message: Message) -> Request fails Response {
   if message.has_unknown_critical_option() { fail refusal(:bad_option, "unsupported option") }
@@ -29,6 +32,7 @@ pub fn parse(message: Message) -> Request fails Response {
   match message.values(:uri_path).map(segment => segment.utf8_lossy()) {
     [".well-known", "core"] => parse_listing(message)
     ["gauges", name] => parse_for_gauge(message, name)
+    ["gauges", name, "watch"] => parse_for_watch(message, name)
     else => fail refusal(:not_found, "no such resource")
   }
 }
@@ -61,20 +65,33 @@ fn parse_for_gauge(message: Message, name: Str) -> Request fails Response {
   }
 }
 
+// A watch can't be observed, so the Observe option is ignored (RFC 7641, section 4.1).
+fn parse_for_watch(message: Message, name: Str) -> Request fails Response {
+  gauge = parse_name(name)
+  if message.code == Code.put.number { return :set_watch(gauge, parse_watch(message)) }
+  if message.code != Code.get.number { fail refusal(:method_not_allowed, "use GET or PUT") }
+  check_accepts(message, :json)
+  :read_watch(gauge)
+}
+
 fn check_accepts(message: Message, format: Format) fails Response {
   if message.number(:accept) is some(wanted) and wanted != format.number {
     fail refusal(:not_acceptable, "the only format is {format.number}")
   }
 }
 
-fn parse_reading(message: Message) -> Reading fails Response {
+fn check_payload(message: Message, what: Str) fails Response {
   if message.number(:content_format) is some(format) and format != Format.json.number {
-    fail refusal(:unsupported_format, "a reading is JSON")
+    fail refusal(:unsupported_format, "{what} is JSON")
   }
 
   if message.payload.size > max_payload_size {
     fail Response { code: :too_large, options: [Option.of_number(:size1, max_payload_size)] }
   }
+}
+
+fn parse_reading(message: Message) -> Reading fails Response {
+  check_payload(message, "a reading")
 
   // allow(mass-assignment): every field of a reading is the gauge's to set
   report = json.decode<Reading>(message.payload) catch e { fail refusal(:bad_request, "{e}") }
@@ -83,4 +100,11 @@ fn parse_reading(message: Message) -> Reading fails Response {
   }
 
   report
+}
+
+fn parse_watch(message: Message) -> Watch fails Response {
+  check_payload(message, "a watch")
+
+  // allow(mass-assignment): every field of a watch is the sender's to set
+  json.decode<Watch>(message.payload) catch e { fail refusal(:bad_request, "{e}") }
 }

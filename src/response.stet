@@ -6,6 +6,7 @@ import ./coap { Code, Format, Kind, Message, MessageId, Option, Token }
 import ./reading { GaugeName, Reading }
 import ./response_ids { ResponseId }
 import ./transmission { Notice, Sequence }
+import ./watch { Watch }
 
 // How long a client may take a reading for the current one.
 const max_age_seconds = 60
@@ -41,12 +42,16 @@ pub fn of_gauges(names: [GaugeName]) -> Response {
   Response { code: :content, options, payload: links.join(",").into_bytes() }
 }
 
-pub fn of_reading(reading: Reading) -> Response {
+pub fn of_reading(reading: Reading) -> Response { of_json(json.encode(reading)) }
+
+pub fn of_watch(watch: Watch) -> Response { of_json(json.encode(watch)) }
+
+fn of_json(take text: Text) -> Response {
   options: List<Option> = [
     Option.of_number(:content_format, Format.json.number),
     Option.of_number(:max_age, max_age_seconds),
   ]
-  Response { code: :content, options, payload: json.encode(reading).into_bytes() }
+  Response { code: :content, options, payload: text.into_bytes() }
 }
 
 pub fn of_observed(reading: Reading, sequence: Sequence) -> Response {

@@ -1,12 +1,14 @@
-// The saved data, which is the latest reading from each gauge.
+// The saved data, which is the latest reading from each gauge, and its watch and floods.
 import server/saved_state
 import server/store
 import ./reading { GaugeName, Reading, Verdict }
+import ./watch { Watch, Watched }
 
 const max_gauges = 100_000
 
 pub type State {
   pub readonly readings: store.Table<GaugeName, Reading> = store.Table(max_rows: max_gauges),
+  pub readonly watches: store.Table<GaugeName, Watched> = store.Table(max_rows: max_gauges),
 }
 
 pub State is store.Tables
@@ -64,6 +66,23 @@ pub fn State.record(edit self, gauge: GaugeName, report: Reading, now: Moment) -
 
   verdict = reading.judge(report, @readings.get(gauge), now)
   if verdict is :first and @readings.size() >= max_gauges { fail TooManyGauges {} }
-  if verdict.is_kept { @readings.put(gauge, report) }
+  if verdict.is_kept {
+    @readings.put(gauge, report)
+    _ = @watches.update(gauge, watched => watched.judge(report))
+  }
+
   verdict
+}
+
+pub data NeverReported {}
+
+// Returns whether it's the gauge's first watch.
+pub fn State.set_watch(edit self, gauge: GaugeName, watch: Watch) -> Bool {
+  latest = @readings.get(gauge) else fail NeverReported {}
+  earlier = @watches.get(gauge)
+  var watched = earlier else Watched { watch }
+  watched.watch = watch
+  watched.judge(latest)
+  @watches.put(gauge, watched)
+  earlier is none
 }

@@ -1,0 +1,87 @@
+// Scenes about setting and reading a watch.
+import server/scenarios { power_loss, start }
+import ./clients {
+  Client, get, number_option, observe, put, reading_at, request, status, watch_of, with_option,
+}
+import ./main
+
+with scenarios
+
+const usual = watch_of("3.000", "2.800")
+
+// The weir has reported 1 m, at minute 0.
+fn with_client(scene: fn(edit Client)) {
+  scenarios.run(main.main, settings: clients.settings, () => {
+    var client = Client("client")
+    expect client.report("weir", reading_at(0, "1.000")) == "2.01"
+    scene(edit client)
+  })
+}
+
+test "a gauge that has reported can be given a watch, which outlasts a power failure" {
+  with_client(client => {
+    expect client.set_watch("ford", usual) == "4.04" and client.read("ford/watch") == "4.04"
+    expect client.read("weir/watch") == "4.04"
+    expect client.set_watch("weir", watch_of("3", "2.8")) == "2.01"
+    expect client.set_watch("weir", watch_of("3", "2.8")) == "2.04"
+
+    power_loss()
+    start([])
+    reply = client.ask(get("gauges/weir/watch"))
+    expect reply.payload == usual and number_option(reply, 12) == 50
+    expect client.ask(get(".well-known/core")).payload == "</gauges/weir>;ct=50;obs"
+  })
+}
+
+test "an invalid watch is refused, and leaves the watch as it was" {
+  with_client(client => {
+    expect client.set_watch("weir", usual) == "2.01"
+    invalid: List<Text> = [
+      watch_of("3", "3.001"),
+      watch_of("3", "2.8", 0),
+      watch_of("3", "2.8", 604_801),
+      watch_of("9000.001", "2.8"),
+      watch_of("3", "-1000.001"),
+      watch_of("3.0001", "2.8"),
+      watch_of("null", "2.8"),
+      `{"flood_m":3,"clear_m":2.8,"silent_after_s":1.5}`,
+      `{"clear_m":2.8,"silent_after_s":86400}`,
+      `{"flood_m":3,"silent_after_s":86400}`,
+      `{"flood_m":3,"clear_m":2.8}`,
+      "",
+    ]
+    for watch in invalid { expect client.set_watch("weir", watch) == "4.00" }
+    expect client.set_watch("Weir", usual) == "4.00" and client.read("weir/watch") == usual
+
+    for watch in [watch_of("9000.000", "-1000.000", 604_800), watch_of("3.000", "3.000", 1)] {
+      expect client.set_watch("weir", watch) == "2.04" and client.read("weir/watch") == watch
+    }
+  })
+}
+
+test "a watch is JSON of at most 1,024 bytes, and can't be removed" {
+  with_client(client => {
+    path = "gauges/weir/watch"
+    expect status(client.ask(with_option(put(path, usual), 12, [60]))) == "4.15"
+    reply = client.ask(put(path, usual.pad_end(1025)))
+    expect status(reply) == "4.13" and number_option(reply, 60) == 1024
+
+    expect client.set_watch("weir", usual.pad_end(1024)) == "2.01"
+    expect status(client.ask(with_option(get(path), 17, [40]))) == "4.06"
+    expect status(client.ask(request(4, path))) == "4.05"
+  })
+}
+
+test "asking to observe a watch only reads it, and leaves the token's subscription alone" {
+  with_client(client => {
+    var warden = Client("warden")
+    _ = warden.subscribe("weir")
+    expect client.set_watch("weir", usual) == "2.01"
+    reply = warden.ask(observe("weir/watch", 1, each<coap.OptionValue>([], [1])))
+    expect reply.payload == usual and number_option(reply, 6) is none
+
+    expect client.set_watch("weir", watch_of("4", "3")) == "2.04" and warden.receive(5s) is none
+    expect client.report("weir", reading_at(1, "2.000")) == "2.04"
+    expect warden.notification().payload == reading_at(1, "2.000")
+  })
+}
