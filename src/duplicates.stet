@@ -1,35 +1,46 @@
-// Remembers the responses to requests that subscribe or unsubscribe, so that a late copy of one
-// can't undo a later request (RFC 7252, section 4.5). Reads and reports are safe to repeat.
+// Remembers the responses to requests that subscribe, unsubscribe or set a watch, so that a late
+// copy of one can't undo a later request (RFC 7252, section 4.5). Reads and reports are safe to
+// repeat.
 must only panic explicitly
 
 import lru { Lru }
-import ./coap { MessageId }
+import net
+import ./coap { MessageId, Token }
+import ./reading { GaugeName }
 import ./registry { Registration }
 import ./response { Response }
+import ./watch { Watch }
 
 const max_remembered = 200_000
 
-pub shared port Answered = Responses { find, remember }
+// Each kind has its own room, so that a rush of one can't make the server forget the other.
+pub shared port Answered = Responses<Exchange, Response> { find, remember }
+
+// The response is none while the request is being carried out.
+pub shared port AnsweredWatches = Responses<WatchExchange, Response?> { find, remember }
 
 // The ID alone would do, but a client that has restarted may use one again for another request.
 pub data Exchange { id: MessageId, registration: Registration, is_subscribing: Bool }
 
-pub type Responses { recent: Lru<Exchange, Response> }
+pub data WatchExchange {
+  id: MessageId,
+  peer: net.Peer,
+  token: Token,
+  gauge: GaugeName,
+  watch: Watch,
+}
 
-pub fn Responses.new() -> Responses {
+pub type Responses<E: Key + Copy + Owned, R: Copy + Owned> { recent: Lru<E, R> }
+
+pub fn Responses.new<E: Key + Copy + Owned, R: Copy + Owned>() -> Responses<E, R> {
   Responses { recent: Lru.new(max_entries: max_remembered, max_weight: max_remembered) }
 }
 
-pub fn Responses.find(edit self, exchange: Exchange, now: MonotonicTime) -> Response? {
+pub fn Responses.find(edit self, exchange: E, now: MonotonicTime) -> R? {
   @recent.get(exchange, now)
 }
 
-pub fn Responses.remember(
-  edit self,
-  exchange: Exchange,
-  take response: Response,
-  now: MonotonicTime,
-) {
+pub fn Responses.remember(edit self, exchange: E, take response: R, now: MonotonicTime) {
   @recent.remove_expired(now)
   _ = @recent.put(exchange, response, weight: 1, expires: now + coap.exchange_lifetime)
 }
@@ -40,5 +51,16 @@ pub fn respond_once(exchange: Exchange, respond: nonblocking fn() -> Response) -
   if Answered.find(exchange, Clock.monotonic()) is some(earlier) { return earlier }
   response = respond()
   Answered.remember(exchange, response, Clock.monotonic())
+  response
+}
+
+// The same for a watch, where `respond` waits for the disk. A copy that arrives meanwhile gets no
+// response, since the first one's is still to come. A failure is remembered too, or a copy of that
+// request could undo one that has been saved since.
+pub fn respond_to_watch_once(exchange: WatchExchange, respond: fn() -> Response) -> Response? {
+  if AnsweredWatches.find(exchange, Clock.monotonic()) is some(earlier) { return earlier }
+  AnsweredWatches.remember(exchange, none, Clock.monotonic())
+  response = respond()
+  AnsweredWatches.remember(exchange, response, Clock.monotonic())
   response
 }

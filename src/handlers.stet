@@ -4,7 +4,7 @@ import semaphore { Semaphore }
 import server/rules
 import server/saved_state
 import ./coap { Message }
-import ./duplicates { Exchange, respond_once }
+import ./duplicates { Exchange, WatchExchange, respond_once, respond_to_watch_once }
 import ./reading { GaugeName, Reading, Verdict }
 import ./registry { Registration, Subscribers }
 import ./request
@@ -16,7 +16,8 @@ import ./watch { Watch }
 // Limits how many reports and watches may wait for the disk.
 pub shared port Saves = Semaphore
 
-pub fn respond(peer: net.Peer, message: Message, now: Moment) -> Response {
+// Returns none for a copy of a request that's still being carried out.
+pub fn respond(peer: net.Peer, message: Message, now: Moment) -> Response? {
   Message { id, token, .. } = message
   asked = request.parse(message) catch refused { return refused }
   match asked {
@@ -34,7 +35,10 @@ pub fn respond(peer: net.Peer, message: Message, now: Moment) -> Response {
     }
     :report(gauge, reading) => take_report(gauge, reading)
     :read_watch(gauge) => read_watch(gauge)
-    :set_watch(gauge, watch) => set_watch(gauge, watch)
+    :set_watch(gauge, watch) => {
+      exchange = WatchExchange { id, peer, token, gauge, watch }
+      respond_to_watch_once(exchange, () => set_watch(gauge, watch))
+    }
   }
 }
 

@@ -1,8 +1,9 @@
 // Scenes about setting and reading a watch.
-import server/scenarios { power_loss, start }
+import server/scenarios { power_loss, set_disk_fault, start, wait }
 import ./clients {
   Client, get, number_option, observe, put, reading_at, request, status, watch_of, with_option,
 }
+import ./coap { Message }
 import ./main
 
 with scenarios
@@ -83,5 +84,67 @@ test "asking to observe a watch only reads it, and leaves the token's subscripti
     expect client.set_watch("weir", watch_of("4", "3")) == "2.04" and warden.receive(5s) is none
     expect client.report("weir", reading_at(1, "2.000")) == "2.04"
     expect warden.notification().payload == reading_at(1, "2.000")
+  })
+}
+
+// ## Delayed copies
+
+const higher = watch_of("4.000", "3.500")
+
+fn setting(watch: Str, id: u16) -> Message { Message { ..put("gauges/weir/watch", watch), id } }
+
+test "a copy of a request to set a watch doesn't undo a later one, for 247 seconds" {
+  with_client(client => {
+    first = Message { ..setting(usual, 100), kind: each<coap.Kind>(:confirmable, :non_confirmable) }
+    reply = client.send(first)
+    var other = Client("other")
+    expect reply.map(message => status(message)) == "2.01"
+    expect other.set_watch("weir", higher) == "2.04"
+
+    wait(245s)
+    expect client.send(first) == reply and client.read("weir/watch") == higher
+    wait(2s)
+    expect client.send(first) is not none and client.read("weir/watch") == usual
+  })
+}
+
+test "another request with the same ID, or the same from another sender, isn't a copy" {
+  with_client(client => {
+    other = Client("other")
+    for (is_other, watch) in [(false, usual), (false, higher), (true, usual)] {
+      reply = if is_other {
+        other.send(setting(watch, 100))
+      } else {
+        client.send(setting(watch, 100))
+      }
+
+      expect reply is not none and client.read("weir/watch") == watch
+    }
+  })
+}
+
+test "a copy that arrives while the first is waiting for the disk doesn't undo a later one" {
+  with_client(client => {
+    set_disk_fault(:slow(5s))
+    for message in [setting(usual, 100), setting(higher, 101), setting(usual, 100)] {
+      expect client.send(message) is none
+    }
+
+    var replies = List<(u16, Text)>()
+    while client.receive(1m) is some(reply) { replies.push((reply.id, status(reply))) }
+    expect replies == [(100, "2.01"), (101, "2.04")] and client.read("weir/watch") == higher
+  })
+}
+
+test "a copy of a request that failed doesn't undo a later one" {
+  with_client(client => {
+    set_disk_fault(:full)
+    reply = client.send(setting(usual, 100))
+    expect reply.map(message => status(message)) == "5.03"
+
+    set_disk_fault(:ok)
+    wait(5s)
+    expect client.set_watch("weir", higher) == "2.01"
+    expect client.send(setting(usual, 100)) == reply and client.read("weir/watch") == higher
   })
 }

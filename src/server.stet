@@ -3,7 +3,7 @@ import net
 import semaphore { Semaphore }
 import tasks
 import ./coap { Message }
-import ./duplicates { Answered, Responses }
+import ./duplicates { Answered, AnsweredWatches, Responses }
 import ./handlers { Saves }
 import ./quotas { Quotas }
 import ./registry { Registry, Subscribers }
@@ -27,6 +27,7 @@ pub fn serve(socket: net.Socket, quotas: Quotas) {
   server = Server { socket, started: Clock.now(), started_steady: Clock.monotonic() }
   with Subscribers = Registry.new(quotas),
       Answered = Responses.new(),
+      AnsweredWatches = Responses.new(),
       ResponseIds = RecentIds.new(),
       Saves = Semaphore.new(quotas.saves) {
     tasks.cancel_when(
@@ -126,9 +127,9 @@ fn Server.handle(self, datagram: Datagram) -> Message? {
   match message.kind {
     :confirmable if not message.is_request() => return Message.reset(message.id)
     :non_confirmable if not message.is_request() or message.has_unknown_critical_option() => {}
-    :confirmable => return handlers.respond(peer, message, @now()).acknowledging(message)
+    :confirmable => return (try handlers.respond(peer, message, @now())).acknowledging(message)
     :non_confirmable => {
-      outcome = handlers.respond(peer, message, @now())
+      outcome = try handlers.respond(peer, message, @now())
       id = ResponseIds.for_request(peer, message.id, Clock.monotonic())
       return outcome.non_confirmable(id, message.token)
     }
