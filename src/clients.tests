@@ -81,7 +81,19 @@ pub fn with_option(take message: Message, number: u16, value: coap.OptionValue) 
 
 // A reading from the hour before a scene begins, in the form that the server writes it.
 pub fn reading_at(minute: Int, stage: Str) -> Text {
-  "\{\"stage_m\":{stage},\"measured_at\":\"2027-03-01T08:{minute.zero_pad(2)}:00.000Z\"}"
+  "\{\"stage_m\":{stage},\"measured_at\":{time_at(minute)}}"
+}
+
+fn time_at(minute: Int) -> Text { "\"2027-03-01T08:{minute.zero_pad(2)}:00.000Z\"" }
+
+pub const calm = `{"flooding":false,"silent":false,"floods":0,"last_flood":null}`
+
+// The status of a gauge that has flooded and isn't silent. The times are minutes of that same hour.
+pub fn flood_status(floods: Int, began: Int, peak: (Str, Int), ended: Int? = none) -> Text {
+  ended_at = ended.map(minute => time_at(minute)) else "null"
+  "\{\"flooding\":{ended is none},\"silent\":false,\"floods\":{floods},\"last_flood\":"
+    + "\{\"began_at\":{time_at(began)},\"peak_m\":{peak.0},\"peak_at\":{time_at(peak.1)},"
+    + "\"ended_at\":{ended_at}}}"
 }
 
 pub fn watch_of(flood: Str, clear: Str, seconds: Int = 86_400) -> Text {

@@ -35,6 +35,7 @@ pub fn respond(peer: net.Peer, message: Message, now: Moment) -> Response? {
     }
     :report(gauge, reading) => take_report(gauge, reading)
     :read_watch(gauge) => read_watch(gauge)
+    :read_status(gauge) => read_status(gauge)
     :set_watch(gauge, watch) => {
       exchange = WatchExchange { id, peer, token, gauge, watch }
       respond_to_watch_once(exchange, () => set_watch(gauge, watch))
@@ -152,6 +153,11 @@ const no_watch = refusal(:not_found, "that gauge has no watch")
 fn read_watch(gauge: GaugeName) -> Response {
   watched = database.state().watches.get(gauge) else return no_watch
   response.of_watch(watched.watch)
+}
+
+fn read_status(gauge: GaugeName) -> Response {
+  (watched, latest) = database.state().watched(gauge) else return no_watch
+  response.of_status(watched.status(latest, Clock.now()))
 }
 
 fn set_watch(gauge: GaugeName, watch: Watch) -> Response {

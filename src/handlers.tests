@@ -1,7 +1,9 @@
-// Scenes about setting and reading a watch.
-import server/scenarios { power_loss, set_disk_fault, start, wait }
+// Scenes about setting and reading a watch, and reading a status.
+import tasks
+import server/scenarios { kill, power_loss, set_disk_fault, start, wait }
 import ./clients {
-  Client, get, number_option, observe, put, reading_at, request, status, watch_of, with_option,
+  Client, calm, flood_status, get, number_option, observe, put, reading_at, request, status,
+  watch_of, with_option,
 }
 import ./coap { Message }
 import ./main
@@ -53,6 +55,7 @@ test "an invalid watch is refused, and leaves the watch as it was" {
     ]
     for watch in invalid { expect client.set_watch("weir", watch) == "4.00" }
     expect client.set_watch("Weir", usual) == "4.00" and client.read("weir/watch") == usual
+    expect client.read("weir/status") == calm
 
     for watch in [watch_of("9000.000", "-1000.000", 604_800), watch_of("3.000", "3.000", 1)] {
       expect client.set_watch("weir", watch) == "2.04" and client.read("weir/watch") == watch
@@ -146,5 +149,96 @@ test "a copy of a request that failed doesn't undo a later one" {
     wait(5s)
     expect client.set_watch("weir", higher) == "2.01"
     expect client.send(setting(usual, 100)) == reply and client.read("weir/watch") == higher
+  })
+}
+
+// ## The status
+
+fn with_watch(scene: fn(edit Client)) {
+  with_client(client => {
+    expect client.set_watch("weir", usual) == "2.01"
+    scene(edit client)
+  })
+}
+
+test "only a gauge with a watch has a status, which can only be read" {
+  with_client(client => {
+    expect client.read("ford/status") == "4.04" and client.read("weir/status") == "4.04"
+    expect client.set_watch("weir", usual) == "2.01"
+
+    path = "gauges/weir/status"
+    reply = client.ask(get(path))
+    expect status(reply) == "2.05" and reply.payload == calm
+    expect number_option(reply, 12) == 50 and number_option(reply, 14) == 60
+    expect status(client.ask(put(path, calm))) == "4.05"
+    expect status(client.ask(with_option(get(path), 17, [40]))) == "4.06"
+  })
+}
+
+test "a flood outlasts a crash, and only a report that becomes the latest reading counts" {
+  with_watch(client => {
+    expect client.report("weir", reading_at(1, "3.4")) == "2.04"
+    kill()
+    start([])
+    flooding = flood_status(1, began: 1, peak: ("3.400", 1))
+    expect client.read("weir/watch") == usual and client.read("weir/status") == flooding
+
+    reports = [
+      (`{"stage_m":5,"measured_at":"2027-03-01T08:00:30Z"}`, "4.09"),
+      (`{"stage_m":1,"measured_at":"2027-03-01T08:01:00Z"}`, "4.09"),
+      (`{"stage_m":5,"measured_at":"2027-03-01T10:00:00Z"}`, "4.00"),
+      (`{"stage_m":3.4,"measured_at":"2027-03-01T08:01:00Z"}`, "2.04"),
+      (`{"stage_m":2.9,"measured_at":"2027-03-01T08:02:00Z"}`, "2.04"),
+    ]
+    for (report, code) in reports {
+      expect client.report("weir", report) == code and client.read("weir/status") == flooding
+    }
+
+    expect client.report("weir", reading_at(3, "2.7")) == "2.04"
+    expect client.read("weir/status") == flood_status(1, began: 1, peak: ("3.400", 1), ended: 3)
+  })
+}
+
+test "whatever fails, a confirmed flood is kept, and the status agrees with the saved reading" {
+  with_watch(gauge => {
+    report = put("gauges/weir", reading_at(1, "4.200"))
+    reply = simulate(() => gauge.send_bytes(report.encode(), 10s))
+
+    var warden = Client("warden")
+    if warden.read("weir") == reading_at(1, "4.200") {
+      expect warden.read("weir/status") == flood_status(1, began: 1, peak: ("4.200", 1))
+    } else {
+      expect reply.map(message => status(message)) != "2.04" and warden.read("weir/status") == calm
+    }
+  })
+}
+
+test "whatever fails, a confirmed watch is kept, and the status agrees with the saved watch" {
+  with_watch(client => {
+    lower = watch_of("1.000", "0.500")
+    reply = simulate(() => client.send_bytes(setting(lower, 100).encode(), 10s))
+
+    var warden = Client("warden")
+    if warden.read("weir/watch") == lower {
+      expect warden.read("weir/status") == flood_status(1, began: 0, peak: ("1.000", 0))
+    } else {
+      expect reply.map(message => status(message)) != "2.04"
+      expect warden.read("weir/watch") == usual and warden.read("weir/status") == calm
+    }
+  })
+}
+
+test "a first watch that races a high reading sees it, whichever is saved first" {
+  with_client(client => {
+    simulate(only: [], () => tasks.each_index(2, i => {
+      var racer = Client("racer-{i}")
+      if i == 0 {
+        expect racer.set_watch("weir", usual) == "2.01"
+      } else {
+        expect racer.report("weir", reading_at(1, "4.2")) == "2.04"
+      }
+    }))
+
+    expect client.read("weir/status") == flood_status(1, began: 1, peak: ("4.200", 1))
   })
 }

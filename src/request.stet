@@ -22,6 +22,7 @@ pub type Request =
   | report(gauge: GaugeName, reading: Reading)
   | read_watch(gauge: GaugeName)
   | set_watch(gauge: GaugeName, watch: Watch)
+  | read_status(gauge: GaugeName)
 
 pub fn parse(message: Message) -> Request fails Response {
   if message.has_unknown_critical_option() { fail refusal(:bad_option, "unsupported option") }
@@ -33,6 +34,7 @@ pub fn parse(message: Message) -> Request fails Response {
     [".well-known", "core"] => parse_listing(message)
     ["gauges", name] => parse_for_gauge(message, name)
     ["gauges", name, "watch"] => parse_for_watch(message, name)
+    ["gauges", name, "status"] => parse_for_status(message, name)
     else => fail refusal(:not_found, "no such resource")
   }
 }
@@ -72,6 +74,13 @@ fn parse_for_watch(message: Message, name: Str) -> Request fails Response {
   if message.code != Code.get.number { fail refusal(:method_not_allowed, "use GET or PUT") }
   check_accepts(message, :json)
   :read_watch(gauge)
+}
+
+fn parse_for_status(message: Message, name: Str) -> Request fails Response {
+  gauge = parse_name(name)
+  if message.code != Code.get.number { fail refusal(:method_not_allowed, "use GET") }
+  check_accepts(message, :json)
+  :read_status(gauge)
 }
 
 fn check_accepts(message: Message, format: Format) fails Response {

@@ -6,9 +6,9 @@ import ./coap { Code, Format, Kind, Message, MessageId, Option, Token }
 import ./reading { GaugeName, Reading }
 import ./response_ids { ResponseId }
 import ./transmission { Notice, Sequence }
-import ./watch { Watch }
+import ./watch { Status, Watch }
 
-// How long a client may take a reading for the current one.
+// How long a client may take a reading or a status for the current one.
 const max_age_seconds = 60
 
 const retry_after_seconds = 5
@@ -45,6 +45,8 @@ pub fn of_gauges(names: [GaugeName]) -> Response {
 pub fn of_reading(reading: Reading) -> Response { of_json(json.encode(reading)) }
 
 pub fn of_watch(watch: Watch) -> Response { of_json(json.encode(watch)) }
+
+pub fn of_status(status: Status) -> Response { of_json(json.encode(status)) }
 
 fn of_json(take text: Text) -> Response {
   options: List<Option> = [

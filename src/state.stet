@@ -45,6 +45,12 @@ pub fn State.gauge_names(self, after: GaugeName?, limit: Size) -> List<GaugeName
   rows.limit(limit).keys()
 }
 
+// Returns none if the gauge has no watch.
+pub fn State.watched(self, gauge: GaugeName) -> (Watched, Reading)? {
+  watched = try @watches.get(gauge)
+  (watched, @readings.get(gauge) else panic("only a gauge that has reported has a watch"))
+}
+
 pub data TooManyGauges {}
 
 pub fn State.record(edit self, gauge: GaugeName, report: Reading, now: Moment) -> Verdict {

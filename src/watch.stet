@@ -13,6 +13,10 @@ pub data Flood { began_at: Moment, peak_m: Stage, peak_at: Moment, ended_at: Mom
 // A watch, and what it has seen.
 pub data Watched { watch: Watch, floods: Size = 0, last_flood: Flood? = none }
 
+pub data Status { flooding: Bool, silent: Bool, floods: Size, last_flood: Flood? }
+pub Status is Json { writes_null = true }
+pub Flood is Json { writes_null = true }
+
 pub fn Watched.is_flooding(self) -> Bool { @last_flood is some(flood) and flood.ended_at is none }
 
 // Takes account of the gauge's latest reading.
@@ -29,4 +33,14 @@ pub fn Watched.judge(edit self, latest: Reading) {
     @floods += 1
     @last_flood = Flood { began_at: measured_at, peak_m: stage_m, peak_at: measured_at }
   }
+}
+
+// The gauge is silent at any later time, until it reports again.
+pub fn Watched.silent_after(self, latest: Reading) -> Moment {
+  latest.measured_at + Duration.from_seconds(@watch.silent_after_s)
+}
+
+pub fn Watched.status(self, latest: Reading, now: Moment) -> Status {
+  silent = now > @silent_after(latest)
+  Status { flooding: @is_flooding(), silent, floods: @floods, last_flood: @last_flood }
 }

@@ -40,3 +40,9 @@ test "the floods are the stretches between clear readings that reach the flood l
 
   expect judged(stages) == Watched { watch: levels, floods: floods.size, last_flood: floods.last() }
 }
+
+test "a gauge is silent only once it's more than the limit past its reading" {
+  latest = Reading { stage_m: 3, measured_at: at(0) }
+  for now in [at(-5), at(0), at(1)] { expect not judged([3]).status(latest, now).silent }
+  expect judged([3]).status(latest, at(1) + 1us) is Status { silent: true, flooding: true, .. }
+}
