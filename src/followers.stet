@@ -1,90 +1,92 @@
-// The subscriptions to each gauge, so that a reading needn't visit every subscriber, and one that
+// The subscriptions to each topic, so that a snapshot needn't visit every subscriber, and one that
 // isn't news needn't visit any.
 must only panic explicitly
 
 import net
 import ./coap { Token }
-import ./reading { GaugeName }
+import ./topic { Topic }
 
 pub type Follower = (net.Peer, Token)
 
-// Every member has been given a reading that was measured at `told_until` or later.
-type Audience { members: Set<Follower> = Set(), told_until: Moment }
+// Every member has been given a snapshot whose version is `told_until` or higher.
+type Audience { members: Set<Follower> = Set(), told_until: Int }
 
-pub type Followers { by_gauge: Map<GaugeName, Audience> = Map() }
+pub type Followers { by_topic: Map<Topic, Audience> = Map() }
 
-pub spec fn Followers.has(self, gauge: GaugeName, follower: Follower) -> Bool {
-  @by_gauge.get(gauge) is some(audience) and audience.members.has(follower)
+pub spec fn Followers.has(self, topic: Topic, follower: Follower) -> Bool {
+  @by_topic.get(topic) is some(audience) and audience.members.has(follower)
 }
 
-pub spec fn Followers.told_until(self, gauge: GaugeName) -> Moment {
-  @by_gauge.get(gauge)?.told_until else Moment.epoch()
+pub spec fn Followers.told_until(self, topic: Topic) -> Int {
+  @by_topic.get(topic)?.told_until else 0
 }
 
 pub fn Followers.new() -> Followers {
-  claim every gauge: GaugeName {
-    every follower: Follower { not result.has(gauge, follower) }
+  claim every topic: Topic {
+    every follower: Follower { not result.has(topic, follower) }
   }
 
   Followers {}
 }
 
-// Returns the followers that may lack a reading from that time. The caller has to give it to them.
-pub fn Followers.catch_up(edit self, gauge: GaugeName, measured_at: Moment) -> List<Follower> {
-  spec before = (old self).told_until(gauge)
+// Returns the followers that may lack the snapshot with that version. The caller has to give it to
+// them.
+pub fn Followers.catch_up(edit self, topic: Topic, version: Int) -> List<Follower> {
+  spec before = (old self).told_until(topic)
   claim every follower: Follower {
-    result.has(follower) == (@has(gauge, follower) and measured_at > before)
+    result.has(follower) == (@has(topic, follower) and version > before)
   }
 
-  claim every name: GaugeName {
-    every each: Follower { @has(name, each) == (old self).has(name, each) }
+  claim every other: Topic {
+    every each: Follower { @has(other, each) == (old self).has(other, each) }
   }
 
-  claim if @by_gauge.has(gauge) { @told_until(gauge) == max(before, measured_at) }
-  claim every name: GaugeName {
-    name == gauge or @told_until(name) == (old self).told_until(name)
+  claim if @by_topic.has(topic) { @told_until(topic) == max(before, version) }
+  claim every other: Topic {
+    other == topic or @told_until(other) == (old self).told_until(other)
   }
 
-  edit audience = @by_gauge.get(gauge) else return []
-  if measured_at <= audience.told_until { return [] }
-  audience.told_until = measured_at
+  edit audience = @by_topic.get(topic) else return []
+  if version <= audience.told_until { return [] }
+  audience.told_until = version
   audience.members.keys()
 }
 
-// The follower starts with a reading from `measured_at`.
-pub fn Followers.add(edit self, gauge: GaugeName, follower: Follower, measured_at: Moment) {
-  claim every name: GaugeName {
+// The follower starts with a snapshot that has this version.
+pub fn Followers.add(edit self, topic: Topic, follower: Follower, version: Int) {
+  claim every other: Topic {
     every each: Follower {
-      @has(name, each) == ((old self).has(name, each) or (name == gauge and each == follower))
+      @has(other, each) == ((old self).has(other, each) or (other == topic and each == follower))
     }
   }
 
-  claim @told_until(gauge) <= measured_at
-  claim every name: GaugeName {
+  claim @told_until(topic) <= version
+  claim every other: Topic {
     every each: Follower {
-      if (old self).has(name, each) { @told_until(name) <= (old self).told_until(name) }
+      if (old self).has(other, each) { @told_until(other) <= (old self).told_until(other) }
     }
   }
 
-  edit audience = @by_gauge.get_or_insert(gauge, Audience { told_until: measured_at })
-  audience.told_until = min(audience.told_until, measured_at)
+  edit audience = @by_topic.get_or_insert(topic, Audience { told_until: version })
+  audience.told_until = min(audience.told_until, version)
   _ = audience.members.add(follower)
 }
 
-pub fn Followers.remove(edit self, gauge: GaugeName, follower: Follower) {
-  claim every name: GaugeName {
+pub fn Followers.remove(edit self, topic: Topic, follower: Follower) {
+  claim every other: Topic {
     every each: Follower {
-      @has(name, each) == ((old self).has(name, each) and not (name == gauge and each == follower))
+      @has(other, each)
+        == ((old self).has(other, each) and not (other == topic and each == follower))
     }
   }
 
-  claim every name: GaugeName {
+  claim every other: Topic {
     every each: Follower {
-      if @has(name, each) { @told_until(name) == (old self).told_until(name) }
+      if @has(other, each) { @told_until(other) == (old self).told_until(other) }
     }
   }
 
-  edit audience = @by_gauge.get(gauge) else return
+  edit audience = @by_topic.get(topic) else return
   audience.members.swap_remove(follower)
-  if audience.members.is_empty() { @by_gauge.swap_remove(gauge) }
+  if audience.members.is_empty() { @by_topic.swap_remove(topic) }
 }

@@ -10,6 +10,7 @@ import ./registry { Registration, Subscribers }
 import ./request
 import ./response { Response, refusal }
 import ./state { NeverReported, State, TooManyGauges, database }
+import ./topic { Topic }
 import ./transmission { NoticeId }
 import ./watch { Watch }
 
@@ -24,12 +25,12 @@ pub fn respond(peer: net.Peer, message: Message, now: Moment) -> Response? {
     :list(after) => list_gauges(after)
     :read(gauge) => read_gauge(gauge)
     :subscribe(gauge) => {
-      registration = Registration { peer, token, gauge }
+      registration = Registration { peer, token, topic: Topic { gauge, kind: :reading } }
       exchange = Exchange { id, registration, is_subscribing: true }
       respond_once(exchange, () => subscribe(registration, now))
     }
     :unsubscribe(gauge) => {
-      registration = Registration { peer, token, gauge }
+      registration = Registration { peer, token, topic: Topic { gauge, kind: :reading } }
       exchange = Exchange { id, registration, is_subscribing: false }
       respond_once(exchange, () => unsubscribe(registration))
     }
@@ -71,35 +72,35 @@ fn subscribe(registration: Registration, now: Moment) -> Response {
     asked == registration
       and at == now
       and last latest_reading(name) returned some(saved)
-      and name == asked.gauge
-      and saved == first
+      and name == asked.topic.gauge
+      and first == :reading(saved)
   }
 
   claim after latest_reading(_) returned some(_) { Subscribers.subscribe called }
 
-  current = latest_reading(registration.gauge) else return unknown_gauge
+  current = latest_reading(registration.topic.gauge) else return unknown_gauge
   random_id = NoticeId(u16(Random.below(transmission.id_count)))
 
   // A response without the Observe option tells the client that it isn't subscribed.
-  sequence = Subscribers.subscribe(registration, current, random_id, now)
+  sequence = Subscribers.subscribe(registration, :reading(current), random_id, now)
     else return response.of_reading(current)
-  response.of_observed(current, sequence)
+  response.of_observed(:reading(current), sequence)
 }
 
 fn unsubscribe(registration: Registration) -> Response {
   Subscribers.unsubscribe(registration)
-  read_gauge(registration.gauge)
+  read_gauge(registration.topic.gauge)
 }
 
 // ## Gauges
 
 fn take_report(gauge: GaugeName, report: Reading) -> Response {
   // Wardens are told only what's read back from the store, and that follows every attempt to save.
-  claim before Subscribers.publish(name, published) {
-    name == gauge
+  claim before Subscribers.publish(topic, published) {
+    topic == Topic { gauge, kind: :reading }
       and last latest_reading(read) returned some(saved)
       and read == gauge
-      and saved == published
+      and published == :reading(saved)
   }
 
   claim after save(_, _) returned _ { latest_reading(gauge) called }
@@ -110,7 +111,10 @@ fn take_report(gauge: GaugeName, report: Reading) -> Response {
   }
 
   // Even a save that failed may have gone through.
-  if latest_reading(gauge) is some(latest) { Subscribers.publish(gauge, latest) }
+  if latest_reading(gauge) is some(latest) {
+    Subscribers.publish(Topic { gauge, kind: :reading }, :reading(latest))
+  }
+
   outcome
 }
 

@@ -1,4 +1,4 @@
-// Every subscriber, indexed by the gauges that it follows and by when it next needs attention.
+// Every subscriber, indexed by the topics that it follows and by when it next needs attention.
 // The tasks share it and edit it in place, so a panic here would end the server.
 must only panic explicitly
 
@@ -6,9 +6,9 @@ import net
 import ./coap { MessageId, Token }
 import ./followers { Follower, Followers }
 import ./quotas { Quotas }
-import ./reading { GaugeName, Reading }
 import ./schedule { Schedule }
 import ./subscriber { Step, Subscriber, Subscription }
+import ./topic { Snapshot, Topic }
 import ./transmission { FirstWait, Notice, NoticeId, Sequence }
 
 pub shared port Subscribers = Registry {
@@ -26,14 +26,14 @@ pub type Registry {
   followers: Followers = Followers.new(),
   quotas: Quotas,
 }
-  // A gauge's followers are exactly the subscriptions to it.
+  // A topic's followers are exactly the subscriptions to it.
   claim indexes(@followers, @schedule)
 
-  // A reading that's skipped as old news is one that no subscription lacks.
+  // A snapshot that's skipped as old news is one that no subscription lacks.
   claim every peer: net.Peer {
     every token: Token {
       if @schedule.subscription(peer, token) is some(subscription) {
-        @followers.told_until(subscription.gauge) <= subscription.newest.measured_at
+        @followers.told_until(subscription.topic) <= subscription.newest.version()
       }
     }
   }
@@ -46,10 +46,10 @@ pub type Registry {
   }
 
 spec fn indexes(followers: Followers, schedule: Schedule) -> Bool {
-  every gauge: GaugeName {
+  every topic: Topic {
     every peer: net.Peer {
       every token: Token {
-        followers.has(gauge, (peer, token)) == (schedule.subscription(peer, token)?.gauge == gauge)
+        followers.has(topic, (peer, token)) == (schedule.subscription(peer, token)?.topic == topic)
       }
     }
   }
@@ -68,7 +68,7 @@ spec fn Registry.differs_only_at(self, before: Registry, peer: net.Peer, token: 
 
 pub fn Registry.new(quotas: Quotas) -> Registry { Registry { quotas } }
 
-pub data Registration { peer: net.Peer, token: Token, gauge: GaugeName }
+pub data Registration { peer: net.Peer, token: Token, topic: Topic }
 
 spec fn Registry.is_under_quotas(self, peer: net.Peer) -> Bool {
   @schedule.subscription_count < @quotas.subscriptions
@@ -81,7 +81,7 @@ spec fn Registry.is_under_quotas(self, peer: net.Peer) -> Bool {
 pub fn Registry.subscribe(
   edit self,
   registration: Registration,
-  current: Reading,
+  current: Snapshot,
   random_id: NoticeId,
   now: Moment,
 ) -> Sequence? {
@@ -95,16 +95,16 @@ pub fn Registry.subscribe(
   // A renewal delivers nothing. It keeps a place that's held for it, unless its turn has come.
   claim if result is not none {
     @schedule.subscription(registration.peer, registration.token) == Subscription {
-      gauge: registration.gauge,
+      topic: registration.topic,
       newest: current,
-      delivered: if before is some(renewed) and renewed.gauge == registration.gauge {
+      delivered: if before is some(renewed) and renewed.topic == registration.topic {
         renewed.delivered
       } else {
         current
       },
       confirmed: now,
       held_place: if before is some(renewed)
-          and renewed.gauge == registration.gauge
+          and renewed.topic == registration.topic
           and (old @schedule).in_flight(registration.peer)?.notice.token != registration.token {
         renewed.held_place
       } else {
@@ -115,7 +115,7 @@ pub fn Registry.subscribe(
 
   claim @differs_only_at(old self, registration.peer, registration.token)
 
-  Registration { peer, token, gauge } = registration
+  Registration { peer, token, topic } = registration
   if not @has_room_for(peer, token) { return none }
   if not @schedule.entries.has(peer) { @schedule.add(peer, Subscriber(random_id)) }
 
@@ -127,11 +127,11 @@ pub fn Registry.subscribe(
     }
   }
 
-  // A token stands for one gauge at a time.
-  if @gauge_of(peer, token) is some(previous) { @followers.remove(previous, (peer, token)) }
-  @followers.add(gauge, (peer, token), current.measured_at)
-  sequence = @schedule.update(peer, subscriber => subscriber.subscribe(token, gauge, current, now))
-  prove @schedule.subscription(peer, token)?.gauge == gauge
+  // A token stands for one topic at a time.
+  if @topic_of(peer, token) is some(previous) { @followers.remove(previous, (peer, token)) }
+  @followers.add(topic, (peer, token), current.version())
+  sequence = @schedule.update(peer, subscriber => subscriber.subscribe(token, topic, current, now))
+  prove @schedule.subscription(peer, token)?.topic == topic
   prove every each: net.Peer {
     every its: Token {
       (each == peer and its == token)
@@ -139,12 +139,12 @@ pub fn Registry.subscribe(
     }
   }
 
-  // The time that the other subscriptions were told of can only have gone back.
+  // The version that the other subscriptions were told of can only have gone back.
   prove every each: net.Peer {
     every its: Token {
       if (old @schedule).subscription(each, its) is some(other) and (each, its) != (peer, token) {
-        (old @followers).has(other.gauge, (each, its))
-          and @followers.told_until(other.gauge) <= (old @followers).told_until(other.gauge)
+        (old @followers).has(other.topic, (each, its))
+          and @followers.told_until(other.topic) <= (old @followers).told_until(other.topic)
       }
     }
   }
@@ -156,7 +156,7 @@ pub fn Registry.subscribe(
 fn Registry.has_room_for(self, peer: net.Peer, token: Token) -> Bool {
   claim result == (@schedule.subscription(peer, token) is not none or @is_under_quotas(peer))
 
-  if @gauge_of(peer, token) is not none { return true }
+  if @topic_of(peer, token) is not none { return true }
   if @schedule.subscription_count >= @quotas.subscriptions { return false }
   subscriber = @schedule.get(peer)
     else return @schedule.entries.size < @quotas.subscribers and @quotas.subscriptions_each > 0
@@ -164,34 +164,34 @@ fn Registry.has_room_for(self, peer: net.Peer, token: Token) -> Bool {
 }
 
 pub fn Registry.unsubscribe(edit self, registration: Registration) {
-  // It ends that subscription, but only if it's to that gauge.
-  claim if (old @schedule).subscription(registration.peer, registration.token)?.gauge
-      == registration.gauge {
+  // It ends that subscription, but only if it's to that topic.
+  claim if (old @schedule).subscription(registration.peer, registration.token)?.topic
+      == registration.topic {
     @schedule.subscription(registration.peer, registration.token) is none
       and @differs_only_at(old self, registration.peer, registration.token)
   } else {
     identical(self, old self)
   }
 
-  Registration { peer, token, gauge } = registration
-  if @gauge_of(peer, token) != gauge { return }
-  @followers.remove(gauge, (peer, token))
+  Registration { peer, token, topic } = registration
+  if @topic_of(peer, token) != topic { return }
+  @followers.remove(topic, (peer, token))
   _ = @schedule.update(peer, subscriber => subscriber.unsubscribe(token))
 }
 
-// What a subscription becomes when a gauge's reading is published.
-spec fn offered(subscription: Subscription?, gauge: GaugeName, reading: Reading) -> Subscription? {
+// What a subscription becomes when a topic's snapshot is published.
+spec fn offered(subscription: Subscription?, topic: Topic, snapshot: Snapshot) -> Subscription? {
   before = try subscription
-  is_news = before.gauge == gauge and reading.measured_at > before.newest.measured_at
-  if is_news { Subscription { ..before, newest: reading } } else { before }
+  is_news = before.topic == topic and snapshot.version() > before.newest.version()
+  if is_news { Subscription { ..before, newest: snapshot } } else { before }
 }
 
-pub fn Registry.publish(edit self, gauge: GaugeName, reading: Reading) {
-  // It reaches every subscription to that gauge, and no other.
+pub fn Registry.publish(edit self, topic: Topic, snapshot: Snapshot) {
+  // It reaches every subscription to that topic, and no other.
   claim every peer: net.Peer {
     every token: Token {
       @schedule.subscription(peer, token)
-        == offered((old @schedule).subscription(peer, token), gauge, reading)
+        == offered((old @schedule).subscription(peer, token), topic, snapshot)
     }
   }
 
@@ -200,16 +200,14 @@ pub fn Registry.publish(edit self, gauge: GaugeName, reading: Reading) {
     identical(@schedule.in_flight(peer), (old @schedule).in_flight(peer))
   }
 
-  // A reading visits nobody if it, or a later one, has been published to them already.
-  claim if reading.measured_at <= (old @followers).told_until(gauge) {
-    Schedule.update never called
-  }
+  // A snapshot visits nobody if it, or a later one, has been published to them already.
+  claim if snapshot.version() <= (old @followers).told_until(topic) { Schedule.update never called }
 
   claim every follower: Follower {
-    if @followers.has(gauge, follower) { reading.measured_at <= @followers.told_until(gauge) }
+    if @followers.has(topic, follower) { snapshot.version() <= @followers.told_until(topic) }
   }
 
-  followers = @followers.catch_up(gauge, reading.measured_at)
+  followers = @followers.catch_up(topic, snapshot.version())
   for done, (peer, token) in followers {
     invariant every each: net.Peer {
       identical(@schedule.in_flight(each), (old @schedule).in_flight(each))
@@ -220,16 +218,16 @@ pub fn Registry.publish(edit self, gauge: GaugeName, reading: Reading) {
         spec before = (old @schedule).subscription(each, its)
         @schedule.subscription(each, its)
           == if followers[..done].has((each, its)) {
-            offered(before, gauge, reading)
+            offered(before, topic, snapshot)
           } else {
             before
           }
       }
     }
 
-    prove @followers.has(gauge, (peer, token))
+    prove @followers.has(topic, (peer, token))
     prove @schedule.subscription(peer, token) is not none
-    @schedule.update(peer, subscriber => subscriber.offer(token, reading))
+    @schedule.update(peer, subscriber => subscriber.offer(token, snapshot))
   }
 }
 
@@ -239,7 +237,7 @@ pub fn Registry.acknowledge(edit self, peer: net.Peer, id: MessageId, now: Momen
   claim if (old @schedule).in_flight(peer)?.notice is some(notice) and notice.id == id {
     (old @schedule).subscription(peer, notice.token) is some(before)
       and @schedule.subscription(peer, notice.token)
-        == Subscription { ..before, delivered: notice.reading, confirmed: now, held_place: none }
+        == Subscription { ..before, delivered: notice.snapshot, confirmed: now, held_place: none }
       and @schedule.in_flight(peer) is none
       and @differs_only_at(old self, peer, notice.token)
   } else if (old @schedule).in_flight(peer) is some(sent)
@@ -270,7 +268,7 @@ pub fn Registry.reject(edit self, peer: net.Peer, id: MessageId) {
 
   subscriber = @schedule.get(peer) else return
   token = subscriber.token_rejected_by(id) else return
-  @unsubscribe(Registration { peer, token, gauge: subscriber.subscriptions[token].gauge })
+  @unsubscribe(Registration { peer, token, topic: subscriber.subscriptions[token].topic })
 }
 
 pub fn Registry.next_due(self) -> Moment? {
@@ -310,37 +308,37 @@ pub fn Registry.step(edit self, first_wait: FirstWait, now: Moment) -> (net.Peer
     :not_yet | :kept => {}
     :send(notice) => return (peer, notice)
     :gave_up(ended) => for token, subscription in ended {
-      invariant every gauge: GaugeName {
+      invariant every topic: Topic {
         every each: net.Peer {
           every its: Token {
-            @followers.has(gauge, (each, its))
-              == ((old @followers).has(gauge, (each, its))
+            @followers.has(topic, (each, its))
+              == ((old @followers).has(topic, (each, its))
                 and not (each == peer and ended.has(its) and not _rest.has(its)))
           }
         }
       }
 
-      invariant every gauge: GaugeName {
+      invariant every topic: Topic {
         every each: Follower {
-          if @followers.has(gauge, each) {
-            @followers.told_until(gauge) == (old @followers).told_until(gauge)
+          if @followers.has(topic, each) {
+            @followers.told_until(topic) == (old @followers).told_until(topic)
           }
         }
       }
 
-      @followers.remove(subscription.gauge, (peer, token))
+      @followers.remove(subscription.topic, (peer, token))
     }
     :forget => @schedule.remove(peer)
   }
 
-  // Each subscription that's left has the reading that it had, and is still its gauge's follower.
+  // Each subscription that's left has the snapshot that it had, and is still its topic's follower.
   prove every each: net.Peer {
     every its: Token {
       if @schedule.subscription(each, its) is some(after) {
         (old @schedule).subscription(each, its) is some(before)
-          and after.gauge == before.gauge
+          and after.topic == before.topic
           and after.newest == before.newest
-          and @followers.has(after.gauge, (each, its))
+          and @followers.has(after.topic, (each, its))
       }
     }
   }
@@ -348,8 +346,8 @@ pub fn Registry.step(edit self, first_wait: FirstWait, now: Moment) -> (net.Peer
   none
 }
 
-fn Registry.gauge_of(self, peer: net.Peer, token: Token) -> GaugeName? {
-  claim result == @schedule.subscription(peer, token)?.gauge
+fn Registry.topic_of(self, peer: net.Peer, token: Token) -> Topic? {
+  claim result == @schedule.subscription(peer, token)?.topic
 
-  (try (try @schedule.get(peer)).subscriptions.get(token)).gauge
+  (try (try @schedule.get(peer)).subscriptions.get(token)).topic
 }

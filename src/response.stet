@@ -5,6 +5,7 @@ import json
 import ./coap { Code, Format, Kind, Message, MessageId, Option, Token }
 import ./reading { GaugeName, Reading }
 import ./response_ids { ResponseId }
+import ./topic { Snapshot }
 import ./transmission { Notice, Sequence }
 import ./watch { Status, Watch }
 
@@ -56,17 +57,27 @@ fn of_json(take text: Text) -> Response {
   Response { code: :content, options, payload: text.into_bytes() }
 }
 
-pub fn of_observed(reading: Reading, sequence: Sequence) -> Response {
-  var response = of_reading(reading)
+pub fn of_snapshot(snapshot: Snapshot) -> Response {
+  match snapshot {
+    :reading(reading) => of_reading(reading)
+    :status(status, _) => of_status(status.value)
+  }
+}
+
+pub fn of_observed(snapshot: Snapshot, sequence: Sequence) -> Response {
+  var response = of_snapshot(snapshot)
   response.options.push(Option.of_number(:observe, sequence))
   response
 }
 
 pub fn notification(notice: Notice) -> Message {
   claim result.kind == :confirmable and result.id == notice.id and result.token == notice.token
-  claim result.payload == json.encode(notice.reading).bytes
+  claim result.payload == match notice.snapshot {
+    :reading(reading) => json.encode(reading).bytes
+    :status(status, _) => json.encode(status.value).bytes
+  }
 
-  of_observed(notice.reading, notice.sequence).message(:confirmable, notice.id, notice.token)
+  of_observed(notice.snapshot, notice.sequence).message(:confirmable, notice.id, notice.token)
 }
 
 // The response to a confirmable request travels in its acknowledgment.

@@ -1,7 +1,7 @@
 // Proofs about a whole round of retries. The server doesn't run this.
 import ./coap { MessageId, Token }
-import ./reading { Reading }
 import ./subscriber { Subscriber, end_of_time }
+import ./topic { Snapshot }
 import ./transmission { FirstWait, Notice }
 
 // Starts a notification, and leaves it unanswered while the gauge reports after every attempt.
@@ -9,7 +9,7 @@ import ./transmission { FirstWait, Notice }
 // subscription lasted, if it ended after exactly five attempts.
 pub fn time_to_drop(
   take silent: Subscriber,
-  reports: [Reading; 5],
+  reports: [Snapshot; 5],
   strays: [MessageId; 5],
   first_wait: FirstWait,
   start: Moment,
@@ -55,7 +55,7 @@ type Attempt = Int where 0 <= it < 5
 // over, and the message that it acknowledged.
 pub fn answer_once(
   take slow: Subscriber,
-  reports: [Reading; 5],
+  reports: [Snapshot; 5],
   answered_attempt: Attempt,
   answer_wait: Attempt,
   first_wait: FirstWait,
@@ -100,7 +100,7 @@ spec fn is_intact(after: Subscriber, before: Subscriber, answered: Notice) -> Bo
     if before.subscriptions.get(token) is some(earlier) {
       after.subscriptions.get(token) is some(kept)
         and (kept.delivered == earlier.delivered
-          or (token == answered.token and kept.delivered == answered.reading))
+          or (token == answered.token and kept.delivered == answered.snapshot))
     }
   }
 }

@@ -1,14 +1,17 @@
-fn rise(measured_at: Moment) -> Reading { Reading { stage_m: 2, measured_at } }
+import ./reading { Reading }
+import ./topic { Topic }
+
+fn rise(measured_at: Moment) -> Snapshot { :reading(Reading { stage_m: 2, measured_at }) }
 
 const start = Moment.from_seconds(1_800_000_000)
 const at = start + 1s
 const rising = [rise(at), rise(at + 2s), rise(at + 6s), rise(at + 14s), rise(at + 30s)]
-const steady = Reading { stage_m: 1, measured_at: start - 1h }
+const steady = Snapshot.reading(Reading { stage_m: 1, measured_at: start - 1h })
 
 // Its hourly check is due at `start`, and will have the ID 1.
 fn subscribed() -> Subscriber {
   var warden = Subscriber(0)
-  _ = warden.subscribe([1], "weir", steady, start - 1h)
+  _ = warden.subscribe([1], Topic { gauge: "weir", kind: :reading }, steady, start - 1h)
   warden
 }
 

@@ -1,12 +1,12 @@
 // One client's subscriptions, and what to send it next. It has at most one notification in flight,
-// however many gauges it follows (RFC 7641, section 4.5.1). Nothing here waits or sends.
+// however many topics it follows (RFC 7641, section 4.5.1). Nothing here waits or sends.
 must not panic
 
 import ./coap { MessageId, Token }
-import ./reading { GaugeName, Reading }
+import ./topic { Snapshot, Topic }
 import ./transmission { FirstWait, Notice, NoticeId, Numbering, Sequence, Transmission }
 
-// A reading that hasn't changed for this long is sent again, to find subscribers that have gone.
+// A snapshot that hasn't changed for this long is sent again, to find subscribers that have gone.
 const check_interval = 1h
 
 // A message ID mustn't be used again while a copy of its message may be on the way. So the IDs are
@@ -18,10 +18,10 @@ claim min_notice_gap * transmission.id_count > coap.exchange_lifetime
 pub const end_of_time = Moment.from_seconds(253_402_300_800)  // the year 10000
 
 pub data Subscription {
-  gauge: GaugeName,
-  newest: Reading,
-  delivered: Reading,  // the last one acknowledged, or else the one that it was registered with
-  confirmed: Moment,   // when it was last registered or acknowledged
+  topic: Topic,
+  newest: Snapshot,
+  delivered: Snapshot,  // the last one acknowledged, or else the one that it was registered with
+  confirmed: Moment,    // when it was last registered or acknowledged
 
   // When a round runs out after a late answer, each subscription's place in line is fixed until it
   // has had a turn. A slow client renews while it waits, which would otherwise cost it that turn.
@@ -97,25 +97,25 @@ pub fn Subscriber.new(last_id: NoticeId) -> Subscriber {
 pub fn Subscriber.subscribe(
   edit self,
   token: Token,
-  gauge: GaugeName,
-  current: Reading,
+  topic: Topic,
+  current: Snapshot,
   now: Moment,
 ) -> Sequence {
   claim @subscriptions.get(token) is some(after)
-    and after.gauge == gauge
+    and after.topic == topic
     and after.newest == current
     and after.confirmed == now
 
   // A renewal delivers nothing, even if it cuts a notification short. Only a new subscription, or
-  // one that has moved to another gauge, starts from the reading in the response.
+  // one that has moved to another topic, starts from the snapshot in the response.
   claim @subscriptions.get(token)?.delivered == match (old @subscriptions).get(token) {
-    some(before) if before.gauge == gauge => before.delivered
+    some(before) if before.topic == topic => before.delivered
     else => current
   }
 
   // It keeps a place that's held for it, unless its turn has come.
   claim @subscriptions.get(token)?.held_place == match (old @subscriptions).get(token) {
-    some(before) if before.gauge == gauge and not (old self).is_sending(token) => before.held_place
+    some(before) if before.topic == topic and not (old self).is_sending(token) => before.held_place
     else => none
   }
 
@@ -126,8 +126,8 @@ pub fn Subscriber.subscribe(
   claim not @is_sending(token) and @differs_only_at(old self, token)
 
   has_had_turn = @in_flight is some(sent) and sent.notice.token == token
-  var subscription = Subscription { gauge, newest: current, delivered: current, confirmed: now }
-  if @unsubscribe(token) is some(renewed) and renewed.gauge == gauge {
+  var subscription = Subscription { topic, newest: current, delivered: current, confirmed: now }
+  if @unsubscribe(token) is some(renewed) and renewed.topic == topic {
     // The response may be lost, so a renewal doesn't count as delivery of what's still owed.
     subscription.delivered = renewed.delivered
     if not has_had_turn { subscription.held_place = renewed.held_place }
@@ -145,16 +145,16 @@ pub fn Subscriber.unsubscribe(edit self, token: Token) -> Subscription? {
   @subscriptions.swap_remove(token)
 }
 
-// Saves may finish in any order, so this can be given a reading that's already out of date.
-pub fn Subscriber.offer(edit self, token: Token, reading: Reading) {
-  // A new reading doesn't touch the notification in flight, its retry count or its deadline.
+// Saves may finish in any order, so this can be given a snapshot that's already out of date.
+pub fn Subscriber.offer(edit self, token: Token, snapshot: Snapshot) {
+  // A new snapshot doesn't touch the notification in flight, its retry count or its deadline.
   claim identical(self, Subscriber { ..old self, subscriptions: @subscriptions })
 
-  // The later of the two readings is kept, and nothing counts as delivered that didn't before.
+  // The later of the two snapshots is kept, and nothing counts as delivered that didn't before.
   claim if (old @subscriptions).get(token) is some(before) {
     @subscriptions.get(token) == Subscription {
       ..before,
-      newest: if reading.measured_at > before.newest.measured_at { reading } else { before.newest },
+      newest: if snapshot.version() > before.newest.version() { snapshot } else { before.newest },
     }
   }
 
@@ -163,7 +163,7 @@ pub fn Subscriber.offer(edit self, token: Token, reading: Reading) {
   }
 
   edit subscription = @subscriptions.get(token) else return
-  if reading.supersedes(subscription.newest) { subscription.newest = reading }
+  if snapshot.version() > subscription.newest.version() { subscription.newest = snapshot }
 }
 
 pub fn Subscriber.acknowledge(edit self, id: MessageId, now: Moment) {
@@ -178,12 +178,12 @@ pub fn Subscriber.acknowledge(edit self, id: MessageId, now: Moment) {
     identical(self, old self)
   }
 
-  // That of the latest message delivers the reading that it carried, so a newer one is still owed.
+  // That of the latest message delivers the snapshot that it carried, so a newer one is still owed.
   claim if old @in_flight is some(sent) and sent.notice.id == id {
     @in_flight is none
       and @subscriptions.get(sent.notice.token) == Subscription {
         ..(old @subscriptions)[sent.notice.token],
-        delivered: sent.notice.reading,
+        delivered: sent.notice.snapshot,
         confirmed: now,
         held_place: none,
       }
@@ -199,7 +199,7 @@ pub fn Subscriber.acknowledge(edit self, id: MessageId, now: Moment) {
   if id != notice.id { return }
 
   edit subscription = @subscriptions[notice.token]
-  subscription.delivered = notice.reading
+  subscription.delivered = notice.snapshot
   subscription.confirmed = now
   subscription.held_place = none
   @in_flight = none
@@ -267,15 +267,15 @@ spec fn requeued(subscription: Subscription?, has_had_turn: Bool, now: Moment) -
 
 // `first_wait` is used if this starts a notification.
 pub fn Subscriber.step(edit self, first_wait: FirstWait, now: Moment) -> Step {
-  // Whatever is sent is the newest reading, and sending it doesn't count as delivery.
+  // Whatever is sent is the newest snapshot, and sending it doesn't count as delivery.
   claim if result is :send(notice) {
     identical(@subscriptions, old @subscriptions)
-      and @subscriptions.get(notice.token)?.newest == notice.reading
+      and @subscriptions.get(notice.token)?.newest == notice.snapshot
       and @in_flight?.notice == notice
   }
 
   // The first attempt is followed by four more, each with twice the wait, and then the subscription
-  // ends, unless this round was answered late. None of this depends on a reading.
+  // ends, unless this round was answered late. None of this depends on a snapshot.
   claim if old @in_flight is none and @in_flight is some(sent) {
     sent.retries == 0
       and sent.first_wait == first_wait
@@ -302,10 +302,10 @@ pub fn Subscriber.step(edit self, first_wait: FirstWait, now: Moment) -> Step {
     }
   }
 
-  // A retry with another reading is a new message, and one with the same reading is a copy. The
+  // A retry with another snapshot is a new message, and one with the same snapshot is a copy. The
   // round remembers just the messages that it has replaced.
   claim if old @in_flight is some(before) and result is :send(notice) {
-    if notice.reading == before.notice.reading {
+    if notice.snapshot == before.notice.snapshot {
       notice == before.notice and @in_flight?.replaced_ids == before.replaced_ids
     } else {
       notice.id != before.notice.id
@@ -314,7 +314,7 @@ pub fn Subscriber.step(edit self, first_wait: FirstWait, now: Moment) -> Step {
     }
   }
 
-  // Nobody is dropped without those attempts, and nobody who's owed a reading is left waiting.
+  // Nobody is dropped without those attempts, and nobody who's owed a snapshot is left waiting.
   claim if old @in_flight is none { identical(@subscriptions, old @subscriptions) }
   claim if old @in_flight is none and now >= old @last_attempt + 10ms {
     every _, owed in old @subscriptions {
@@ -398,7 +398,7 @@ pub fn Subscriber.step(edit self, first_wait: FirstWait, now: Moment) -> Step {
 }
 
 // A client that answered late is slow and not silent. It was delivered nothing, so the newest
-// reading is still owed, and a later step sends it (RFC 7641, section 4.5.2).
+// snapshot is still owed, and a later step sends it (RFC 7641, section 4.5.2).
 fn Subscriber.end_round(edit self, round: Transmission, now: Moment) -> Step {
   if not round.was_answered_late { return :gave_up(@give_up(round)) }
   @in_flight = none

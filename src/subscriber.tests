@@ -1,15 +1,26 @@
+import ./reading { GaugeName, Reading }
+
 const weir: Token = [1]
 const ford: Token = [2]
 
 fn at(seconds: Int) -> Moment { Moment.from_seconds(1_800_000_000 + seconds) }
 
-fn reading_at(seconds: Int) -> Reading { Reading { stage_m: 1.5, measured_at: at(seconds) } }
+fn reading_at(seconds: Int) -> Snapshot {
+  :reading(Reading { stage_m: 1.5, measured_at: at(seconds) })
+}
+
+fn a_second_after(snapshot: Snapshot) -> Snapshot {
+  :reading(earlier) = snapshot else panic("it isn't a reading")
+  :reading(Reading { ..earlier, measured_at: earlier.measured_at + 1s })
+}
+
+fn readings_of(gauge: GaugeName) -> Topic { Topic { gauge, kind: :reading } }
 
 // A subscriber to two gauges, whose first notification about the weir went out at second 1.
 fn notified() -> (Subscriber, Notice) {
   var subscriber = Subscriber(0)
-  _ = subscriber.subscribe(weir, "weir", reading_at(0), at(0))
-  _ = subscriber.subscribe(ford, "ford", reading_at(0), at(0))
+  _ = subscriber.subscribe(weir, readings_of("weir"), reading_at(0), at(0))
+  _ = subscriber.subscribe(ford, readings_of("ford"), reading_at(0), at(0))
   subscriber.offer(weir, reading_at(1))
   first = subscriber.sends(at(1))
   (subscriber, first)
@@ -25,7 +36,7 @@ test "an acknowledgment delivers only the reading that its message carried" {
   subscriber.offer(weir, reading_at(2))
   subscriber.acknowledge(first.id, at(2))
   second = subscriber.sends(at(2))
-  expect second.reading == reading_at(2) and subscriber.due() == at(4)
+  expect second.snapshot == reading_at(2) and subscriber.due() == at(4)
 
   subscriber.offer(weir, reading_at(3))
   third = subscriber.sends(at(4))
@@ -40,7 +51,7 @@ test "an acknowledgment delivers only the reading that its message carried" {
 test "a reading that's offered out of order is ignored" {
   var (subscriber, _) = notified()
   for seconds in [3, 2] { subscriber.offer(weir, reading_at(seconds)) }
-  expect subscriber.sends(at(3)).reading == reading_at(3)
+  expect subscriber.sends(at(3)).snapshot == reading_at(3)
 }
 
 test "gauges take turns, one notification at a time" {
@@ -55,7 +66,7 @@ test "gauges take turns, one notification at a time" {
 
 test "a silent client loses every subscription but those that it registered meanwhile" {
   var (subscriber, _) = notified()
-  _ = subscriber.subscribe([3], "mill", reading_at(0), at(2))
+  _ = subscriber.subscribe([3], readings_of("mill"), reading_at(0), at(2))
   for seconds in [3, 7, 15, 31] { _ = subscriber.sends(at(seconds)) }
 
   expect subscriber.step(2s, at(62)) is :not_yet
@@ -65,7 +76,7 @@ test "a silent client loses every subscription but those that it registered mean
 
 // Answers the first attempt late, and plays the rest of its round, up to the last wait.
 fn Subscriber.answer_late(edit self, first: Notice) {
-  @offer(first.token, Reading { ..first.reading, measured_at: first.reading.measured_at + 1s })
+  @offer(first.token, a_second_after(first.snapshot))
   for _ in 0..4 { _ = @sends(@due()) }
   @acknowledge(first.id, @due() - 1s)
 }
@@ -74,7 +85,7 @@ test "a gauge that's renewed just as another's round runs out still goes first" 
   var (subscriber, first) = notified()
   subscriber.offer(ford, reading_at(2))
   subscriber.answer_late(first)
-  _ = subscriber.subscribe(ford, "ford", reading_at(2), at(63))
+  _ = subscriber.subscribe(ford, readings_of("ford"), reading_at(2), at(63))
   expect subscriber.step(2s, at(63)) is :kept and subscriber.sends(at(63)).token == ford
 }
 
@@ -89,7 +100,7 @@ test "a gauge's turn ends however it's answered, so it can't keep a slow warden 
   if each(true, false) {
     subscriber.acknowledge(turn.id, at(64))
   } else {
-    _ = subscriber.subscribe(ford, "ford", reading_at(3), at(64))
+    _ = subscriber.subscribe(ford, readings_of("ford"), reading_at(3), at(64))
   }
 
   expect turn.token == ford and subscriber.sends(at(64)).token == weir
@@ -107,11 +118,11 @@ test "a late answer about one gauge doesn't keep a client that ignores the next 
 
 test "a renewal starts the retries again, and doesn't count as delivery" {
   var (subscriber, first) = notified()
-  sequence = subscriber.subscribe(weir, "weir", reading_at(1), at(2))
+  sequence = subscriber.subscribe(weir, readings_of("weir"), reading_at(1), at(2))
   expect subscriber.token_rejected_by(first.id) is none
 
   again = subscriber.sends(at(2))
-  expect again.reading == reading_at(1) and again.id != first.id
+  expect again.snapshot == reading_at(1) and again.id != first.id
   expect first.sequence < sequence < again.sequence
 }
 
@@ -144,7 +155,7 @@ type Event = rise(is_weir: Bool) | pass(tenths: u8) | arrive(age: u8) | answer(a
 type Link {
   subscriber: Subscriber,
   now: Moment,
-  river: Map<Token, Reading> = Map(),
+  river: Map<Token, Snapshot> = Map(),
   sent: List<Notice> = [],
   arrived: List<Notice> = [],
   round: List<Notice> = [],  // the attempts at the notification that's in flight
@@ -169,7 +180,7 @@ fn Link.pass(edit self, duration: Duration) {
 
     :send(notice) = step else continue
     @round.push(notice)
-    expect notice.reading == @river[notice.token]
+    expect notice.snapshot == @river[notice.token]
     expect @sent.all(earlier => earlier.id != notice.id or earlier == notice)
     @sent.push(notice)
   }
@@ -183,7 +194,7 @@ fn Link.happen(edit self, event: Event) {
   match event {
     :rise(is_weir) => {
       token = if is_weir { weir } else { ford }
-      @river[token].measured_at += 1s
+      @river[token] = a_second_after(@river[token])
       @subscriber.offer(token, @river[token])
     }
     :pass(tenths) => @pass(100ms * tenths)
@@ -203,7 +214,7 @@ test "once a bad link recovers, a warden who's still subscribed has the newest r
   var link = Link { subscriber: Subscriber(last_id), now: at(0) }
   for token in [weir, ford] {
     link.river[token] = reading_at(0)
-    _ = link.subscriber.subscribe(token, "gauge", reading_at(0), at(0))
+    _ = link.subscriber.subscribe(token, readings_of("gauge"), reading_at(0), at(0))
   }
 
   for event in events { link.happen(event) }
@@ -214,6 +225,6 @@ test "once a bad link recovers, a warden who's still subscribed has the newest r
   expect link.subscriber.subscriptions.size == if link.has_run_out { 0 } else { 2 }
   for token, _ in link.subscriber.subscriptions {
     last = link.arrived.filter(notice => notice.token == token).max_by(notice => notice.sequence)
-    expect (last?.reading else reading_at(0)) == link.river[token]
+    expect (last?.snapshot else reading_at(0)) == link.river[token]
   }
 }

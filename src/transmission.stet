@@ -3,7 +3,7 @@
 must not panic
 
 import ./coap { MessageId, Token }
-import ./reading { Reading }
+import ./topic { Snapshot }
 
 // These are RFC 7252's defaults. The first wait is random, so that retries don't come in step.
 pub const min_first_wait = 2s
@@ -33,18 +33,18 @@ pub fn Numbering.next_sequence(edit self, now: Moment) -> Sequence {
   Sequence(u32(@last_tick.ms().floor_mod(sequence_count)))
 }
 
-fn Numbering.next_notice(edit self, take token: Token, reading: Reading, now: Moment) -> Notice {
+fn Numbering.next_notice(edit self, take token: Token, snapshot: Snapshot, now: Moment) -> Notice {
   @last_id = NoticeId(u16((@last_id + 1) % id_count))
-  Notice { id: @last_id, token, sequence: @next_sequence(now), reading }
+  Notice { id: @last_id, token, sequence: @next_sequence(now), snapshot }
 }
 
-// One message. Every copy of it is the same, so its ID says which reading a subscriber has
+// One message. Every copy of it is the same, so its ID says which snapshot a subscriber has
 // received.
-pub data Notice { id: NoticeId, token: Token, sequence: Sequence, reading: Reading }
+pub data Notice { id: NoticeId, token: Token, sequence: Sequence, snapshot: Snapshot }
 
 pub type Transmission {
   pub readonly notice: Notice,                     // what the latest attempt carried
-  pub readonly replaced_ids: List<NoticeId> = [],  // the messages that carried older readings
+  pub readonly replaced_ids: List<NoticeId> = [],  // the messages that carried older snapshots
   pub readonly was_answered_late: Bool = false,    // whether one of those has been acknowledged
   pub readonly started: Moment,
   pub readonly first_wait: FirstWait,
@@ -60,33 +60,33 @@ pub type Transmission {
 
 pub fn start(
   token: Token,
-  reading: Reading,
+  snapshot: Snapshot,
   edit numbering: Numbering,
   wait: FirstWait,
   now: Moment,
 ) -> Transmission {
-  notice = numbering.next_notice(token, reading, now)
+  notice = numbering.next_notice(token, snapshot, now)
   Transmission { notice, started: now, first_wait: wait, wait, deadline: now + wait }
 }
 
 pub fn Transmission.can_retry(self) -> Bool { @retries < max_retries }
 
 // Prepares the next attempt.
-pub fn Transmission.retry(edit self, newest: Reading, edit numbering: Numbering, now: Moment) {
+pub fn Transmission.retry(edit self, newest: Snapshot, edit numbering: Numbering, now: Moment) {
   proved require @can_retry() and numbering.last_id == @notice.id
 
-  // The attempt carries the newest reading, which is a new message exactly if it has changed.
-  claim @notice.reading == newest and @notice.token == old @notice.token
-  claim if newest == old @notice.reading {
+  // The attempt carries the newest snapshot, which is a new message exactly if it has changed.
+  claim @notice.snapshot == newest and @notice.token == old @notice.token
+  claim if newest == old @notice.snapshot {
     @notice == old @notice and @replaced_ids == old @replaced_ids
   } else {
     @replaced_ids == old @replaced_ids + [old @notice.id] and not @replaced_ids.has(@notice.id)
   }
 
-  // The schedule goes on, whatever the reading.
+  // The schedule goes on, whatever the snapshot.
   claim @retries == old @retries + 1 and @wait == old @wait * 2 and @deadline == now + @wait
 
-  if newest != @notice.reading {
+  if newest != @notice.snapshot {
     @replaced_ids.push(@notice.id)
     @notice = numbering.next_notice(@notice.token, newest, now)
   }

@@ -1,6 +1,10 @@
+import ./reading { Reading }
+
 fn at(seconds: Int) -> Moment { Moment.from_seconds(1_800_000_000 + seconds) }
 
-fn reading_at(seconds: Int) -> Reading { Reading { stage_m: 1.5, measured_at: at(seconds) } }
+fn reading_at(seconds: Int) -> Snapshot {
+  :reading(Reading { stage_m: 1.5, measured_at: at(seconds) })
+}
 
 test "the waits double and the retries run out, whichever attempts have a new reading" (
   rises: [Bool; 4],
@@ -18,7 +22,7 @@ test "the waits double and the retries run out, whichever attempts have a new re
 
     notice = transmission.notice
     if rises[attempt] {
-      expect notice.reading == newest and notice.token == [1]
+      expect notice.snapshot == newest and notice.token == [1]
       expect not ids.has(notice.id) and notice.sequence > before.sequence
     } else {
       expect notice == before

@@ -1,0 +1,21 @@
+// What a warden can follow, and what a notification carries.
+must not panic
+
+import ./reading { GaugeName, Reading }
+import ./watch { Status }
+
+pub type Kind = reading | status
+
+pub data Topic { gauge: GaugeName, kind: Kind }
+
+// A topic as it was at one time. A status can change back, so each change has a new version.
+// Otherwise a warden who was last sent the one in between would seem to be owed nothing.
+pub type Snapshot = reading(Reading) | status(Frozen<Status>, version: Int)
+
+// Of two snapshots of one topic, the newer has the higher version.
+pub fn Snapshot.version(self) -> Int {
+  match self {
+    :reading(measured) => measured.measured_at.micros()
+    :status(_, version) => version
+  }
+}
