@@ -44,8 +44,8 @@ pub fn Client.read(edit self, path: Str) -> Text {
   if status(reply) == "2.05" { reply.payload.utf8_lossy() } else { status(reply) }
 }
 
-pub fn Client.subscribe(edit self, gauge: Str, token: u8 = 1) -> Message {
-  @ask(observe(gauge, token, []))
+pub fn Client.subscribe(edit self, path: Str, token: u8 = 1) -> Message {
+  @ask(observe(path, token, []))
 }
 
 pub fn Client.receive(self, limit: Duration) -> Message? { @send_bytes([], limit) }
@@ -61,8 +61,8 @@ pub fn acknowledgment(message: Message) -> Message {
   Message { kind: :acknowledgment, code: 0, id: message.id }
 }
 
-pub fn observe(gauge: Str, token: u8, value: coap.OptionValue) -> Message {
-  with_option(Message { ..get("gauges/{gauge}"), token: [token] }, 6, value)
+pub fn observe(path: Str, token: u8, value: coap.OptionValue) -> Message {
+  with_option(Message { ..get("gauges/{path}"), token: [token] }, 6, value)
 }
 
 pub fn request(method: u8, path: Str, payload: Str = "") -> Message {

@@ -3,6 +3,7 @@ import net
 import semaphore { Semaphore }
 import server/rules
 import server/saved_state
+import ./board { Statuses }
 import ./coap { Message }
 import ./duplicates { Exchange, WatchExchange, respond_once, respond_to_watch_once }
 import ./reading { GaugeName, Reading, Verdict }
@@ -10,7 +11,7 @@ import ./registry { Registration, Subscribers }
 import ./request
 import ./response { Response, refusal }
 import ./state { NeverReported, State, TooManyGauges, database }
-import ./topic { Topic }
+import ./topic { Snapshot, Topic }
 import ./transmission { NoticeId }
 import ./watch { Watch }
 
@@ -23,20 +24,19 @@ pub fn respond(peer: net.Peer, message: Message, now: Moment) -> Response? {
   asked = request.parse(message) catch refused { return refused }
   match asked {
     :list(after) => list_gauges(after)
-    :read(gauge) => read_gauge(gauge)
-    :subscribe(gauge) => {
-      registration = Registration { peer, token, topic: Topic { gauge, kind: :reading } }
+    :read(topic) => read(topic)
+    :subscribe(topic) => {
+      registration = Registration { peer, token, topic }
       exchange = Exchange { id, registration, is_subscribing: true }
       respond_once(exchange, () => subscribe(registration, now))
     }
-    :unsubscribe(gauge) => {
-      registration = Registration { peer, token, topic: Topic { gauge, kind: :reading } }
+    :unsubscribe(topic) => {
+      registration = Registration { peer, token, topic }
       exchange = Exchange { id, registration, is_subscribing: false }
       respond_once(exchange, () => unsubscribe(registration))
     }
     :report(gauge, reading) => take_report(gauge, reading)
     :read_watch(gauge) => read_watch(gauge)
-    :read_status(gauge) => read_status(gauge)
     :set_watch(gauge, watch) => {
       exchange = WatchExchange { id, peer, token, gauge, watch }
       respond_to_watch_once(exchange, () => set_watch(gauge, watch))
@@ -47,6 +47,14 @@ pub fn respond(peer: net.Peer, message: Message, now: Moment) -> Response? {
 // ## Wardens
 
 const unknown_gauge = refusal(:not_found, "that gauge has never reported")
+const no_watch = refusal(:not_found, "that gauge has no watch")
+
+fn not_found(topic: Topic) -> Response {
+  match topic.kind {
+    :reading => unknown_gauge
+    :status => no_watch
+  }
+}
 
 fn latest_reading(gauge: GaugeName) -> Reading? {
   claim any saved_state.Database<State>.state(_) returned synced {
@@ -56,66 +64,91 @@ fn latest_reading(gauge: GaugeName) -> Reading? {
   database.state().readings.get(gauge)
 }
 
+// Works out a gauge's status from what's saved, and tells its subscribers if it has changed. This
+// mustn't wait, or an older status could be posted after a newer one.
+fn publish_status(gauge: GaugeName) -> Snapshot? {
+  (watched, latest) = try database.state().watched(gauge)
+  snapshot = Statuses.post(gauge, watched.status(latest, Clock.now()))
+  Subscribers.publish(Topic { gauge, kind: :status }, snapshot)
+  snapshot
+}
+
+// The clock alone can change a status, so whoever asks for one may be the first to find that out.
+fn current(topic: Topic) -> Snapshot? {
+  match topic.kind {
+    :reading => :reading(try latest_reading(topic.gauge))
+    :status => publish_status(topic.gauge)
+  }
+}
+
 // The extra name shows whether there's another page.
 fn list_gauges(after: GaugeName?) -> Response {
   response.of_gauges(database.state().gauge_names(after, limit: response.links_per_page + 1))
 }
 
-fn read_gauge(gauge: GaugeName) -> Response {
-  response.of_reading(latest_reading(gauge) else return unknown_gauge)
+fn read(topic: Topic) -> Response {
+  response.of_snapshot(current(topic) else return not_found(topic))
 }
 
-// This mustn't wait, or it could miss a reading that's saved between the read and the subscription.
+// This mustn't wait, or it could miss a change that's saved between the read and the subscription.
 fn subscribe(registration: Registration, now: Moment) -> Response {
-  // A subscription starts from the saved reading, which is also the one in the response.
+  // A subscription starts from the current snapshot, which is also the one in the response.
   claim before Subscribers.subscribe(asked, first, _, at) {
     asked == registration
       and at == now
-      and last latest_reading(name) returned some(saved)
-      and name == asked.topic.gauge
-      and first == :reading(saved)
+      and last current(wanted) returned some(found)
+      and wanted == asked.topic
+      and found == first
   }
 
-  claim after latest_reading(_) returned some(_) { Subscribers.subscribe called }
+  claim after current(_) returned some(_) { Subscribers.subscribe called }
 
-  current = latest_reading(registration.topic.gauge) else return unknown_gauge
+  snapshot = current(registration.topic) else return not_found(registration.topic)
   random_id = NoticeId(u16(Random.below(transmission.id_count)))
 
   // A response without the Observe option tells the client that it isn't subscribed.
-  sequence = Subscribers.subscribe(registration, :reading(current), random_id, now)
-    else return response.of_reading(current)
-  response.of_observed(:reading(current), sequence)
+  sequence = Subscribers.subscribe(registration, snapshot, random_id, now)
+    else return response.of_snapshot(snapshot)
+  response.of_observed(snapshot, sequence)
 }
 
 fn unsubscribe(registration: Registration) -> Response {
   Subscribers.unsubscribe(registration)
-  read_gauge(registration.topic.gauge)
+  read(registration.topic)
 }
 
 // ## Gauges
 
 fn take_report(gauge: GaugeName, report: Reading) -> Response {
-  // Wardens are told only what's read back from the store, and that follows every attempt to save.
-  claim before Subscribers.publish(topic, published) {
-    topic == Topic { gauge, kind: :reading }
-      and last latest_reading(read) returned some(saved)
-      and read == gauge
-      and published == :reading(saved)
+  // Wardens are told of the reading and the status after every attempt to save.
+  claim after save(_, _) returned _ {
+    publish_reading(gauge) called and publish_status(gauge) called
   }
-
-  claim after save(_, _) returned _ { latest_reading(gauge) called }
-  claim after latest_reading(_) returned some(_) { Subscribers.publish called }
 
   outcome = semaphore.with_permit(Saves, timeout: 0s, () => save(gauge, report)) catch _ {
     return response.try_later("too many reports are waiting to be saved")
   }
 
   // Even a save that failed may have gone through.
-  if latest_reading(gauge) is some(latest) {
-    Subscribers.publish(Topic { gauge, kind: :reading }, :reading(latest))
+  publish_reading(gauge)
+  _ = publish_status(gauge)
+  outcome
+}
+
+fn publish_reading(gauge: GaugeName) {
+  // Wardens are told only what's read back from the store.
+  claim before Subscribers.publish(topic, published) {
+    topic == Topic { gauge, kind: :reading }
+      and last latest_reading(name) returned some(saved)
+      and name == gauge
+      and published == :reading(saved)
   }
 
-  outcome
+  claim latest_reading(gauge) called
+  claim after latest_reading(_) returned some(_) { Subscribers.publish called }
+
+  latest = latest_reading(gauge) else return
+  Subscribers.publish(Topic { gauge, kind: :reading }, :reading(latest))
 }
 
 fn save(gauge: GaugeName, report: Reading) -> Response {
@@ -152,22 +185,20 @@ fn save(gauge: GaugeName, report: Reading) -> Response {
 
 // ## Watches
 
-const no_watch = refusal(:not_found, "that gauge has no watch")
-
 fn read_watch(gauge: GaugeName) -> Response {
   watched = database.state().watches.get(gauge) else return no_watch
   response.of_watch(watched.watch)
 }
 
-fn read_status(gauge: GaugeName) -> Response {
-  (watched, latest) = database.state().watched(gauge) else return no_watch
-  response.of_status(watched.status(latest, Clock.now()))
-}
-
 fn set_watch(gauge: GaugeName, watch: Watch) -> Response {
-  semaphore.with_permit(Saves, timeout: 0s, () => save_watch(gauge, watch)) catch _ {
-    response.try_later("too many changes are waiting to be saved")
+  claim after save_watch(_, _) returned _ { publish_status(gauge) called }
+
+  outcome = semaphore.with_permit(Saves, timeout: 0s, () => save_watch(gauge, watch)) catch _ {
+    return response.try_later("too many changes are waiting to be saved")
   }
+
+  _ = publish_status(gauge)
+  outcome
 }
 
 fn save_watch(gauge: GaugeName, watch: Watch) -> Response {

@@ -15,7 +15,7 @@ import ./server
 import ./state { database }
 
 // These functions' claims say what they pass on, and there's no other way to do what they do.
-claim never uses Subscribers.publish except [handlers.take_report]
+claim never uses Subscribers.publish except [handlers.publish_reading, handlers.publish_status]
 claim never uses Subscribers.subscribe except [handlers.subscribe]
 claim never uses Subscribers.step except [server.Server.send_notifications]
 

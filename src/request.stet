@@ -5,6 +5,7 @@ import json
 import ./coap { Code, Format, Message, Option }
 import ./reading { GaugeName, Reading }
 import ./response { Response, refusal }
+import ./topic { Topic }
 import ./watch { Watch }
 
 // The most that's sure to fit in a datagram on any path (RFC 7252, section 4.6).
@@ -16,13 +17,12 @@ const year_10000 = Moment.from_seconds(253_402_300_800)
 
 pub type Request =
   | list(after: GaugeName?)
-  | read(gauge: GaugeName)
-  | subscribe(gauge: GaugeName)
-  | unsubscribe(gauge: GaugeName)
+  | read(Topic)
+  | subscribe(Topic)
+  | unsubscribe(Topic)
   | report(gauge: GaugeName, reading: Reading)
   | read_watch(gauge: GaugeName)
   | set_watch(gauge: GaugeName, watch: Watch)
-  | read_status(gauge: GaugeName)
 
 pub fn parse(message: Message) -> Request fails Response {
   if message.has_unknown_critical_option() { fail refusal(:bad_option, "unsupported option") }
@@ -59,12 +59,7 @@ fn parse_for_gauge(message: Message, name: Str) -> Request fails Response {
   gauge = parse_name(name)
   if message.code == Code.put.number { return :report(gauge, parse_reading(message)) }
   if message.code != Code.get.number { fail refusal(:method_not_allowed, "use GET or PUT") }
-  check_accepts(message, :json)
-  match message.number(:observe) {
-    some(0) => :subscribe(gauge)
-    some(1) => :unsubscribe(gauge)
-    else => :read(gauge)
-  }
+  parse_get(message, Topic { gauge, kind: :reading })
 }
 
 // A watch can't be observed, so the Observe option is ignored (RFC 7641, section 4.1).
@@ -79,8 +74,16 @@ fn parse_for_watch(message: Message, name: Str) -> Request fails Response {
 fn parse_for_status(message: Message, name: Str) -> Request fails Response {
   gauge = parse_name(name)
   if message.code != Code.get.number { fail refusal(:method_not_allowed, "use GET") }
+  parse_get(message, Topic { gauge, kind: :status })
+}
+
+fn parse_get(message: Message, topic: Topic) -> Request fails Response {
   check_accepts(message, :json)
-  :read_status(gauge)
+  match message.number(:observe) {
+    some(0) => :subscribe(topic)
+    some(1) => :unsubscribe(topic)
+    else => :read(topic)
+  }
 }
 
 fn check_accepts(message: Message, format: Format) fails Response {

@@ -7,7 +7,7 @@ import ./reading { GaugeName, Reading }
 import ./response_ids { ResponseId }
 import ./topic { Snapshot }
 import ./transmission { Notice, Sequence }
-import ./watch { Status, Watch }
+import ./watch { Watch }
 
 // How long a client may take a reading or a status for the current one.
 const max_age_seconds = 60
@@ -47,8 +47,6 @@ pub fn of_reading(reading: Reading) -> Response { of_json(json.encode(reading)) 
 
 pub fn of_watch(watch: Watch) -> Response { of_json(json.encode(watch)) }
 
-pub fn of_status(status: Status) -> Response { of_json(json.encode(status)) }
-
 fn of_json(take text: Text) -> Response {
   options: List<Option> = [
     Option.of_number(:content_format, Format.json.number),
@@ -60,7 +58,7 @@ fn of_json(take text: Text) -> Response {
 pub fn of_snapshot(snapshot: Snapshot) -> Response {
   match snapshot {
     :reading(reading) => of_reading(reading)
-    :status(status, _) => of_status(status.value)
+    :status(status, _) => of_json(json.encode(status.value))
   }
 }
 

@@ -2,6 +2,7 @@
 import net
 import semaphore { Semaphore }
 import tasks
+import ./board { Board, Statuses }
 import ./coap { Message }
 import ./duplicates { Answered, AnsweredWatches, Responses }
 import ./handlers { Saves }
@@ -26,6 +27,7 @@ type Server { socket: read net.Socket, started: Moment, started_steady: Monotoni
 pub fn serve(socket: net.Socket, quotas: Quotas) {
   server = Server { socket, started: Clock.now(), started_steady: Clock.monotonic() }
   with Subscribers = Registry.new(quotas),
+      Statuses = Board.new(),
       Answered = Responses.new(),
       AnsweredWatches = Responses.new(),
       ResponseIds = RecentIds.new(),

@@ -1,0 +1,190 @@
+// Scenes about following a status.
+import tasks
+import server/scenarios { wait }
+import ./clients {
+  Client, acknowledgment, calm, flood_status, is_fresher, number_option, observe, put, reading_at,
+  watch_of,
+}
+import ./coap { Message }
+import ./main
+
+with scenarios
+
+fn with_server(scene: fn(edit Client, edit Client)) {
+  scenarios.run(main.main, settings: clients.settings, () => {
+    var gauge = Client("gauge"), warden = Client("warden")
+    scene(edit gauge, edit warden)
+  })
+}
+
+// The weir has reported 1 m at minute 0, and the warden follows its status with the token 1.
+fn with_follower(scene: fn(edit Client, edit Client)) {
+  with_server((gauge, warden) => {
+    expect gauge.report("weir", reading_at(0, "1")) == "2.01"
+    expect gauge.set_watch("weir", watch_of("3", "2.8")) == "2.01"
+    reply = warden.subscribe("weir/status")
+    expect reply.payload == calm and number_option(reply, 6) is not none
+    scene(edit gauge, edit warden)
+  })
+}
+
+fn Client.measure(edit self, minute: Int, stage: Str) {
+  expect @report("weir", reading_at(minute, stage)) == "2.04"
+}
+
+// Acknowledges each notification until there's a pause, and returns what they said.
+fn Client.hear_all(self, pause: Duration = 300ms) -> List<Text> {
+  var heard = List<Text>(), outgoing = List<u8>()
+  while @send_bytes(outgoing, pause) is some(message) {
+    expect message.kind == :confirmable and number_option(message, 14) == 60
+    heard.push(message.payload.utf8_lossy())
+    outgoing = acknowledgment(message).encode()
+  }
+
+  heard
+}
+
+test "a status's subscriber hears of each change, and of no other reading" {
+  with_follower((gauge, warden) => {
+    var other = Client("other"), heard = List<Text>()
+    _ = other.subscribe("weir")
+    for i, stage in ["2.999", "3.000", "2.900", "3.400", "3.400", "2.800", "2.799", "2.900"] {
+      gauge.measure(i + 1, stage)
+      heard.append(warden.hear_all())
+      expect other.hear_all() == [reading_at(i + 1, stage)]
+    }
+
+    expect heard == [
+      flood_status(1, began: 2, peak: ("3.000", 2)),
+      flood_status(1, began: 2, peak: ("3.400", 4)),
+      flood_status(1, began: 2, peak: ("3.400", 4), ended: 7),
+    ]
+
+    gauge.measure(9, "3.1")
+    expect warden.hear_all() == [flood_status(2, began: 9, peak: ("3.100", 9))]
+  })
+}
+
+test "a warden who misses the start of a flood still learns of its peak" {
+  with_follower((gauge, warden) => {
+    gauge.measure(1, "4.2")
+    first = warden.notification()
+    expect first.payload == flood_status(1, began: 1, peak: ("4.200", 1))
+    heard_at = Clock.monotonic()
+    wait(1s)
+    gauge.measure(2, "2.1")
+
+    second = warden.notification(3s)
+    expect 2s - 200ms <= Clock.monotonic() - heard_at <= 3s + 200ms
+    expect second.id != first.id and is_fresher(second, first)
+    expect second.payload == flood_status(1, began: 1, peak: ("4.200", 1), ended: 2)
+  })
+}
+
+test "a new watch can begin or end a flood, and a copy of an older one does neither" {
+  with_follower((gauge, warden) => {
+    gauge.measure(1, "2.9")
+    lowering = Message { ..put("gauges/weir/watch", watch_of("2.9", "2.5")), id: 100 }
+    expect gauge.send(lowering).map(reply => clients.status(reply)) == "2.04"
+    expect warden.hear_all() == [flood_status(1, began: 1, peak: ("2.900", 1))]
+
+    over = flood_status(1, began: 1, peak: ("2.900", 1), ended: 1)
+    expect gauge.set_watch("weir", watch_of("4", "3.5")) == "2.04" and warden.hear_all() == [over]
+
+    expect gauge.send(lowering) is not none and warden.hear_all(5s) == []
+    expect gauge.read("weir/watch") == watch_of("4.000", "3.500")
+    expect gauge.read("weir/status") == over
+    expect gauge.set_watch("weir", watch_of("5", "4")) == "2.04" and warden.hear_all(5s) == []
+  })
+}
+
+// Has the weir rise from 3 m by a millimeter a second. Returns what the warden hears meanwhile.
+fn Client.rise_for(edit self, seconds: Int, warden: Client) -> List<Message> {
+  began = Clock.monotonic()
+  var heard = List<Message>()
+  for second in 0..seconds {
+    measured_at = Moment.from_seconds(1_803_888_060 + second)  // from minute 1
+    reading = "\{\"stage_m\":3.{second.zero_pad(3)},\"measured_at\":\"{measured_at}\"}"
+    expect @report("weir", reading) == "2.04"
+    while Clock.monotonic() < began + 1s * (second + 1) {
+      if warden.receive(50ms) is some(message) { heard.push(message) }
+    }
+  }
+
+  heard
+}
+
+test "a silent warden who follows both kinds hears one round, and loses both when it runs out" {
+  with_follower((gauge, warden) => {
+    _ = warden.subscribe("weir", token: 2)
+    is_in_time = each(true, false)
+    attempts = gauge.rise_for(if is_in_time { 61 } else { 94 }, warden)
+    expect attempts.size == 5 and attempts.all(attempt => attempt.token == attempts[0].token)
+
+    gauge.measure(10, "5")
+    next = warden.send(acknowledgment(attempts[4]))
+    if is_in_time {
+      expect next is some(other)
+        and other.token != attempts[0].token
+        and warden.send(acknowledgment(other))?.token == attempts[0].token
+    } else {
+      expect next is none and warden.receive(1m) is none
+    }
+  })
+}
+
+test "a token moves between a gauge and its status, and is canceled only for the one it follows" {
+  with_follower((gauge, warden) => {
+    _ = warden.subscribe("weir")
+    _ = warden.ask(observe("weir/status", 1, [1]))
+    gauge.measure(1, "3.000")
+    expect warden.hear_all() == [reading_at(1, "3.000")]
+
+    _ = warden.subscribe("weir/status")
+    _ = warden.ask(observe("weir", 1, [1]))
+    gauge.measure(2, "4.000")
+    flooding = flood_status(1, began: 1, peak: ("4.000", 2))
+    expect warden.hear_all() == [flooding]
+
+    reply = warden.ask(observe("weir/status", 1, [1]))
+    expect reply.payload == flooding and number_option(reply, 6) is none
+    gauge.measure(3, "5.000")
+    expect warden.hear_all() == []
+  })
+}
+
+test "a status can't be subscribed to before there's a watch" {
+  with_follower((gauge, warden) => {
+    expect gauge.report("ford", reading_at(0, "5")) == "2.01"
+    reply = warden.subscribe("ford/status")
+    expect clients.status(reply) == "4.04" and number_option(reply, 6) is none
+
+    expect gauge.set_watch("ford", watch_of("3", "2.8")) == "2.01"
+    gauge.measure(1, "3")
+    expect warden.hear_all() == [flood_status(1, began: 1, peak: ("3.000", 1))]
+  })
+}
+
+test "a steady status is sent again after an hour" {
+  with_follower((gauge, warden) => {
+    wait(59m)
+    gauge.measure(1, "2")
+    expect warden.receive(50s) is none and warden.notification(20s).payload == calm
+  })
+}
+
+test "when reports and a watch race each other, the warden ends up with the current status" {
+  with_follower((gauge, warden) => {
+    simulate(only: [], () => tasks.each_index(3, i => {
+      var racer = Client("racer-{i}")
+      _ = match i {
+        0 => racer.report("weir", reading_at(1, "4.2"))
+        1 => racer.report("weir", reading_at(2, "2.9"))
+        else => racer.set_watch("weir", watch_of("2.5", "2"))
+      }
+    }))
+
+    heard = warden.hear_all(7s)
+    expect heard.last() == gauge.read("weir/status")
+  })
+}
