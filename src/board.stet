@@ -2,26 +2,44 @@
 // The tasks share it and edit it in place, so a panic here would end the server.
 must only panic explicitly
 
+import sorted { SortedMap }
 import ./reading { GaugeName }
 import ./topic { Snapshot }
 import ./watch { Status }
 
-pub shared port Statuses = Board { post }
+pub shared port Statuses = Board { post, next_stale }
 
-type Posted { status: Frozen<Status>, version: Int }
+type Posted { status: Frozen<Status>, version: Int, silent_after: Moment }
 
-pub type Board { posted: Map<GaugeName, Posted> = Map() }
+// The gauges that aren't silent sort first. So the first timer is the next to fall silent, and the
+// last is the next to stop being silent if the clock is set back.
+type Timer = (Bool, Moment, GaugeName)
+
+fn Posted.timer(self, gauge: GaugeName) -> Timer { (@status.silent, @silent_after, gauge) }
+
+pub type Board {
+  posted: Map<GaugeName, Posted> = Map(),
+  timers: SortedMap<Timer, ()> = SortedMap.new(),
+}
 
 pub fn Board.new() -> Board { Board {} }
 
 // Returns the status with its version, which goes up if it differs from the last one posted.
-pub fn Board.post(edit self, gauge: GaugeName, status: Status) -> Snapshot {
-  edit posted =
-    @posted.get_or_insert_by(gauge, () => Posted { status: Frozen.of(status), version: 0 })
-  if posted.status.value != status {
-    posted.status = Frozen.of(status)
-    posted.version += 1
+pub fn Board.post(edit self, gauge: GaugeName, status: Status, silent_after: Moment) -> Snapshot {
+  var posted = Posted { status: Frozen.of(status), version: 0, silent_after }
+  if @posted.get(gauge) is some(earlier) {
+    posted.version = earlier.version + if earlier.status == posted.status { 0 } else { 1 }
+    _ = @timers.remove(earlier.timer(gauge))
   }
 
+  _ = @timers.put(posted.timer(gauge), ())
+  @posted[gauge] = posted
   :status(posted.status, posted.version)
+}
+
+// Returns a gauge whose posted status is wrong about its silence at that time.
+pub fn Board.next_stale(self, now: Moment) -> GaugeName? {
+  if @timers.first()?.key is some((false, moment, gauge)) and now > moment { return gauge }
+  if @timers.last()?.key is some((true, moment, gauge)) and now <= moment { return gauge }
+  none
 }

@@ -1,9 +1,10 @@
 // Scenes about following a status.
+import json { Json }
 import tasks
-import server/scenarios { wait }
+import server/scenarios { checkpoint, kill, move_clock, start, wait }
 import ./clients {
   Client, acknowledgment, calm, flood_status, is_fresher, number_option, observe, put, reading_at,
-  watch_of,
+  reading_from, watch_of,
 }
 import ./coap { Message }
 import ./main
@@ -104,8 +105,7 @@ fn Client.rise_for(edit self, seconds: Int, warden: Client) -> List<Message> {
   var heard = List<Message>()
   for second in 0..seconds {
     measured_at = Moment.from_seconds(1_803_888_060 + second)  // from minute 1
-    reading = "\{\"stage_m\":3.{second.zero_pad(3)},\"measured_at\":\"{measured_at}\"}"
-    expect @report("weir", reading) == "2.04"
+    expect @report("weir", reading_from(measured_at, "3.{second.zero_pad(3)}")) == "2.04"
     while Clock.monotonic() < began + 1s * (second + 1) {
       if warden.receive(50ms) is some(message) { heard.push(message) }
     }
@@ -186,5 +186,131 @@ test "when reports and a watch race each other, the warden ends up with the curr
 
     heard = warden.hear_all(7s)
     expect heard.last() == gauge.read("weir/status")
+  })
+}
+
+// ## Silence
+
+data Flags is Json { flooding: Bool, silent: Bool }
+
+fn flags(status: [u8]) -> Flags {
+  json.decode<Flags>(status) catch _ { panic("it isn't a status") }
+}
+
+fn server_time() -> Moment { Moment.from_ms(checkpoint().at) }
+
+fn Client.start_watched(edit self, gauge: Str, first_reading: Str, silent_after_s: Int) {
+  expect @report(gauge, first_reading) == "2.01"
+  expect @set_watch(gauge, watch_of("3", "2.8", silent_after_s)) == "2.01"
+}
+
+test "a gauge's going silent is sent within a second, and only a fresh reading ends that" {
+  with_server((gauge, warden) => {
+    began = server_time()
+    gauge.start_watched("weir", reading_from(began, "3.4"), silent_after_s: 5)
+    expect flags(warden.subscribe("weir/status").payload) == Flags { flooding: true, silent: false }
+
+    silence = warden.notification(6s)
+    expect began + 5s < server_time() <= began + 6s
+    expect flags(silence.payload) == Flags { flooding: true, silent: true }
+    expect warden.send(acknowledgment(silence)) is none
+
+    wait(began + 10s - server_time())
+    expect gauge.report("weir", reading_from(began + 1s, "3.2")) == "2.04"
+    expect warden.hear_all(2s) == []
+    expect gauge.report("weir", reading_from(server_time(), "3.2")) == "2.04"
+    expect flags(warden.notification().payload) == Flags { flooding: true, silent: false }
+  })
+}
+
+// The weir is 5 seconds from falling silent, and the warden follows its status.
+fn with_fading_gauge(scene: fn(edit Client, edit Client)) {
+  with_server((gauge, warden) => {
+    gauge.start_watched("weir", reading_from(server_time() - 295s, "1"), silent_after_s: 300)
+    expect warden.subscribe("weir/status").payload == calm
+    scene(edit gauge, edit warden)
+  })
+}
+
+test "a status that has changed back is still owed after a late answer to the one in between" {
+  with_fading_gauge((gauge, warden) => {
+    var attempts: List<Message> = [warden.notification(6s)]
+    began = server_time()
+    expect flags(attempts[0].payload).silent
+    wait(1s)
+    expect gauge.report("weir", reading_from(server_time(), "1")) == "2.04"
+
+    attempts.push(warden.notification(3s))
+    expect warden.send(acknowledgment(attempts[0])) is none
+    for _ in 0..3 { attempts.push(warden.notification(25s)) }
+    expect attempts[1..].all(attempt => attempt == attempts[1] and attempt.payload == calm)
+
+    sixth = warden.notification(49s)
+    expect 62s - 200ms <= server_time() - began <= 93s + 200ms
+    expect sixth.payload == calm and attempts.all(attempt => attempt.id != sixth.id)
+  })
+}
+
+test "a status that has changed back is still owed after a renewal gave the one in between" {
+  with_fading_gauge((gauge, warden) => {
+    // Another notification is in flight, so the silence isn't sent.
+    expect gauge.report("ford", reading_at(0, "1")) == "2.01"
+    _ = warden.subscribe("ford", token: 2)
+    expect gauge.report("ford", reading_at(1, "2")) == "2.04"
+    attempts = List.filled_by(3, _ => warden.notification(7s))
+
+    renewal = warden.subscribe("weir/status")
+    expect flags(renewal.payload).silent
+    expect gauge.report("weir", reading_from(server_time(), "1")) == "2.04"
+    expect warden.send(acknowledgment(attempts[2])) is some(next)
+      and next.payload == calm
+      and is_fresher(next, renewal)
+  })
+}
+
+test "a reading or a watch that moves the moment of silence moves its notification" {
+  with_fading_gauge((gauge, warden) => {
+    began = server_time()
+    (due, code) = match each(0..3) {
+      0 => (began + 20s, gauge.report("weir", reading_from(began - 280s, "1")))
+      1 => (began + 20s, gauge.set_watch("weir", watch_of("3", "2.8", 315)))
+      else => (began + 2s, gauge.set_watch("weir", watch_of("3", "2.8", 297)))
+    }
+
+    expect code == "2.04" and flags(warden.notification(30s).payload).silent
+    expect due - 1s < server_time() <= due + 1s
+  })
+}
+
+test "silence follows the machine's clock when that's set forward or back" {
+  with_server((gauge, warden) => {
+    for token, name in ["ford", "weir", "mill"] {
+      gauge.start_watched(
+        name,
+        reading_from(server_time(), "1"),
+        silent_after_s: 3600 * (token + 1),
+      )
+      _ = warden.subscribe("{name}/status", u8(token))
+    }
+
+    for (change, count, silent) in [
+      (150m, 2, true),
+      (-1h, 1, false),
+      (-1h, 1, false),
+      (3h, 3, true),
+    ] {
+      move_clock(change)
+      heard = warden.hear_all(1s)
+      expect heard.size == count and heard.all(status => flags(status).silent == silent)
+    }
+  })
+}
+
+test "after a restart, a warden who subscribes again hears when the gauge falls silent" {
+  with_fading_gauge((_, warden) => {
+    kill()
+    start([])
+    expect warden.subscribe("weir/status").payload == calm
+    expect flags(warden.notification(6s).payload).silent
   })
 }

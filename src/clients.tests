@@ -86,6 +86,10 @@ pub fn reading_at(minute: Int, stage: Str) -> Text {
 
 fn time_at(minute: Int) -> Text { "\"2027-03-01T08:{minute.zero_pad(2)}:00.000Z\"" }
 
+pub fn reading_from(measured_at: Moment, stage: Str) -> Text {
+  "\{\"stage_m\":{stage},\"measured_at\":\"{measured_at}\"}"
+}
+
 pub const calm = `{"flooding":false,"silent":false,"floods":0,"last_flood":null}`
 
 // The status of a gauge that has flooded and isn't silent. The times are minutes of that same hour.

@@ -66,9 +66,10 @@ fn latest_reading(gauge: GaugeName) -> Reading? {
 
 // Works out a gauge's status from what's saved, and tells its subscribers if it has changed. This
 // mustn't wait, or an older status could be posted after a newer one.
-fn publish_status(gauge: GaugeName) -> Snapshot? {
+pub fn publish_status(gauge: GaugeName) -> Snapshot? {
   (watched, latest) = try database.state().watched(gauge)
-  snapshot = Statuses.post(gauge, watched.status(latest, Clock.now()))
+  status = watched.status(latest, Clock.now())
+  snapshot = Statuses.post(gauge, status, watched.silent_after(latest))
   Subscribers.publish(Topic { gauge, kind: :status }, snapshot)
   snapshot
 }

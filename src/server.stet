@@ -1,4 +1,4 @@
-// The server's tasks, which answer datagrams and send notifications.
+// The server's tasks, which answer datagrams, send notifications and notice silent gauges.
 import net
 import semaphore { Semaphore }
 import tasks
@@ -19,6 +19,9 @@ const max_datagram_size = 65_535
 // acknowledgments would go unread, and subscribers would be dropped as silent.
 const spare_workers = 1000
 
+// Silence goes by the machine's clock, which can be set at any time, so a timer wouldn't do.
+const silence_check_interval = 100ms
+
 data Datagram { sender: net.Peer, bytes: List<u8> }
 
 type Server { socket: read net.Socket, started: Moment, started_steady: MonotonicTime }
@@ -34,7 +37,7 @@ pub fn serve(socket: net.Socket, quotas: Quotas) {
       Saves = Semaphore.new(quotas.saves) {
     tasks.cancel_when(
       () => server.answer_datagrams(quotas.saves + spare_workers),
-      () => server.send_notifications(),
+      () => tasks.cancel_when(() => server.send_notifications(), () => notice_silence()),
     )
   }
 }
@@ -72,6 +75,15 @@ fn Server.send_notifications(self) {
 
 fn random_first_wait() -> FirstWait {
   FirstWait(min_first_wait + Random.below((max_first_wait - min_first_wait).ms()) * 1ms)
+}
+
+fn notice_silence() {
+  while tasks.sleep(silence_check_interval) is :woke {
+    while Statuses.next_stale(Clock.now()) is some(gauge) {
+      _ = handlers.publish_status(gauge) else panic("a watch is never removed")
+      if not tasks.yield_now() { return }
+    }
+  }
 }
 
 // ## Datagrams
