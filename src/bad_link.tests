@@ -2,7 +2,9 @@
 // holds it to a model that's written from SPEC.md and NOTES.md. A message that the warden never
 // answers is as good as lost, and one that it answers out of turn is as good as delayed.
 import server/scenarios { wait }
-import ./clients { Client, acknowledgment, is_fresher, number_option, observe, reading_at }
+import ./clients {
+  Client, acknowledgment, flood_status, is_fresher, number_option, observe, reading_at, watch_of,
+}
 import ./coap { Message }
 import ./main
 
@@ -12,7 +14,15 @@ type Gauge = weir | ford
 type Who = ann | bo
 type Token = u8 where it <= 1
 type Age = Int where 0 <= it <= 3  // 0 is the last notification that was sent to that warden.
-type Payload = List<u8>
+
+// A status can change back, so two editions may have the same payload.
+data Edition { payload: List<u8> = [], changes: Int = 0 }
+
+table Topic | path: Str {
+  weir      | "weir"
+  ford      | "ford"
+  status    | "weir/status"
+}
 
 table Pause | time: Duration {
   short     | 3s
@@ -23,9 +33,10 @@ table Pause | time: Duration {
 type Event =
   | rise(Gauge)
   | repeat_old_report(Gauge)
+  | toggle_silence
   | pass(Pause)
-  | subscribe(Who, Token, Gauge, is_response_lost: Bool)
-  | cancel(Who, Token, Gauge)
+  | subscribe(Who, Token, Topic, is_response_lost: Bool)
+  | cancel(Who, Token, Topic)
   | acknowledge(Who, Age)
   | reset(Who, Age)
 
@@ -38,8 +49,8 @@ const margin = 800ms
 // ## What one warden should hear
 
 data Subscription {
-  gauge: Gauge,
-  delivered: Payload,
+  topic: Topic,
+  delivered: Edition,
   shown: Message,   // the freshest message that got through
   is_recent: Bool,  // whether it was registered since the first of the current attempts
   // the tokens that get a turn first, since its round was answered late
@@ -54,6 +65,7 @@ type Warden {
   attempts: List<Message> = [],     // those of the notification that's unanswered
   was_answered_late: Bool = false,  // whether one of those was acknowledged once it was replaced
   last_heard: MonotonicTime,
+  last_edition: Edition = Edition {},
 }
 
 fn Warden.silence(self) -> Duration { Clock.monotonic() - @last_heard }
@@ -74,12 +86,12 @@ fn Warden.end(edit self, token: u8) {
   if @attempts.first()?.token[0] == token { @attempts.clear() }
 }
 
-fn Warden.run_out_of_retries(edit self, river: [Payload]) {
+fn Warden.run_out_of_retries(edit self, river: [Edition]) {
   expect @attempts.size == 5
   if @was_answered_late {
     last = @attempts[0].token[0]
     waiting = @subscriptions.filter(
-      (token, each) => token != last and each.delivered != river[Int(each.gauge)]
+      (token, each) => token != last and each.delivered != river[Int(each.topic)]
     )
     @subscriptions[last].waits_for = Set.of(waiting.keys())
     @attempts.clear()
@@ -89,16 +101,17 @@ fn Warden.run_out_of_retries(edit self, river: [Payload]) {
   }
 }
 
-fn Warden.hear(edit self, message: Message, river: [Payload]) {
+fn Warden.hear(edit self, message: Message, river: [Edition]) {
   if not @attempts.is_empty() { expect @silence() >= @shortest_wait() - margin }
   if @attempts.size == 5 { @run_out_of_retries(river) }
 
   subscription = @subscriptions.get(message.token[0]) else panic("it isn't subscribed")
-  expect message.kind == :confirmable and message.payload == river[Int(subscription.gauge)]
-  expect message.payload != subscription.delivered and subscription.waits_for.is_empty()
+  edition = river[Int(subscription.topic)]
+  expect message.kind == :confirmable and message.payload == edition.payload
+  expect edition != subscription.delivered and subscription.waits_for.is_empty()
   @stop_waiting_for(message.token[0])
 
-  if @attempts.last() is some(previous) and previous.payload == message.payload {
+  if @attempts.last() is some(previous) and @last_edition == edition {
     expect message == previous
   } else {
     expect @notifications.all(earlier => earlier.id != message.id and is_fresher(message, earlier))
@@ -113,17 +126,18 @@ fn Warden.hear(edit self, message: Message, river: [Payload]) {
   @attempts.push(message)
   @notifications.push(message)
   @last_heard = Clock.monotonic()
+  @last_edition = edition
 }
 
 // Hears all that has been sent, and checks that nothing is overdue.
-fn Warden.listen(edit self, river: [Payload]) {
+fn Warden.listen(edit self, river: [Edition]) {
   while @client.receive(20ms) is some(message) { @hear(message, river) }
   if not @attempts.is_empty() and @silence() > @longest_wait() + margin {
     @run_out_of_retries(river)
   }
 
   if @attempts.is_empty() {
-    expect @subscriptions.all((_, each) => each.delivered == river[Int(each.gauge)])
+    expect @subscriptions.all((_, each) => each.delivered == river[Int(each.topic)])
   }
 }
 
@@ -142,18 +156,18 @@ fn Warden.ask(edit self, request: Message) -> (Message, List<Message>) {
 }
 
 // A client repeats a first request until it's answered, so only a renewal's response can be lost.
-fn Warden.subscribe(edit self, token: u8, gauge: Gauge, is_response_lost: Bool, river: [Payload]) {
-  (response, overtaking) = @ask(observe(gauge.name, token, []))
-  expect response.payload == river[Int(gauge)] and number_option(response, 6) is not none
+fn Warden.subscribe(edit self, token: u8, topic: Topic, is_response_lost: Bool, river: [Edition]) {
+  (response, overtaking) = @ask(observe(topic.path, token, []))
+  expect response.payload == river[Int(topic)].payload and number_option(response, 6) is not none
 
   var subscription = Subscription {
-    gauge,
-    delivered: response.payload,
+    topic,
+    delivered: river[Int(topic)],
     shown: response,
     is_recent: true,
   }
 
-  if @subscriptions.get(token) is some(before) and before.gauge == gauge {
+  if @subscriptions.get(token) is some(before) and before.topic == topic {
     subscription.delivered = before.delivered
     subscription.waits_for = before.waits_for
     if is_response_lost { subscription.shown = before.shown }
@@ -166,10 +180,10 @@ fn Warden.subscribe(edit self, token: u8, gauge: Gauge, is_response_lost: Bool, 
   for message in overtaking { @hear(message, river) }
 }
 
-fn Warden.cancel(edit self, token: u8, gauge: Gauge, river: [Payload]) {
-  (response, overtaking) = @ask(observe(gauge.name, token, [1]))
-  expect response.payload == river[Int(gauge)] and number_option(response, 6) is none
-  if @subscriptions.get(token)?.gauge == gauge {
+fn Warden.cancel(edit self, token: u8, topic: Topic, river: [Edition]) {
+  (response, overtaking) = @ask(observe(topic.path, token, [1]))
+  expect response.payload == river[Int(topic)].payload and number_option(response, 6) is none
+  if @subscriptions.get(token)?.topic == topic {
     @end(token)
     @stop_waiting_for(token)
   }
@@ -177,12 +191,12 @@ fn Warden.cancel(edit self, token: u8, gauge: Gauge, river: [Payload]) {
   for message in overtaking { @hear(message, river) }
 }
 
-fn Warden.acknowledge(edit self, age: Age, river: [Payload]) {
+fn Warden.acknowledge(edit self, age: Age, river: [Edition]) {
   message = copy (@notifications.get(@notifications.size - 1 - age) else return)
   if edit @subscriptions.get(message.token[0]) is some(subscription) {
     if is_fresher(message, subscription.shown) { subscription.shown = message }
     if @attempts.last() == message {
-      subscription.delivered = message.payload
+      subscription.delivered = @last_edition
       @attempts.clear()
     }
   }
@@ -191,7 +205,7 @@ fn Warden.acknowledge(edit self, age: Age, river: [Payload]) {
   if @client.send(acknowledgment(message)) is some(next) { @hear(next, river) }
 }
 
-fn Warden.reset(edit self, age: Age, river: [Payload]) {
+fn Warden.reset(edit self, age: Age, river: [Edition]) {
   message = copy (@notifications.get(@notifications.size - 1 - age) else return)
   if @attempts.has(message) { @end(message.token[0]) }
   if @client.send(Message.reset(message.id)) is some(next) { @hear(next, river) }
@@ -199,12 +213,26 @@ fn Warden.reset(edit self, age: Age, river: [Payload]) {
 
 // ## The whole river
 
-// Every report is from a new minute, so no two readings are alike.
+// Every report is from a new minute, so no two readings are alike. The weir is in flood from
+// its first, and each later one is a new peak.
 type World {
   relay: Client,
   wardens: List<Warden>,
-  river: List<Payload> = [[], []],
+  river: List<Edition> = Topic.all.map(_ => Edition {}),
   minute: Int = 0,
+  peak_minute: Int = 0,
+  is_silent: Bool = true,
+}
+
+fn World.change(edit self, topic: Topic, take payload: Text) {
+  edit edition = @river[Int(topic)]
+  edition.payload = payload.into_bytes()
+  edition.changes += 1
+}
+
+fn World.change_status(edit self) {
+  status = flood_status(1, began: 1, peak: ("{@peak_minute}.000", @peak_minute))
+  @change(:status, status.replace(`"silent":false`, "\"silent\":{@is_silent}"))
 }
 
 fn World.listen(edit self) {
@@ -226,15 +254,25 @@ fn World.happen(edit self, event: Event) {
       @minute += 1
       reading = reading_at(@minute, "{@minute}.000")
       expect @relay.report(gauge.name, reading) is "2.01" | "2.04"
-      @river[Int(gauge)] = reading.into_bytes()
+      @change(Topic.all[Int(gauge)], reading)
+      if gauge is :weir {
+        @peak_minute = @minute
+        @change_status()
+      }
+    }
+    :toggle_silence => {
+      @is_silent = not @is_silent
+      watch = watch_of("1", "0", if @is_silent { 1 } else { 604_800 })
+      expect @relay.set_watch("weir", watch) is "2.01" | "2.04"
+      @change_status()
     }
     :repeat_old_report(gauge) => {
       expect @relay.report(gauge.name, reading_at(0, "0.000")) == "4.09"
     }
     :pass(pause) => @pass(pause.time)
-    :subscribe(who, token, gauge, is_response_lost) =>
-      @wardens[Int(who)].subscribe(token, gauge, is_response_lost, @river)
-    :cancel(who, token, gauge) => @wardens[Int(who)].cancel(token, gauge, @river)
+    :subscribe(who, token, topic, is_response_lost) =>
+      @wardens[Int(who)].subscribe(token, topic, is_response_lost, @river)
+    :cancel(who, token, topic) => @wardens[Int(who)].cancel(token, topic, @river)
     :acknowledge(who, age) => @wardens[Int(who)].acknowledge(age, @river)
     :reset(who, age) => @wardens[Int(who)].reset(age, @river)
   }
@@ -242,19 +280,19 @@ fn World.happen(edit self, event: Event) {
   @pass(0s)
 }
 
-// The link works again, so everyone who's still subscribed has to end up with the newest reading.
+// The link works again, so everyone who's still subscribed has to end up with the newest edition.
 fn World.recover(edit self) {
   for who in Who.all {
     while not @wardens[Int(who)].attempts.is_empty() { @happen(:acknowledge(who, 0)) }
     for _, each in @wardens[Int(who)].subscriptions {
-      expect each.shown.payload == @river[Int(each.gauge)]
+      expect each.shown.payload == @river[Int(each.topic)].payload
     }
   }
 }
 
 // Ann begins by following both gauges, and Bo the weir, which then rises. Returns how many
 // subscriptions each has at the end.
-fn play(events: Events) -> List<Int> {
+fn play(events: List<Event>) -> List<Int> {
   var left = List<Int>()
   scenarios.run(main.main, settings: clients.settings, () => {
     wardens = Who.all.map(who => Warden { client: Client(who.name), last_heard: Clock.monotonic() })
@@ -262,6 +300,7 @@ fn play(events: Events) -> List<Int> {
     opening: List<Event> = [
       :rise(:weir),
       :rise(:ford),
+      :toggle_silence,
       :subscribe(:ann, 0, :weir, false),
       :subscribe(:ann, 1, :ford, false),
       :subscribe(:bo, 0, :weir, false),
@@ -284,6 +323,19 @@ test "over a bad link, each warden hears what it should, and is dropped only whe
 ) {
   set_time_limit(120s)
   _ = play(events)
+}
+
+test "the same holds for wardens who begin by following a status that has changed back" (
+  events: Events,
+) {
+  set_time_limit(120s)
+  opening: List<Event> = [
+    :subscribe(:ann, 1, :status, false),
+    :subscribe(:bo, 0, :status, false),
+    :toggle_silence,
+    :toggle_silence,
+  ]
+  _ = play(opening + events)
 }
 
 test "one warden's silence ends its own subscriptions, and nobody else's" {
