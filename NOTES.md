@@ -62,7 +62,8 @@ the newest status in place of the newest reading.
 - A subscription with no acknowledgment or renewal for an hour is sent its reading again, so that
   wardens who have gone are dropped even if the river is steady.
 - A subscriber counts toward the quota until 247 seconds after its last notification.
-- While 1,000 reports and watches are waiting for the disk, more get 5.03.
+- While 1,000 reports and watches are waiting for the disk, more get 5.03. Those that wait
+  together may be saved in any order, so a sender should wait for one's response before the next.
 - A flood's times are its readings' `measured_at`. Its peak is its highest reading, and the earliest of
   equals. It stays in the status after it ends, until another begins.
 - Setting or changing a watch judges the latest reading at once by the new levels, and keeps the count

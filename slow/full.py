@@ -9,14 +9,14 @@ import sys
 import time
 
 sys.path.insert(0, str(pathlib.Path(__file__).resolve().parent.parent / "test"))
-from wire import Client, running_server, stage
+from wire import Client, running_server, stage, status
 
 began = time.monotonic()
 
 
 def progress(server, what):
-    status = pathlib.Path(f"/proc/{server.pid}/status").read_text()
-    peak = int(status.split("VmHWM:")[1].split()[0]) // 1024
+    figures = pathlib.Path(f"/proc/{server.pid}/status").read_text()
+    peak = int(figures.split("VmHWM:")[1].split()[0]) // 1024
     print(f"{time.monotonic() - began:6.1f} s, at most {peak} MB: {what}", flush=True)
 
 
@@ -36,7 +36,15 @@ def fill_gauges(gauge):
     assert gauge.report("extra", 1) == "5.03"
 
 
-# These all follow one gauge, and never answer.
+def fill_watches(gauge):
+    for flood_m, code in [(9, "2.01"), (1, "2.04")]:
+        for first in range(0, 100_000, 100):
+            for number in range(first, first + 100):
+                gauge.send_watch(name(number), flood_m)
+            assert all(gauge.receive().code == code for _ in range(100))
+
+
+# These all follow one gauge or its status, and never answer.
 def fill_subscriptions():
     busy = Client()
     assert all(busy.subscribe(name(0), b"%d" % token) for token in range(1000))
@@ -46,7 +54,7 @@ def fill_subscriptions():
     for number in range(100_000 - 2):
         client = Client(loopback(number))
         for token in [b"a", b"b"][: 2 if room > 100_000 - 2 - number else 1]:
-            assert client.subscribe(name(0), token)
+            assert client.subscribe(name(0) + ("/status" if token == b"b" else ""), token)
             room -= 1
     assert room == 0 and not Client().subscribe(name(0))
 
@@ -70,6 +78,8 @@ with running_server() as server:
     gauge, warden = Client(), Client()
     fill_gauges(gauge)
     progress(server, "100,000 gauges")
+    fill_watches(gauge)
+    progress(server, "100,000 watches, each set twice")
     assert warden.subscribe(name(0))
     fill_subscriptions()
     progress(server, "100,000 subscribers with 200,000 subscriptions")
@@ -79,4 +89,5 @@ with running_server() as server:
 
 with running_server() as server:
     assert stage(Client().read(name(0))) == 10
+    assert status(Client().read(name(99_999) + "/status"))["floods"] == 1
     progress(server, "restarted")

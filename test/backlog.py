@@ -1,5 +1,6 @@
 #!/usr/bin/env python3
-"""Checks that only new readings cost much, however many subscriptions their gauge has.
+"""Checks that only new readings cost much, however many subscriptions their gauge has,
+and that one which leaves a status the same costs nothing for each subscription to that.
 
 The server does one thing at a time, so while it's busy with a backlog no warden is served. This
 measures its CPU time, which a slow disk or a busy machine doesn't add to. It needs Linux.
@@ -64,3 +65,16 @@ with running_server() as server:
             too_costly[kind] = round(cost, 2)
 
     assert not too_costly, f"one report took {cost_of_one:.2f} s, and backlogs took {too_costly}"
+
+with running_server() as server:
+    gauge, wardens = Client(), [Client() for _ in range(500)]
+    assert gauge.set_watch("weir", 3) == "2.01"
+    for warden in wardens:
+        assert all(warden.subscribe("weir/status", b"%d" % token) for token in range(200))
+
+    before = cpu_seconds(server)
+    for second in range(BACKLOG_SIZE):
+        gauge.send_report_at("weir", 1, 1_600_000_000 + second)
+        assert gauge.receive().code == "2.04"
+    cost = cpu_seconds(server) - before
+    assert cost <= 20 * cost_of_one + 0.1, f"readings that left the status alone took {cost:.2f} s"

@@ -3,7 +3,7 @@
 import random
 import time
 
-from wire import ACK, CON, Client, encode, running_server, stage
+from wire import ACK, CON, Client, encode, running_server, stage, status
 
 
 def retry_carries_the_newest_reading(gauge):
@@ -33,6 +33,21 @@ def many_wardens_are_notified(gauge):
         warden.acknowledge(notification)
 
 
+def a_flood_and_a_silence_are_sent(gauge):
+    warden = Client()
+    assert gauge.report("mill", 1) == "2.01" and gauge.set_watch("mill", 3, 3) == "2.01"
+    assert warden.subscribe("mill/status")
+    began = time.time()
+    gauge.send_report_at("mill", 3.4, began)
+    assert gauge.receive().code == "2.04"
+    for is_silent in [False, True]:
+        notification = warden.receive()
+        warden.acknowledge(notification)
+        assert status(notification)["flooding"] and status(notification)["silent"] == is_silent
+    assert time.time() - began > 3
+    return status(notification)
+
+
 def hostile_datagrams_do_no_harm():
     stranger, reader = Client(), Client()
     largest = 65_507
@@ -60,11 +75,13 @@ def hostile_datagrams_do_no_harm():
 with running_server():
     retry_carries_the_newest_reading(Client())
     many_wardens_are_notified(Client())
+    flooded = a_flood_and_a_silence_are_sent(Client())
     hostile_datagrams_do_no_harm()
 
 # That server was killed.
 with running_server() as server:
     gauge = Client()
     assert gauge.report("weir", 2) == "4.09" and stage(gauge.read("weir")) == 3
+    assert status(gauge.read("mill/status")) == flooded
     server.terminate()
     assert server.wait(20) == 0

@@ -1,6 +1,7 @@
 """A CoAP client for the scripts, which shares no code with the server."""
 import collections
 import contextlib
+import datetime
 import json
 import os
 import socket
@@ -54,6 +55,10 @@ def stage(message):
     return json.loads(message.payload)["stage_m"]
 
 
+def status(message):
+    return json.loads(message.payload)
+
+
 class Client:
     def __init__(self, host="127.0.0.1"):
         self.socket = socket.socket(socket.AF_INET, socket.SOCK_DGRAM)
@@ -68,10 +73,10 @@ class Client:
         except socket.timeout:
             return None
 
-    def send_request(self, code, gauge, token=b"", options=(), payload=b""):
+    def send_request(self, code, path, token=b"", options=(), payload=b""):
         self.last_id = (self.last_id + 1) % 65536
-        path = [(11, b"gauges"), (11, gauge.encode())]
-        self.socket.send(encode(CON, code, self.last_id, token, [*options, *path], payload))
+        segments = [(11, segment.encode()) for segment in f"gauges/{path}".split("/")]
+        self.socket.send(encode(CON, code, self.last_id, token, [*options, *segments], payload))
 
     def send_report(self, gauge, meters):
         """Higher readings are dated later."""
@@ -82,12 +87,25 @@ class Client:
         self.send_report(gauge, meters)
         return self.receive().code
 
-    def read(self, gauge):
-        self.send_request(1, gauge)
+    def send_watch(self, gauge, flood_m, silent_after_s=604_800):
+        watch = {"flood_m": flood_m, "clear_m": flood_m, "silent_after_s": silent_after_s}
+        self.send_request(3, f"{gauge}/watch", payload=json.dumps(watch).encode())
+
+    def set_watch(self, gauge, flood_m, silent_after_s=604_800):
+        self.send_watch(gauge, flood_m, silent_after_s)
+        return self.receive().code
+
+    def send_report_at(self, gauge, meters, timestamp):
+        measured_at = datetime.datetime.fromtimestamp(timestamp, datetime.timezone.utc).isoformat()
+        reading = {"stage_m": meters, "measured_at": measured_at}
+        self.send_request(3, gauge, payload=json.dumps(reading).encode())
+
+    def read(self, path):
+        self.send_request(1, path)
         return self.receive()
 
-    def subscribe(self, gauge, token=b"t"):
-        self.send_request(1, gauge, token, [(6, b"")])
+    def subscribe(self, path, token=b"t"):
+        self.send_request(1, path, token, [(6, b"")])
         return 6 in self.receive().options
 
     def acknowledge(self, message):
