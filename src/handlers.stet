@@ -67,6 +67,22 @@ fn latest_reading(gauge: GaugeName) -> Reading? {
 // Works out a gauge's status from what's saved, and tells its subscribers if it has changed. This
 // mustn't wait, or an older status could be posted after a newer one.
 pub fn publish_status(gauge: GaugeName) -> Snapshot? {
+  claim before Statuses.post(name, posted, moment) {
+    name == gauge
+      and last State.watched(_, asked) returned some((row, saved))
+      and asked == gauge
+      and moment == row.silent_after(saved)
+      and any Clock.now() returned time { posted == row.status(saved, time) }
+  }
+
+  claim before Subscribers.publish(subject, published) {
+    subject == Topic { gauge, kind: :status }
+      and last Statuses.post(_, _, _) returned numbered
+      and numbered == published
+  }
+
+  claim after State.watched(_, _) returned some(_) { Subscribers.publish called }
+
   (watched, latest) = try database.state().watched(gauge)
   status = watched.status(latest, Clock.now())
   snapshot = Statuses.post(gauge, status, watched.silent_after(latest))
@@ -76,6 +92,14 @@ pub fn publish_status(gauge: GaugeName) -> Snapshot? {
 
 // The clock alone can change a status, so whoever asks for one may be the first to find that out.
 fn current(topic: Topic) -> Snapshot? {
+  claim if topic.kind is :reading {
+    any latest_reading(name) returned saved {
+      name == topic.gauge and result == saved.map(found => Snapshot.reading(found))
+    }
+  } else {
+    any publish_status(name) returned posted { name == topic.gauge and result == posted }
+  }
+
   match topic.kind {
     :reading => :reading(try latest_reading(topic.gauge))
     :status => publish_status(topic.gauge)
@@ -203,6 +227,10 @@ fn set_watch(gauge: GaugeName, watch: Watch) -> Response {
 }
 
 fn save_watch(gauge: GaugeName, watch: Watch) -> Response {
+  // The watch is set as it came, and is confirmed exactly when the store says it's saved.
+  claim before State.set_watch(_, name, set) { name == gauge and set == watch }
+  claim (result.code is :created | :changed) == (saved_state.Database.change returned _)
+
   is_first = database.change(
     rules.no_caller(),
     (state, _) => state.set_watch(gauge, watch),

@@ -8,6 +8,7 @@ import serving
 import system
 import tasks
 import server/saved_state
+import ./board { Statuses }
 import ./handlers
 import ./quotas { Quotas }
 import ./registry { Subscribers }
@@ -16,6 +17,7 @@ import ./state { database }
 
 // These functions' claims say what they pass on, and there's no other way to do what they do.
 claim never uses Subscribers.publish except [handlers.publish_reading, handlers.publish_status]
+claim never uses Statuses.post except [handlers.publish_status]
 claim never uses Subscribers.subscribe except [handlers.subscribe]
 claim never uses Subscribers.step except [server.Server.send_notifications]
 

@@ -1,8 +1,9 @@
 // The saved data, which is the latest reading from each gauge, and its watch and floods.
 import server/saved_state
 import server/store
+import ./floods { Watched }
 import ./reading { GaugeName, Reading, Verdict }
-import ./watch { Watch, Watched }
+import ./watch { Watch }
 
 const max_gauges = 100_000
 
@@ -37,7 +38,31 @@ pub State is saved_state.Stored {
     )
     kept_timely = tx.keeps_rule("no reading is dated over 5 minutes ahead", is_timely)
     proved require kept_timely
+
+    loses_no_flood = after.watches.all_changes(
+      before.watches,
+      (_, earlier, later) => later is some(now)
+        and now.keeps_floods_of(earlier else Watched { watch: now.watch }),
+    )
+    kept_floods = tx.keeps_rule("no watch or flood is lost", loses_no_flood)
+    proved require kept_floods
+
+    agrees = after.watches.all_changes(before.watches, (gauge, _, _) => after.agrees_at(gauge))
+      and after.readings.all_changes(before.readings, (gauge, _, _) => after.agrees_at(gauge))
+    kept_agreeing = tx.keeps_rule("a gauge's floods agree with its reading", agrees)
+    proved require kept_agreeing
   }
+}
+
+fn State.agrees_at(self, gauge: GaugeName) -> Bool {
+  watched = @watches.get(gauge) else return true
+  @readings.get(gauge) is some(latest) and watched.agrees_with(latest)
+}
+
+// This is `Watched.judge` in a form that a claim can call.
+fn judged(take watched: Watched, latest: Reading) -> Watched {
+  watched.judge(latest)
+  watched
 }
 
 pub fn State.gauge_names(self, after: GaugeName?, limit: Size) -> List<GaugeName> {
@@ -47,6 +72,9 @@ pub fn State.gauge_names(self, after: GaugeName?, limit: Size) -> List<GaugeName
 
 // Returns none if the gauge has no watch.
 pub fn State.watched(self, gauge: GaugeName) -> (Watched, Reading)? {
+  claim result?.0 == @watches.row(gauge)
+  claim if result is some((_, latest)) { @readings.row(gauge) == latest }
+
   watched = try @watches.get(gauge)
   (watched, @readings.get(gauge) else panic("only a gauge that has reported has a watch"))
 }
@@ -70,6 +98,14 @@ pub fn State.record(edit self, gauge: GaugeName, report: Reading, now: Moment) -
     (result is :first | :newer | :repeated) == (@readings.row(gauge) == report)
   }
 
+  // The gauge's watch judges just the reports that are stored.
+  claim @watches.row(gauge) == match (old @watches).row(gauge) {
+    some(before) if succeeds and is_worth_keeping => judged(before, report)
+    before => before
+  }
+
+  claim @watches.differs_only_at(old @watches, gauge)
+
   verdict = reading.judge(report, @readings.get(gauge), now)
   if verdict is :first and @readings.size() >= max_gauges { fail TooManyGauges {} }
   if verdict.is_kept {
@@ -84,6 +120,20 @@ pub data NeverReported {}
 
 // Returns whether it's the gauge's first watch.
 pub fn State.set_watch(edit self, gauge: GaugeName, watch: Watch) -> Bool {
+  spec stored = (old @watches).row(gauge)
+  claim fails == (@readings.row(gauge) is none)
+  claim if succeeds { result == (stored is none) }
+
+  // The latest reading is judged by the new levels, starting from the floods that there have been.
+  claim if @readings.row(gauge) is some(saved) {
+    @watches.row(gauge) == judged(
+      Watched { watch, floods: stored?.floods else 0, last_flood: stored?.last_flood },
+      saved,
+    )
+  }
+
+  claim @watches.differs_only_at(old @watches, gauge) and identical(@readings, old @readings)
+
   latest = @readings.get(gauge) else fail NeverReported {}
   earlier = @watches.get(gauge)
   var watched = earlier else Watched { watch }

@@ -26,3 +26,52 @@ test "the store itself refuses a reading that's dated over 5 minutes ahead" {
     expect not is_allowed(before, state_with(2, 100 + 301))
   }
 }
+
+const levels = Watch { flood_m: 3, clear_m: 2, silent_after_s: 60 }
+
+fn watched_at(stage_m: reading.Stage, seconds: Int) -> State {
+  var state = state_with(stage_m, seconds)
+  _ = state.set_watch("weir", levels) catch _ { panic("the weir has reported") }
+  state
+}
+
+test "the store itself refuses to lose a watch, a flood or its peak" {
+  before = watched_at(5, 20)
+  var after = copy before
+  _ = after.record(
+    "weir",
+    Reading { stage_m: 4, measured_at: Moment.from_seconds(21) },
+    Moment.from_seconds(21),
+  )
+  expect is_allowed(before, after)
+
+  match each(0..3) {
+    0 => after.watches.remove("weir")
+    1 => {
+      _ = after.watches.update("weir", watched => watched.floods = 0)
+    }
+    else => {
+      _ = after.watches.update("weir", watched => {
+        if edit watched.last_flood is some(flood) { flood.peak_m = 4 }
+      })
+    }
+  }
+
+  expect not is_allowed(before, after)
+}
+
+test "the store itself refuses a reading or a watch that the floods don't agree with" {
+  changes: List<(reading.Stage, reading.Stage)> = [(1, 3), (3, 4), (3, 1)]
+  for (stage_m, next) in changes {
+    before = watched_at(stage_m, 20)
+    var after = copy before
+    after.readings.put("weir", Reading { stage_m: next, measured_at: Moment.from_seconds(21) })
+    expect not is_allowed(before, after)
+  }
+
+  for before in [State {}, state_with(3, 20)] {
+    var after = copy before
+    after.watches.put("weir", Watched { watch: levels })
+    expect not is_allowed(before, after)
+  }
+}

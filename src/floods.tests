@@ -1,3 +1,5 @@
+import ./reading { Stage }
+
 const levels = Watch { flood_m: 3, clear_m: 2.8, silent_after_s: 60 }
 
 fn at(minute: Int) -> Moment { Moment.from_seconds(1_800_000_000 + 60 * minute) }

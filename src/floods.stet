@@ -1,0 +1,86 @@
+// The rules for when a watched gauge is flooding or silent.
+import ./reading { Reading }
+import ./watch { Flood, Status, Watch }
+
+// A watch, and what it has seen.
+pub data Watched { watch: Watch, floods: Size = 0, last_flood: Flood? = none }
+
+pub fn Watched.is_flooding(self) -> Bool { @last_flood is some(flood) and flood.ended_at is none }
+
+// Whether a reading at the flood level is part of the last flood, and a clear one has ended it.
+pub fn Watched.agrees_with(self, latest: Reading) -> Bool {
+  match @last_flood {
+    some(flood) if flood.ended_at is none => @watch.clear_m <= latest.stage_m <= flood.peak_m
+    else => latest.stage_m < @watch.flood_m
+  }
+}
+
+// Whether a flood that has begun since `before` is counted, and none is forgotten or made smaller.
+pub fn Watched.keeps_floods_of(self, before: Watched) -> Bool {
+  if @floods != before.floods {
+    return @floods == before.floods + 1 and @is_flooding() and not before.is_flooding()
+  }
+
+  match (before.last_flood, @last_flood) {
+    (some(was), some(flood)) if was.ended_at is none =>
+      flood.began_at == was.began_at and flood.peak_m >= was.peak_m
+    (was, flood) => flood == was
+  }
+}
+
+// Takes account of the gauge's latest reading.
+pub fn Watched.judge(edit self, latest: Reading) {
+  spec stage = latest.stage_m
+  spec at = latest.measured_at
+  claim @watch == old @watch
+  claim if old @last_flood is some(was) and was.ended_at is none {
+    @floods == old @floods
+      and @last_flood
+        == if stage < @watch.clear_m {
+          Flood { ..was, ended_at: at }
+        } else {
+          Flood {
+            ..was,
+            peak_m: max(was.peak_m, stage),
+            peak_at: if stage > was.peak_m { at } else { was.peak_at },
+          }
+        }
+  } else if stage >= @watch.flood_m {
+    @floods == old @floods + 1 and @last_flood == Flood { began_at: at, peak_m: stage, peak_at: at }
+  } else {
+    self == old self
+  }
+
+  // No flood is lost, and high water is never shown as calm.
+  claim @keeps_floods_of(old self) and @agrees_with(latest)
+  claim if stage >= @watch.flood_m {
+    @last_flood is some(flood) and flood.ended_at is none and flood.peak_m >= stage
+  }
+
+  Reading { stage_m, measured_at } = latest
+  if edit @last_flood is some(flood) and flood.ended_at is none {
+    if stage_m < @watch.clear_m {
+      flood.ended_at = measured_at
+    } else if stage_m > flood.peak_m {
+      flood.peak_m = stage_m
+      flood.peak_at = measured_at
+    }
+  } else if stage_m >= @watch.flood_m {
+    @floods += 1
+    @last_flood = Flood { began_at: measured_at, peak_m: stage_m, peak_at: measured_at }
+  }
+}
+
+// The gauge is silent at any later time, until it reports again.
+pub fn Watched.silent_after(self, latest: Reading) -> Moment {
+  latest.measured_at + Duration.from_seconds(@watch.silent_after_s)
+}
+
+pub fn Watched.status(self, latest: Reading, now: Moment) -> Status {
+  claim result.silent == (now > latest.measured_at + 1s * @watch.silent_after_s)
+  claim result.flooding == (@last_flood is some(flood) and flood.ended_at is none)
+  claim result.floods == @floods and result.last_flood == @last_flood
+
+  silent = now > @silent_after(latest)
+  Status { flooding: @is_flooding(), silent, floods: @floods, last_flood: @last_flood }
+}
