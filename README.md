@@ -1,7 +1,8 @@
 # River stage server
 
 A CoAP server (RFC 7252) on UDP, with Observe (RFC 7641). Gauges report the river's height, and
-flood wardens read it or subscribe to it. Each gauge's latest reading is saved on disk.
+flood wardens read it or subscribe to it. A gauge can also be given a watch, and then has a status that
+says when it floods or goes silent. Each gauge's latest reading, watch and floods are saved on disk.
 
 A notification is tried five times, which with the wait after the last makes a round. The first wait
 is 2 to 3 seconds and each one doubles, so a silent subscriber is dropped after 62 to 93 seconds. If a
@@ -34,12 +35,37 @@ network. Any CoAP client will do. Without one, this reports a reading and reads 
 It prints `60 41 00 01`, which is 2.01 Created, and then
 `{"stage_m":2.315,"measured_at":"2027-01-06T05:00:00.000Z"}`.
 
+### Floods and silence
+
+This goes on to set a watch on that gauge, and to read its status:
+
+    watch='{"flood_m":2.3,"clear_m":2.1,"silent_after_s":1800}'
+    printf '\x40\x03\x00\x03\xb6gauges\x04weir\x05watch\xff%s' "$watch" >&3; reply | od -An -tx1
+    printf '\x40\x01\x00\x04\xb6gauges\x04weir\x06status' >&3; reply | tail -c +10
+
+It prints `60 41 00 03`, and then this, on one line:
+
+    {"flooding":true,"silent":true,"floods":1,"last_flood":{"began_at":"2027-01-06T05:00:00.000Z",
+    "peak_m":2.315,"peak_at":"2027-01-06T05:00:00.000Z","ended_at":null}}
+
+- A flood begins with a reading at or above `flood_m`, and ends with the first one below `clear_m`.
+- `floods` counts those that have begun, and `last_flood` is the latest, or null before the first. So a
+  warden whose link was out still learns of a flood that's over.
+- A gauge is silent while the server's clock is more than `silent_after_s` past its latest reading.
+- Only a report that becomes the gauge's latest reading counts. **So a peak that arrives after a later
+  reading is missed.**
+
+A warden who subscribes to a status is notified only when it changes. What this page says of
+subscriptions holds for those too, with the newest status in place of the newest reading.
+
 ### Keep the clock right
 
 The server trusts the machine's clock to judge a report's date.
 - While it's over 5 minutes slow, fresh reports get 4.00 and are lost, so wardens hear nothing new.
 - While it's fast, a report from the future can be saved. That shuts out its gauge's true readings
   until its date, even after the clock is put right. There's no way to remove a reading.
+- It also says which gauges are silent, so a fast one makes live gauges look dead, and a slow one hides
+  dead ones.
 - Setting it doesn't disturb the retries.
 
 ## Resources
@@ -50,19 +76,27 @@ The server trusts the machine's clock to judge a report's date.
 | `GET /gauges/NAME` | 2.05 with the latest reading, or 4.04 if the gauge has never reported |
 | The same, with Observe 0 | It also subscribes. If the response has no Observe option, there was no room |
 | The same, with Observe 1 | It also ends the subscription with that token. So does a reset in answer to a notification |
+| `PUT /gauges/NAME/watch`, with a watch | 2.01 for a gauge's first watch, and 2.04 for a later one, once it's saved. 4.04 if the gauge has never reported, and 4.00 if it's invalid. 5.03 if it may not be saved: send it again after Max-Age, with a new message ID |
+| `GET /gauges/NAME/watch` | 2.05 with the watch, or 4.04 if there's none. A watch can't be observed or removed |
+| `GET /gauges/NAME/status` | 2.05 with the status, or 4.04 if there's no watch. Observe 0 and 1 work as for a reading |
 | `GET /.well-known/core` | Links to ten gauges, and a `rel="next"` link if there are more |
 
 A name is 1 to 64 of `a-z`, `0-9`, `-` and `_`. A reading is JSON (format 50) of at most 1,024 bytes.
 `stage_m` is in meters, from -1,000 to 9,000, with up to three decimals. `measured_at` is an RFC 3339
 time, from the year 0 in UTC to 5 minutes ahead of the server's clock.
 
+A watch is also JSON of at most 1,024 bytes, and needs all three fields. Its heights are like
+`stage_m`, and `clear_m` can't exceed `flood_m`. `silent_after_s` is a whole number from 1 to 604,800.
+The server writes every height with three decimals, such as `3.400`.
+
 **A warden's client should subscribe again when it has heard nothing for Max-Age, which is 60
 seconds.** It isn't told when it's dropped, and subscriptions don't outlast a restart.
 
 There's room for 100,000 gauges, 100,000 subscribers and 200,000 subscriptions, of which one
-subscriber may have 1,000. All that takes about 260 MB. A new reading holds up the server for about
-50 ms per 100,000 subscriptions to its gauge, or up to 0.6 seconds if they belong to a few
-subscribers. So a long run of new readings from so popular a gauge makes other notifications late.
+subscriber may have 1,000. All that takes about 400 MB, with a watch on every gauge. A new reading or
+status holds up the server for about 50 ms per 100,000 subscriptions to it, or up to 0.6 seconds if
+they belong to a few subscribers. So a long run of new readings from so popular a gauge makes other
+notifications late.
 
 ## What's left out
 
@@ -77,6 +111,8 @@ subscribers. So a long run of new readings from so popular a gauge makes other n
 - Filters on `/.well-known/core`, and settings for the timeouts.
 - Remembering the responses to reads and reports. A duplicate is carried out again, which is harmless
   and which RFC 7252 allows, but its response may differ, such as 2.04 in place of 2.01.
+- Remembering any request across a restart. A copy of a request to set a watch that arrives after one
+  is carried out again, and can undo a later watch.
 
 ## What's proved, and what isn't
 
@@ -93,7 +129,22 @@ subscribers. So a long run of new readings from so popular a gauge makes other n
 - Saving a report gives 2.01 or 2.04 exactly when the store confirms the change, and that reading is
   the one stored.
 
+**Floods and silence** (src/floods.stet, src/state.stet, src/board.stet and src/handlers.stet)
+- A flood begins, peaks and ends as described above. A gauge's watch judges exactly the reports that
+  are stored, and setting one judges the saved reading, starting from the floods that there have been.
+- No flood is lost. The change that stores a watched gauge's reading at or above the flood level also
+  stores a flood that hasn't ended, with a peak no lower. No change removes a watch, begins a flood
+  without counting it, lowers a flood's peak, or leaves the floods at odds with the saved reading.
+  That's also checked on every save.
+- Saving a watch gives 2.01 or 2.04 exactly when the store confirms the change.
+- A status shows the floods that it's given, and is silent exactly when the time is past the limit.
+- Each time a status is worked out, it's newer than the last exactly if it differs, even if it has
+  changed back.
+- The search for a status that the clock has made wrong finds one whenever there is one.
+
 **One subscriber** (src/transmission.stet, src/subscriber.stet and src/silence.stet)
+
+Here and in the next part, a reading may also be a status, and a gauge may be a gauge's status.
 - Every attempt carries the newest reading that the subscription has been given. A retry with the same
   reading is an exact copy. Any other attempt is a new message, with an ID that the subscriber hasn't
   been sent in the last 247 seconds. A subscriber isn't forgotten until 247 seconds after its last one.
@@ -124,12 +175,13 @@ subscribers. So a long run of new readings from so popular a gauge makes other n
   turned away for lack of room, and only when one of them is full.
 
 **Between those** (src/handlers.stet, src/server.stet and src/main.stet)
-- After every attempt to save a report, the gauge's saved reading is published. Nothing else is ever
-  published, and a subscription starts from the saved reading too.
+- After every attempt to save a report, the gauge's saved reading is published. After that or an
+  attempt to save a watch, its status is worked out and published, if it has a watch. Nothing but saved
+  readings and those statuses is ever published, and a subscription starts from one of them too.
 - Every empty acknowledgment or reset that's decoded is passed on, with its own sender and ID, and
   nothing else is taken for one.
 - A notification goes to the subscriber that it's for, and is confirmable, with its ID, its token and
-  its reading.
+  its reading or status.
 
 No datagram can make the code that parses it panic.
 
@@ -140,8 +192,8 @@ No datagram can make the code that parses it panic.
 - Apart from the one about parsing, they're about calls that finish without a panic. Those about the
   247 seconds and the whole round hold until the year 10000.
 - They're about the time that a function is given, and not about the clock.
-- That a warden ends up with the newest reading is proved a step at a time. That the steps all get
-  their turn is only tested.
+- That a warden ends up with the newest reading or status is proved a step at a time. That the steps
+  all get their turn is only tested.
 - A round that runs out after a late acknowledgment is proved to leave the newest and the delivered
   readings as they were. That they then differ, so that a new round follows, is only tested.
 
@@ -150,17 +202,21 @@ No datagram can make the code that parses it panic.
 This is mostly on a simulated network, disk and clock.
 - The wire format, which handler a request goes to and with what sender and token, and its response,
   including the ID of a non-confirmable one.
-- Running the timers on time, and sending every notification that's due.
-- Races between reports and subscriptions, duplicate requests, sequence numbers, and the limit on
-  reports that wait for the disk.
-- That a confirmed report survives a crash, and what happens while the clock is wrong.
-- That delayed and repeated reports cost little, which test/backlog.py measures.
+- Running the timers on time, noticing silence within a second, and sending every notification that's
+  due.
+- That a status is worked out from the latest saved data.
+- Races between reports, watches and subscriptions, duplicate requests, sequence numbers, and the
+  limit on changes that wait for the disk.
+- That a confirmed report or watch survives a crash with its floods, and what happens while the clock
+  is wrong.
+- That delayed and repeated reports cost little, as do those that leave a status the same, which
+  test/backlog.py measures.
 
-src/bad_link.tests draws reports, renewals, cancellations, resets, and lost or late answers for two
-wardens, and holds the whole server to a model of what each should hear and when it should be dropped.
-Its events keep clear of the moments when a retry may be due. src/slow_link.tests times a slow warden's
-rounds, and the moment when it's dropped.
+src/bad_link.tests draws reports, changes of status, renewals, cancellations, resets, and lost or late
+answers for two wardens, and holds the whole server to a model of what each should hear and when it
+should be dropped. Its events keep clear of the moments when a retry may be due. src/slow_link.tests
+times a slow warden's rounds, and the moment when it's dropped.
 
-test/run.py tries the built server with a separate client, slow/full.py fills every quota, and
-slow/late.py has wardens with 200,000 subscriptions answer late. It hasn't been tried against anyone
-else's CoAP software.
+test/run.py tries the built server with a separate client, slow/full.py fills every quota,
+slow/late.py has wardens with 200,000 subscriptions answer late, and slow/silent.py has every gauge
+fall silent at once. It hasn't been tried against anyone else's CoAP software.
