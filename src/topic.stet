@@ -19,3 +19,10 @@ pub fn Snapshot.version(self) -> Int {
     :status(_, version) => version
   }
 }
+
+// The claims about subscriptions go by versions, so this says what those mean.
+pub proof fn versions_are_in_order(a: Reading, b: Reading, status: Frozen<Status>, number: Int) {
+  claim (Snapshot.reading(a).version() > Snapshot.reading(b).version())
+    == (a.measured_at > b.measured_at)
+  claim Snapshot.status(status, number).version() == number
+}
