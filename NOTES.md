@@ -4,6 +4,9 @@
 - Should a delayed copy of a request to set a watch be recognized after a restart? It has the limits of
   a copy of a request to subscribe, and those are remembered only in memory. So today a copy that
   arrives after a restart is carried out again, and can put back the older levels.
+- Should a gauge's reports be saved strictly in the order that they arrive? The store now and then swaps
+  changes that wait for the disk together. So a gauge that sends a backlog without waiting for the
+  responses can have a peak refused with 4.09, and missed. Keeping the order would slow such backlogs.
 
 ## Rules that must always hold
 1. A delayed or repeated report never replaces a reading that was measured later, even across a

@@ -53,7 +53,8 @@ It prints `60 41 00 03`, and then this, on one line:
   warden whose link was out still learns of a flood that's over.
 - A gauge is silent while the server's clock is more than `silent_after_s` past its latest reading.
 - Only a report that becomes the gauge's latest reading counts. **So a peak that arrives after a later
-  reading is missed.**
+  reading is missed.** Reports that wait for the disk together may be saved in any order, so a gauge
+  with a backlog should send the oldest first, and wait for each response.
 
 A warden who subscribes to a status is notified only when it changes. What this page says of
 subscriptions holds for those too, with the newest status in place of the newest reading.

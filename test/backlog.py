@@ -22,14 +22,15 @@ def cpu_seconds(server):
 
 
 def deliver(server, gauge, times):
-    """Has a report from each time arrive at once. Returns the codes, and the CPU time they took."""
+    """Has a report from each time arrive at once. Returns their codes, and the CPU time taken."""
     before = cpu_seconds(server)
     server.send_signal(signal.SIGSTOP)
     for time in times:
         reading = {"stage_m": 1, "measured_at": "2020-01-01T00:00:00.%06dZ" % time}
         gauge.send_request(3, "weir", payload=json.dumps(reading).encode())
     server.send_signal(signal.SIGCONT)
-    codes = [gauge.receive(60).code for _ in times]
+    replies = sorted((gauge.receive(60) for _ in times), key=lambda reply: reply.id)
+    codes = [reply.code for reply in replies]
     return codes, cpu_seconds(server) - before
 
 
@@ -57,8 +58,14 @@ with running_server() as server:
     for kind, offsets in backlogs.items():
         codes, cost = deliver(server, gauge, [latest + offset for offset in offsets])
         leads = [offset - max([0, *offsets[:at]]) for at, offset in enumerate(offsets)]
-        assert sorted(codes) == sorted("2.04" if lead >= 0 else "4.09" for lead in leads), kind
-        latest += max(0, *offsets)
+        newest = max(0, *offsets)
+        for offset, code in zip(offsets, codes):
+            # Reports that wait together may be saved in any order, so the newest may get in first.
+            allowed = ["4.09"] if offset < 0 else ["2.04"] if offset == newest else ["2.04", "4.09"]
+            assert code in allowed, kind
+        latest += newest
+        saved_at = json.loads(gauge.read("weir").payload)["measured_at"]
+        assert saved_at == "2020-01-01T00:00:00.%06dZ" % latest, kind
 
         new_readings = sum(lead > 0 for lead in leads)
         if cost > (new_readings + 5) * cost_of_one + 0.1:
