@@ -1,12 +1,9 @@
 # Notes
 
 ## Open questions
-- Should a delayed copy of a request to set a watch be recognized after a restart? It has the limits of
-  a copy of a request to subscribe, and those are remembered only in memory. So today a copy that
-  arrives after a restart is carried out again, and can put back the older levels.
-- Should a gauge's reports be saved strictly in the order that they arrive? The store now and then swaps
-  changes that wait for the disk together. So a gauge that sends a backlog without waiting for the
-  responses can have a peak refused with 4.09, and missed. Keeping the order would slow such backlogs.
+- Should wardens see the peak of every flood in a list? A status shows only the last flood, and only
+  the status after the whole list is sent. So if a list ends one flood and begins another, both are
+  counted, but nobody sees the first one's end, or a peak that it reached in the list.
 
 ## Rules that must always hold
 1. A delayed or repeated report never replaces a reading that was measured later, even across a
@@ -24,10 +21,15 @@
    the wardens.
 8. A warden who acknowledges any message of a round while that round lasts isn't dropped at its end.
 9. No flood is lost. Once a watched gauge's new reading at or above the flood level is confirmed, it
-   belongs to a counted flood whose peak is no lower than it, even across a crash.
+   belongs to a counted flood whose peak is no lower than it, even across a crash. That goes for every
+   new reading in a list, and not just its newest.
 10. A warden who stays subscribed to a status ends up with the current one, and so learns of a flood
     that was over before its link came back.
 11. A gauge's watch and floods survive a crash or a restart, and always agree with its saved reading.
+12. A list of readings takes effect whole or not at all, even across a crash.
+13. The order of a list's readings never matters, and once a list is confirmed, sending it again changes
+    nothing.
+14. A list of one reading does exactly what that reading does alone.
 
 Rules 3 to 8, and the rules about subscriptions below, also hold for a subscription to a status, with
 the newest status in place of the newest reading.
@@ -37,6 +39,11 @@ the newest status in place of the newest reading.
   report for any gauge, or fill the quotas.
 - A report dated more than 5 minutes ahead of the server's clock is refused, and that clock is trusted.
 - Of two reports with the same time and different heights, the first is kept and the second is refused.
+- A list is one report, and one change that waits for the disk. A gauge's watch judges its new readings
+  oldest first, as if each had come alone, so one list can begin and end several floods. A status's
+  subscribers are sent only the status after the whole list.
+- A reading in a list is too far ahead exactly when it would be refused for that alone, so a repeat of
+  the gauge's latest reading never is.
 - A later reading is news even if the height is the same, since it shows that the gauge is alive.
 - A gauge exists from its first report, and is never removed.
 - Wardens are told only of readings that are saved, so a full disk stops new ones from reaching them.
@@ -78,3 +85,4 @@ the newest status in place of the newest reading.
 - A copy of a request to set a watch changes nothing if it comes within 247 seconds, and before 200,000
   other requests to set one. It gets the first one's response, even if that was 4.04 or 5.03, and no
   response while the first is waiting for the disk.
+- No copy of a request is recognized after a restart, so one can then put back an older watch.
