@@ -28,6 +28,12 @@ pub fn Watched.keeps_floods_of(self, before: Watched) -> Bool {
   }
 }
 
+// Whether the last flood began after that reading, and the count has gone up. Several readings can
+// end a flood and begin others, and then the count is all that's left of the earlier ones.
+pub fn Watched.has_flooded_since(self, before: Watched, earlier: Reading) -> Bool {
+  @floods > before.floods and @last_flood is some(flood) and flood.began_at > earlier.measured_at
+}
+
 // Takes account of the gauge's latest reading.
 pub fn Watched.judge(edit self, latest: Reading) {
   spec stage = latest.stage_m
@@ -69,6 +75,11 @@ pub fn Watched.judge(edit self, latest: Reading) {
     @floods += 1
     @last_flood = Flood { began_at: measured_at, peak_m: stage_m, peak_at: measured_at }
   }
+}
+
+// Takes account of each new reading in turn, since any of them may begin or end a flood.
+pub fn Watched.judge_all(edit self, oldest_first: [Reading]) {
+  for each in oldest_first { @judge(each) }
 }
 
 // The gauge is silent at any later time, until it reports again.

@@ -8,6 +8,7 @@ import ./coap { Message }
 import ./duplicates { Exchange, WatchExchange, respond_once, respond_to_watch_once }
 import ./reading { GaugeName, Reading, Verdict }
 import ./registry { Registration, Subscribers }
+import ./report { Report }
 import ./request
 import ./response { Response, refusal }
 import ./state { NeverReported, State, TooManyGauges, database }
@@ -35,7 +36,7 @@ pub fn respond(peer: net.Peer, message: Message, now: Moment) -> Response? {
       exchange = Exchange { id, registration, is_subscribing: false }
       respond_once(exchange, () => unsubscribe(registration))
     }
-    :report(gauge, reading) => take_report(gauge, reading)
+    :report(gauge, report) => take_report(gauge, report)
     :read_watch(gauge) => read_watch(gauge)
     :set_watch(gauge, watch) => {
       exchange = WatchExchange { id, peer, token, gauge, watch }
@@ -144,7 +145,7 @@ fn unsubscribe(registration: Registration) -> Response {
 
 // ## Gauges
 
-fn take_report(gauge: GaugeName, report: Reading) -> Response {
+fn take_report(gauge: GaugeName, report: Report) -> Response {
   // Wardens are told of the reading and the status after every attempt to save.
   claim after save(_, _) returned _ {
     publish_reading(gauge) called and publish_status(gauge) called
@@ -176,7 +177,7 @@ fn publish_reading(gauge: GaugeName) {
   Subscribers.publish(Topic { gauge, kind: :reading }, :reading(latest))
 }
 
-fn save(gauge: GaugeName, report: Reading) -> Response {
+fn save(gauge: GaugeName, report: Report) -> Response {
   // The report is recorded as it came, and is confirmed exactly when the store says it's saved.
   claim before State.record(_, name, recorded, _) { name == gauge and recorded == report }
   claim saved_state.Database.change called
@@ -202,7 +203,8 @@ fn save(gauge: GaugeName, report: Reading) -> Response {
     :newer | :repeated => Response { code: :changed }
     :outdated => refusal(:conflict, "another reading was measured at that time or later")
     :from_the_future => {
-      Log.line("refused a report from {gauge} that's dated in the future: {report.measured_at}")
+      measured_at = report.newest().measured_at
+      Log.line("refused a report from {gauge} that's dated in the future: {measured_at}")
       refusal(:bad_request, "measured_at is in the future")
     }
   }

@@ -4,6 +4,7 @@ must not panic
 import json
 import ./coap { Code, Format, Message, Option }
 import ./reading { GaugeName, Reading }
+import ./report { Report }
 import ./response { Response, refusal }
 import ./topic { Topic }
 import ./watch { Watch }
@@ -20,7 +21,7 @@ pub type Request =
   | read(Topic)
   | subscribe(Topic)
   | unsubscribe(Topic)
-  | report(gauge: GaugeName, reading: Reading)
+  | report(gauge: GaugeName, report: Report)
   | read_watch(gauge: GaugeName)
   | set_watch(gauge: GaugeName, watch: Watch)
 
@@ -57,7 +58,7 @@ fn parse_listing(message: Message) -> Request fails Response {
 
 fn parse_for_gauge(message: Message, name: Str) -> Request fails Response {
   gauge = parse_name(name)
-  if message.code == Code.put.number { return :report(gauge, parse_reading(message)) }
+  if message.code == Code.put.number { return :report(gauge, parse_report(message)) }
   if message.code != Code.get.number { fail refusal(:method_not_allowed, "use GET or PUT") }
   parse_get(message, Topic { gauge, kind: :reading })
 }
@@ -102,16 +103,16 @@ fn check_payload(message: Message, what: Str) fails Response {
   }
 }
 
-fn parse_reading(message: Message) -> Reading fails Response {
+fn parse_report(message: Message) -> Report fails Response {
   check_payload(message, "a reading")
 
   // allow(mass-assignment): every field of a reading is the gauge's to set
-  report = json.decode<Reading>(message.payload) catch e { fail refusal(:bad_request, "{e}") }
-  if not (year_0 <= report.measured_at < year_10000) {
+  measured = json.decode<Reading>(message.payload) catch e { fail refusal(:bad_request, "{e}") }
+  if not (year_0 <= measured.measured_at < year_10000) {
     fail refusal(:bad_request, "measured_at isn't in the years 0 to 9999")
   }
 
-  report
+  Report.of([measured]) else fail refusal(:bad_request, "a report needs a reading")
 }
 
 fn parse_watch(message: Message) -> Watch fails Response {

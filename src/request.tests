@@ -9,7 +9,7 @@ test "a report is understood exactly when wardens could be sent its time in RFC 
   served = json.decode<Served>(response.of_reading(report).payload)
   message = put("gauges/weir", json.encode(report))
   if time.parse(served.measured_at) == report.measured_at {
-    expect parse(message) == :report("weir", report)
+    expect parse(message) is :report("weir", parsed) and parsed.readings == [report]
   } else {
     expect parse(message) fails Response { code: :bad_request, .. }
   }

@@ -3,6 +3,7 @@ import server/saved_state
 import server/store
 import ./floods { Watched }
 import ./reading { GaugeName, Reading, Verdict }
+import ./report { Report }
 import ./watch { Watch }
 
 const max_gauges = 100_000
@@ -39,11 +40,15 @@ pub State is saved_state.Stored {
     kept_timely = tx.keeps_rule("no reading is dated over 5 minutes ahead", is_timely)
     proved require kept_timely
 
-    loses_no_flood = after.watches.all_changes(
-      before.watches,
-      (_, earlier, later) => later is some(now)
-        and now.keeps_floods_of(earlier else Watched { watch: now.watch }),
-    )
+    loses_no_flood = after.watches.all_changes(before.watches, (gauge, earlier, later) => {
+      now = later else return false
+      was = earlier else Watched { watch: now.watch }
+      now.keeps_floods_of(was)
+        or (before.readings.get(gauge) is some(latest)
+          and after.readings.get(gauge) != latest
+          and now.has_flooded_since(was, latest))
+    })
+
     kept_floods = tx.keeps_rule("no watch or flood is lost", loses_no_flood)
     proved require kept_floods
 
@@ -65,6 +70,12 @@ fn judged(take watched: Watched, latest: Reading) -> Watched {
   watched
 }
 
+// And this is `Watched.judge_all`.
+fn all_judged(take watched: Watched, oldest_first: [Reading]) -> Watched {
+  watched.judge_all(oldest_first)
+  watched
+}
+
 pub fn State.gauge_names(self, after: GaugeName?, limit: Size) -> List<GaugeName> {
   rows = if after is some(name) { @readings.all().after(name) } else { @readings.all() }
   rows.limit(limit).keys()
@@ -81,36 +92,41 @@ pub fn State.watched(self, gauge: GaugeName) -> (Watched, Reading)? {
 
 pub data TooManyGauges {}
 
-pub fn State.record(edit self, gauge: GaugeName, report: Reading, now: Moment) -> Verdict {
+pub fn State.record(edit self, gauge: GaugeName, report: Report, now: Moment) -> Verdict {
   spec stored = (old @readings).row(gauge)
-  spec is_latest = stored is not some(other) or report.measured_at > other.measured_at
-  spec is_worth_keeping = is_latest and report.measured_at <= now + 5m
+  spec newest = report.newest()
+  spec is_latest = stored is not some(other) or newest.measured_at > other.measured_at
+  spec is_worth_keeping = is_latest and newest.measured_at <= now + 5m
 
-  // A report that's worth keeping is stored, unless it's from a new gauge and there's no room.
+  // A reading that's worth keeping is stored, unless it's from a new gauge and there's no room.
   claim fails == (is_worth_keeping and stored is none and (old @readings).size() >= 100_000)
-  claim @readings.row(gauge) == if succeeds and is_worth_keeping { report } else { stored }
+  claim @readings.row(gauge) == if succeeds and is_worth_keeping { newest } else { stored }
   claim every other: GaugeName {
     other == gauge or @readings.row(other) == (old @readings).row(other)
   }
 
-  // The verdict, which decides what the gauge is told, says truly whether its reading is stored.
+  // The verdict, which decides what the gauge is told, says truly whether its newest reading is
+  // stored, unless an older one is dated too far ahead.
   claim if succeeds {
-    (result is :first | :newer | :repeated) == (@readings.row(gauge) == report)
+    (result is :first | :newer | :repeated)
+      == (@readings.row(gauge) == newest
+        and every each in report.readings { each == newest or each.measured_at <= now + 5m })
   }
 
-  // The gauge's watch judges just the reports that are stored.
+  // The gauge's watch judges just the new readings of the reports that are kept.
   claim @watches.row(gauge) == match (old @watches).row(gauge) {
-    some(before) if succeeds and is_worth_keeping => judged(before, report)
+    some(before) if succeeds and is_worth_keeping => all_judged(before, report.new_since(stored))
     before => before
   }
 
   claim @watches.differs_only_at(old @watches, gauge)
 
-  verdict = reading.judge(report, @readings.get(gauge), now)
+  latest = @readings.get(gauge)
+  verdict = report.judge(latest, now)
   if verdict is :first and @readings.size() >= max_gauges { fail TooManyGauges {} }
   if verdict.is_kept {
-    @readings.put(gauge, report)
-    _ = @watches.update(gauge, watched => watched.judge(report))
+    @readings.put(gauge, report.newest())
+    _ = @watches.update(gauge, watched => watched.judge_all(report.new_since(latest)))
   }
 
   verdict

@@ -35,14 +35,21 @@ fn watched_at(stage_m: reading.Stage, seconds: Int) -> State {
   state
 }
 
+fn at(seconds: Int, stage_m: reading.Stage) -> Reading {
+  Reading { stage_m, measured_at: Moment.from_seconds(seconds) }
+}
+
+// Returns none for a list that isn't a valid report.
+fn State.send(edit self, listed: [Reading]) -> Verdict? {
+  @record("weir", try Report.of(listed), Moment.from_seconds(100)) catch _ {
+    panic("there's room for the weir")
+  }
+}
+
 test "the store itself refuses to lose a watch, a flood or its peak" {
   before = watched_at(5, 20)
   var after = copy before
-  _ = after.record(
-    "weir",
-    Reading { stage_m: 4, measured_at: Moment.from_seconds(21) },
-    Moment.from_seconds(21),
-  )
+  _ = after.send([at(21, 4)])
   expect is_allowed(before, after)
 
   match each(0..3) {
@@ -73,5 +80,72 @@ test "the store itself refuses a reading or a watch that the floods don't agree 
     var after = copy before
     after.watches.put("weir", Watched { watch: levels })
     expect not is_allowed(before, after)
+  }
+}
+
+// ## Lists
+
+test "the store lets one change count several floods, but only if they begin after the old reading" {
+  before = watched_at(5, 20)
+  var after = copy before
+  expect after.send([at(21, 1), at(22, 4), at(23, 1), at(24, 3), at(25, 1)]) == :newer
+  expect after.watches.get("weir")?.floods == 3 and is_allowed(before, after)
+
+  match each(0..3) {
+    0 => {
+      _ = after.watches.update("weir", watched => watched.floods = 1)
+    }
+    1 => {
+      _ = after.watches.update("weir", watched => {
+        if edit watched.last_flood is some(flood) { flood.began_at = Moment.from_seconds(20) }
+      })
+    }
+    else => {
+      after.readings.put("weir", at(20, 5))
+      _ = after.watches.update("weir", watched => watched.judge(at(26, 5)))
+    }
+  }
+
+  expect not is_allowed(before, after)
+}
+
+// The clock says 100, so the last of these is too far ahead. The levels are 2 m and 3 m.
+const times: [Int; 10] = [18, 19, 20, 21, 22, 23, 24, 25, 400, 401]
+const stages: [reading.Stage; 5] = [1, 2, 3, 4, 5]
+
+type TimePick = Int where 0 <= it < 10
+type StagePick = Int where 0 <= it < 5
+type Picks = List<(TimePick, StagePick)> where it.size <= 7
+
+fn State.weir(self) -> (Reading?, Watched?) { (@readings.get("weir"), @watches.get("weir")) }
+
+test "a list does what its new readings would do one at a time, in whatever order it has them" (
+  first: StagePick?,
+  lists: List<Picks>,
+) {
+  var state = if first is some(pick) { watched_at(stages[pick], 20) } else { State {} }
+  for picks in lists {
+    listed = picks.map(((time, stage)) => at(times[time], stages[stage]))
+    before = copy state
+    var model = copy state, backward = copy state
+    verdict = state.send(listed)
+    expect is_allowed(before, state)
+    expect backward.send(listed.reversed()) == verdict and backward.weir() == state.weir()
+
+    heights = Set.of(picks).size
+    if listed.is_empty() or Set.of(picks.map(pick => pick.0)).size < heights {
+      expect verdict is none
+    } else {
+      oldest_first = listed.sorted_by(each => each.measured_at)
+      var alone = copy before
+      expect verdict == alone.send(oldest_first.last_items(1))
+      if verdict is some(:first | :newer) {
+        for each in oldest_first { _ = model.send([each]) }
+      }
+    }
+
+    expect state.weir() == model.weir()
+    _ = state.send(listed)
+    expect state.weir() == model.weir()
   }
 }
