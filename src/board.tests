@@ -33,18 +33,6 @@ fn Client.measure(edit self, minute: Int, stage: Str) {
   expect @report("weir", reading_at(minute, stage)) == "2.04"
 }
 
-// Acknowledges each notification until there's a pause, and returns what they said.
-fn Client.hear_all(self, pause: Duration = 300ms) -> List<Text> {
-  var heard = List<Text>(), outgoing = List<u8>()
-  while @send_bytes(outgoing, pause) is some(message) {
-    expect message.kind == :confirmable and number_option(message, 14) == 60
-    heard.push(message.payload.utf8_lossy())
-    outgoing = acknowledgment(message).encode()
-  }
-
-  heard
-}
-
 test "a status's subscriber hears of each change, and of no other reading" {
   with_follower((gauge, warden) => {
     var other = Client("other"), heard = List<Text>()

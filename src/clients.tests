@@ -57,6 +57,18 @@ pub fn Client.notification(self, limit: Duration = 200ms) -> Message {
   message
 }
 
+// Acknowledges each notification until there's a pause, and returns what they said.
+pub fn Client.hear_all(self, pause: Duration = 300ms) -> List<Text> {
+  var heard = List<Text>(), outgoing = List<u8>()
+  while @send_bytes(outgoing, pause) is some(message) {
+    expect message.kind == :confirmable and number_option(message, 14) == 60
+    heard.push(message.payload.utf8_lossy())
+    outgoing = acknowledgment(message).encode()
+  }
+
+  heard
+}
+
 pub fn acknowledgment(message: Message) -> Message {
   Message { kind: :acknowledgment, code: 0, id: message.id }
 }
@@ -89,6 +101,8 @@ fn time_at(minute: Int) -> Text { "\"2027-03-01T08:{minute.zero_pad(2)}:00.000Z\
 pub fn reading_from(measured_at: Moment, stage: Str) -> Text {
   "\{\"stage_m\":{stage},\"measured_at\":\"{measured_at}\"}"
 }
+
+pub fn list_of(readings: [Text]) -> Text { "[{readings.join(",")}]" }
 
 pub const calm = `{"flooding":false,"silent":false,"floods":0,"last_flood":null}`
 

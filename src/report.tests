@@ -1,3 +1,11 @@
+import server/scenarios { kill, start, wait }
+import ./clients {
+  Client, get, list_of, number_option, put, reading_at, reading_from, status, watch_of,
+}
+import ./main
+
+with scenarios
+
 fn at(minute: Int, stage_m: reading.Stage = 1) -> Reading {
   Reading { stage_m, measured_at: Moment.from_seconds(60 * minute) }
 }
@@ -30,4 +38,132 @@ test "a report fares as its newest reading would, unless any of them is too far 
   // The clock has been set back since the report was saved.
   expect report.judge(at(20), at(5).measured_at) == :repeated
   expect report.judge(at(20), at(4).measured_at) == :from_the_future
+}
+
+// ## Scenes
+
+// The weir has reported 1 m at minute 0, which is an hour ago, and the warden follows that path.
+fn with_follower(path: Str, scene: fn(edit Client, edit Client)) {
+  scenarios.run(main.main, settings: clients.settings, () => {
+    var gauge = Client("gauge"), warden = Client("warden")
+    expect gauge.report("weir", reading_at(0, "1")) == "2.01"
+    if path == "weir/status" {
+      expect gauge.set_watch("weir", watch_of("3", "2.8")) == "2.01"
+    }
+
+    expect number_option(warden.subscribe(path), 6) is not none
+    scene(edit gauge, edit warden)
+  })
+}
+
+// Each reading is a height and a minute.
+fn backlog(readings: [(Str, Int)]) -> Text {
+  list_of(readings.map(((stage, minute)) => reading_at(minute, stage)))
+}
+
+fn Client.send_list(edit self, readings: [(Str, Int)]) -> Text {
+  @report("weir", backlog(readings))
+}
+
+test "only a list's newest reading is kept and sent, and sending the list again changes nothing" {
+  with_follower("weir", (gauge, warden) => {
+    newest = reading_at(3, "1.300")
+    expect gauge.send_list([("1.1", 1), ("1.3", 3), ("1.2", 2)]) == "2.04"
+    expect gauge.read("weir") == newest and warden.hear_all(5s) == [newest]
+    expect gauge.send_list([("1.2", 2), ("1.3", 3), ("1.1", 1)]) == "2.04"
+    expect warden.hear_all(5s) == []
+
+    kill()
+    start([])
+    expect gauge.read("weir") == newest
+  })
+}
+
+test "a list can be a gauge's first report, unless it's empty" {
+  with_follower("weir", (gauge, _) => {
+    expect gauge.report("ford", "[]") == "4.00" and gauge.read("ford") == "4.04"
+    expect gauge.report("ford", backlog([("1.2", 2), ("1.1", 1), ("1.2", 2)])) == "2.01"
+    expect gauge.read("ford") == reading_at(2, "1.200")
+    expect gauge.ask(get(".well-known/core")).payload
+      == "</gauges/ford>;ct=50;obs,</gauges/weir>;ct=50;obs"
+  })
+}
+
+test "a list gets the answer that its newest reading would" {
+  with_follower("weir", (gauge, warden) => {
+    expect gauge.report("weir", reading_at(5, "1.5")) == "2.04"
+    expect warden.hear_all() == [reading_at(5, "1.500")]
+
+    expect gauge.send_list([("1.2", 2), ("1.4", 4)]) == "4.09"
+    expect gauge.send_list([("1.4", 4), ("1.6", 5)]) == "4.09"
+    expect gauge.send_list([("1.4", 4), ("1.5", 5)]) == "2.04"
+    expect warden.hear_all(5s) == []
+
+    expect gauge.send_list([("1.4", 4), ("1.6", 5), ("1.7", 6)]) == "2.04"
+    expect warden.hear_all(5s) == [reading_at(6, "1.700")]
+  })
+}
+
+test "one bad item spoils a list, wherever it stands" {
+  with_follower("weir", (gauge, warden) => {
+    bad_items: List<Text> = [
+      reading_at(2, "9000.001"),
+      `{"stage_m":1.2}`,
+      reading_from(Clock.now() + 6m, "1.2"),
+      reading_at(1, "1.2"),
+      backlog([("1.2", 2)]),
+      `{"stage_m":1.2,"measured_at":"2027-03-01T09:01:00+01:00"}`,  // This is minute 1 too.
+      `{"stage_m":1.2,"measured_at":"0000-01-01T00:00:00+01:00"}`,
+      "null",
+    ]
+    for bad in bad_items {
+      for position in 0..3 {
+        var items: List<Text> = [reading_at(1, "1.1"), reading_at(3, "1.3")]
+        items.insert(position, bad)
+        expect gauge.report("weir", list_of(items)) == "4.00"
+      }
+    }
+
+    // Readings that aren't new can't disagree either.
+    expect gauge.send_list([("1", 0), ("1.1", 0), ("1.3", 3)]) == "4.00"
+    expect gauge.read("weir") == reading_at(0, "1.000") and warden.hear_all(5s) == []
+  })
+}
+
+test "a list has to fit in 1,024 bytes" {
+  with_follower("weir", (gauge, warden) => {
+    items = List.filled_by(19, i => reading_at(i + 1, "2.315").replace(".000Z", "Z"))
+    too_long = list_of(items)
+    expect too_long.size == 1046 and gauge.report("weir", too_long) == "4.13"
+    expect gauge.read("weir") == reading_at(0, "1.000") and warden.hear_all(5s) == []
+
+    longest = list_of(items[..18])
+    expect longest.size == 991 and gauge.report("weir", longest) == "2.04"
+    expect warden.hear_all(5s) == [reading_at(18, "2.315")]
+  })
+}
+
+test "a retry carries a list's newest reading, on the same schedule" {
+  with_follower("weir", (gauge, warden) => {
+    expect gauge.report("weir", reading_at(1, "1.1")) == "2.04"
+    first = warden.notification()
+    heard_at = Clock.monotonic()
+    wait(1s)
+    expect gauge.send_list([("1.2", 2), ("1.3", 3)]) == "2.04"
+
+    second = warden.notification(3s)
+    expect 2s - 200ms <= Clock.monotonic() - heard_at <= 3s + 200ms
+    expect second.payload == reading_at(3, "1.300") and second.id != first.id
+  })
+}
+
+test "a list ends a gauge's silence only if its newest reading is recent" {
+  with_follower("weir/status", (gauge, warden) => {
+    expect gauge.set_watch("weir", watch_of("3", "2.8", 600)) == "2.04"
+    expect warden.hear_all() == [clients.calm.replace(`"silent":false`, `"silent":true`)]
+
+    expect gauge.send_list([("1.1", 1), ("1.2", 2)]) == "2.04" and warden.hear_all(5s) == []
+    recent = list_of([reading_from(Clock.now(), "1.4"), reading_at(3, "1.3")])
+    expect gauge.report("weir", recent) == "2.04" and warden.hear_all(5s) == [clients.calm]
+  })
 }

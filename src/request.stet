@@ -12,6 +12,8 @@ import ./watch { Watch }
 // The most that's sure to fit in a datagram on any path (RFC 7252, section 4.6).
 const max_payload_size = 1024
 
+const byte_order_mark = "\u{feff}"  // JSON may begin with one.
+
 // RFC 3339 has only the years 0 to 9999, and a Moment's JSON has more.
 const year_0 = Moment.from_seconds(-62_167_219_200)
 const year_10000 = Moment.from_seconds(253_402_300_800)
@@ -106,13 +108,20 @@ fn check_payload(message: Message, what: Str) fails Response {
 fn parse_report(message: Message) -> Report fails Response {
   check_payload(message, "a reading")
 
-  // allow(mass-assignment): every field of a reading is the gauge's to set
-  measured = json.decode<Reading>(message.payload) catch e { fail refusal(:bad_request, "{e}") }
-  if not (year_0 <= measured.measured_at < year_10000) {
+  listed = decode_readings(message.payload) catch e { fail refusal(:bad_request, "{e}") }
+  if not listed.all(each => year_0 <= each.measured_at < year_10000) {
     fail refusal(:bad_request, "measured_at isn't in the years 0 to 9999")
   }
 
-  Report.of([measured]) else fail refusal(:bad_request, "a report needs a reading")
+  Report.of(listed)
+    else fail refusal(:bad_request, "a list needs a reading, and only one height for each time")
+}
+
+fn decode_readings(payload: [u8]) -> List<Reading> {
+  is_list = (payload.strip_prefix(byte_order_mark) else payload).trim_start().starts_with("[")
+
+  // allow(mass-assignment): every field of a reading is the gauge's to set
+  if is_list { json.decode<List<Reading>>(payload) } else { [json.decode<Reading>(payload)] }
 }
 
 fn parse_watch(message: Message) -> Watch fails Response {
