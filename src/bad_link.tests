@@ -3,7 +3,8 @@
 // answers is as good as lost, and one that it answers out of turn is as good as delayed.
 import server/scenarios { wait }
 import ./clients {
-  Client, acknowledgment, flood_status, is_fresher, number_option, observe, reading_at, watch_of,
+  Client, acknowledgment, flood_status, is_fresher, list_of, number_option, observe, reading_at,
+  watch_of,
 }
 import ./coap { Message }
 import ./main
@@ -32,6 +33,7 @@ table Pause | time: Duration {
 
 type Event =
   | rise(Gauge)
+  | rise_in_a_list(Gauge)
   | repeat_old_report(Gauge)
   | toggle_silence
   | pass(Pause)
@@ -250,10 +252,14 @@ fn World.pass(edit self, time: Duration) {
 
 fn World.happen(edit self, event: Event) {
   match event {
-    :rise(gauge) => {
+    :rise(gauge) | :rise_in_a_list(gauge) => {
       @minute += 1
       reading = reading_at(@minute, "{@minute}.000")
-      expect @relay.report(gauge.name, reading) is "2.01" | "2.04"
+
+      // A list also has a new reading from halfway there, which nobody should hear of.
+      halfway = reading_at(@minute - 1, "{@minute - 1}.500").replace(":00.000Z", ":30.000Z")
+      report = if event is :rise(_) { reading } else { list_of([reading, halfway]) }
+      expect @relay.report(gauge.name, report) is "2.01" | "2.04"
       @change(Topic.all[Int(gauge)], reading)
       if gauge is :weir {
         @peak_minute = @minute

@@ -1,6 +1,8 @@
-import server/scenarios { kill, start, wait }
+import tasks
+import server/scenarios { kill, power_loss, start, wait }
 import ./clients {
-  Client, get, list_of, number_option, put, reading_at, reading_from, status, watch_of,
+  Client, flood_status, get, list_of, number_option, put, reading_at, reading_from, status,
+  watch_of,
 }
 import ./main
 
@@ -165,5 +167,75 @@ test "a list ends a gauge's silence only if its newest reading is recent" {
     expect gauge.send_list([("1.1", 1), ("1.2", 2)]) == "2.04" and warden.hear_all(5s) == []
     recent = list_of([reading_from(Clock.now(), "1.4"), reading_at(3, "1.3")])
     expect gauge.report("weir", recent) == "2.04" and warden.hear_all(5s) == [clients.calm]
+  })
+}
+
+// ## Floods in a list
+
+test "a flood that's over by the end of a list is counted, with its peak" {
+  with_follower("weir/status", (gauge, warden) => {
+    over = flood_status(1, began: 1, peak: ("4.200", 2), ended: 3)
+    expect gauge.send_list([("2", 3), ("4.2", 2), ("3", 1), ("1", 4)]) == "2.04"
+    expect warden.hear_all(5s) == [over]
+    expect gauge.send_list([("3", 1), ("4.2", 2), ("2", 3), ("1", 4)]) == "2.04"
+    expect warden.hear_all(5s) == []
+
+    power_loss()
+    start([])
+    expect gauge.read("weir/status") == over and gauge.read("weir") == reading_at(4, "1.000")
+  })
+}
+
+test "one list can end a flood and begin two more" {
+  with_follower("weir/status", (gauge, warden) => {
+    expect gauge.report("weir", reading_at(1, "5")) == "2.04" and warden.hear_all().size == 1
+    expect gauge.send_list([("2", 2), ("4", 3), ("2", 4), ("3.5", 5), ("2.9", 6)]) == "2.04"
+    expect warden.hear_all(5s) == [flood_status(3, began: 5, peak: ("3.500", 5))]
+  })
+}
+
+test "a watch doesn't judge a refused list, or readings that aren't new" {
+  with_follower("weir/status", (gauge, warden) => {
+    expect gauge.send_list([("5", 1), ("1", 2), ("1.1", 2)]) == "4.00"
+    too_early = list_of([reading_at(1, "5"), reading_from(Clock.now() + 6m, "1")])
+    expect gauge.report("weir", too_early) == "4.00"
+
+    expect gauge.report("weir", reading_at(5, "1")) == "2.04"
+    expect gauge.send_list([("5", 3), ("5", 4)]) == "4.09"
+    expect gauge.send_list([("5", 4), ("1", 5)]) == "2.04"
+    expect gauge.send_list([("5", 4), ("5", 5), ("1", 6)]) == "2.04"
+    expect warden.hear_all(5s) == [] and gauge.read("weir/status") == clients.calm
+  })
+}
+
+test "whatever fails, a list takes effect whole or not at all, and can be sent again" {
+  with_follower("weir/status", (gauge, _) => {
+    list = backlog([("4.2", 1), ("2", 2), ("3.5", 3), ("1.5", 4)])
+    whole = (reading_at(4, "1.500"), flood_status(2, began: 3, peak: ("3.500", 3), ended: 4))
+    reply = simulate(() => gauge.send_bytes(put("gauges/weir", list).encode(), 10s))
+
+    var other = Client("other")
+    if (other.read("weir"), other.read("weir/status")) != whole {
+      expect reply.map(message => status(message)) != "2.04"
+      expect other.read("weir") == reading_at(0, "1.000")
+      expect other.read("weir/status") == clients.calm
+    }
+
+    expect other.report("weir", list) == "2.04"
+    expect (other.read("weir"), other.read("weir/status")) == whole
+  })
+}
+
+test "overlapping lists that arrive at once count each flood once" {
+  with_follower("weir/status", (gauge, _) => {
+    river = [("4.2", 1), ("2", 2), ("3.5", 3), ("1.5", 4)]
+    simulate(only: [], () => tasks.each_index(3, i => {
+      var relay = Client("relay-{i}")
+      code = relay.send_list(river[..[4, 2, 4][i]])
+      expect code == "2.04" or (i == 1 and code == "4.09")
+    }))
+
+    expect gauge.read("weir") == reading_at(4, "1.500")
+    expect gauge.read("weir/status") == flood_status(2, began: 3, peak: ("3.500", 3), ended: 4)
   })
 }
