@@ -1,5 +1,5 @@
 // The rules for when a watched gauge is flooding or silent.
-import ./reading { Reading }
+import ./reading { Reading, is_oldest_first }
 import ./watch { Flood, Status, Watch }
 
 // A watch, and what it has seen.
@@ -28,10 +28,12 @@ pub fn Watched.keeps_floods_of(self, before: Watched) -> Bool {
   }
 }
 
-// Whether the last flood began after that reading, and the count has gone up. Several readings can
-// end a flood and begin others, and then the count is all that's left of the earlier ones.
-pub fn Watched.has_flooded_since(self, before: Watched, earlier: Reading) -> Bool {
-  @floods > before.floods and @last_flood is some(flood) and flood.began_at > earlier.measured_at
+// Whether the count has gone up, and the last flood began after the earlier reading, if any. A list
+// can end a flood and begin others, and then the count is all that's left of those before the last.
+pub fn Watched.has_flooded_since(self, before: Watched, earlier: Reading?) -> Bool {
+  @floods > before.floods
+    and @last_flood is some(flood)
+    and (earlier is not some(other) or flood.began_at > other.measured_at)
 }
 
 // Takes account of the gauge's latest reading.
@@ -77,9 +79,60 @@ pub fn Watched.judge(edit self, latest: Reading) {
   }
 }
 
+// Whether a high reading since `before` belongs to a counted flood. That's either the last flood,
+// whose peak is no lower, or one that was counted before the last began.
+pub spec fn Watched.has_counted(self, high: Reading, before: Watched) -> Bool {
+  at = high.measured_at
+  count_with_it = before.floods + if before.is_flooding() { 0 } else { 1 }
+  @last_flood is some(flood)
+    and ((@floods >= count_with_it
+        and flood.peak_m >= high.stage_m
+        and (flood.ended_at is not some(end) or end > at))
+      or (@floods > count_with_it and flood.began_at > at))
+}
+
 // Takes account of each new reading in turn, since any of them may begin or end a flood.
 pub fn Watched.judge_all(edit self, oldest_first: [Reading]) {
-  for each in oldest_first { @judge(each) }
+  proved require is_oldest_first(oldest_first)
+  claim @watch == old @watch
+  claim self == judged_in_turn(old self, oldest_first)
+  claim if oldest_first.last() is some(latest) { @agrees_with(latest) }
+  claim @keeps_floods_of(old self)
+    or (@floods > old @floods
+      and @last_flood is some(flood)
+      and flood.began_at >= oldest_first[0].measured_at)
+
+  // No flood is lost, wherever it stands among the readings.
+  claim every each in oldest_first {
+    if each.stage_m >= @watch.flood_m { @has_counted(each, old self) }
+  }
+
+  for done, each in oldest_first {
+    invariant @watch == old @watch
+    invariant self == judged_in_turn(old self, oldest_first[..done])
+    invariant done == 0 or @agrees_with(oldest_first[done - 1])
+    invariant @keeps_floods_of(old self)
+      or (done > 0
+        and @floods > old @floods
+        and @last_flood is some(flood)
+        and flood.began_at >= oldest_first[0].measured_at)
+    invariant every i in 0..done {
+      if oldest_first[i].stage_m >= @watch.flood_m { @has_counted(oldest_first[i], old self) }
+    }
+
+    @judge(each)
+  }
+}
+
+// This is `Watched.judge` in a form that a claim can call.
+pub fn judged(take watched: Watched, latest: Reading) -> Watched {
+  watched.judge(latest)
+  watched
+}
+
+pub spec fn judged_in_turn(watched: Watched, readings: [Reading]) -> Watched {
+  last = readings.last() else return watched
+  judged(judged_in_turn(watched, readings[..readings.size - 1]), last)
 }
 
 // The gauge is silent at any later time, until it reports again.

@@ -19,6 +19,12 @@ pub data Reading is Json { stage_m: Stage, measured_at: Moment }
 
 pub fn Reading.supersedes(self, other: Reading) -> Bool { @measured_at > other.measured_at }
 
+pub spec fn is_oldest_first(readings: [Reading]) -> Bool {
+  every j in 0..readings.size {
+    every i in 0..j { readings[i].measured_at < readings[j].measured_at }
+  }
+}
+
 pub table Verdict | is_kept: Bool {
   first           | true
   newer           | true

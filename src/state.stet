@@ -1,7 +1,7 @@
 // The saved data, which is the latest reading from each gauge, and its watch and floods.
 import server/saved_state
 import server/store
-import ./floods { Watched }
+import ./floods { Watched, judged, judged_in_turn }
 import ./reading { GaugeName, Reading, Verdict }
 import ./report { Report }
 import ./watch { Watch }
@@ -43,10 +43,9 @@ pub State is saved_state.Stored {
     loses_no_flood = after.watches.all_changes(before.watches, (gauge, earlier, later) => {
       now = later else return false
       was = earlier else Watched { watch: now.watch }
+      latest = before.readings.get(gauge)
       now.keeps_floods_of(was)
-        or (before.readings.get(gauge) is some(latest)
-          and after.readings.get(gauge) != latest
-          and now.has_flooded_since(was, latest))
+        or (after.readings.get(gauge) != latest and now.has_flooded_since(was, latest))
     })
 
     kept_floods = tx.keeps_rule("no watch or flood is lost", loses_no_flood)
@@ -62,18 +61,6 @@ pub State is saved_state.Stored {
 fn State.agrees_at(self, gauge: GaugeName) -> Bool {
   watched = @watches.get(gauge) else return true
   @readings.get(gauge) is some(latest) and watched.agrees_with(latest)
-}
-
-// This is `Watched.judge` in a form that a claim can call.
-fn judged(take watched: Watched, latest: Reading) -> Watched {
-  watched.judge(latest)
-  watched
-}
-
-// And this is `Watched.judge_all`.
-fn all_judged(take watched: Watched, oldest_first: [Reading]) -> Watched {
-  watched.judge_all(oldest_first)
-  watched
 }
 
 pub fn State.gauge_names(self, after: GaugeName?, limit: Size) -> List<GaugeName> {
@@ -115,11 +102,22 @@ pub fn State.record(edit self, gauge: GaugeName, report: Report, now: Moment) ->
 
   // The gauge's watch judges just the new readings of the reports that are kept.
   claim @watches.row(gauge) == match (old @watches).row(gauge) {
-    some(before) if succeeds and is_worth_keeping => all_judged(before, report.new_since(stored))
+    some(before) if succeeds and is_worth_keeping =>
+      judged_in_turn(before, report.new_since(stored))
     before => before
   }
 
   claim @watches.differs_only_at(old @watches, gauge)
+
+  // A gauge that's told to discard its new readings loses no flood by that.
+  claim if succeeds
+      and result is :first | :newer | :repeated
+      and (old @watches).row(gauge) is some(before) {
+    @watches.row(gauge) is some(after) and every each in report.readings {
+      is_new = stored is not some(other) or each.measured_at > other.measured_at
+      if is_new and each.stage_m >= before.watch.flood_m { after.has_counted(each, before) }
+    }
+  }
 
   latest = @readings.get(gauge)
   verdict = report.judge(latest, now)
