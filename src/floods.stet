@@ -107,21 +107,7 @@ pub fn Watched.judge_all(edit self, oldest_first: [Reading]) {
     if each.stage_m >= @watch.flood_m { @has_counted(each, old self) }
   }
 
-  for done, each in oldest_first {
-    invariant @watch == old @watch
-    invariant self == judged_in_turn(old self, oldest_first[..done])
-    invariant done == 0 or @agrees_with(oldest_first[done - 1])
-    invariant @keeps_floods_of(old self)
-      or (done > 0
-        and @floods > old @floods
-        and @last_flood is some(flood)
-        and flood.began_at >= oldest_first[0].measured_at)
-    invariant every i in 0..done {
-      if oldest_first[i].stage_m >= @watch.flood_m { @has_counted(oldest_first[i], old self) }
-    }
-
-    @judge(each)
-  }
+  for each in oldest_first { @judge(each) }
 }
 
 // This is `Watched.judge` in a form that a claim can call.
