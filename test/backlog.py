@@ -73,6 +73,13 @@ with running_server() as server:
 
     assert not too_costly, f"one report took {cost_of_one:.2f} s, and backlogs took {too_costly}"
 
+    # However many new readings a list has, it costs as much as one, and its copies cost nothing.
+    before = cpu_seconds(server)
+    for _ in range(BACKLOG_SIZE):
+        assert gauge.report_list("weir", [(1, minute) for minute in range(1, 21)]) == "2.04"
+    cost = cpu_seconds(server) - before
+    assert cost <= 6 * cost_of_one + 0.2, f"one report took {cost_of_one:.2f} s, a list {cost:.2f} s"
+
 with running_server() as server:
     gauge, wardens = Client(), [Client() for _ in range(500)]
     assert gauge.set_watch("weir", 3) == "2.01"

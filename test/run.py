@@ -48,6 +48,18 @@ def a_flood_and_a_silence_are_sent(gauge):
     return status(notification)
 
 
+def the_longest_list_loses_no_flood(gauge):
+    warden = Client()
+    assert gauge.report("lock", 1) == "2.01" and gauge.set_watch("lock", 3) == "2.01"
+    assert warden.subscribe("lock")
+    newest_first = [(2 if minute % 2 else 4, minute) for minute in range(22, 1, -1)]
+    assert gauge.report_list("lock", newest_first) == "4.13"
+    assert gauge.report_list("lock", newest_first[1:]) == "2.04"
+    notification = warden.receive()
+    warden.acknowledge(notification)
+    assert stage(notification) == 2 and warden.receive(0.5) is None
+
+
 def hostile_datagrams_do_no_harm():
     stranger, reader = Client(), Client()
     largest = 65_507
@@ -58,8 +70,9 @@ def hostile_datagrams_do_no_harm():
         reply = stranger.receive()
         assert (reply.kind, reply.code) == (ACK, code)
 
-    stranger.send_request(3, "a", payload=b'{"x":'.ljust(1024, b"["))
-    assert stranger.receive().code == "4.00"
+    for start in [b'{"x":', b'[{"x":', b"["]:
+        stranger.send_request(3, "a", payload=start.ljust(1024, b"["))
+        assert stranger.receive().code == "4.00"
 
     rng = random.Random(1)
     valid = encode(CON, 1, 3, b"t", [(6, b""), (11, b"gauges"), (11, b"weir"), (17, b"\x32")])
@@ -76,6 +89,7 @@ with running_server():
     retry_carries_the_newest_reading(Client())
     many_wardens_are_notified(Client())
     flooded = a_flood_and_a_silence_are_sent(Client())
+    the_longest_list_loses_no_flood(Client())
     hostile_datagrams_do_no_harm()
 
 # That server was killed.
@@ -83,5 +97,6 @@ with running_server() as server:
     gauge = Client()
     assert gauge.report("weir", 2) == "4.09" and stage(gauge.read("weir")) == 3
     assert status(gauge.read("mill/status")) == flooded
+    assert stage(gauge.read("lock")) == 2 and status(gauge.read("lock/status"))["floods"] == 10
     server.terminate()
     assert server.wait(20) == 0

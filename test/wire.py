@@ -87,6 +87,12 @@ class Client:
         self.send_report(gauge, meters)
         return self.receive().code
 
+    def report_list(self, gauge, readings):
+        """Each reading is a height and a minute."""
+        items = [{"stage_m": m, "measured_at": "2020-01-01T00:%02d:00Z" % at} for m, at in readings]
+        self.send_request(3, gauge, payload=json.dumps(items, separators=(",", ":")).encode())
+        return self.receive().code
+
     def send_watch(self, gauge, flood_m, silent_after_s=604_800):
         watch = {"flood_m": flood_m, "clear_m": flood_m, "silent_after_s": silent_after_s}
         self.send_request(3, f"{gauge}/watch", payload=json.dumps(watch).encode())
