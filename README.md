@@ -52,12 +52,31 @@ It prints `60 41 00 03`, and then this, on one line:
 - `floods` counts those that have begun, and `last_flood` is the latest, or null before the first. So a
   warden whose link was out still learns of a flood that's over.
 - A gauge is silent while the server's clock is more than `silent_after_s` past its latest reading.
-- Only a report that becomes the gauge's latest reading counts. **So a peak that arrives after a later
-  reading is missed.** Reports that wait for the disk together may be saved in any order, so a gauge
-  with a backlog should send the oldest first, and wait for each response.
+- Only a new reading counts, which is one measured later than the gauge's latest before its report came.
+  **So a peak that's reported after a later reading is missed.**
 
 A warden who subscribes to a status is notified only when it changes. What this page says of
 subscriptions holds for those too, with the newest status in place of the newest reading.
+
+### Sending a backlog
+
+A report can also be a list of readings, in any order. This goes on to send one:
+
+    list='[{"stage_m":2.6,"measured_at":"2027-01-06T05:15:00Z"},{"stage_m":2,"measured_at":"2027-01-06T05:30:00Z"}]'
+    printf '\x40\x03\x00\x05\xb6gauges\x04weir\xff%s' "$list" >&3; reply | od -An -tx1
+
+It prints `60 44 00 05`, which is 2.04 Changed. The weir now reads 2 m, and its status shows a flood
+that peaked at 2.6 m and is over.
+
+- A list gets 4.00 if it's empty, if any item is invalid, or if two have the same time and different
+  heights. Exact repeats count as one. Otherwise it gets the answer that its newest reading would alone.
+- A list takes effect whole or not at all. 2.01 or 2.04 confirms all its new readings, so the gauge can
+  discard them. Those that aren't new are passed over.
+- Only the newest is kept, and sent to wardens. A watch judges all the new ones, oldest first, and
+  wardens are sent the status after the last. Of several floods in a list, all are counted and only the
+  last is shown.
+- About 18 readings fit in a report. Reports that wait for the disk together may be saved in any order,
+  so **a gauge should send its oldest readings first, and wait for each response.**
 
 ### Keep the clock right
 
@@ -74,6 +93,7 @@ The server trusts the machine's clock to judge a report's date.
 | Request | Response |
 |-|-|
 | `PUT /gauges/NAME`, with a reading | 2.01 for a gauge's first reading, and 2.04 for a later one or an exact repeat, once it's saved. 4.09 if another was measured at that time or later, and 4.00 if it's invalid: don't send those again. 5.03 if it may not be saved: send it again after Max-Age |
+| The same, with a list of readings | 4.00 if the list is invalid, and otherwise what its newest reading would get |
 | `GET /gauges/NAME` | 2.05 with the latest reading, or 4.04 if the gauge has never reported |
 | The same, with Observe 0 | It also subscribes. If the response has no Observe option, there was no room |
 | The same, with Observe 1 | It also ends the subscription with that token. So does a reset in answer to a notification |
@@ -82,9 +102,9 @@ The server trusts the machine's clock to judge a report's date.
 | `GET /gauges/NAME/status` | 2.05 with the status, or 4.04 if there's no watch. Observe 0 and 1 work as for a reading |
 | `GET /.well-known/core` | Links to ten gauges, and a `rel="next"` link if there are more |
 
-A name is 1 to 64 of `a-z`, `0-9`, `-` and `_`. A reading is JSON (format 50) of at most 1,024 bytes.
-`stage_m` is in meters, from -1,000 to 9,000, with up to three decimals. `measured_at` is an RFC 3339
-time, from the year 0 in UTC to 5 minutes ahead of the server's clock.
+A name is 1 to 64 of `a-z`, `0-9`, `-` and `_`. A reading, or a whole list, is JSON (format 50) of at
+most 1,024 bytes. `stage_m` is in meters, from -1,000 to 9,000, with up to three decimals. `measured_at`
+is an RFC 3339 time, from the year 0 in UTC to 5 minutes ahead of the server's clock.
 
 A watch is also JSON of at most 1,024 bytes, and needs all three fields. Its heights are like
 `stage_m`, and `clear_m` can't exceed `flood_m`. `silent_after_s` is a whole number from 1 to 604,800.
@@ -121,22 +141,30 @@ notifications late.
 
 ### Proved
 
-**Saving a report** (src/reading.stet, src/state.stet and src/handlers.stet)
-- A report is stored exactly when it was measured later than the stored reading, isn't dated over 5
-  minutes ahead, and isn't from a new gauge when there's no room. Other gauges are left alone. So a
-  wrong date can't shut out true readings for longer than 5 minutes, if the server's clock is right.
+**Saving a report** (src/reading.stet, src/report.stet, src/state.stet and src/handlers.stet)
+- Readings make a report unless there are none, or two have the same time and different heights. The
+  report has just those readings, and is the same whatever their order or repeats.
+- A report's newest reading is stored exactly when it was measured later than the stored reading, isn't
+  dated over 5 minutes ahead, and isn't from a new gauge when there's no room. Otherwise the gauge's
+  reading and floods stay as they were, so a confirmed list that's sent again changes neither. Other
+  gauges are left alone. So a wrong date can't shut out true readings for longer than 5 minutes, if the
+  server's clock is right.
 - No change to the store removes a reading, replaces it with one that isn't later, or saves one that's
   dated over 5 minutes ahead. That's also checked on every save.
-- Saving a report gives 2.01 or 2.04 exactly when the store confirms the change, and that reading is
-  the one stored.
+- Saving a report gives 2.01 or 2.04 exactly when the store confirms the change, its newest reading is
+  the one stored, and none of its others is dated over 5 minutes ahead.
 
 **Floods and silence** (src/floods.stet, src/state.stet, src/board.stet and src/handlers.stet)
-- A flood begins, peaks and ends as described above. A gauge's watch judges exactly the reports that
-  are stored, and setting one judges the saved reading, starting from the floods that there have been.
-- No flood is lost. The change that stores a watched gauge's reading at or above the flood level also
-  stores a flood that hasn't ended, with a peak no lower. No change removes a watch, begins a flood
-  without counting it, lowers a flood's peak, or leaves the floods at odds with the saved reading.
-  That's also checked on every save.
+- A flood begins, peaks and ends as described above. A gauge's watch judges exactly the new readings of
+  the reports that are kept, oldest first. Setting one judges the saved reading, starting from the
+  floods that there have been.
+- No flood is lost. Each new reading at or above the flood level in a watched gauge's confirmed report
+  belongs to a counted flood. That's either the last flood, whose peak is no lower, or one that was
+  counted before the last began.
+- The change that stores a watched gauge's reading at or above the flood level also stores a flood that
+  hasn't ended, with a peak no lower. No change removes a watch, replaces the last flood without raising
+  the count, lowers that flood's peak, or leaves the floods at odds with the saved reading. That's also
+  checked on every save.
 - Saving a watch gives 2.01 or 2.04 exactly when the store confirms the change.
 - A status shows the floods that it's given, and is silent exactly when the time is past the limit.
 - Each time a status is worked out, it's newer than the last exactly if it differs, even if it has
@@ -205,16 +233,18 @@ This is mostly on a simulated network, disk and clock.
   including the ID of a non-confirmable one.
 - Running the timers on time, noticing silence within a second, and sending every notification that's
   due.
+- That a report is made from the readings in its JSON, with their limits, and that a list of one is
+  the same request as that reading alone.
 - That a status is worked out from the latest saved data.
 - Races between reports, watches and subscriptions, duplicate requests, sequence numbers, and the
   limit on changes that wait for the disk.
-- That a confirmed report or watch survives a crash with its floods, and what happens while the clock
-  is wrong.
-- That delayed and repeated reports cost little, as do those that leave a status the same, which
-  test/backlog.py measures.
+- That a confirmed report or watch survives a crash with its floods, that a crash leaves a list whole
+  or not at all, and what happens while the clock is wrong.
+- That delayed and repeated reports cost little, as do those that leave a status the same, and that a
+  list costs about as much as one reading, which test/backlog.py measures.
 
-src/bad_link.tests draws reports, changes of status, renewals, cancellations, resets, and lost or late
-answers for two wardens, and holds the whole server to a model of what each should hear and when it
+src/bad_link.tests draws reports, lists, changes of status, renewals, cancellations, resets, and lost or
+late answers for two wardens, and holds the whole server to a model of what each should hear and when it
 should be dropped. Its events keep clear of the moments when a retry may be due. src/slow_link.tests
 times a slow warden's rounds, and the moment when it's dropped.
 
