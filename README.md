@@ -142,8 +142,8 @@ notifications late.
 ### Proved
 
 **Saving a report** (src/reading.stet, src/report.stet, src/state.stet and src/handlers.stet)
-- Readings make a report unless there are none, or two have the same time and different heights. The
-  report has just those readings, and is the same whatever their order or repeats.
+- A list needs at least one reading, and only one height for each time. Once its JSON has been read, no
+  reading is dropped or made up, and their order and repeats don't matter.
 - A report's newest reading is stored exactly when it was measured later than the stored reading, isn't
   dated over 5 minutes ahead, and isn't from a new gauge when there's no room. Otherwise the gauge's
   reading and floods stay as they were, so a confirmed list that's sent again changes neither. Other
@@ -151,32 +151,33 @@ notifications late.
   server's clock is right.
 - No change to the store removes a reading, replaces it with one that isn't later, or saves one that's
   dated over 5 minutes ahead. That's also checked on every save.
-- Saving a report gives 2.01 or 2.04 exactly when the store confirms the change, its newest reading is
-  the one stored, and none of its others is dated over 5 minutes ahead.
+- A report is accepted exactly when its newest reading ends up as the stored one, and none of its others
+  is dated over 5 minutes ahead. Saving a report or a watch gives 2.01 or 2.04 only once the store has
+  confirmed a save. That this save really holds that report or watch is only tested.
 
 **Floods and silence** (src/floods.stet, src/state.stet, src/board.stet and src/handlers.stet)
 - A flood begins, peaks and ends as described above. A gauge's watch judges exactly the new readings of
   the reports that are kept, oldest first. Setting one judges the saved reading, starting from the
   floods that there have been.
-- No flood is lost. Each new reading at or above the flood level in a watched gauge's confirmed report
-  belongs to a counted flood. That's either the last flood, whose peak is no lower, or one that was
-  counted before the last began.
-- The change that stores a watched gauge's reading at or above the flood level also stores a flood that
-  hasn't ended, with a peak no lower. No change removes a watch, replaces the last flood without raising
-  the count, lowers that flood's peak, or leaves the floods at odds with the saved reading. That's also
+- Every flood in a watched gauge's new readings is counted. If a reading at or above the flood level
+  belongs to the last flood, that flood's peak is no lower than it. Earlier floods are only counted, and
+  their peaks aren't kept.
+- While a watched gauge's saved reading is at or above the flood level, it has a flood that hasn't ended,
+  with a peak no lower. Below the clear level, it has none going on. A watch is never removed, and the
+  last flood is never replaced or given a lower peak unless the count goes up. These rules are also
   checked on every save.
-- Saving a watch gives 2.01 or 2.04 exactly when the store confirms the change.
-- A status shows the floods that it's given, and is silent exactly when the time is past the limit.
-- Each time a status is worked out, it's newer than the last exactly if it differs, even if it has
-  changed back.
-- The search for a status that the clock has made wrong finds one whenever there is one.
+- A status shows the count and the last flood, and is silent exactly when the reading is older than the
+  watch allows.
+- A status counts as news exactly when it differs from the one before, even if it has changed back.
+- The check for gauges that have fallen silent, or are no longer silent, overlooks no status that has been
+  worked out since the server started.
 
 **One subscriber** (src/transmission.stet, src/subscriber.stet and src/silence.stet)
 
-Here and in the next part, a reading may also be a status, and a gauge may be a gauge's status.
+Here and in the next part, what's said of a gauge's readings also holds for its statuses.
 - Every attempt carries the newest reading that the subscription has been given. A retry with the same
   reading is an exact copy. Any other attempt is a new message, with an ID that the subscriber hasn't
-  been sent in the last 247 seconds. A subscriber isn't forgotten until 247 seconds after its last one.
+  been sent in the last 247 seconds. That relies on the server remembering the subscriber (see below).
 - A new reading doesn't change the retry count or the deadline. There are four retries, each with twice
   the wait. If each is made on time, silence ends the subscription after 62 to 93 seconds, whatever
   is reported meanwhile, and whatever is acknowledged that isn't one of the round's messages. Nobody is
@@ -190,13 +191,14 @@ Here and in the next part, a reading may also be a status, and a gauge may be a 
   the subscription that was last acknowledged or renewed longest ago goes first. But when a round runs
   out after a late acknowledgment, its subscription goes behind all the others, and each of those keeps
   its place, even through a renewal, until it has had a turn.
-- A renewal doesn't count as delivery. It ends its own token's retries, as a cancellation does, and
-  neither touches another subscription or its retries.
+- The response to a new subscription counts as delivery, but the response to a renewal doesn't. A
+  renewal or a cancellation ends its own token's retries, and touches no other subscription or its
+  retries.
 
 **All the subscribers** (src/registry.stet, src/schedule.stet and src/followers.stet)
 - The lists of followers, the timers and the count always agree with the subscriptions.
-- A published reading is given to every subscription to that gauge that has an older one, and to no
-  other. Publishing it again straight away visits no subscriber.
+- Publishing a reading gives it to every subscription to that gauge that has an older one, and to no
+  other. Publishing it again straight away costs nothing per subscriber.
 - Subscribing, canceling, an acknowledgment or a reset affects only its sender. A reset ends a
   subscription exactly when it names an attempt at that subscription's notification in flight.
 - The subscriber that's due first is attended to first, and nobody else is changed by that.
@@ -204,9 +206,9 @@ Here and in the next part, a reading may also be a status, and a gauge may be a 
   turned away for lack of room, and only when one of them is full.
 
 **Between those** (src/handlers.stet, src/server.stet and src/main.stet)
-- After every attempt to save a report, the gauge's saved reading is published. After that or an
-  attempt to save a watch, its status is worked out and published, if it has a watch. Nothing but saved
-  readings and those statuses is ever published, and a subscription starts from one of them too.
+- After every attempt to save a report, the gauge's saved reading is published. Every status that's
+  worked out is published too. Nothing else ever is, and a subscription starts from a saved reading or
+  such a status.
 - Every empty acknowledgment or reset that's decoded is passed on, with its own sender and ID, and
   nothing else is taken for one.
 - A notification goes to the subscriber that it's for, and is confirmable, with its ID, its token and
@@ -221,6 +223,8 @@ No datagram can make the code that parses it panic.
 - Apart from the one about parsing, they're about calls that finish without a panic. Those about the
   247 seconds and the whole round hold until the year 10000.
 - They're about the time that a function is given, and not about the clock.
+- The timers are proved to keep a subscriber, with its IDs, for 247 seconds after its last notification.
+  That a cancellation or a reset doesn't forget it sooner is neither proved nor tested.
 - That a warden ends up with the newest reading or status is proved a step at a time. That the steps
   all get their turn is only tested.
 - A round that runs out after a late acknowledgment is proved to leave the newest and the delivered
@@ -235,7 +239,7 @@ This is mostly on a simulated network, disk and clock.
   due.
 - That a report is made from the readings in its JSON, with their limits, and that a list of one is
   the same request as that reading alone.
-- That a status is worked out from the latest saved data.
+- That a watched gauge's status is worked out after each report or watch, from the latest saved data.
 - Races between reports, watches and subscriptions, duplicate requests, sequence numbers, and the
   limit on changes that wait for the disk.
 - That a confirmed report or watch survives a crash with its floods, that a crash leaves a list whole
