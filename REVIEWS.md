@@ -45,3 +45,56 @@ is 3 m, and "9 at 1" is a reading of 9 m, measured at minute 1.
    clean stop, it refuses such a file. This is the store library's way of starting.
 
 I didn't set the machine's clock, so what README.md says of a wrong one wasn't tried.
+
+## 2027-01-06, at 05653ed
+
+**One small bug found.** This review looked where the one above didn't.
+
+### The bug
+
+**Just after the clock is put right, a report that's dated over 5 minutes ahead is accepted.**
+- Input: gauge `a` reads 1 m, and has a flood level of 3 m. While the server's clock is 50 seconds fast,
+  gauge `b` reports. The clock is put right, and `a` at once reports 1 m, dated 345 seconds ahead. Then,
+  310 seconds later, `a` reports 9 m with the true time.
+- Right answer: 4.00 for the 1 m, and then 2.04 and a flood for the 9 m. NOTES.md says that a report over
+  5 minutes ahead of the server's clock is refused. Its rule 2 says that while the clock is right, a wrong
+  date can't hide the river for longer than that.
+- What it did: the 1 m got 2.04. The 9 m got 4.09, as did another at 340 seconds, and `floods` stayed 0.
+  One at 346 seconds got 2.04. With no step in the clock, a report 345 seconds ahead gets 4.00, and after
+  a step back of an hour, so does one that's 6 minutes ahead.
+
+### What I tried
+
+All of this was on the built server, over real sockets. To move the clock, I shifted the time that the
+server's process reads, and left the machine's alone.
+- Steps of the clock both ways, from 50 seconds to decades, during retries and silence, and a start in 1970.
+- 400 wardens who order, drop and renew as the RFCs say, for 15 minutes on links that lose up to 70%, repeat
+  messages and delay them by up to 45 seconds. None went back to an older reading or count of floods, and all
+  1,389 subscriptions were current once the links recovered.
+- A real hour for the hourly check, silence after 30 minutes, and the moment when Observe numbers wrap.
+- Data from the builds before watches and before lists, and going back to those builds. Nothing was lost.
+- Syncs that fail or stall for up to 75 seconds, backlogs sent without waiting on a slow disk, and SIGTERM
+  and SIGINT while busy. Nothing was confirmed or sent early, and nothing confirmed was lost.
+- Copies of requests after 199,998 others, 2,000 cancellations and resets (no ID came twice), paging the
+  list of gauges while it grows, leap seconds, nanoseconds and IPv6.
+- A million reports, which left 13 MB of memory and 4 MB of data, and 500 gauges flooding at once for 200
+  wardens who follow them all. The last of those 200,000 notifications came after 13 seconds.
+
+### For the owner to decide
+
+These break no written rule, but could hurt a warden. The worst is first.
+
+1. **A report that a fast clock lets in leaves its gauge looking calm and alive.** With the clock a day fast,
+   1 m dated tomorrow was saved. With the clock put right, a true 9 m got 4.09, even after a restart.
+   README.md warns of that, but not that `silent` stays false meanwhile, even with a `silent_after_s` of 1.
+2. **A slow clock loses a flood.** With the clock 10 minutes slow, a true 9 m got 4.00, which tells the gauge
+   not to send it again. The status was neither flooding nor silent.
+3. **One sender can use up the room for gauges for good.** Made-up names filled it in 4 seconds. After a
+   restart, a new gauge still got 5.03. One host also took all 200,000 subscriptions, and shut out another.
+4. **After the clock is set back and the server restarts, new readings look old.** With a step of 2 minutes,
+   a warden who had heard Observe 14,790,778 subscribed again, and was sent 9 m with 14,670,894. By RFC 7641,
+   a client ignores that until 128 seconds after the last one that it took.
+5. **One popular gauge delays another's flood.** With 199,000 subscriptions to a gauge, its 96 separate
+   reports held up the news of another gauge's flood for 3.6 seconds.
+
+I kept to loopback addresses, so what README.md says of listening on 0.0.0.0 wasn't tried.
