@@ -302,3 +302,40 @@ test "after a restart, a warden who subscribes again hears when the gauge falls 
     expect flags(warden.notification(6s).payload).silent
   })
 }
+
+// ## A reading from the future
+
+const calm_but_silent = calm.replace(`"silent":false`, `"silent":true`)
+
+test "a gauge that a fast clock has shut out is silent, until its reading is only 5 minutes ahead" {
+  with_server((gauge, warden) => {
+    gauge.start_watched("weir", reading_at(0, "1"), silent_after_s: 7200)
+    expect warden.subscribe("weir/status").payload == calm
+    move_clock(10m)
+    dated = Clock.now()
+    expect gauge.report("weir", reading_from(dated, "1")) == "2.04" and warden.hear_all(2s) == []
+
+    move_clock(-10m)
+    expect warden.hear_all(1s) == [calm_but_silent]
+    expect gauge.report("weir", reading_from(Clock.now(), "9")) == "4.09"
+
+    kill()
+    start([])
+    expect warden.subscribe("weir/status").payload == calm_but_silent
+    expect warden.notification(5m).payload == calm
+    expect dated - 5m <= Clock.now() <= dated - 5m + 1s
+  })
+}
+
+test "setting the clock back can make a gauge silent, and its report can still be repeated" {
+  with_server((gauge, _) => {
+    gauge.start_watched("weir", reading_at(0, "1"), silent_after_s: 7200)
+    report = reading_from(Clock.now() + 295s, "1.000")
+    expect gauge.report("weir", report) == "2.04" and gauge.read("weir/status") == calm
+
+    move_clock(-1m)
+    expect gauge.read("weir/status") == calm_but_silent
+    expect gauge.report("weir", report) == "2.04" and gauge.read("weir") == report
+    expect gauge.read("weir/status") == calm_but_silent
+  })
+}
