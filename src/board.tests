@@ -339,3 +339,64 @@ test "setting the clock back can make a gauge silent, and its report can still b
     expect gauge.read("weir/status") == calm_but_silent
   })
 }
+
+// Each of these is near a limit, or far past one.
+const shifts: [Duration; 8] = [-24h, -10m, -299s, -3s, 3s, 299s, 10m, 24h]
+
+type Shift = Int where 0 <= it < 8
+type GaugeNumber = u8 where it < 3
+type Limit = Int where it == 1 or it == 300 or it == 7200
+
+type Event = set_clock(Shift) | report(GaugeNumber, Shift) | set_limit(GaugeNumber, Limit) | pause
+type Events = List<Event> where it.size <= 20
+
+// A gauge, and the last that the warden heard of it.
+data Followed { measured_at: Moment, limit: Duration, looks_silent: Bool }
+
+fn Followed.is_silent(self, now: Moment) -> Bool { not (-5m <= now - @measured_at <= @limit) }
+
+fn Client.catch_up(self, edit gauges: List<Followed>) {
+  var outgoing = List<u8>()
+  while @send_bytes(outgoing, 1s) is some(message) {
+    edit followed = gauges[message.token[0]]
+    expect flags(message.payload).silent != followed.looks_silent
+    followed.looks_silent = not followed.looks_silent
+    outgoing = acknowledgment(message).encode()
+  }
+}
+
+test "however the clock is set, a warden hears within a second which gauges are silent" (
+  events: Events,
+) {
+  with_server((relay, warden) => {
+    var gauges = List<Followed>()
+    for number in 0..3 {
+      measured_at = Clock.now()
+      relay.start_watched("{number}", reading_from(measured_at, "1"), silent_after_s: 300)
+      expect warden.subscribe("{number}/status", u8(number)).payload == calm
+      gauges.push(Followed { measured_at, limit: 300s, looks_silent: false })
+    }
+
+    for event in events {
+      match event {
+        :set_clock(shift) => move_clock(shifts[shift])
+        :report(number, shift) => {
+          measured_at = Clock.now() + shifts[shift]
+          if relay.report("{number}", reading_from(measured_at, "1")) == "2.04" {
+            gauges[number].measured_at = measured_at
+          }
+        }
+        :set_limit(number, seconds) => {
+          expect relay.set_watch("{number}", watch_of("3", "2.8", seconds)) == "2.04"
+          gauges[number].limit = 1s * seconds
+        }
+        :pause => wait(1s)
+      }
+
+      warden.catch_up(edit gauges)
+      for each in gauges {
+        expect [Clock.now() - 1s, Clock.now()].any(at => each.looks_silent == each.is_silent(at))
+      }
+    }
+  })
+}

@@ -127,10 +127,22 @@ pub fn Watched.silent_after(self, latest: Reading) -> Moment {
 }
 
 pub fn Watched.status(self, latest: Reading, now: Moment) -> Status {
-  claim result.silent == (now > latest.measured_at + 1s * @watch.silent_after_s)
+  claim result.silent
+    == (now > latest.measured_at + 1s * @watch.silent_after_s or latest.measured_at > now + 5m)
   claim result.flooding == (@last_flood is some(flood) and flood.ended_at is none)
   claim result.floods == @floods and result.last_flood == @last_flood
 
   silent = now > @silent_after(latest)
   Status { flooding: @is_flooding(), silent, floods: @floods, last_flood: @last_flood }
+}
+
+// Whatever the clock read earlier, a gauge that looks alive isn't shut out for over 5 minutes.
+pub proof fn a_gauge_that_looks_alive_is_heard(
+  watched: Watched,
+  latest: Reading,
+  now: Moment,
+  next: Reading,
+) {
+  require next.measured_at - now > 5m
+  claim watched.status(latest, now).silent or reading.judge(next, latest, next.measured_at).is_kept
 }
