@@ -1,9 +1,7 @@
 # Notes
 
 ## Open questions
-- Should wardens see the peak of every flood in a list? A status shows only the last flood, and only
-  the status after the whole list is sent. So if a list ends one flood and begins another, both are
-  counted, but nobody sees the first one's end, or a peak that it reached in the list.
+None.
 
 ## Rules that must always hold
 1. A delayed or repeated report never replaces a reading that was measured later, even across a
@@ -30,6 +28,7 @@
 13. The order of a list's readings never matters, and once a list is confirmed, sending it again changes
     nothing.
 14. A list of one reading does exactly what that reading does alone.
+15. A watched gauge whose latest reading is over 5 minutes ahead of the clock never looks alive.
 
 Rules 3 to 8, and the rules about subscriptions below, also hold for a subscription to a status, with
 the newest status in place of the newest reading.
@@ -79,7 +78,8 @@ the newest status in place of the newest reading.
 - Setting or changing a watch judges the latest reading at once by the new levels, and keeps the count
   and the last flood. So one reading can begin a flood, end it, and begin another.
 - Silence doesn't end a flood. It follows the machine's clock, even when that's set forward or back.
-- A gauge's going silent is sent within a second, unless the warden has another notification in flight.
+- The start and the end of a gauge's silence are each sent within a second, unless the warden has another
+  notification in flight.
 - A status's subscribers aren't notified of a reading or a watch that leaves it the same. One that has
   changed and changed back is news, and goes out as a new message.
 - A copy of a request to set a watch changes nothing if it comes within 247 seconds, and before 200,000

@@ -51,7 +51,8 @@ It prints `60 41 00 03`, and then this, on one line:
 - A flood begins with a reading at or above `flood_m`, and ends with the first one below `clear_m`.
 - `floods` counts those that have begun, and `last_flood` is the latest, or null before the first. So a
   warden whose link was out still learns of a flood that's over.
-- A gauge is silent while the server's clock is more than `silent_after_s` past its latest reading.
+- A gauge is silent while the server's clock is more than `silent_after_s` past its latest reading,
+  or that reading is dated more than 5 minutes ahead of the clock.
 - Only a new reading counts, which is one measured later than the gauge's latest before its report came.
   **So a peak that's reported after a later reading is missed.**
 
@@ -83,9 +84,10 @@ that peaked at 2.6 m and is over.
 The server trusts the machine's clock to judge a report's date.
 - While it's over 5 minutes slow, fresh reports get 4.00 and are lost, so wardens hear nothing new.
 - While it's fast, a report from the future can be saved. That shuts out its gauge's true readings
-  until its date, even after the clock is put right. There's no way to remove a reading.
-- It also says which gauges are silent, so a fast one makes live gauges look dead, and a slow one hides
-  dead ones.
+  until its date, even after the clock is put right. There's no way to remove a reading. If the gauge
+  has a watch, it's silent until that date is only 5 minutes ahead.
+- It also says which gauges are silent, so a fast one makes live gauges look dead. A slow one can hide
+  dead ones, or make live ones look dead if it's set back by over 5 minutes.
 - Setting it doesn't disturb the retries.
 
 ## Resources
@@ -167,7 +169,8 @@ notifications late.
   last flood is never replaced or given a lower peak unless the count goes up. These rules are also
   checked on every save.
 - A status shows the count and the last flood, and is silent exactly when the reading is older than the
-  watch allows.
+  watch allows, or is dated over 5 minutes ahead. So the reading of a gauge that looks alive can't shut
+  out one that's measured over 5 minutes from now.
 - A status counts as news exactly when it differs from the one before, even if it has changed back.
 - The check for gauges that have fallen silent, or are no longer silent, overlooks no status that has been
   worked out since the server started.

@@ -1,5 +1,6 @@
 // The rules for when a watched gauge is flooding or silent.
-import ./reading { Reading, is_oldest_first }
+import ./period { Period }
+import ./reading { Reading, is_oldest_first, max_clock_lead }
 import ./watch { Flood, Status, Watch }
 
 // A watch, and what it has seen.
@@ -121,9 +122,12 @@ pub spec fn judged_in_turn(watched: Watched, readings: [Reading]) -> Watched {
   judged(judged_in_turn(watched, readings[..readings.size - 1]), last)
 }
 
-// The gauge is silent at any later time, until it reports again.
-pub fn Watched.silent_after(self, latest: Reading) -> Moment {
-  latest.measured_at + Duration.from_seconds(@watch.silent_after_s)
+// When the gauge isn't silent. Before that, its reading is far enough ahead to shut out true ones.
+fn Watched.time_alive(self, latest: Reading) -> Period {
+  Period {
+    from: latest.measured_at - max_clock_lead,
+    until: latest.measured_at + Duration.from_seconds(@watch.silent_after_s),
+  }
 }
 
 pub fn Watched.status(self, latest: Reading, now: Moment) -> Status {
@@ -132,8 +136,18 @@ pub fn Watched.status(self, latest: Reading, now: Moment) -> Status {
   claim result.flooding == (@last_flood is some(flood) and flood.ended_at is none)
   claim result.floods == @floods and result.last_flood == @last_flood
 
-  silent = now > @silent_after(latest)
+  silent = not @time_alive(latest).has(now)
   Status { flooding: @is_flooding(), silent, floods: @floods, last_flood: @last_flood }
+}
+
+// The clock can move anywhere in this period, and leave the status as it is now.
+pub fn Watched.status_lasts(self, latest: Reading, now: Moment) -> Period {
+  claim result.has(now)
+  claim every other: Moment {
+    if result.has(other) { @status(latest, other) == @status(latest, now) }
+  }
+
+  @time_alive(latest).part_with(now)
 }
 
 // Whatever the clock read earlier, a gauge that looks alive isn't shut out for over 5 minutes.

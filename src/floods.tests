@@ -50,3 +50,10 @@ test "a gauge is silent only once it's more than the limit past its reading" {
   expect watched_over([3]).status(latest, at(1) + 1us)
     is Status { silent: true, flooding: true, .. }
 }
+
+test "a gauge is silent only while its reading is more than 5 minutes ahead" {
+  latest = Reading { stage_m: 3, measured_at: at(0) }
+  expect not watched_over([3]).status(latest, at(-5)).silent
+  expect watched_over([3]).status(latest, at(-5) - 1us)
+    is Status { silent: true, flooding: true, .. }
+}

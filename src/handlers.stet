@@ -68,12 +68,13 @@ fn latest_reading(gauge: GaugeName) -> Reading? {
 // Works out a gauge's status from what's saved, and tells its subscribers if it has changed. This
 // mustn't wait, or an older status could be posted after a newer one.
 pub fn publish_status(gauge: GaugeName) -> Snapshot? {
-  claim before Statuses.post(name, posted, moment) {
+  claim before Statuses.post(name, posted, lasts) {
     name == gauge
       and last State.watched(_, asked) returned some((row, saved))
       and asked == gauge
-      and moment == row.silent_after(saved)
-      and any Clock.now() returned time { posted == row.status(saved, time) }
+      and any Clock.now() returned time {
+        posted == row.status(saved, time) and lasts == row.status_lasts(saved, time)
+      }
   }
 
   claim before Subscribers.publish(subject, published) {
@@ -85,8 +86,8 @@ pub fn publish_status(gauge: GaugeName) -> Snapshot? {
   claim after State.watched(_, _) returned some(_) { Subscribers.publish called }
 
   (watched, latest) = try database.state().watched(gauge)
-  status = watched.status(latest, Clock.now())
-  snapshot = Statuses.post(gauge, status, watched.silent_after(latest))
+  now = Clock.now()
+  snapshot = Statuses.post(gauge, watched.status(latest, now), watched.status_lasts(latest, now))
   Subscribers.publish(Topic { gauge, kind: :status }, snapshot)
   snapshot
 }

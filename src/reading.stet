@@ -3,7 +3,7 @@ must not panic
 
 import json { Json }
 
-const max_clock_lead = 5m  // How far a gauge's clock may be ahead of the server's.
+pub const max_clock_lead = 5m  // How far a gauge's clock may be ahead of the server's.
 
 const name_characters = ascii_set_where(c => c is 'a'..='z' | '0'..='9' | '-' | '_')
 
