@@ -6,7 +6,7 @@ import ./clients {
   Client, acknowledgment, flood_status, is_fresher, list_of, number_option, observe, reading_at,
   watch_of,
 }
-import ./coap { Message }
+import ./coap { Message, OptionValue }
 import ./main
 
 with scenarios
@@ -14,7 +14,7 @@ with scenarios
 type Gauge = weir | ford
 type Who = ann | bo
 type Token = u8 where it <= 1
-type Age = Int where 0 <= it <= 3  // 0 is the last notification that was sent to that warden.
+type Age = Int where 0 <= it <= 3  // 0 is that warden's last notification, or its last request.
 
 // A status can change back, so two editions may have the same payload.
 data Edition { payload: List<u8> = [], changes: Int = 0 }
@@ -39,6 +39,7 @@ type Event =
   | pass(Pause)
   | subscribe(Who, Token, Topic, is_response_lost: Bool)
   | cancel(Who, Token, Topic)
+  | copy_request(Who, Age)
   | acknowledge(Who, Age)
   | reset(Who, Age)
 
@@ -59,9 +60,13 @@ data Subscription {
   waits_for: Set<u8> = Set(),
 }
 
+data Request { message: Message, topic: Topic, sent_at: MonotonicTime }
+
 type Warden {
   client: Client,
   last_id: u16 = 0,
+  requests: List<Request> = [],
+  observed: List<Message> = [],  // the responses that had the Observe option
   subscriptions: Map<u8, Subscription> = Map(),
   notifications: List<Message> = [],
   attempts: List<Message> = [],     // those of the notification that's unanswered
@@ -117,6 +122,7 @@ fn Warden.hear(edit self, message: Message, river: [Edition]) {
     expect message == previous
   } else {
     expect @notifications.all(earlier => earlier.id != message.id and is_fresher(message, earlier))
+    expect @observed.all(earlier => is_fresher(message, earlier))
     expect @attempts.all(earlier => earlier.token == message.token)
   }
 
@@ -146,9 +152,8 @@ fn Warden.listen(edit self, river: [Edition]) {
 // ## What one warden does
 
 // Returns the response, and any notifications that overtook it.
-fn Warden.ask(edit self, request: Message) -> (Message, List<Message>) {
-  @last_id += 1
-  var outgoing = Message { ..request, id: @last_id }.encode(), overtaking = List<Message>()
+fn Warden.exchange(self, request: Message) -> (Message, List<Message>) {
+  var outgoing = request.encode(), overtaking = List<Message>()
   loop {
     message = @client.send_bytes(outgoing) else panic("the server didn't respond")
     if message.kind is :acknowledgment { return (message, overtaking) }
@@ -157,10 +162,23 @@ fn Warden.ask(edit self, request: Message) -> (Message, List<Message>) {
   }
 }
 
+fn Warden.ask(edit self, token: u8, topic: Topic, value: OptionValue) -> (Message, List<Message>) {
+  @last_id += 1
+  message = Message { ..observe(topic.path, token, value), id: @last_id }
+  @requests.push(Request { message, topic, sent_at: Clock.monotonic() })
+  @exchange(message)
+}
+
+fn Warden.note_observed(edit self, response: Message) {
+  expect (@notifications + @observed).all(earlier => is_fresher(response, earlier))
+  @observed.push(response)
+}
+
 // A client repeats a first request until it's answered, so only a renewal's response can be lost.
 fn Warden.subscribe(edit self, token: u8, topic: Topic, is_response_lost: Bool, river: [Edition]) {
-  (response, overtaking) = @ask(observe(topic.path, token, []))
+  (response, overtaking) = @ask(token, topic, [])
   expect response.payload == river[Int(topic)].payload and number_option(response, 6) is not none
+  @note_observed(response)
 
   var subscription = Subscription {
     topic,
@@ -183,7 +201,7 @@ fn Warden.subscribe(edit self, token: u8, topic: Topic, is_response_lost: Bool, 
 }
 
 fn Warden.cancel(edit self, token: u8, topic: Topic, river: [Edition]) {
-  (response, overtaking) = @ask(observe(topic.path, token, [1]))
+  (response, overtaking) = @ask(token, topic, [1])
   expect response.payload == river[Int(topic)].payload and number_option(response, 6) is none
   if @subscriptions.get(token)?.topic == topic {
     @end(token)
@@ -191,6 +209,19 @@ fn Warden.cancel(edit self, token: u8, topic: Topic, river: [Edition]) {
   }
 
   for message in overtaking { @hear(message, river) }
+}
+
+// A copy changes nothing here, so all that follows has to go as it would have without it. One that
+// comes too late would be a new request, and there are other events for those.
+fn Warden.copy_request(edit self, age: Age, river: [Edition]) {
+  Request { message, topic, sent_at } = copy (@requests.get(@requests.size - 1 - age) else return)
+  if Clock.monotonic() - sent_at > 247s - margin { return }
+
+  (response, overtaking) = @exchange(message)
+  stands = number_option(message, 6) == 0 and @subscriptions.get(message.token[0])?.topic == topic
+  expect response.payload == river[Int(topic)].payload and overtaking.is_empty()
+  expect (number_option(response, 6) is not none) == stands
+  if stands { @note_observed(response) }
 }
 
 fn Warden.acknowledge(edit self, age: Age, river: [Edition]) {
@@ -279,6 +310,7 @@ fn World.happen(edit self, event: Event) {
     :subscribe(who, token, topic, is_response_lost) =>
       @wardens[Int(who)].subscribe(token, topic, is_response_lost, @river)
     :cancel(who, token, topic) => @wardens[Int(who)].cancel(token, topic, @river)
+    :copy_request(who, age) => @wardens[Int(who)].copy_request(age, @river)
     :acknowledge(who, age) => @wardens[Int(who)].acknowledge(age, @river)
     :reset(who, age) => @wardens[Int(who)].reset(age, @river)
   }
@@ -315,8 +347,13 @@ fn play(events: List<Event>) -> List<Int> {
     for event in opening + events { world.happen(event) }
     world.recover()
 
-    // A last rise has to reach just the subscriptions that the model says are left.
+    // A last rise has to reach just the subscriptions that the model says are left, even if
+    // copies of their last requests come meanwhile.
     for gauge in Gauge.all { world.happen(:rise(gauge)) }
+    for who in Who.all {
+      for age in 0..=3 { world.happen(:copy_request(who, age)) }
+    }
+
     world.recover()
     left = world.wardens.map(warden => warden.subscriptions.size)
   })

@@ -9,7 +9,7 @@ import ./duplicates { Exchange, WatchExchange, respond_once, respond_to_watch_on
 import ./reading { GaugeName, Reading, Verdict }
 import ./registry { Registration, Subscribers }
 import ./report { Report }
-import ./request
+import ./request { Request }
 import ./response { Response, refusal }
 import ./state { NeverReported, State, TooManyGauges, database }
 import ./topic { Snapshot, Topic }
@@ -21,8 +21,19 @@ pub shared port Saves = Semaphore
 
 // Returns none for a copy of a request that's still being carried out.
 pub fn respond(peer: net.Peer, message: Message, now: Moment) -> Response? {
-  Message { id, token, .. } = message
   asked = request.parse(message) catch refused { return refused }
+  carry_out(asked, peer, message, now)
+}
+
+fn carry_out(asked: Request, peer: net.Peer, message: Message, now: Moment) -> Response? {
+  // Whatever came before it, a warden's request is answered with the topic as it is now.
+  claim if asked is :read(topic) | :subscribe(topic) | :unsubscribe(topic) {
+    any current(wanted) returned found {
+      wanted == topic and result is some(reply) and shows(reply, found)
+    }
+  }
+
+  Message { id, token, .. } = message
   match asked {
     :list(after) => list_gauges(after)
     :read(topic) => read(topic)
@@ -55,6 +66,11 @@ fn not_found(topic: Topic) -> Response {
     :reading => unknown_gauge
     :status => no_watch
   }
+}
+
+spec fn shows(reply: Response, found: Snapshot?) -> Bool {
+  snapshot = found else return reply.code == :not_found
+  reply.code == :content and reply.payload == response.of_snapshot(snapshot).payload
 }
 
 fn latest_reading(gauge: GaugeName) -> Reading? {
