@@ -29,6 +29,8 @@ None.
     nothing.
 14. A list of one reading does exactly what that reading does alone.
 15. A watched gauge whose latest reading is over 5 minutes ahead of the clock never looks alive.
+16. The response to a request to subscribe or cancel, copy or not, shows the current reading or status,
+    and has Observe only if that subscription stands.
 
 Rules 3 to 8, and the rules about subscriptions below, also hold for a subscription to a status, with
 the newest status in place of the newest reading.
@@ -66,8 +68,9 @@ the newest status in place of the newest reading.
   sent with a new round of retries.
 - A refused request to subscribe, such as one for an unknown gauge or for a watch, leaves its token's
   subscription as it was.
-- A copy of a request to subscribe or cancel changes nothing if it comes within 247 seconds, and
-  before 200,000 other such requests. A later one is carried out again.
+- A copy of a request to subscribe or cancel changes no subscription or round, and delivers nothing, if
+  it comes within 247 seconds, and before 200,000 other such requests. That holds even if the first was
+  refused. A later one is carried out again.
 - A subscription with no acknowledgment or renewal for an hour is sent its reading again, so that
   wardens who have gone are dropped even if the river is steady.
 - A subscriber counts toward the quota until 247 seconds after its last notification.

@@ -99,6 +99,7 @@ The server trusts the machine's clock to judge a report's date.
 | `GET /gauges/NAME` | 2.05 with the latest reading, or 4.04 if the gauge has never reported |
 | The same, with Observe 0 | It also subscribes. If the response has no Observe option, there was no room |
 | The same, with Observe 1 | It also ends the subscription with that token. So does a reset in answer to a notification |
+| A copy of either of those two, within 247 seconds | It only reads. The response has Observe, with a new number, if it asks to subscribe and its token is subscribed to that now. To subscribe again, use a new message ID |
 | `PUT /gauges/NAME/watch`, with a watch | 2.01 for a gauge's first watch, and 2.04 for a later one, once it's saved. 4.04 if the gauge has never reported, and 4.00 if it's invalid. 5.03 if it may not be saved: send it again after Max-Age, with a new message ID |
 | `GET /gauges/NAME/watch` | 2.05 with the watch, or 4.04 if there's none. A watch can't be observed or removed |
 | `GET /gauges/NAME/status` | 2.05 with the status, or 4.04 if there's no watch. Observe 0 and 1 work as for a reading |
@@ -133,7 +134,8 @@ notifications late.
   responses' IDs come round again, so it may drop some as duplicates.
 - Filters on `/.well-known/core`, and settings for the timeouts.
 - Remembering the responses to reads and reports. A duplicate is carried out again, which is harmless
-  and which RFC 7252 allows, but its response may differ, such as 2.04 in place of 2.01.
+  and which RFC 7252 allows, but its response may differ, such as 2.04 in place of 2.01. A copy of a
+  request to subscribe or cancel also gets a fresh response, so that it never shows an old river.
 - Remembering any request across a restart. A copy of a request to set a watch that arrives after one
   is carried out again, and can undo a later watch.
 

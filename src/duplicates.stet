@@ -1,6 +1,5 @@
-// Remembers the responses to requests that subscribe, unsubscribe or set a watch, so that a late
-// copy of one can't undo a later request (RFC 7252, section 4.5). Reads and reports are safe to
-// repeat.
+// Remembers the requests that subscribe, unsubscribe or set a watch, so that a late copy of one
+// can't undo a later request (RFC 7252, section 4.5). Reads and reports are safe to repeat.
 must only panic explicitly
 
 import lru { Lru }
@@ -14,7 +13,8 @@ import ./watch { Watch }
 const max_remembered = 200_000
 
 // Each kind has its own room, so that a rush of one can't make the server forget the other.
-pub shared port Answered = Responses<Exchange, Response> { find, remember }
+// These responses aren't kept, since an old one would show an old river.
+pub shared port Answered = Responses<Exchange, ()> { find, remember }
 
 // The response is none while the request is being carried out.
 pub shared port AnsweredWatches = Responses<WatchExchange, Response?> { find, remember }
@@ -45,18 +45,16 @@ pub fn Responses.remember(edit self, exchange: E, take response: R, now: Monoton
   _ = @recent.put(exchange, response, weight: 1, expires: now + coap.exchange_lifetime)
 }
 
-// Calls `respond`, unless this exchange has been answered already. It mustn't wait, or a copy could
-// arrive meanwhile.
-pub fn respond_once(exchange: Exchange, respond: nonblocking fn() -> Response) -> Response {
-  if Answered.find(exchange, Clock.monotonic()) is some(earlier) { return earlier }
-  response = respond()
-  Answered.remember(exchange, response, Clock.monotonic())
-  response
+// Returns false for a copy of one that has been noted already.
+pub fn note_if_new(exchange: Exchange) -> Bool {
+  if Answered.find(exchange, Clock.monotonic()) is not none { return false }
+  Answered.remember(exchange, (), Clock.monotonic())
+  true
 }
 
-// The same for a watch, where `respond` waits for the disk. A copy that arrives meanwhile gets no
-// response, since the first one's is still to come. A failure is remembered too, or a copy of that
-// request could undo one that has been saved since.
+// Calls `respond`, unless this exchange has been answered already. A copy that arrives while that
+// waits for the disk gets no response, since the first one's is still to come. A failure is
+// remembered too, or a copy of that request could undo one that has been saved since.
 pub fn respond_to_watch_once(exchange: WatchExchange, respond: fn() -> Response) -> Response? {
   if AnsweredWatches.find(exchange, Clock.monotonic()) is some(earlier) { return earlier }
   AnsweredWatches.remember(exchange, none, Clock.monotonic())

@@ -5,7 +5,7 @@ import server/rules
 import server/saved_state
 import ./board { Statuses }
 import ./coap { Message }
-import ./duplicates { Exchange, WatchExchange, respond_once, respond_to_watch_once }
+import ./duplicates { Exchange, WatchExchange, note_if_new, respond_to_watch_once }
 import ./reading { GaugeName, Reading, Verdict }
 import ./registry { Registration, Subscribers }
 import ./report { Report }
@@ -33,6 +33,20 @@ fn carry_out(asked: Request, peer: net.Peer, message: Message, now: Moment) -> R
     }
   }
 
+  // Only a request to subscribe gets the Observe option, and only if its subscription stands.
+  claim if asked is :read(_) | :unsubscribe(_) { result is some(reply) and not is_observed(reply) }
+  claim if asked is :subscribe(topic) {
+    spec own = Registration { peer, token: message.token, topic }
+    result is some(reply)
+      and is_observed(reply)
+        == (Subscribers.subscribe(own, _, _, _) returned some(_)
+          or Subscribers.next_sequence(own, _) returned some(_))
+  }
+
+  // A copy neither begins nor ends a subscription.
+  claim before Subscribers.subscribe(_, _, _, _) { last note_if_new(_) returned true }
+  claim before Subscribers.unsubscribe(_) { last note_if_new(_) returned true }
+
   Message { id, token, .. } = message
   match asked {
     :list(after) => list_gauges(after)
@@ -40,12 +54,13 @@ fn carry_out(asked: Request, peer: net.Peer, message: Message, now: Moment) -> R
     :subscribe(topic) => {
       registration = Registration { peer, token, topic }
       exchange = Exchange { id, registration, is_subscribing: true }
-      respond_once(exchange, () => subscribe(registration, now))
+      if note_if_new(exchange) { subscribe(registration, now) } else { reread(registration, now) }
     }
     :unsubscribe(topic) => {
       registration = Registration { peer, token, topic }
       exchange = Exchange { id, registration, is_subscribing: false }
-      respond_once(exchange, () => unsubscribe(registration))
+      if note_if_new(exchange) { Subscribers.unsubscribe(registration) }
+      read(topic)
     }
     :report(gauge, report) => take_report(gauge, report)
     :read_watch(gauge) => read_watch(gauge)
@@ -72,6 +87,8 @@ spec fn shows(reply: Response, found: Snapshot?) -> Bool {
   snapshot = found else return reply.code == :not_found
   reply.code == :content and reply.payload == response.of_snapshot(snapshot).payload
 }
+
+spec fn is_observed(reply: Response) -> Bool { reply.options.any(option => option.number == 6) }
 
 fn latest_reading(gauge: GaugeName) -> Reading? {
   claim any saved_state.Database<State>.state(_) returned synced {
@@ -155,9 +172,12 @@ fn subscribe(registration: Registration, now: Moment) -> Response {
   response.of_observed(snapshot, sequence)
 }
 
-fn unsubscribe(registration: Registration) -> Response {
-  Subscribers.unsubscribe(registration)
-  read(registration.topic)
+// Answers a copy of a request to subscribe. This mustn't wait, or an older snapshot could get a
+// newer sequence number.
+fn reread(registration: Registration, now: Moment) -> Response {
+  snapshot = current(registration.topic) else return not_found(registration.topic)
+  sequence = Subscribers.next_sequence(registration, now) else return response.of_snapshot(snapshot)
+  response.of_observed(snapshot, sequence)
 }
 
 // ## Gauges

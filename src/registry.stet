@@ -14,6 +14,7 @@ import ./transmission { FirstWait, Notice, NoticeId, Sequence }
 pub shared port Subscribers = Registry {
   subscribe,
   unsubscribe,
+  next_sequence,
   publish,
   acknowledge,
   reject,
@@ -177,6 +178,23 @@ pub fn Registry.unsubscribe(edit self, registration: Registration) {
   if @topic_of(peer, token) != topic { return }
   @followers.remove(topic, (peer, token))
   _ = @schedule.update(peer, subscriber => subscriber.unsubscribe(token))
+}
+
+// Returns the sequence number for another response, or none if there's no such subscription.
+pub fn Registry.next_sequence(edit self, registration: Registration, now: Moment) -> Sequence? {
+  claim (result is not none)
+    == (@schedule.subscription(registration.peer, registration.token)?.topic == registration.topic)
+
+  // It delivers nothing, and changes no subscription or round.
+  claim every peer: net.Peer {
+    identical(@schedule.in_flight(peer), (old @schedule).in_flight(peer)) and every token: Token {
+      @schedule.subscription(peer, token) == (old @schedule).subscription(peer, token)
+    }
+  }
+
+  Registration { peer, token, topic } = registration
+  if @topic_of(peer, token) != topic { return none }
+  @schedule.update(peer, subscriber => subscriber.next_sequence(now))
 }
 
 // What a subscription becomes when a topic's snapshot is published.

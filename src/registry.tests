@@ -180,12 +180,15 @@ test "a late copy of a request to subscribe or unsubscribe doesn't undo a later 
     leaving = Message { ..observe("weir", 1, [1]), id: 101 }
     joined = warden.send(joining)
     left = warden.send(leaving)
-    expect joined is not none and warden.send(joining) == joined
+    expect joined is not none
+      and left is some(read)
+      and warden.send(joining) == Message { ..read, id: joining.id }
     gauge.rise(1)
     expect warden.receive(10s) is none
 
     _ = warden.subscribe("weir")
-    expect left is not none and warden.send(leaving) == left
+    expect warden.send(leaving)
+      == left.map(read => Message { ..read, payload: reading(1).into_bytes() })
     gauge.rise(2)
     expect warden.send(acknowledgment(warden.notification())) is none
 

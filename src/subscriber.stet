@@ -137,6 +137,12 @@ pub fn Subscriber.subscribe(
   @numbering.next_sequence(now)
 }
 
+pub fn Subscriber.next_sequence(edit self, now: Moment) -> Sequence {
+  claim identical(self, Subscriber { ..old self, numbering: @numbering })
+
+  @numbering.next_sequence(now)
+}
+
 pub fn Subscriber.unsubscribe(edit self, token: Token) -> Subscription? {
   claim result == (old @subscriptions).get(token) and not @subscriptions.has(token)
   claim not @is_sending(token) and @differs_only_at(old self, token)
