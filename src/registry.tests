@@ -1,9 +1,11 @@
 // Scenes about subscribing and being notified.
+import net { fake_sender }
 import tasks
 import server/scenarios { kill, move_clock, start, wait }
 import ./clients { Client, acknowledgment, is_fresher, number_option, observe, reading_at, status }
 import ./coap { Message }
 import ./main
+import ./reading { Reading }
 
 with scenarios
 
@@ -269,4 +271,40 @@ test "whatever fails, a subscriber is never told a reading that isn't saved" {
       expect notification.payload == reading(1) and reader.read("weir") == reading(1)
     }
   })
+}
+
+// ## Between subscriptions
+
+// These drive the registry by itself, where no time passes unless they say so.
+const only_subscription = Registration {
+  peer: fake_sender([10, 0, 0, 1], 5683),
+  token: [1],
+  topic: Topic { gauge: "weir", kind: :reading },
+}
+
+const noon = Moment.from_seconds(1_800_000_000)
+
+fn snapshot_at(measured_at: Moment) -> Snapshot { :reading(Reading { stage_m: 1, measured_at }) }
+
+// Every new subscriber draws the same "random" ID.
+fn Registry.join(edit self, now: Moment) -> Sequence {
+  @subscribe(only_subscription, snapshot_at(now), 0, now) else panic("there's room")
+}
+
+// Does all that's due, and returns the last notification.
+fn Registry.catch_up(edit self, now: Moment) -> Notice? {
+  var sent: Notice? = none
+  while @next_due() is some(due) and due <= now { sent = @step(2s, now)?.1 else sent }
+  sent
+}
+
+test "sequence numbers that copies have run ahead of the clock don't go back after a cancellation" {
+  var registry = Registry.new(Quotas {}), last = registry.join(noon)
+  for _ in 0..100 {
+    last = registry.next_sequence(only_subscription, noon) else panic("it's subscribed")
+  }
+
+  registry.unsubscribe(only_subscription)
+  now = noon + 1ms * each(0, 1, 99, 100, 101)
+  expect registry.catch_up(now) is none and registry.join(now) > last
 }
