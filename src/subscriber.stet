@@ -385,6 +385,9 @@ pub fn Subscriber.step(edit self, first_wait: FirstWait, now: Moment) -> Step {
   claim if result is :not_yet | :forget { identical(self, old self) }
   claim if result is :forget { @subscriptions.is_empty() and now >= @last_attempt + 247s }
 
+  // A client that comes back is numbered from the clock, which has to have passed its last number.
+  claim if result is :forget and now < end_of_time { now.ms() > @numbering.last_tick.ms() }
+
   if now < @due() { return :not_yet }
 
   if edit @in_flight is some(sent) {

@@ -20,7 +20,7 @@ const sequence_count = 1 << 24
 pub type Sequence = u32 where it < sequence_count
 
 // Numbers what's sent to one subscriber.
-pub type Numbering { pub readonly last_id: NoticeId, last_tick: Moment }
+pub type Numbering { pub readonly last_id: NoticeId, pub readonly last_tick: Moment }
 
 pub fn Numbering.new(last_id: NoticeId) -> Numbering {
   Numbering { last_id, last_tick: Moment.epoch() }
@@ -29,6 +29,9 @@ pub fn Numbering.new(last_id: NoticeId) -> Numbering {
 // Returns the next value of the Observe option, by which a client puts notifications in order. It
 // follows the clock, so that it still increases after a restart (RFC 7641, section 4.4).
 pub fn Numbering.next_sequence(edit self, now: Moment) -> Sequence {
+  claim @last_tick == max(old @last_tick + 1ms, now)
+  claim result == @last_tick.ms().floor_mod(1 << 24)
+
   @last_tick = max(@last_tick + 1ms, now)
   Sequence(u32(@last_tick.ms().floor_mod(sequence_count)))
 }
