@@ -236,8 +236,13 @@ pub fn Subscriber.due(self) -> Moment {
   }
 
   if @in_flight is some(sent) { return sent.deadline }
-  token = @next_token() else return @last_attempt + coap.exchange_lifetime
+  token = @next_token() else return @numbering_kept_until()
   max(@subscriptions[token].due(), @last_attempt + min_notice_gap)
+}
+
+// A burst of responses runs the sequence numbers ahead of the clock, which then has to catch up.
+fn Subscriber.numbering_kept_until(self) -> Moment {
+  max(@last_attempt + coap.exchange_lifetime, @numbering.last_tick + 1ms)
 }
 
 fn Subscriber.next_token(self) -> Token? {
