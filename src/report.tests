@@ -1,5 +1,5 @@
 import tasks
-import server/scenarios { kill, power_loss, start, wait }
+import server/scenarios { kill, move_clock, power_loss, set_disk_fault, start, wait }
 import ./clients {
   Client, flood_status, get, list_of, number_option, put, reading_at, reading_from, status,
   watch_of,
@@ -237,5 +237,33 @@ test "overlapping lists that arrive at once count each flood once" {
 
     expect gauge.read("weir") == reading_at(4, "1.500")
     expect gauge.read("weir/status") == flood_status(2, began: 3, peak: ("3.500", 3), ended: 4)
+  })
+}
+
+// ## The clock when a report arrives
+
+test "a report over 5 minutes ahead is refused just after a fast clock is put right" {
+  with_follower("weir/status", (gauge, _) => {
+    move_clock(50s)
+    expect gauge.report("ford", reading_from(Clock.now(), "1")) == "2.01"
+    move_clock(-50s)
+
+    ahead = reading_from(Clock.now() + 345s, "1")
+    expect gauge.report("weir", ahead) == "4.00"
+    expect gauge.report("weir", list_of([ahead, reading_from(Clock.now(), "2")])) == "4.00"
+    expect gauge.read("weir") == reading_at(0, "1.000")
+    expect gauge.report("weir", reading_from(Clock.now(), "9")) == "2.04"
+    expect gauge.read("weir/status").contains(`"floods":1`)
+  })
+}
+
+test "a report over 5 minutes ahead is refused, however long it waits for the disk" {
+  with_follower("weir", (gauge, _) => {
+    set_disk_fault(:slow(20s))
+    other = Client("other")
+    expect other.send(put("gauges/ford", reading_at(1, "1"))) is none
+    report = put("gauges/weir", reading_from(Clock.now() + 305s, "1"))
+    expect gauge.send_bytes(report.encode(), 5m).map(reply => status(reply)) == "4.00"
+    expect gauge.read("weir") == reading_at(0, "1.000")
   })
 }
