@@ -184,11 +184,12 @@ fn reread(registration: Registration, now: Moment) -> Response {
 
 fn take_report(gauge: GaugeName, report: Report) -> Response {
   // Wardens are told of the reading and the status after every attempt to save.
-  claim after save(_, _) returned _ {
+  claim after save(_, _, _) returned _ {
     publish_reading(gauge) called and publish_status(gauge) called
   }
 
-  outcome = semaphore.with_permit(Saves, timeout: 0s, () => save(gauge, report)) catch _ {
+  now = Clock.now()
+  outcome = semaphore.with_permit(Saves, timeout: 0s, () => save(gauge, report, now)) catch _ {
     return response.try_later("too many reports are waiting to be saved")
   }
 
@@ -214,7 +215,7 @@ fn publish_reading(gauge: GaugeName) {
   Subscribers.publish(Topic { gauge, kind: :reading }, :reading(latest))
 }
 
-fn save(gauge: GaugeName, report: Report) -> Response {
+fn save(gauge: GaugeName, report: Report, arrived_at: Moment) -> Response {
   // The report is recorded as it came, and is confirmed exactly when the store says it's saved.
   claim before State.record(_, name, recorded, _) { name == gauge and recorded == report }
   claim saved_state.Database.change called
@@ -222,6 +223,9 @@ fn save(gauge: GaugeName, report: Report) -> Response {
     == any saved_state.Database<State>.change<Verdict>(_, _) returned verdict {
       verdict is :first | :newer | :repeated
     }
+
+  // It's never judged by a later time than the clock showed when it arrived.
+  claim before State.record(_, _, _, judged_at) { judged_at <= arrived_at }
 
   verdict = database.change(
     rules.no_caller(),

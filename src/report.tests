@@ -267,3 +267,21 @@ test "a report over 5 minutes ahead is refused, however long it waits for the di
     expect gauge.read("weir") == reading_at(0, "1.000")
   })
 }
+
+type ClockStep = Int where -120 <= it <= 120
+type Margin = Int where 1 <= it <= 120
+type Trials = List<(ClockStep, Margin)> where it.size <= 6
+
+test "whatever the clock read earlier, a report is refused exactly when it's over 5 minutes ahead" (
+  trials: Trials,
+) {
+  with_follower("weir", (gauge, _) => {
+    for number, (step, margin) in trials {
+      move_clock(1s * step)
+      name = "gauge-{number}"
+      expect gauge.report(name, reading_from(Clock.now() + 5m + 1s * margin, "1")) == "4.00"
+      expect gauge.read(name) == "4.04"
+      expect gauge.report(name, reading_from(Clock.now() + 5m - 1s * margin, "1")) == "2.01"
+    }
+  })
+}
