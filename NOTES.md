@@ -31,6 +31,8 @@ None.
 15. A watched gauge whose latest reading is over 5 minutes ahead of the clock never looks alive.
 16. The response to a request to subscribe or cancel, copy or not, shows the current reading or status,
     and has Observe only if that subscription stands.
+17. A report that's over 5 minutes ahead of the clock when it arrives is never saved, whatever the clock
+    read earlier.
 
 Rules 3 to 8, and the rules about subscriptions below, also hold for a subscription to a status, with
 the newest status in place of the newest reading.
@@ -38,7 +40,8 @@ the newest status in place of the newest reading.
 ## Other rules
 - There's no sign-in, since the server is for a closed network. Anyone who can reach the port can
   report for any gauge, or fill the quotas.
-- A report dated more than 5 minutes ahead of the server's clock is refused, and that clock is trusted.
+- The server's clock is trusted. A report that was in time when it arrived may still be refused, if the
+  clock is set back before its turn to be saved.
 - Of two reports with the same time and different heights, the first is kept and the second is refused.
 - A list is one report, and one change that waits for the disk. A gauge's watch judges its new readings
   oldest first, as if each had come alone, so one list can begin and end several floods. A status's

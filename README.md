@@ -153,8 +153,11 @@ notifications late.
   reading and floods stay as they were, so a confirmed list that's sent again changes neither. Other
   gauges are left alone. So a wrong date can't shut out true readings for longer than 5 minutes, if the
   server's clock is right.
+- A report is never judged by a later time than its arrival. That this time is read from the clock is
+  only tested.
 - No change to the store removes a reading, replaces it with one that isn't later, or saves one that's
-  dated over 5 minutes ahead. That's also checked on every save.
+  dated over 5 minutes ahead of the store's own time, which can be up to a minute ahead of a clock that
+  has been set back. That's also checked on every save.
 - A report is accepted exactly when its newest reading ends up as the stored one, and none of its others
   is dated over 5 minutes ahead. Saving a report or a watch gives 2.01 or 2.04 only once the store has
   confirmed a save. That this save really holds that report or watch is only tested.

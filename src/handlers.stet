@@ -227,9 +227,11 @@ fn save(gauge: GaugeName, report: Report, arrived_at: Moment) -> Response {
   // It's never judged by a later time than the clock showed when it arrived.
   claim before State.record(_, _, _, judged_at) { judged_at <= arrived_at }
 
+  // The store's time won't do alone, since it stands still when the clock is set back a little. It
+  // counts too, because the store's own rule goes by it.
   verdict = database.change(
     rules.no_caller(),
-    (state, tx) => state.record(gauge, report, tx.now),
+    (state, tx) => state.record(gauge, report, min(arrived_at, tx.now)),
   ) catch e {
     if e is TooManyGauges(_) {
       return refusal(:service_unavailable, "there's no room for another gauge")
