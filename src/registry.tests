@@ -2,7 +2,9 @@
 import net { fake_sender }
 import tasks
 import server/scenarios { kill, move_clock, start, wait }
-import ./clients { Client, acknowledgment, is_fresher, number_option, observe, reading_at, status }
+import ./clients {
+  Client, acknowledgment, is_fresher, number_option, observe, reading_at, reading_from, status,
+}
 import ./coap { Message }
 import ./main
 import ./reading { Reading }
@@ -275,7 +277,33 @@ test "whatever fails, a subscriber is never told a reading that isn't saved" {
 
 // ## Between subscriptions
 
-// These drive the registry by itself, where no time passes unless they say so.
+type Ending = cancel | reset
+
+test "a warden who keeps leaving and coming back isn't sent one ID twice in 247 seconds" {
+  set_time_limit(120s)
+  with_clients((gauge, warden) => {
+    ending = each(Ending.all)
+    end = Clock.monotonic() + 247s
+    var used = Set<u16>(), last: u16? = none
+    while Clock.monotonic() < end {
+      _ = warden.subscribe("weir")
+      expect gauge.report("weir", reading_from(Clock.now(), "1")) == "2.04"
+      id = warden.notification().id
+      expect used.add(id)
+
+      // A warden who had been forgotten would start from a random ID, which may happen to be new.
+      if last is some(previous) { expect id == (previous + 1) % 0x8000 }
+      last = id
+
+      match ending {
+        :cancel => { expect status(warden.ask(observe("weir", 1, [1]))) == "2.05" }
+        :reset => { expect warden.send(Message.reset(id)) is none }
+      }
+    }
+  })
+}
+
+// The rest drive the registry by itself, where no time passes unless they say so.
 const only_subscription = Registration {
   peer: fake_sender([10, 0, 0, 1], 5683),
   token: [1],
@@ -307,4 +335,23 @@ test "sequence numbers that copies have run ahead of the clock don't go back aft
   registry.unsubscribe(only_subscription)
   now = noon + 1ms * each(0, 1, 99, 100, 101)
   expect registry.catch_up(now) is none and registry.join(now) > last
+}
+
+test "a warden's IDs outlast its last subscription by 247 seconds, however that ends" {
+  var registry = Registry.new(Quotas {}), ids = Set<NoticeId>()
+  ending = each(Ending.all)
+  for now in [noon, noon + 247s - 1ms] {
+    expect registry.catch_up(now) is none
+    _ = registry.join(now)
+    registry.publish(only_subscription.topic, snapshot_at(now + 1s))
+    notice = registry.catch_up(now) else panic("nothing was sent")
+    expect ids.add(notice.id)
+
+    match ending {
+      :cancel => registry.unsubscribe(only_subscription)
+      :reset => registry.reject(only_subscription.peer, notice.id)
+    }
+
+    expect registry.schedule.subscription_count == 0
+  }
 }
