@@ -33,6 +33,8 @@ None.
     and has Observe only if that subscription stands.
 17. A report that's over 5 minutes ahead of the clock when it arrives is never saved, whatever the clock
     read earlier.
+18. A warden's message IDs outlast its subscriptions. No two different notifications to it share an ID
+    within 247 seconds, unless the server restarts.
 
 Rules 3 to 8, and the rules about subscriptions below, also hold for a subscription to a status, with
 the newest status in place of the newest reading.

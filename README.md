@@ -185,7 +185,7 @@ notifications late.
 Here and in the next part, what's said of a gauge's readings also holds for its statuses.
 - Every attempt carries the newest reading that the subscription has been given. A retry with the same
   reading is an exact copy. Any other attempt is a new message, with an ID that the subscriber hasn't
-  been sent in the last 247 seconds. That relies on the server remembering the subscriber (see below).
+  been sent in the last 247 seconds. The server remembers the subscriber for that long (see below).
 - A new reading doesn't change the retry count or the deadline. There are four retries, each with twice
   the wait. If each is made on time, silence ends the subscription after 62 to 93 seconds, whatever
   is reported meanwhile, and whatever is acknowledged that isn't one of the round's messages. Nobody is
@@ -209,6 +209,8 @@ Here and in the next part, what's said of a gauge's readings also holds for its 
   other. Publishing it again straight away costs nothing per subscriber.
 - Subscribing, canceling, an acknowledgment or a reset affects only its sender. A reset ends a
   subscription exactly when it names an attempt at that subscription's notification in flight.
+- However its subscriptions end, a subscriber is kept with its message IDs until 247 seconds after its
+  last notification, and until the clock has passed its last Observe number.
 - The subscriber that's due first is attended to first, and nobody else is changed by that.
 - The three quotas on subscribers and subscriptions are never exceeded. Only a new subscription is
   turned away for lack of room, and only when one of them is full.
@@ -231,8 +233,6 @@ No datagram can make the code that parses it panic.
 - Apart from the one about parsing, they're about calls that finish without a panic. Those about the
   247 seconds and the whole round hold until the year 10000.
 - They're about the time that a function is given, and not about the clock.
-- The timers are proved to keep a subscriber, with its IDs, for 247 seconds after its last notification.
-  That a cancellation or a reset doesn't forget it sooner is neither proved nor tested.
 - That a warden ends up with the newest reading or status is proved a step at a time. That the steps
   all get their turn is only tested.
 - A round that runs out after a late acknowledgment is proved to leave the newest and the delivered

@@ -39,6 +39,10 @@ pub type Registry {
     }
   }
 
+  // However a subscription ends, its subscriber's message IDs are kept. Only `step` forgets them,
+  // once they've rested.
+  claim every method except [step] { keeps_ids(@schedule, old @schedule) }
+
   // No quota is ever exceeded.
   claim @schedule.entries.size <= @quotas.subscribers
   claim @schedule.subscription_count <= @quotas.subscriptions
@@ -52,6 +56,14 @@ spec fn indexes(followers: Followers, schedule: Schedule) -> Bool {
       every token: Token {
         followers.has(topic, (peer, token)) == (schedule.subscription(peer, token)?.topic == topic)
       }
+    }
+  }
+}
+
+spec fn keeps_ids(schedule: Schedule, before: Schedule) -> Bool {
+  every peer: net.Peer {
+    if before.subscriber(peer) is some(earlier) {
+      schedule.subscriber(peer) is some(kept) and kept.has_ids_of(earlier)
     }
   }
 }

@@ -85,6 +85,13 @@ pub spec fn Subscriber.has_only_noted_late_answer(self, before: Subscriber) -> B
     and @last_attempt == before.last_attempt
 }
 
+// Whether it remembers the same message IDs, and when each was sent.
+pub spec fn Subscriber.has_ids_of(self, before: Subscriber) -> Bool {
+  @numbering.last_id == before.numbering.last_id
+    and @last_attempt == before.last_attempt
+    and @last_sent == before.last_sent
+}
+
 pub fn Subscriber.new(last_id: NoticeId) -> Subscriber {
   claim result.subscriptions.is_empty()
 
