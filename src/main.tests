@@ -119,6 +119,21 @@ test "a report that makes no sense is refused" {
   })
 }
 
+test "a number in place of a date is refused in the words that a badly written date gets" {
+  with_server(() => {
+    var gauge = Client("gauge")
+    expect gauge.report("weir", reading_at(0, "1")) == "2.01"
+    reading = each(`{"stage_m":1,"measured_at":1700000000}`, `{"stage_m":1,"measured_at":"noon"}`)
+    for (payload, path) in [("{reading}", "measured_at"), ("[{reading}]", "[0].measured_at")] {
+      reply = gauge.ask(put("gauges/weir", payload))
+      expect status(reply) == "4.00"
+      expect reply.payload == "\"{path}\": must be a date and time, such as 2026-01-02T03:04:05Z"
+    }
+
+    expect gauge.read("weir") == reading_at(0, "1.000")
+  })
+}
+
 test "a report that's dated before the year 0 in UTC is refused" {
   with_server(() => {
     var gauge = Client("gauge")
