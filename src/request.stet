@@ -108,7 +108,7 @@ fn check_payload(message: Message, what: Str) fails Response {
 fn parse_report(message: Message) -> Report fails Response {
   check_payload(message, "a reading")
 
-  listed = decode_readings(message.payload) catch e { fail refusal(:bad_request, "{e}") }
+  listed = decode_readings(message.payload) catch e { fail refusal(:bad_request, explain(e)) }
   if not listed.all(each => year_0 <= each.measured_at < year_10000) {
     fail refusal(:bad_request, "measured_at isn't in the years 0 to 9999")
   }
@@ -122,6 +122,15 @@ fn decode_readings(payload: [u8]) -> List<Reading> {
 
   // allow(mass-assignment): every field of a reading is the gauge's to set
   if is_list { json.decode<List<Reading>>(payload) } else { [json.decode<Reading>(payload)] }
+}
+
+// For a number in place of a date, the library's own advice is meant for a programmer.
+fn explain(take e: json.Error) -> Text {
+  if e.reason.starts_with("must be a date and time") {
+    e.reason = "must be a date and time, such as 2026-01-02T03:04:05Z"
+  }
+
+  "{e}"
 }
 
 fn parse_watch(message: Message) -> Watch fails Response {

@@ -40,6 +40,7 @@ fn plain_reasons(field: Str) -> List<Text> {
       "is null",
       "must be a whole number",
       "can't have an exponent",
+      "is out of range",
       "must be 1 to 604800",
     ]
     else => [
@@ -47,6 +48,7 @@ fn plain_reasons(field: Str) -> List<Text> {
       "must be a number",
       "must have at most 3 digits after the point",
       "is out of range",
+      "isn't valid",
       "must be -1000 to 9000",
     ]
   }
