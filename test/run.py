@@ -60,6 +60,26 @@ def the_longest_list_loses_no_flood(gauge):
     assert stage(notification) == 2 and warden.receive(0.5) is None
 
 
+def a_burst_of_copies_shows_the_river_in_order(gauge):
+    warden = Client()
+    joining = encode(CON, 1, 0, b"t", [(6, b""), (11, b"gauges"), (11, b"pool")])
+
+    def join():
+        warden.socket.send(joining)
+        return warden.receive()
+
+    assert gauge.report("pool", 1) == "2.01"
+    numbers = [join().options[6] for _ in range(1000)]
+    warden.send_request(1, "pool", b"t", [(6, b"\1")])
+    assert warden.receive().code == "2.05" and gauge.report("pool", 2) == "2.04"
+    late = join()
+    assert stage(late) == 2 and 6 not in late.options
+
+    assert warden.subscribe("pool")
+    numbers.append(join().options[6])
+    assert all(0 < (b - a) % 2**24 < 2**23 for a, b in zip(numbers, numbers[1:]))
+
+
 def hostile_datagrams_do_no_harm():
     stranger, reader = Client(), Client()
     largest = 65_507
@@ -90,6 +110,7 @@ with running_server():
     many_wardens_are_notified(Client())
     flooded = a_flood_and_a_silence_are_sent(Client())
     the_longest_list_loses_no_flood(Client())
+    a_burst_of_copies_shows_the_river_in_order(Client())
     hostile_datagrams_do_no_harm()
 
 # That server was killed.
