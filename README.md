@@ -24,7 +24,9 @@ On a machine with several addresses, listen on the one that wardens send to, and
 over 16,384 clients, a notification could otherwise come from another address, and be ignored.
 
 There's no sign-in or encryption, and a sender's address can be forged, so keep it on a closed
-network. Any CoAP client will do. Without one, this reports a reading and reads it back, in bash:
+network. Anyone who can reach the port can report for any gauge, or change its watch and so end a flood.
+
+Any CoAP client will do. Without one, this reports a reading and reads it back, in bash:
 
     exec 3<> /dev/udp/127.0.0.1/5683
     reply() { dd bs=2048 count=1 status=none <&3; }
@@ -72,7 +74,8 @@ that peaked at 2.6 m and is over.
 - A list gets 4.00 if it's empty, if any item is invalid, or if two have the same time and different
   heights. Exact repeats count as one. Otherwise it gets the answer that its newest reading would alone.
 - A list takes effect whole or not at all. 2.01 or 2.04 confirms all its new readings, so the gauge can
-  discard them. Those that aren't new are passed over.
+  discard them. Those that aren't new are passed over, and **are never judged for floods,** even if the
+  list gets 2.04.
 - Only the newest is kept, and sent to wardens. A watch judges all the new ones, oldest first, and
   wardens are sent the status after the last. Of several floods in a list, all are counted and only the
   last is shown.
@@ -89,6 +92,13 @@ The server trusts the machine's clock to judge a report's date.
 - It also says which gauges are silent, so a fast one makes live gauges look dead. A slow one can hide
   dead ones, or make live ones look dead if it's set back by over 5 minutes.
 - Setting it doesn't disturb the retries.
+- If it's set back before a restart, Observe numbers can go back. A warden's client may then ignore news
+  for up to 128 seconds (RFC 7641, section 3.4).
+
+### Look after the data
+
+A data file that's cut short after a crash can lose confirmed readings. The server can't tell that from
+a write that the crash interrupted, and starts with what's left.
 
 ## Resources
 
@@ -121,6 +131,9 @@ subscriber may have 1,000. All that takes about 400 MB, with a watch on every ga
 status holds up the server for about 50 ms per 100,000 subscriptions to it, or up to 0.6 seconds if
 they belong to a few subscribers. So a long run of new readings from so popular a gauge makes other
 notifications late.
+
+Room for gauges is never freed, even by a restart. So mistyped or made-up names can use it up for good,
+and then a new gauge gets 5.03.
 
 ## What's left out
 
