@@ -224,6 +224,7 @@ Here and in the next part, what's said of a gauge's readings also holds for its 
   subscription exactly when it names an attempt at that subscription's notification in flight.
 - However its subscriptions end, a subscriber is kept with its message IDs until 247 seconds after its
   last notification, and until the clock has passed its last Observe number.
+- Giving a copy's response its Observe number delivers nothing, and changes no subscription or round.
 - The subscriber that's due first is attended to first, and nobody else is changed by that.
 - The three quotas on subscribers and subscriptions are never exceeded. Only a new subscription is
   turned away for lack of room, and only when one of them is full.
@@ -232,6 +233,9 @@ Here and in the next part, what's said of a gauge's readings also holds for its 
 - After every attempt to save a report, the gauge's saved reading is published. Every status that's
   worked out is published too. Nothing else ever is, and a subscription starts from a saved reading or
   such a status.
+- A request to read, subscribe or cancel gets the reading or status as it is then, copy or not. Only one to
+  subscribe gets Observe, and exactly when its subscription stands. One that's taken for a copy neither
+  subscribes nor cancels. Recognizing a copy is only tested.
 - Every empty acknowledgment or reset that's decoded is passed on, with its own sender and ID, and
   nothing else is taken for one.
 - A notification goes to the subscriber that it's for, and is confirmable, with its ID, its token and
@@ -261,17 +265,19 @@ This is mostly on a simulated network, disk and clock.
 - That a report is made from the readings in its JSON, with their limits, and that a list of one is
   the same request as that reading alone.
 - That a watched gauge's status is worked out after each report or watch, from the latest saved data.
-- Races between reports, watches and subscriptions, duplicate requests, sequence numbers, and the
-  limit on changes that wait for the disk.
+- Races between reports, watches and subscriptions, recognizing copies of requests, that a warden's
+  Observe numbers always go up, and the limit on changes that wait for the disk.
+- The words of a refusal.
 - That a confirmed report or watch survives a crash with its floods, that a crash leaves a list whole
   or not at all, and what happens while the clock is wrong.
 - That delayed and repeated reports cost little, as do those that leave a status the same, and that a
   list costs about as much as one reading, which test/backlog.py measures.
 
-src/bad_link.tests draws reports, lists, changes of status, renewals, cancellations, resets, and lost or
-late answers for two wardens, and holds the whole server to a model of what each should hear and when it
-should be dropped. Its events keep clear of the moments when a retry may be due. src/slow_link.tests
-times a slow warden's rounds, and the moment when it's dropped.
+src/bad_link.tests draws reports, lists, changes of status, renewals, cancellations, copies of requests,
+resets, and lost or late answers for two wardens, and holds the whole server to a model of what each
+should hear and when it should be dropped. Its events keep clear of the moments when a retry may be due.
+src/slow_link.tests times a slow warden's rounds, and the moment when it's dropped. src/board.tests and
+src/report.tests draw steps of the clock, and check silence and the 5-minute limit after each.
 
 test/run.py tries the built server with a separate client, slow/full.py fills every quota,
 slow/late.py has wardens with 200,000 subscriptions answer late, and slow/silent.py has every gauge
