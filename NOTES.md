@@ -79,7 +79,7 @@ the newest status in place of the newest reading.
 - A subscription with no acknowledgment or renewal for an hour is sent its reading again, so that
   wardens who have gone are dropped even if the river is steady.
 - A subscriber counts toward the quota until 247 seconds after its last notification, and until the
-  clock has passed its last Observe number. Each response moves that on by at least a millisecond.
+  clock has passed its last Observe number. Each number is at least a millisecond after the one before.
 - While 1,000 reports and watches are waiting for the disk, more get 5.03. Those that wait
   together may be saved in any order, so a sender should wait for one's response before the next.
 - A flood's times are its readings' `measured_at`. Its peak is its highest reading, and the earliest of
