@@ -351,7 +351,12 @@ type Event = set_clock(Shift) | report(GaugeNumber, Shift) | set_limit(GaugeNumb
 type Events = List<Event> where it.size <= 20
 
 // A gauge, and the last that the warden heard of it.
-data Followed { measured_at: Moment, limit: Duration, looks_silent: Bool }
+data Followed {
+  measured_at: Moment,
+  limit: Duration,
+  looks_silent: Bool,
+  has_changed: Bool = false,
+}
 
 fn Followed.is_silent(self, now: Moment) -> Bool { not (-5m <= now - @measured_at <= @limit) }
 
@@ -359,15 +364,15 @@ fn Client.catch_up(self, edit gauges: List<Followed>) {
   var outgoing = List<u8>()
   while @send_bytes(outgoing, 1s) is some(message) {
     edit followed = gauges[message.token[0]]
-    expect flags(message.payload).silent != followed.looks_silent
-    followed.looks_silent = not followed.looks_silent
+    silent = flags(message.payload).silent
+    expect silent != followed.looks_silent or followed.has_changed
+    followed.looks_silent = silent
+    followed.has_changed = false
     outgoing = acknowledgment(message).encode()
   }
 }
 
-test "however the clock is set, a warden hears within a second which gauges are silent" (
-  events: Events,
-) {
+fn follow_through(events: [Event]) {
   with_server((relay, warden) => {
     var gauges = List<Followed>()
     for number in 0..3 {
@@ -378,6 +383,8 @@ test "however the clock is set, a warden hears within a second which gauges are 
     }
 
     for event in events {
+      before = copy gauges
+      began = Clock.now()
       match event {
         :set_clock(shift) => move_clock(shifts[shift])
         :report(number, shift) => {
@@ -393,10 +400,40 @@ test "however the clock is set, a warden hears within a second which gauges are 
         :pause => wait(1s)
       }
 
+      // A status that changes and changes back before it can be sent is still news.
+      for number, edit followed in gauges {
+        followed.has_changed = [before[number], followed].any(version => {
+          [began, Clock.now()].any(at => version.is_silent(at) != followed.looks_silent)
+        })
+      }
+
       warden.catch_up(edit gauges)
       for each in gauges {
         expect [Clock.now() - 1s, Clock.now()].any(at => each.looks_silent == each.is_silent(at))
       }
     }
   })
+}
+
+test "however the clock is set, a warden hears within a second which gauges are silent" (
+  events: Events,
+) {
+  follow_through(events)
+}
+
+test "the same holds for a gauge that reports just as it falls silent" {
+  follow_through([
+    :pause,
+    :set_limit(0, 1),
+    :set_limit(0, 1),
+    :pause,
+    :set_limit(0, 1),
+    :set_limit(0, 1),
+    :pause,
+    :set_limit(1, 1),
+    :report(0, 4),
+    :report(0, 0),
+    :pause,
+    :report(0, 4),
+  ])
 }
