@@ -122,6 +122,11 @@ pub fn status(message: Message) -> Text {
   "{message.code >> 5}.{Int(message.code & 31).zero_pad(2)}"
 }
 
+// A response's code, and then its payload.
+pub fn code_and_text(message: Message) -> Text {
+  "{status(message)} {message.payload.utf8_lossy()}"
+}
+
 pub fn number_option(message: Message, number: u16) -> Int? {
   option = try message.options.first_where(each => each.number == number)
   var value = 0

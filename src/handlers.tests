@@ -2,8 +2,8 @@
 import tasks
 import server/scenarios { kill, power_loss, set_disk_fault, start, wait }
 import ./clients {
-  Client, calm, flood_status, get, number_option, observe, put, reading_at, request, status,
-  watch_of, with_option,
+  Client, calm, code_and_text, flood_status, get, number_option, observe, put, reading_at, request,
+  status, watch_of, with_option,
 }
 import ./coap { Message }
 import ./main
@@ -87,6 +87,35 @@ test "asking to observe a watch only reads it, and leaves the token's subscripti
     expect client.set_watch("weir", watch_of("4", "3")) == "2.04" and warden.receive(5s) is none
     expect client.report("weir", reading_at(1, "2.000")) == "2.04"
     expect warden.notification().payload == reading_at(1, "2.000")
+  })
+}
+
+test "a 4.04 says what's missing" {
+  with_client(client => {
+    for request in [get("gauges/ford"), put("gauges/ford/watch", usual)] {
+      expect code_and_text(client.ask(request)) == "4.04 that gauge has never reported"
+    }
+
+    for path in ["gauges/ford/status", "gauges/ford/watch", "gauges/weir/status"] {
+      expect code_and_text(client.ask(get(path))) == "4.04 that gauge has no watch"
+    }
+
+    for path in ["gauges", "gauges/weir/", "gauges/weir/x"] {
+      expect code_and_text(client.ask(get(path))) == "4.04 no such resource"
+    }
+  })
+}
+
+test "an unknown field in a reading or a watch is ignored, but a repeated one is refused" {
+  with_client(client => {
+    reading = reading_at(1, "2.000")
+    expect client.report("weir", reading.replace("}", `,"battery_v":12.4}`)) == "2.04"
+    expect client.read("weir") == reading
+    expect client.set_watch("weir", usual.replace("}", `,"note":"x"}`)) == "2.01"
+    expect client.read("weir/watch") == usual
+
+    reply = client.ask(put("gauges/weir", reading_at(2, "3").replace("}", `,"stage_m":3}`)))
+    expect code_and_text(reply) == `4.00 "stage_m": appears twice`
   })
 }
 

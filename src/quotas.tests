@@ -1,7 +1,7 @@
 // Scenes about a server that's full, or whose disk is in trouble.
 import server/scenarios { set_disk_fault, wait }
 import ./clients {
-  Client, acknowledgment, number_option, observe, put, reading_at, status, watch_of,
+  Client, acknowledgment, code_and_text, number_option, observe, put, reading_at, status, watch_of,
 }
 import ./main
 
@@ -66,7 +66,8 @@ test "while the disk is slow, extra reports are turned away and wardens are stil
     set_disk_fault(:slow(10s))
     expect gauge.send(put("gauges/weir", reading_at(2, "2.000"))) is none
     refused = other.ask(put("gauges/ford", reading_at(2, "2.000")))
-    expect status(refused) == "5.03" and number_option(refused, 14) == 5
+    expect code_and_text(refused) == "5.03 too many reports are waiting to be saved"
+    expect number_option(refused, 14) == 5
     expect warden.send(acknowledgment(notification)) is none
     expect warden.read("weir") == reading_at(1, "1.000")
 
@@ -78,7 +79,9 @@ test "while the disk is slow, extra reports are turned away and wardens are stil
 test "a report that can't be saved is refused, and can be sent again" {
   with_gauge(Quotas {}, gauge => {
     set_disk_fault(:full)
-    expect gauge.report("weir", reading_at(1, "1.000")) == "5.03"
+    refused = gauge.ask(put("gauges/weir", reading_at(1, "1.000")))
+    expect code_and_text(refused) == "5.03 the reading may not be saved, so send it again"
+    expect number_option(refused, 14) == 5
     expect gauge.read("weir") == reading_at(0, "0.000")
 
     set_disk_fault(:ok)
@@ -120,7 +123,8 @@ test "a watch that can't be saved is refused, and can be sent again" {
   with_gauge(Quotas {}, gauge => {
     set_disk_fault(each<scenarios.DiskFault>(:full, :error))
     refused = gauge.ask(put("gauges/weir/watch", watch_of("3", "2")))
-    expect status(refused) == "5.03" and number_option(refused, 14) == 5
+    expect code_and_text(refused) == "5.03 the watch may not be saved, so send it again"
+    expect number_option(refused, 14) == 5
     expect gauge.read("weir/watch") == "4.04"
 
     set_disk_fault(:ok)
@@ -134,6 +138,8 @@ test "while the disk is slow, extra watches are turned away" {
     var warden = Client("warden")
     set_disk_fault(:slow(10s))
     expect gauge.send(put("gauges/weir", reading_at(1, "1.000"))) is none
-    expect warden.set_watch("weir", watch_of("3", "2")) == "5.03"
+    refused = warden.ask(put("gauges/weir/watch", watch_of("3", "2")))
+    expect code_and_text(refused) == "5.03 too many changes are waiting to be saved"
+    expect number_option(refused, 14) == 5
   })
 }

@@ -73,6 +73,37 @@ test "unsubscribing or a reset ends a subscription, and its retries" {
   })
 }
 
+test "a request whose Observe is missing, or isn't 0 or 1, leaves its token's subscription alone" {
+  with_clients((gauge, warden) => {
+    _ = warden.subscribe("weir")
+    plain = Message { ..clients.get("gauges/weir"), token: [1] }
+    for request in [plain, observe("weir", 1, [2]), observe("weir", 1, [0, 0, 0, 1])] {
+      reply = warden.ask(request)
+      expect status(reply) == "2.05" and reply.payload == reading(0)
+      expect number_option(reply, 6) is none
+    }
+
+    gauge.rise(1)
+    expect warden.notification().payload == reading(1)
+  })
+}
+
+test "a reset of a non-confirmable response is ignored, but that of a notification isn't" {
+  with_clients((gauge, warden) => {
+    request = Message { ..observe("weir", 1, []), kind: :non_confirmable }
+    reply = warden.send(request) else panic("the server didn't respond")
+    expect reply.kind == :non_confirmable and number_option(reply, 6) is not none
+    expect warden.send(Message.reset(reply.id)) is none
+
+    gauge.rise(1)
+    notification = warden.notification()
+    expect notification.payload == reading(1)
+    expect warden.send(Message.reset(notification.id)) is none
+    gauge.rise(2)
+    expect warden.receive(10s) is none
+  })
+}
+
 test "a token stands for one subscription, to the gauge that it was last registered for" {
   with_clients((gauge, warden) => {
     expect gauge.report("ford", reading(0)) == "2.01"

@@ -1,7 +1,8 @@
 // Scenes about CoAP's rules for messages and options.
 import server/scenarios { wait }
 import ./clients {
-  Client, acknowledgment, get, number_option, put, reading_at, request, status, with_option,
+  Client, acknowledgment, code_and_text, get, number_option, put, reading_at, request, status,
+  with_option,
 }
 import ./main
 
@@ -155,5 +156,21 @@ test "the gauges are listed a page at a time, and a page fits in 1,024 bytes" {
     expect rest.payload == "</gauges/weir>;ct=50;obs"
     expect status(client.ask(with_option(core, 17, [50]))) == "4.06"
     expect status(client.ask(put(".well-known/core", ""))) == "4.05"
+  })
+}
+
+test "a listing starts after any valid name, and ignores other queries" {
+  with_client(client => {
+    for name in ["ford", "mill"] { expect client.report(name, reading_at(0, "1")) == "2.01" }
+    cases: List<(Text, Text)> = [
+      ("after=g", "2.05 </gauges/mill>;ct=50;obs,</gauges/weir>;ct=50;obs"),
+      ("after=weir", "2.05 "),
+      ("after=Weir", "4.00 a gauge's name is 1 to 64 of a-z, 0-9, - and _"),
+      ("rt=x", "2.05 </gauges/ford>;ct=50;obs,</gauges/mill>;ct=50;obs,</gauges/weir>;ct=50;obs"),
+    ]
+    for (query, expected) in cases {
+      reply = client.ask(with_option(get(".well-known/core"), 15, copy query.bytes))
+      expect code_and_text(reply) == expected
+    }
   })
 }

@@ -14,8 +14,8 @@ Message = collections.namedtuple("Message", "kind code id token options payload"
 
 
 @contextlib.contextmanager
-def running_server():
-    command = [os.environ["PROGRAM"], "--listen", "%s:%d" % ADDRESS, "--data", "data"]
+def running_server(data="data"):
+    command = [os.environ["PROGRAM"], "--listen", "%s:%d" % ADDRESS, "--data", data]
     server = subprocess.Popen(command, stdout=subprocess.PIPE)
     try:
         assert server.stdout.readline().startswith(b"listening")

@@ -1,0 +1,40 @@
+#!/usr/bin/env python3
+"""Checks what the built server refuses: a start that can't work, and a gauge too many."""
+import os
+import subprocess
+
+from wire import ADDRESS, Client, running_server, stage
+
+
+def exit_code(*options):
+    return subprocess.run([os.environ["PROGRAM"], *options], capture_output=True, timeout=60).returncode
+
+
+def a_second_server_leaves_the_first_alone(gauge):
+    host, port = ADDRESS
+    assert gauge.report("mill", 1) == "2.01"
+    assert exit_code("--data", "other") == 2
+    assert exit_code("--listen", f"{host}:{port}", "--data", "other") == 1
+    assert exit_code("--listen", f"{host}:{port + 1}", "--data", "data") == 3
+    assert stage(gauge.read("mill")) == 1
+
+
+def a_full_server_refuses_only_new_gauges(gauge):
+    names = ["weir", *(str(number) for number in range(99_999))]
+    for first in range(0, len(names), 100):
+        for name in names[first : first + 100]:
+            gauge.send_report(name, 1)
+        assert all(gauge.receive().code == "2.01" for _ in range(100))
+
+    gauge.send_report("ford", 1)
+    refusal = gauge.receive()
+    assert (refusal.code, refusal.payload) == ("5.03", b"there's no room for another gauge")
+    assert refusal.options == {}
+    assert gauge.report("weir", 2) == "2.04" and gauge.set_watch("weir", 3) == "2.01"
+
+
+with running_server():
+    a_second_server_leaves_the_first_alone(Client())
+
+with running_server(data="full"):
+    a_full_server_refuses_only_new_gauges(Client())
