@@ -12,6 +12,7 @@ import ./report { Report }
 import ./request { Request }
 import ./response { Response, refusal }
 import ./state { NeverReported, State, TooManyGauges, database }
+import ./steady { SteadyTime }
 import ./topic { Snapshot, Topic }
 import ./transmission { NoticeId }
 import ./watch { Watch }
@@ -20,12 +21,17 @@ import ./watch { Watch }
 pub shared port Saves = Semaphore
 
 // Returns none for a copy of a request that's still being carried out.
-pub fn respond(peer: net.Peer, message: Message, now: Moment) -> Response? {
+pub fn respond(peer: net.Peer, message: Message, steady_now: SteadyTime) -> Response? {
   asked = request.parse(message) catch refused { return refused }
-  carry_out(asked, peer, message, now)
+  carry_out(asked, peer, message, steady_now)
 }
 
-fn carry_out(asked: Request, peer: net.Peer, message: Message, now: Moment) -> Response? {
+fn carry_out(
+  asked: Request,
+  peer: net.Peer,
+  message: Message,
+  steady_now: SteadyTime,
+) -> Response? {
   // Whatever came before it, a warden's request is answered with the topic as it is now.
   claim if asked is :read(topic) | :subscribe(topic) | :unsubscribe(topic) {
     any current(wanted) returned found {
@@ -54,7 +60,11 @@ fn carry_out(asked: Request, peer: net.Peer, message: Message, now: Moment) -> R
     :subscribe(topic) => {
       registration = Registration { peer, token, topic }
       exchange = Exchange { id, registration, is_subscribing: true }
-      if note_if_new(exchange) { subscribe(registration, now) } else { reread(registration, now) }
+      if note_if_new(exchange) {
+        subscribe(registration, steady_now)
+      } else {
+        reread(registration, steady_now)
+      }
     }
     :unsubscribe(topic) => {
       registration = Registration { peer, token, topic }
@@ -119,8 +129,9 @@ pub fn publish_status(gauge: GaugeName) -> Snapshot? {
   claim after State.watched(_, _) returned some(_) { Subscribers.publish called }
 
   (watched, latest) = try database.state().watched(gauge)
-  now = Clock.now()
-  snapshot = Statuses.post(gauge, watched.status(latest, now), watched.status_lasts(latest, now))
+  machine_now = Clock.now()
+  status = watched.status(latest, machine_now)
+  snapshot = Statuses.post(gauge, status, watched.status_lasts(latest, machine_now))
   Subscribers.publish(Topic { gauge, kind: :status }, snapshot)
   snapshot
 }
@@ -151,11 +162,11 @@ fn read(topic: Topic) -> Response {
 }
 
 // This mustn't wait, or it could miss a change that's saved between the read and the subscription.
-fn subscribe(registration: Registration, now: Moment) -> Response {
+fn subscribe(registration: Registration, steady_now: SteadyTime) -> Response {
   // A subscription starts from the current snapshot, which is also the one in the response.
   claim before Subscribers.subscribe(asked, first, _, at) {
     asked == registration
-      and at == now
+      and at == steady_now
       and last current(wanted) returned some(found)
       and wanted == asked.topic
       and found == first
@@ -167,16 +178,17 @@ fn subscribe(registration: Registration, now: Moment) -> Response {
   random_id = NoticeId(u16(Random.below(transmission.id_count)))
 
   // A response without the Observe option tells the client that it isn't subscribed.
-  sequence = Subscribers.subscribe(registration, snapshot, random_id, now)
+  sequence = Subscribers.subscribe(registration, snapshot, random_id, steady_now)
     else return response.of_snapshot(snapshot)
   response.of_observed(snapshot, sequence)
 }
 
 // Answers a copy of a request to subscribe. This mustn't wait, or an older snapshot could get a
 // newer sequence number.
-fn reread(registration: Registration, now: Moment) -> Response {
+fn reread(registration: Registration, steady_now: SteadyTime) -> Response {
   snapshot = current(registration.topic) else return not_found(registration.topic)
-  sequence = Subscribers.next_sequence(registration, now) else return response.of_snapshot(snapshot)
+  sequence =
+    Subscribers.next_sequence(registration, steady_now) else return response.of_snapshot(snapshot)
   response.of_observed(snapshot, sequence)
 }
 
@@ -188,8 +200,12 @@ fn take_report(gauge: GaugeName, report: Report) -> Response {
     publish_reading(gauge) called and publish_status(gauge) called
   }
 
-  now = Clock.now()
-  outcome = semaphore.with_permit(Saves, timeout: 0s, () => save(gauge, report, now)) catch _ {
+  machine_now = Clock.now()
+  outcome = semaphore.with_permit(
+    Saves,
+    timeout: 0s,
+    () => save(gauge, report, machine_now),
+  ) catch _ {
     return response.try_later("too many reports are waiting to be saved")
   }
 

@@ -7,6 +7,7 @@ import ./coap { MessageId, Token }
 import ./followers { Follower, Followers }
 import ./quotas { Quotas }
 import ./schedule { Schedule }
+import ./steady { SteadyTime }
 import ./subscriber { Step, Subscriber, Subscription }
 import ./topic { Snapshot, Topic }
 import ./transmission { FirstWait, Notice, NoticeId, Sequence }
@@ -96,7 +97,7 @@ pub fn Registry.subscribe(
   registration: Registration,
   current: Snapshot,
   random_id: NoticeId,
-  now: Moment,
+  now: SteadyTime,
 ) -> Sequence? {
   spec before = (old @schedule).subscription(registration.peer, registration.token)
 
@@ -193,7 +194,7 @@ pub fn Registry.unsubscribe(edit self, registration: Registration) {
 }
 
 // Returns the sequence number for another response, or none if there's no such subscription.
-pub fn Registry.next_sequence(edit self, registration: Registration, now: Moment) -> Sequence? {
+pub fn Registry.next_sequence(edit self, registration: Registration, now: SteadyTime) -> Sequence? {
   claim (result is not none)
     == (@schedule.subscription(registration.peer, registration.token)?.topic == registration.topic)
 
@@ -261,7 +262,7 @@ pub fn Registry.publish(edit self, topic: Topic, snapshot: Snapshot) {
   }
 }
 
-pub fn Registry.acknowledge(edit self, peer: net.Peer, id: MessageId, now: Moment) {
+pub fn Registry.acknowledge(edit self, peer: net.Peer, id: MessageId, now: SteadyTime) {
   // It counts only for the round that's in flight to its sender. The latest message's delivers what
   // that carried, and a replaced one's is only noted.
   claim if (old @schedule).in_flight(peer)?.notice is some(notice) and notice.id == id {
@@ -301,7 +302,7 @@ pub fn Registry.reject(edit self, peer: net.Peer, id: MessageId) {
   @unsubscribe(Registration { peer, token, topic: subscriber.subscriptions[token].topic })
 }
 
-pub fn Registry.next_due(self) -> Moment? {
+pub fn Registry.next_due(self) -> SteadyTime? {
   // No subscriber is due any sooner.
   claim every _, entry in @schedule.entries {
     result is some(due) and due <= entry.subscriber.due()
@@ -311,13 +312,17 @@ pub fn Registry.next_due(self) -> Moment? {
 }
 
 // This is `Subscriber.step` in a form that a claim can call.
-fn stepped(take subscriber: Subscriber, first_wait: FirstWait, now: Moment) -> (Subscriber, Step) {
+fn stepped(
+  take subscriber: Subscriber,
+  first_wait: FirstWait,
+  now: SteadyTime,
+) -> (Subscriber, Step) {
   outcome = subscriber.step(first_wait, now)
   (subscriber, outcome)
 }
 
 // Attends to the subscriber that's due first, and returns what to send it, if anything.
-pub fn Registry.step(edit self, first_wait: FirstWait, now: Moment) -> (net.Peer, Notice)? {
+pub fn Registry.step(edit self, first_wait: FirstWait, now: SteadyTime) -> (net.Peer, Notice)? {
   // That subscriber takes its next step, and gets whatever the step sends. Nobody else is touched.
   claim if (old @schedule).first() is some((peer, _)) {
     (old @schedule).subscriber(peer) is some(before)

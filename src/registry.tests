@@ -341,17 +341,17 @@ const only_subscription = Registration {
   topic: Topic { gauge: "weir", kind: :reading },
 }
 
-const noon = Moment.from_seconds(1_800_000_000)
+const noon = SteadyTime(Moment.from_seconds(1_800_000_000))
 
 fn snapshot_at(measured_at: Moment) -> Snapshot { :reading(Reading { stage_m: 1, measured_at }) }
 
 // Every new subscriber draws the same "random" ID.
-fn Registry.join(edit self, now: Moment) -> Sequence {
-  @subscribe(only_subscription, snapshot_at(now), 0, now) else panic("there's room")
+fn Registry.join(edit self, now: SteadyTime) -> Sequence {
+  @subscribe(only_subscription, snapshot_at(now.value), 0, now) else panic("there's room")
 }
 
 // Does all that's due, and returns the last notification.
-fn Registry.catch_up(edit self, now: Moment) -> Notice? {
+fn Registry.catch_up(edit self, now: SteadyTime) -> Notice? {
   var sent: Notice? = none
   while @next_due() is some(due) and due <= now { sent = @step(2s, now)?.1 else sent }
   sent
@@ -364,17 +364,17 @@ test "sequence numbers that copies have run ahead of the clock don't go back aft
   }
 
   registry.unsubscribe(only_subscription)
-  now = noon + 1ms * each(0, 1, 99, 100, 101)
+  now = noon.plus(1ms * each(0, 1, 99, 100, 101))
   expect registry.catch_up(now) is none and registry.join(now) > last
 }
 
 test "a warden's IDs outlast its last subscription by 247 seconds, however that ends" {
   var registry = Registry.new(Quotas {}), ids = Set<NoticeId>()
   ending = each(Ending.all)
-  for now in [noon, noon + 247s - 1ms] {
+  for now in [noon, noon.plus(247s - 1ms)] {
     expect registry.catch_up(now) is none
     _ = registry.join(now)
-    registry.publish(only_subscription.topic, snapshot_at(now + 1s))
+    registry.publish(only_subscription.topic, snapshot_at(now.value + 1s))
     notice = registry.catch_up(now) else panic("nothing was sent")
     expect ids.add(notice.id)
 

@@ -5,6 +5,7 @@ import net
 import sorted { SortedMap }
 import tasks
 import ./coap { Token }
+import ./steady { SteadyTime }
 import ./subscriber { Subscriber, Subscription }
 import ./transmission { Transmission }
 
@@ -12,7 +13,7 @@ import ./transmission { Transmission }
 pub const timer_set = tasks.Notify.new()
 
 // The second part tells apart timers that are due at the same time.
-type Timer = (Moment, Int)
+type Timer = (SteadyTime, Int)
 
 pub data Entry { subscriber: Subscriber, timer: Timer }
 
@@ -68,7 +69,7 @@ pub fn Schedule.get(self, peer: net.Peer) -> read Subscriber? {
 }
 
 // Returns the subscriber that's due first, and when.
-pub fn Schedule.first(self) -> (net.Peer, Moment)? {
+pub fn Schedule.first(self) -> (net.Peer, SteadyTime)? {
   claim (result is none) == @entries.is_empty()
   claim if result is some((peer, due)) {
     @entries.get(peer) is some(first)

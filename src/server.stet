@@ -11,6 +11,7 @@ import ./registry { Registry, Subscribers }
 import ./response
 import ./response_ids { RecentIds, ResponseIds }
 import ./schedule { timer_set }
+import ./steady { SteadyClock }
 import ./transmission { FirstWait, max_first_wait, min_first_wait }
 
 const max_datagram_size = 65_535
@@ -24,11 +25,11 @@ const silence_check_interval = 100ms
 
 data Datagram { sender: net.Peer, bytes: List<u8> }
 
-type Server { socket: read net.Socket, started: Moment, started_steady: MonotonicTime }
+type Server { socket: read net.Socket, steady_clock: SteadyClock }
 
 // Runs until it's canceled, or the socket fails.
 pub fn serve(socket: net.Socket, quotas: Quotas) {
-  server = Server { socket, started: Clock.now(), started_steady: Clock.monotonic() }
+  server = Server { socket, steady_clock: SteadyClock.start() }
   with Subscribers = Registry.new(quotas),
       Statuses = Board.new(),
       Answered = Responses.new(),
@@ -41,10 +42,6 @@ pub fn serve(socket: net.Socket, quotas: Quotas) {
     )
   }
 }
-
-// The time for subscribers' timers and sequence numbers. Setting the machine's clock doesn't move
-// it.
-fn Server.now(self) -> Moment { @started + (Clock.monotonic() - @started_steady) }
 
 // A datagram that can't be sent is as good as lost, which the protocol already allows for.
 fn Server.send(self, peer: net.Peer, message: Message) {
@@ -64,10 +61,10 @@ fn Server.send_notifications(self) {
   // Yielding lets acknowledgments be read during a long run of notifications.
   while tasks.yield_now() {
     due = Subscribers.next_due()
-    delay = due.map(moment => moment - @now()) else forever
+    delay = due.map(time => time.since(@steady_clock.now())) else forever
     if delay > 0s {
       _ = timer_set.wait_until(delay, () => Subscribers.next_due() != due)
-    } else if Subscribers.step(random_first_wait(), @now()) is some((peer, notice)) {
+    } else if Subscribers.step(random_first_wait(), @steady_clock.now()) is some((peer, notice)) {
       @send(peer, response.notification(notice))
     }
   }
@@ -141,14 +138,15 @@ fn Server.handle(self, datagram: Datagram) -> Message? {
   match message.kind {
     :confirmable if not message.is_request() => return Message.reset(message.id)
     :non_confirmable if not message.is_request() or message.has_unknown_critical_option() => {}
-    :confirmable => return (try handlers.respond(peer, message, @now())).acknowledging(message)
+    :confirmable =>
+      return (try handlers.respond(peer, message, @steady_clock.now())).acknowledging(message)
     :non_confirmable => {
-      outcome = try handlers.respond(peer, message, @now())
+      outcome = try handlers.respond(peer, message, @steady_clock.now())
       id = ResponseIds.for_request(peer, message.id, Clock.monotonic())
       return outcome.non_confirmable(id, message.token)
     }
     :acknowledgment | :reset if message.code != coap.Code.empty.number => {}
-    :acknowledgment => Subscribers.acknowledge(peer, message.id, @now())
+    :acknowledgment => Subscribers.acknowledge(peer, message.id, @steady_clock.now())
     :reset => Subscribers.reject(peer, message.id)
   }
 

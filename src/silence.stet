@@ -1,6 +1,7 @@
 // Proofs about a whole round of retries. The server doesn't run this.
 import ./coap { MessageId, Token }
-import ./subscriber { Subscriber, end_of_time }
+import ./steady { SteadyTime, end_of_time }
+import ./subscriber { Subscriber }
 import ./topic { Snapshot }
 import ./transmission { FirstWait, Notice }
 
@@ -12,7 +13,7 @@ pub fn time_to_drop(
   reports: [Snapshot; 5],
   strays: [MessageId; 5],
   first_wait: FirstWait,
-  start: Moment,
+  start: SteadyTime,
 ) -> Duration? {
   require silent.in_flight is none and not silent.subscriptions.is_empty()
   require silent.due() <= start < end_of_time
@@ -28,7 +29,7 @@ pub fn time_to_drop(
       and sent.notice.token == first.token
       and sent.first_wait == first_wait
       and sent.retries == retries
-      and sent.deadline == start + first_wait * ((2 << retries) - 1)
+      and sent.deadline == start.plus(first_wait * ((2 << retries) - 1))
       and not sent.was_answered_late
       and used.has(sent.notice.id)
       and every id in sent.replaced_ids { used.has(id) }
@@ -42,7 +43,7 @@ pub fn time_to_drop(
     }
 
     was_dropped = retries == 4 and not silent.subscriptions.has(first.token)
-    return if was_dropped { now - start } else { none }
+    return if was_dropped { now.since(start) } else { none }
   }
 
   none
@@ -59,7 +60,7 @@ pub fn answer_once(
   answered_attempt: Attempt,
   answer_wait: Attempt,
   first_wait: FirstWait,
-  start: Moment,
+  start: SteadyTime,
 ) -> (Subscriber, Notice)? {
   require slow.in_flight is none and not slow.subscriptions.is_empty()
   require slow.due() <= start and answered_attempt <= answer_wait

@@ -3,15 +3,15 @@ import ./topic { Topic }
 
 fn rise(measured_at: Moment) -> Snapshot { :reading(Reading { stage_m: 2, measured_at }) }
 
-const start = Moment.from_seconds(1_800_000_000)
-const at = start + 1s
+const start = SteadyTime(Moment.from_seconds(1_800_000_000))
+const at = start.value + 1s
 const rising = [rise(at), rise(at + 2s), rise(at + 6s), rise(at + 14s), rise(at + 30s)]
-const steady = Snapshot.reading(Reading { stage_m: 1, measured_at: start - 1h })
+const unchanged = Snapshot.reading(Reading { stage_m: 1, measured_at: start.value - 1h })
 
 // Its hourly check is due at `start`, and will have the ID 1.
 fn subscribed() -> Subscriber {
   var warden = Subscriber(0)
-  _ = warden.subscribe([1], Topic { gauge: "weir", kind: :reading }, steady, start - 1h)
+  _ = warden.subscribe([1], Topic { gauge: "weir", kind: :reading }, unchanged, start.minus(1h))
   warden
 }
 
@@ -25,7 +25,7 @@ test "after a late answer to any attempt, in any wait, the last reading is owed 
   attempt = Attempt(each(0..4))
   wait = Attempt(each(attempt + 1..5))
   expect answer_once(subscribed(), rising, attempt, wait, 2s, start) is some((warden, _))
-    and warden.subscriptions[[1]].delivered == steady
+    and warden.subscriptions[[1]].delivered == unchanged
     and warden.subscriptions[[1]].newest == rising[4]
-    and warden.due() == start + 62s
+    and warden.due() == start.plus(62s)
 }

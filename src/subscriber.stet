@@ -3,6 +3,7 @@
 must not panic
 
 import ./coap { MessageId, Token }
+import ./steady { SteadyTime, end_of_time }
 import ./topic { Snapshot, Topic }
 import ./transmission { FirstWait, Notice, NoticeId, Numbering, Sequence, Transmission }
 
@@ -14,39 +15,36 @@ const check_interval = 1h
 const min_notice_gap = 10ms
 claim min_notice_gap * transmission.id_count > coap.exchange_lifetime
 
-// Arithmetic on a Moment stops at the end of its range, so claims about a wait stop well before.
-pub const end_of_time = Moment.from_seconds(253_402_300_800)  // the year 10000
-
 pub data Subscription {
   topic: Topic,
   newest: Snapshot,
-  delivered: Snapshot,  // the last one acknowledged, or else the one that it was registered with
-  confirmed: Moment,    // when it was last registered or acknowledged
+  delivered: Snapshot,    // the last one acknowledged, or else the one that it was registered with
+  confirmed: SteadyTime,  // when it was last registered or acknowledged
 
   // When a round runs out after a late answer, each subscription's place in line is fixed until it
   // has had a turn. A slow client renews while it waits, which would otherwise cost it that turn.
-  held_place: Moment? = none,
+  held_place: SteadyTime? = none,
 }
 
 // Of the subscriptions that have news, the one with the earliest place is first, so they take
 // turns.
-fn Subscription.place(self) -> Moment { @held_place else @confirmed }
+fn Subscription.place(self) -> SteadyTime { @held_place else @confirmed }
 
 // When a subscription is next to be sent, if the subscriber has nothing else to hear.
-pub spec fn Subscription.wanted_at(self) -> Moment {
-  if @newest == @delivered { @confirmed + 1h } else { @held_place else @confirmed }
+pub spec fn Subscription.wanted_at(self) -> SteadyTime {
+  if @newest == @delivered { @confirmed.plus(1h) } else { @held_place else @confirmed }
 }
 
-fn Subscription.due(self) -> Moment {
-  if @newest != @delivered { @place() } else { @confirmed + check_interval }
+fn Subscription.due(self) -> SteadyTime {
+  if @newest != @delivered { @place() } else { @confirmed.plus(check_interval) }
 }
 
 pub type Subscriber {
   pub readonly subscriptions: Map<Token, Subscription> = Map(),
   pub readonly in_flight: Transmission? = none,
   numbering: Numbering,
-  pub readonly last_attempt: Moment = Moment.epoch(),
-  last_sent: ProofOnly<SpecMap<NoticeId, Moment>> = proof_only(SpecMap<NoticeId, Moment>()),
+  pub readonly last_attempt: SteadyTime = steady.distant_past,
+  last_sent: ProofOnly<SpecMap<NoticeId, SteadyTime>> = proof_only(SpecMap<NoticeId, SteadyTime>()),
 }
   claim if @in_flight is some(sent) {
     @subscriptions.has(sent.notice.token) and sent.notice.id == @numbering.last_id
@@ -57,10 +55,10 @@ pub type Subscriber {
 
   // Attempts are spaced out and IDs count up, so the further back an ID is, the longer it has
   // rested.
-  claim if @in_flight is some(sent) { sent.deadline >= @last_attempt + min_notice_gap }
+  claim if @in_flight is some(sent) { sent.deadline >= @last_attempt.plus(min_notice_gap) }
   claim every id: NoticeId {
     if @last_sent.get(id) is some(sent_at) and @last_attempt < end_of_time {
-      (@last_attempt - sent_at).micros()
+      @last_attempt.since(sent_at).micros()
         >= min_notice_gap.micros() * (Int(@numbering.last_id) - id).floor_mod(transmission.id_count)
     }
   }
@@ -106,7 +104,7 @@ pub fn Subscriber.subscribe(
   token: Token,
   topic: Topic,
   current: Snapshot,
-  now: Moment,
+  now: SteadyTime,
 ) -> Sequence {
   claim @subscriptions.get(token) is some(after)
     and after.topic == topic
@@ -144,7 +142,7 @@ pub fn Subscriber.subscribe(
   @numbering.next_sequence(now)
 }
 
-pub fn Subscriber.next_sequence(edit self, now: Moment) -> Sequence {
+pub fn Subscriber.next_sequence(edit self, now: SteadyTime) -> Sequence {
   claim identical(self, Subscriber { ..old self, numbering: @numbering })
 
   @numbering.next_sequence(now)
@@ -179,7 +177,7 @@ pub fn Subscriber.offer(edit self, token: Token, snapshot: Snapshot) {
   if snapshot.version() > subscription.newest.version() { subscription.newest = snapshot }
 }
 
-pub fn Subscriber.acknowledge(edit self, id: MessageId, now: Moment) {
+pub fn Subscriber.acknowledge(edit self, id: MessageId, now: SteadyTime) {
   // A late acknowledgment is noted. It delivers nothing, and leaves the count and the waits alone.
   claim if old @in_flight is some(sent) and sent.replaced_ids.any(older => older == id) {
     @has_only_noted_late_answer(old self)
@@ -235,21 +233,21 @@ pub fn Subscriber.token_rejected_by(self, id: MessageId) -> Token? {
 pub type Step = not_yet | send(Notice) | kept | gave_up(ended: Map<Token, Subscription>) | forget
 
 // When `step` will next have something to do.
-pub fn Subscriber.due(self) -> Moment {
+pub fn Subscriber.due(self) -> SteadyTime {
   // A retry is due at its deadline, and no subscription waits unless another is being sent.
   claim if @in_flight is some(sent) { result == sent.deadline }
   claim if @in_flight is none {
-    every _, each in @subscriptions { result <= max(each.wanted_at(), @last_attempt + 10ms) }
+    every _, each in @subscriptions { result <= max(each.wanted_at(), @last_attempt.plus(10ms)) }
   }
 
   if @in_flight is some(sent) { return sent.deadline }
   token = @next_token() else return @numbering_kept_until()
-  max(@subscriptions[token].due(), @last_attempt + min_notice_gap)
+  max(@subscriptions[token].due(), @last_attempt.plus(min_notice_gap))
 }
 
 // A burst of responses runs the sequence numbers ahead of the clock, which then has to catch up.
-fn Subscriber.numbering_kept_until(self) -> Moment {
-  max(@last_attempt + coap.exchange_lifetime, @numbering.last_tick + 1ms)
+fn Subscriber.numbering_kept_until(self) -> SteadyTime {
+  max(@last_attempt.plus(coap.exchange_lifetime), @numbering.last_tick.plus(1ms))
 }
 
 fn Subscriber.next_token(self) -> Token? {
@@ -259,7 +257,7 @@ fn Subscriber.next_token(self) -> Token? {
       and every _, other in @subscriptions { @subscriptions[first].due() <= other.due() }
   }
 
-  var next: (Token, Moment)? = none
+  var next: (Token, SteadyTime)? = none
   for token, subscription in @subscriptions {
     invariant if next is some((first, due)) {
       @subscriptions.has(first) and @subscriptions[first].due() == due
@@ -277,14 +275,18 @@ fn Subscriber.next_token(self) -> Token? {
 }
 
 // What a subscription becomes when a round runs out after a late answer.
-spec fn requeued(subscription: Subscription?, has_had_turn: Bool, now: Moment) -> Subscription? {
+spec fn requeued(
+  subscription: Subscription?,
+  has_had_turn: Bool,
+  now: SteadyTime,
+) -> Subscription? {
   before = try subscription
   place = before.held_place else before.confirmed
-  Subscription { ..before, held_place: if has_had_turn { now } else { min(place, now - 1us) } }
+  Subscription { ..before, held_place: if has_had_turn { now } else { min(place, now.minus(1us)) } }
 }
 
 // `first_wait` is used if this starts a notification.
-pub fn Subscriber.step(edit self, first_wait: FirstWait, now: Moment) -> Step {
+pub fn Subscriber.step(edit self, first_wait: FirstWait, now: SteadyTime) -> Step {
   // Whatever is sent is the newest snapshot, and sending it doesn't count as delivery.
   claim if result is :send(notice) {
     identical(@subscriptions, old @subscriptions)
@@ -297,7 +299,7 @@ pub fn Subscriber.step(edit self, first_wait: FirstWait, now: Moment) -> Step {
   claim if old @in_flight is none and @in_flight is some(sent) {
     sent.retries == 0
       and sent.first_wait == first_wait
-      and sent.deadline == now + first_wait
+      and sent.deadline == now.plus(first_wait)
       and sent.replaced_ids.is_empty()
       and not sent.was_answered_late
   }
@@ -311,7 +313,7 @@ pub fn Subscriber.step(edit self, first_wait: FirstWait, now: Moment) -> Step {
         and after.notice.token == before.notice.token
         and after.retries == before.retries + 1
         and after.wait == before.wait * 2
-        and after.deadline == now + after.wait
+        and after.deadline == now.plus(after.wait)
         and after.was_answered_late == before.was_answered_late
     } else if before.was_answered_late {
       result is :kept
@@ -334,7 +336,7 @@ pub fn Subscriber.step(edit self, first_wait: FirstWait, now: Moment) -> Step {
 
   // Nobody is dropped without those attempts, and nobody who's owed a snapshot is left waiting.
   claim if old @in_flight is none { identical(@subscriptions, old @subscriptions) }
-  claim if old @in_flight is none and now >= old @last_attempt + 10ms {
+  claim if old @in_flight is none and now >= (old @last_attempt).plus(10ms) {
     every _, owed in old @subscriptions {
       if owed.newest != owed.delivered and owed.wanted_at() <= now { result is :send(_) }
     }
@@ -389,13 +391,15 @@ pub fn Subscriber.step(edit self, first_wait: FirstWait, now: Moment) -> Step {
   }
 
   claim if result is :send(notice) and notice != (old @in_flight)?.notice and now < end_of_time {
-    (old @last_sent).get(notice.id) is not some(earlier) or now - earlier > 247s
+    (old @last_sent).get(notice.id) is not some(earlier) or now.since(earlier) > 247s
   }
 
   // It acts as soon as it's due, and forgets only a subscriber that has nothing left to hear.
   claim (result is :not_yet) == (now < (old self).due())
   claim if result is :not_yet | :forget { identical(self, old self) }
-  claim if result is :forget { @subscriptions.is_empty() and now >= @last_attempt + 247s }
+  claim if result is :forget {
+    @subscriptions.is_empty() and now >= @last_attempt.plus(247s)
+  }
 
   // A client that comes back is numbered from the clock, which has to have passed its last number.
   claim if result is :forget and now < end_of_time { now.ms() > @numbering.last_tick.ms() }
@@ -420,7 +424,7 @@ pub fn Subscriber.step(edit self, first_wait: FirstWait, now: Moment) -> Step {
 
 // A client that answered late is slow and not silent. It was delivered nothing, so the newest
 // snapshot is still owed, and a later step sends it (RFC 7641, section 4.5.2).
-fn Subscriber.end_round(edit self, round: Transmission, now: Moment) -> Step {
+fn Subscriber.end_round(edit self, round: Transmission, now: SteadyTime) -> Step {
   if not round.was_answered_late { return :gave_up(@give_up(round)) }
   @in_flight = none
   @send_to_back(round.notice.token, now)
@@ -428,9 +432,13 @@ fn Subscriber.end_round(edit self, round: Transmission, now: Moment) -> Step {
 }
 
 // Even a subscription that was renewed in this very microsecond goes ahead.
-fn Subscriber.send_to_back(edit self, last: Token, now: Moment) {
+fn Subscriber.send_to_back(edit self, last: Token, now: SteadyTime) {
   for token, edit subscription in @subscriptions {
-    subscription.held_place = if token == last { now } else { min(subscription.place(), now - 1us) }
+    subscription.held_place = if token == last {
+      now
+    } else {
+      min(subscription.place(), now.minus(1us))
+    }
   }
 }
 

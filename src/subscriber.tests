@@ -3,10 +3,10 @@ import ./reading { GaugeName, Reading }
 const weir: Token = [1]
 const ford: Token = [2]
 
-fn at(seconds: Int) -> Moment { Moment.from_seconds(1_800_000_000 + seconds) }
+fn at(seconds: Int) -> SteadyTime { SteadyTime(Moment.from_seconds(1_800_000_000 + seconds)) }
 
 fn reading_at(seconds: Int) -> Snapshot {
-  :reading(Reading { stage_m: 1.5, measured_at: at(seconds) })
+  :reading(Reading { stage_m: 1.5, measured_at: at(seconds).value })
 }
 
 fn a_second_after(snapshot: Snapshot) -> Snapshot {
@@ -26,7 +26,7 @@ fn notified() -> (Subscriber, Notice) {
   (subscriber, first)
 }
 
-fn Subscriber.sends(edit self, now: Moment) -> Notice {
+fn Subscriber.sends(edit self, now: SteadyTime) -> Notice {
   :send(notice) = @step(2s, now) else panic("nothing was sent")
   notice
 }
@@ -60,7 +60,7 @@ test "gauges take turns, one notification at a time" {
   expect subscriber.step(2s, at(1)) is :not_yet
 
   subscriber.acknowledge(first.id, at(1))
-  expect subscriber.due() == at(1) + 10ms
+  expect subscriber.due() == at(1).plus(10ms)
   expect subscriber.sends(at(2)).token == ford
 }
 
@@ -78,7 +78,7 @@ test "a silent client loses every subscription but those that it registered mean
 fn Subscriber.answer_late(edit self, first: Notice) {
   @offer(first.token, a_second_after(first.snapshot))
   for _ in 0..4 { _ = @sends(@due()) }
-  @acknowledge(first.id, @due() - 1s)
+  @acknowledge(first.id, @due().minus(1s))
 }
 
 test "a gauge that's renewed just as another's round runs out still goes first" {
@@ -135,9 +135,9 @@ test "a subscriber is forgotten only once its messages can no longer be answered
 
 test "however fast the river changes, a message ID rests for 247 seconds before it's used again" {
   var (subscriber, notice) = notified()
-  var now = at(1), last_used = Map<NoticeId, Moment>()
+  var now = at(1), last_used = Map<NoticeId, SteadyTime>()
   for change in 2..40_000 {
-    if last_used.put(notice.id, now) is some(earlier) { expect now - earlier > 247s }
+    if last_used.put(notice.id, now) is some(earlier) { expect now.since(earlier) > 247s }
     subscriber.acknowledge(notice.id, now)
     subscriber.offer(weir, reading_at(change))
     now = max(now, subscriber.due())
@@ -154,7 +154,7 @@ type Event = rise(is_weir: Bool) | pass(tenths: u8) | arrive(age: u8) | answer(a
 
 type Link {
   subscriber: Subscriber,
-  now: Moment,
+  now: SteadyTime,
   river: Map<Token, Snapshot> = Map(),
   sent: List<Notice> = [],
   arrived: List<Notice> = [],
@@ -169,7 +169,7 @@ fn Link.end_round(edit self) {
 }
 
 fn Link.pass(edit self, duration: Duration) {
-  end = @now + duration
+  end = @now.plus(duration)
   while @subscriber.due() <= end and not @subscriber.subscriptions.is_empty() {
     @now = max(@now, @subscriber.due())
     step = @subscriber.step(2s, @now)

@@ -3,6 +3,7 @@
 must not panic
 
 import ./coap { MessageId, Token }
+import ./steady { SteadyTime }
 import ./topic { Snapshot }
 
 // These are RFC 7252's defaults. The first wait is random, so that retries don't come in step.
@@ -20,23 +21,28 @@ const sequence_count = 1 << 24
 pub type Sequence = u32 where it < sequence_count
 
 // Numbers what's sent to one subscriber.
-pub type Numbering { pub readonly last_id: NoticeId, pub readonly last_tick: Moment }
+pub type Numbering { pub readonly last_id: NoticeId, pub readonly last_tick: SteadyTime }
 
 pub fn Numbering.new(last_id: NoticeId) -> Numbering {
-  Numbering { last_id, last_tick: Moment.epoch() }
+  Numbering { last_id, last_tick: steady.distant_past }
 }
 
 // Returns the next value of the Observe option, by which a client puts notifications in order. It
 // follows the clock, so that it still increases after a restart (RFC 7641, section 4.4).
-pub fn Numbering.next_sequence(edit self, now: Moment) -> Sequence {
-  claim @last_tick == max(old @last_tick + 1ms, now)
+pub fn Numbering.next_sequence(edit self, now: SteadyTime) -> Sequence {
+  claim @last_tick == max((old @last_tick).plus(1ms), now)
   claim result == @last_tick.ms().floor_mod(1 << 24)
 
-  @last_tick = max(@last_tick + 1ms, now)
+  @last_tick = max(@last_tick.plus(1ms), now)
   Sequence(u32(@last_tick.ms().floor_mod(sequence_count)))
 }
 
-fn Numbering.next_notice(edit self, take token: Token, snapshot: Snapshot, now: Moment) -> Notice {
+fn Numbering.next_notice(
+  edit self,
+  take token: Token,
+  snapshot: Snapshot,
+  now: SteadyTime,
+) -> Notice {
   @last_id = NoticeId(u16((@last_id + 1) % id_count))
   Notice { id: @last_id, token, sequence: @next_sequence(now), snapshot }
 }
@@ -49,11 +55,11 @@ pub type Transmission {
   pub readonly notice: Notice,                     // what the latest attempt carried
   pub readonly replaced_ids: List<NoticeId> = [],  // the messages that carried older snapshots
   pub readonly was_answered_late: Bool = false,    // whether one of those has been acknowledged
-  pub readonly started: Moment,
+  pub readonly started: SteadyTime,
   pub readonly first_wait: FirstWait,
   pub readonly retries: Retries = 0,
   pub readonly wait: Duration,
-  pub readonly deadline: Moment,
+  pub readonly deadline: SteadyTime,
 }
   // The wait depends only on the first one and the number of retries.
   claim @wait == @first_wait * (1 << @retries)
@@ -66,16 +72,16 @@ pub fn start(
   snapshot: Snapshot,
   edit numbering: Numbering,
   wait: FirstWait,
-  now: Moment,
+  now: SteadyTime,
 ) -> Transmission {
   notice = numbering.next_notice(token, snapshot, now)
-  Transmission { notice, started: now, first_wait: wait, wait, deadline: now + wait }
+  Transmission { notice, started: now, first_wait: wait, wait, deadline: now.plus(wait) }
 }
 
 pub fn Transmission.can_retry(self) -> Bool { @retries < max_retries }
 
 // Prepares the next attempt.
-pub fn Transmission.retry(edit self, newest: Snapshot, edit numbering: Numbering, now: Moment) {
+pub fn Transmission.retry(edit self, newest: Snapshot, edit numbering: Numbering, now: SteadyTime) {
   proved require @can_retry() and numbering.last_id == @notice.id
 
   // The attempt carries the newest snapshot, which is a new message exactly if it has changed.
@@ -87,7 +93,7 @@ pub fn Transmission.retry(edit self, newest: Snapshot, edit numbering: Numbering
   }
 
   // The schedule goes on, whatever the snapshot.
-  claim @retries == old @retries + 1 and @wait == old @wait * 2 and @deadline == now + @wait
+  claim @retries == old @retries + 1 and @wait == old @wait * 2 and @deadline == now.plus(@wait)
 
   if newest != @notice.snapshot {
     @replaced_ids.push(@notice.id)
@@ -96,7 +102,7 @@ pub fn Transmission.retry(edit self, newest: Snapshot, edit numbering: Numbering
 
   @retries += 1
   @wait = @wait * 2
-  @deadline = now + @wait
+  @deadline = now.plus(@wait)
 }
 
 fn Transmission.has_replaced(self, id: MessageId) -> Bool {

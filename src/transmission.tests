@@ -1,9 +1,9 @@
 import ./reading { Reading }
 
-fn at(seconds: Int) -> Moment { Moment.from_seconds(1_800_000_000 + seconds) }
+fn at(seconds: Int) -> SteadyTime { SteadyTime(Moment.from_seconds(1_800_000_000 + seconds)) }
 
 fn reading_at(seconds: Int) -> Snapshot {
-  :reading(Reading { stage_m: 1.5, measured_at: at(seconds) })
+  :reading(Reading { stage_m: 1.5, measured_at: at(seconds).value })
 }
 
 test "the waits double and the retries run out, whichever attempts have a new reading" (
@@ -43,7 +43,7 @@ test "IDs wrap around before they reach those of responses" {
 
 test "sequence numbers increase within a millisecond, and wrap around at 24 bits" {
   var numbering = Numbering(0)
-  now = Moment.from_ms(0xff_fffe)
+  now = SteadyTime(Moment.from_ms(0xff_fffe))
   expect List.filled_by(3, _ => numbering.next_sequence(now)) == [0xff_fffe, 0xff_ffff, 0]
-  expect numbering.next_sequence(now + 1s) == 998
+  expect numbering.next_sequence(now.plus(1s)) == 998
 }
