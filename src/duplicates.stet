@@ -1,64 +1,48 @@
-// Remembers the requests that subscribe, unsubscribe or set a watch, so that a late copy of one
-// can't undo a later request (RFC 7252, section 4.5). Reads and reports are safe to repeat.
+// Recognizes copies of the requests that subscribe, cancel or set a watch, so that a late one can't
+// undo a later request (RFC 7252, section 4.5). Reads and reports are safe to repeat.
+// `handlers.carry_out` says how each kind of copy is answered.
 must only panic explicitly
 
 import lru { Lru }
 import net
 import ./coap { MessageId, Token }
-import ./reading { GaugeName }
-import ./registry { Registration }
+import ./request { Request }
 import ./response { Response }
-import ./watch { Watch }
 
+// Each port has this much room, so that a rush of one kind can't make the server forget the other.
 const max_remembered = 200_000
 
-// Each kind has its own room, so that a rush of one can't make the server forget the other.
-// These responses aren't kept, since an old one would show an old river.
-pub shared port Answered = Responses<Exchange, ()> { find, remember }
+// Requests to subscribe or cancel, whose responses aren't kept.
+pub shared port SubscriptionRequests = Recent<()> { note }
 
-// The response is none while the request is being carried out.
-pub shared port AnsweredWatches = Responses<WatchExchange, Response?> { find, remember }
+// Requests to set a watch, and their responses.
+pub shared port WatchRequests = Recent<Response> { note, keep_response }
 
-// The ID alone would do, but a client that has restarted may use one again for another request.
-pub data Exchange { id: MessageId, registration: Registration, is_subscribing: Bool }
+// A request as it arrived, which is the same for all its copies. The sender and the ID alone would
+// do, but a client that has restarted may use an ID again for another request.
+pub data Exchange { peer: net.Peer, id: MessageId, token: Token, request: Request }
 
-pub data WatchExchange {
-  id: MessageId,
-  peer: net.Peer,
-  token: Token,
-  gauge: GaugeName,
-  watch: Watch,
+// A duplicate comes with the first one's response, once that has been kept.
+pub type Arrival<R> = first | duplicate(kept: R?)
+
+pub type Recent<R: Copy + Owned> { exchanges: Lru<Exchange, R?> }
+
+pub fn Recent.new<R: Copy + Owned>() -> Recent<R> {
+  Recent { exchanges: Lru.new(max_entries: max_remembered, max_weight: max_remembered) }
 }
 
-pub type Responses<E: Key + Copy + Owned, R: Copy + Owned> { recent: Lru<E, R> }
-
-pub fn Responses.new<E: Key + Copy + Owned, R: Copy + Owned>() -> Responses<E, R> {
-  Responses { recent: Lru.new(max_entries: max_remembered, max_weight: max_remembered) }
+// Says whether this exchange has been noted lately, and notes it if it hasn't.
+pub fn Recent.note(edit self, exchange: Exchange, now: MonotonicTime) -> Arrival<R> {
+  if @exchanges.get(exchange, now) is some(kept) { return :duplicate(kept) }
+  @remember(exchange, none, now)
+  :first
 }
 
-pub fn Responses.find(edit self, exchange: E, now: MonotonicTime) -> R? {
-  @recent.get(exchange, now)
+pub fn Recent.keep_response(edit self, exchange: Exchange, take response: R, now: MonotonicTime) {
+  @remember(exchange, response, now)
 }
 
-pub fn Responses.remember(edit self, exchange: E, take response: R, now: MonotonicTime) {
-  @recent.remove_expired(now)
-  _ = @recent.put(exchange, response, weight: 1, expires: now + coap.exchange_lifetime)
-}
-
-// Returns false for a copy of one that has been noted already.
-pub fn note_if_new(exchange: Exchange) -> Bool {
-  if Answered.find(exchange, Clock.monotonic()) is not none { return false }
-  Answered.remember(exchange, (), Clock.monotonic())
-  true
-}
-
-// Calls `respond`, unless this exchange has been answered already. A copy that arrives while that
-// waits for the disk gets no response, since the first one's is still to come. A failure is
-// remembered too, or a copy of that request could undo one that has been saved since.
-pub fn respond_to_watch_once(exchange: WatchExchange, respond: fn() -> Response) -> Response? {
-  if AnsweredWatches.find(exchange, Clock.monotonic()) is some(earlier) { return earlier }
-  AnsweredWatches.remember(exchange, none, Clock.monotonic())
-  response = respond()
-  AnsweredWatches.remember(exchange, response, Clock.monotonic())
-  response
+fn Recent.remember(edit self, exchange: Exchange, take response: R?, now: MonotonicTime) {
+  @exchanges.remove_expired(now)
+  _ = @exchanges.put(exchange, response, weight: 1, expires: now + coap.exchange_lifetime)
 }

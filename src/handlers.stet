@@ -5,11 +5,11 @@ import server/rules
 import server/saved_state
 import ./board { Statuses }
 import ./coap { Message }
-import ./duplicates { Exchange, WatchExchange, note_if_new, respond_to_watch_once }
+import ./duplicates { Exchange, SubscriptionRequests, WatchRequests }
 import ./reading { GaugeName, Reading, Verdict }
 import ./registry { Registration, Subscribers }
 import ./report { Report }
-import ./request { Request }
+import ./request
 import ./response { Response, refusal }
 import ./state { NeverReported, State, TooManyGauges, database }
 import ./steady { SteadyTime }
@@ -23,15 +23,12 @@ pub shared port Saves = Semaphore
 // Returns none for a copy of a request that's still being carried out.
 pub fn respond(peer: net.Peer, message: Message, steady_now: SteadyTime) -> Response? {
   asked = request.parse(message) catch refused { return refused }
-  carry_out(asked, peer, message, steady_now)
+  carry_out(Exchange { peer, id: message.id, token: message.token, request: asked }, steady_now)
 }
 
-fn carry_out(
-  asked: Request,
-  peer: net.Peer,
-  message: Message,
-  steady_now: SteadyTime,
-) -> Response? {
+fn carry_out(exchange: Exchange, steady_now: SteadyTime) -> Response? {
+  spec asked = exchange.request
+
   // Whatever came before it, a warden's request is answered with the topic as it is now.
   claim if asked is :read(topic) | :subscribe(topic) | :unsubscribe(topic) {
     any current(wanted) returned found {
@@ -42,7 +39,7 @@ fn carry_out(
   // Only a request to subscribe gets the Observe option, and only if its subscription stands.
   claim if asked is :read(_) | :unsubscribe(_) { result is some(reply) and not is_observed(reply) }
   claim if asked is :subscribe(topic) {
-    spec own = Registration { peer, token: message.token, topic }
+    spec own = Registration { peer: exchange.peer, token: exchange.token, topic }
     result is some(reply)
       and is_observed(reply)
         == (Subscribers.subscribe(own, _, _, _) returned some(_)
@@ -50,33 +47,42 @@ fn carry_out(
   }
 
   // A copy neither begins nor ends a subscription.
-  claim before Subscribers.subscribe(_, _, _, _) { last note_if_new(_) returned true }
-  claim before Subscribers.unsubscribe(_) { last note_if_new(_) returned true }
+  claim before Subscribers.subscribe(_, _, _, _) {
+    last SubscriptionRequests.note(_, _) returned :first
+  }
 
-  Message { id, token, .. } = message
-  match asked {
+  claim before Subscribers.unsubscribe(_) { last SubscriptionRequests.note(_, _) returned :first }
+
+  Exchange { peer, token, .. } = exchange
+  match exchange.request {
+    // A copy of any of these is simply carried out again.
     :list(after) => list_gauges(after)
     :read(topic) => read(topic)
+    :read_watch(gauge) => read_watch(gauge)
+    :report(gauge, report) => take_report(gauge, report)
+
+    // A copy of these changes nothing, but gets a fresh response, since the first one's would show
+    // an old river.
     :subscribe(topic) => {
-      registration = Registration { peer, token, topic }
-      exchange = Exchange { id, registration, is_subscribing: true }
-      if note_if_new(exchange) {
-        subscribe(registration, steady_now)
-      } else {
-        reread(registration, steady_now)
-      }
+      is_copy = SubscriptionRequests.note(exchange, Clock.monotonic()) is :duplicate(_)
+      subscribe(Registration { peer, token, topic }, is_copy, steady_now)
     }
     :unsubscribe(topic) => {
-      registration = Registration { peer, token, topic }
-      exchange = Exchange { id, registration, is_subscribing: false }
-      if note_if_new(exchange) { Subscribers.unsubscribe(registration) }
+      is_copy = SubscriptionRequests.note(exchange, Clock.monotonic()) is :duplicate(_)
+      if not is_copy { Subscribers.unsubscribe(Registration { peer, token, topic }) }
       read(topic)
     }
-    :report(gauge, report) => take_report(gauge, report)
-    :read_watch(gauge) => read_watch(gauge)
-    :set_watch(gauge, watch) => {
-      exchange = WatchExchange { id, peer, token, gauge, watch }
-      respond_to_watch_once(exchange, () => set_watch(gauge, watch))
+
+    // A copy of this changes nothing, and gets the first one's response, or none while that's still
+    // to come. Even a failure isn't tried again, since that could undo a watch that's been set
+    // since.
+    :set_watch(gauge, watch) => match WatchRequests.note(exchange, Clock.monotonic()) {
+      :duplicate(kept) => kept
+      :first => {
+        outcome = set_watch(gauge, watch)
+        WatchRequests.keep_response(exchange, outcome, Clock.monotonic())
+        outcome
+      }
     }
   }
 }
@@ -161,8 +167,10 @@ fn read(topic: Topic) -> Response {
   response.of_snapshot(current(topic) else return not_found(topic))
 }
 
-// This mustn't wait, or it could miss a change that's saved between the read and the subscription.
-fn subscribe(registration: Registration, steady_now: SteadyTime) -> Response {
+// A copy only finds out whether its subscription stands. This mustn't wait, or it could miss a
+// change that's saved between the read and the subscription, or give an older snapshot a newer
+// number.
+fn subscribe(registration: Registration, is_copy: Bool, steady_now: SteadyTime) -> Response {
   // A subscription starts from the current snapshot, which is also the one in the response.
   claim before Subscribers.subscribe(asked, first, _, at) {
     asked == registration
@@ -172,24 +180,18 @@ fn subscribe(registration: Registration, steady_now: SteadyTime) -> Response {
       and found == first
   }
 
-  claim after current(_) returned some(_) { Subscribers.subscribe called }
+  claim after current(_) returned some(_) { is_copy or Subscribers.subscribe called }
 
   snapshot = current(registration.topic) else return not_found(registration.topic)
-  random_id = NoticeId(u16(Random.below(transmission.id_count)))
+  sequence = if is_copy {
+    Subscribers.next_sequence(registration, steady_now)
+  } else {
+    random_id = NoticeId(u16(Random.below(transmission.id_count)))
+    Subscribers.subscribe(registration, snapshot, random_id, steady_now)
+  }
 
   // A response without the Observe option tells the client that it isn't subscribed.
-  sequence = Subscribers.subscribe(registration, snapshot, random_id, steady_now)
-    else return response.of_snapshot(snapshot)
-  response.of_observed(snapshot, sequence)
-}
-
-// Answers a copy of a request to subscribe. This mustn't wait, or an older snapshot could get a
-// newer sequence number.
-fn reread(registration: Registration, steady_now: SteadyTime) -> Response {
-  snapshot = current(registration.topic) else return not_found(registration.topic)
-  sequence =
-    Subscribers.next_sequence(registration, steady_now) else return response.of_snapshot(snapshot)
-  response.of_observed(snapshot, sequence)
+  response.of_observed(snapshot, sequence else return response.of_snapshot(snapshot))
 }
 
 // ## Gauges

@@ -4,7 +4,7 @@ import semaphore { Semaphore }
 import tasks
 import ./board { Board, Statuses }
 import ./coap { Message }
-import ./duplicates { Answered, AnsweredWatches, Responses }
+import ./duplicates { Recent, SubscriptionRequests, WatchRequests }
 import ./handlers { Saves }
 import ./quotas { Quotas }
 import ./registry { Registry, Subscribers }
@@ -32,8 +32,8 @@ pub fn serve(socket: net.Socket, quotas: Quotas) {
   server = Server { socket, steady_clock: SteadyClock.start() }
   with Subscribers = Registry.new(quotas),
       Statuses = Board.new(),
-      Answered = Responses.new(),
-      AnsweredWatches = Responses.new(),
+      SubscriptionRequests = Recent.new(),
+      WatchRequests = Recent.new(),
       ResponseIds = RecentIds.new(),
       Saves = Semaphore.new(quotas.saves) {
     tasks.cancel_when(
