@@ -194,27 +194,36 @@ fn subscribe(registration: Registration, is_copy: Bool, steady_now: SteadyTime) 
   response.of_observed(snapshot, sequence else return response.of_snapshot(snapshot))
 }
 
+// ## Saving
+
+// Does the work, unless too many reports and watches are waiting for the disk already.
+fn with_save_permit(waiting: Str, work: fn() -> Response) -> Response {
+  semaphore.with_permit(Saves, timeout: 0s, work) catch _ {
+    response.try_later("too many {waiting} are waiting to be saved")
+  }
+}
+
+// A save that failed may still have gone through.
+fn save_failed(what: Str, problem: LogLine) -> Response {
+  Log.line("couldn't save {problem}")
+  response.try_later("the {what} may not be saved, so send it again")
+}
+
 // ## Gauges
 
 fn take_report(gauge: GaugeName, report: Report) -> Response {
-  // Wardens are told of the reading and the status after every attempt to save.
-  claim after save(_, _, _) returned _ {
+  // Wardens are told of the reading and the status after every attempt to save, even a failed one.
+  claim after save_report(_, _, _) returned _ {
     publish_reading(gauge) called and publish_status(gauge) called
   }
 
   machine_now = Clock.now()
-  outcome = semaphore.with_permit(
-    Saves,
-    timeout: 0s,
-    () => save(gauge, report, machine_now),
-  ) catch _ {
-    return response.try_later("too many reports are waiting to be saved")
-  }
-
-  // Even a save that failed may have gone through.
-  publish_reading(gauge)
-  _ = publish_status(gauge)
-  outcome
+  with_save_permit("reports", () => {
+    outcome = save_report(gauge, report, machine_now)
+    publish_reading(gauge)
+    _ = publish_status(gauge)
+    outcome
+  })
 }
 
 fn publish_reading(gauge: GaugeName) {
@@ -233,7 +242,7 @@ fn publish_reading(gauge: GaugeName) {
   Subscribers.publish(Topic { gauge, kind: :reading }, :reading(latest))
 }
 
-fn save(gauge: GaugeName, report: Report, arrived_at: Moment) -> Response {
+fn save_report(gauge: GaugeName, report: Report, arrived_at: Moment) -> Response {
   // The report is recorded as it came, and is confirmed exactly when the store says it's saved.
   claim before State.record(_, name, recorded, _) { name == gauge and recorded == report }
   claim saved_state.Database.change called
@@ -255,8 +264,7 @@ fn save(gauge: GaugeName, report: Report, arrived_at: Moment) -> Response {
       return refusal(:service_unavailable, "there's no room for another gauge")
     }
 
-    Log.line("couldn't save a report from {gauge}: {e}")
-    return response.try_later("the reading may not be saved, so send it again")
+    return save_failed("reading", "a report from {gauge}: {e}")
   }
 
   match verdict {
@@ -281,12 +289,11 @@ fn read_watch(gauge: GaugeName) -> Response {
 fn set_watch(gauge: GaugeName, watch: Watch) -> Response {
   claim after save_watch(_, _) returned _ { publish_status(gauge) called }
 
-  outcome = semaphore.with_permit(Saves, timeout: 0s, () => save_watch(gauge, watch)) catch _ {
-    return response.try_later("too many changes are waiting to be saved")
-  }
-
-  _ = publish_status(gauge)
-  outcome
+  with_save_permit("changes", () => {
+    outcome = save_watch(gauge, watch)
+    _ = publish_status(gauge)
+    outcome
+  })
 }
 
 fn save_watch(gauge: GaugeName, watch: Watch) -> Response {
@@ -299,8 +306,7 @@ fn save_watch(gauge: GaugeName, watch: Watch) -> Response {
     (state, _) => state.set_watch(gauge, watch),
   ) catch e {
     if e is NeverReported(_) { return unknown_gauge }
-    Log.line("couldn't save a watch for {gauge}: {e}")
-    return response.try_later("the watch may not be saved, so send it again")
+    return save_failed("watch", "a watch for {gauge}: {e}")
   }
 
   Response { code: if is_first { :created } else { :changed } }

@@ -19,7 +19,7 @@ import ./state { database }
 claim never uses Subscribers.publish except [handlers.publish_reading, handlers.publish_status]
 claim never uses Statuses.post except [handlers.publish_status]
 claim never uses Subscribers.subscribe except [handlers.subscribe]
-claim never uses state.State.record except [handlers.save]
+claim never uses state.State.record except [handlers.save_report]
 claim never uses Subscribers.step except [server.Server.send_notifications]
 
 data Options is cli.Cli {
