@@ -193,7 +193,7 @@ and then a new gauge gets 5.03.
 - The check for gauges that have fallen silent, or are no longer silent, overlooks no status that has been
   worked out since the server started.
 
-**One subscriber** (src/transmission.stet, src/subscriber.stet and src/silence.stet)
+**One subscriber** (src/round.stet, src/subscriber.stet and src/round_proofs.stet)
 
 Here and in the next part, what's said of a gauge's readings also holds for its statuses.
 - Every attempt carries the newest reading that the subscription has been given. A retry with the same

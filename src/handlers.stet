@@ -11,10 +11,10 @@ import ./registry { Registration, Subscribers }
 import ./report { Report }
 import ./request
 import ./response { Response, refusal }
+import ./round { NoticeId }
 import ./state { NeverReported, State, TooManyGauges, database }
 import ./steady { SteadyTime }
 import ./topic { Snapshot, Topic }
-import ./transmission { NoticeId }
 import ./watch { Watch }
 
 // Limits how many reports and watches may wait for the disk.
@@ -43,7 +43,7 @@ fn carry_out(exchange: Exchange, steady_now: SteadyTime) -> Response? {
     result is some(reply)
       and is_observed(reply)
         == (Subscribers.subscribe(own, _, _, _) returned some(_)
-          or Subscribers.next_sequence(own, _) returned some(_))
+          or Subscribers.next_observe_number(own, _) returned some(_))
   }
 
   // A copy neither begins nor ends a subscription.
@@ -183,15 +183,15 @@ fn subscribe(registration: Registration, is_copy: Bool, steady_now: SteadyTime) 
   claim after current(_) returned some(_) { is_copy or Subscribers.subscribe called }
 
   snapshot = current(registration.topic) else return not_found(registration.topic)
-  sequence = if is_copy {
-    Subscribers.next_sequence(registration, steady_now)
+  observe_number = if is_copy {
+    Subscribers.next_observe_number(registration, steady_now)
   } else {
-    random_id = NoticeId(u16(Random.below(transmission.id_count)))
+    random_id = NoticeId(u16(Random.below(round.id_count)))
     Subscribers.subscribe(registration, snapshot, random_id, steady_now)
   }
 
   // A response without the Observe option tells the client that it isn't subscribed.
-  response.of_observed(snapshot, sequence else return response.of_snapshot(snapshot))
+  response.of_observed(snapshot, observe_number else return response.of_snapshot(snapshot))
 }
 
 // ## Saving

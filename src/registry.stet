@@ -6,16 +6,16 @@ import net
 import ./coap { MessageId, Token }
 import ./followers { Follower, Followers }
 import ./quotas { Quotas }
+import ./round { FirstWait, Notice, NoticeId, ObserveNumber }
 import ./schedule { Schedule }
 import ./steady { SteadyTime }
 import ./subscriber { Step, Subscriber, Subscription }
 import ./topic { Snapshot, Topic }
-import ./transmission { FirstWait, Notice, NoticeId, Sequence }
 
 pub shared port Subscribers = Registry {
   subscribe,
   unsubscribe,
-  next_sequence,
+  next_observe_number,
   publish,
   acknowledge,
   reject,
@@ -90,7 +90,7 @@ spec fn Registry.is_under_quotas(self, peer: net.Peer) -> Bool {
     and (@schedule.entries.has(peer) or @schedule.entries.size < @quotas.subscribers)
 }
 
-// Returns the sequence number for the response, or none if there's no room. A new subscriber's
+// Returns the Observe number for the response, or none if there's no room. A new subscriber's
 // message IDs follow `random_id`.
 pub fn Registry.subscribe(
   edit self,
@@ -98,7 +98,7 @@ pub fn Registry.subscribe(
   current: Snapshot,
   random_id: NoticeId,
   now: SteadyTime,
-) -> Sequence? {
+) -> ObserveNumber? {
   spec before = (old @schedule).subscription(registration.peer, registration.token)
 
   // Only a new subscription is ever turned away, and only by a quota.
@@ -144,7 +144,8 @@ pub fn Registry.subscribe(
   // A token stands for one topic at a time.
   if @topic_of(peer, token) is some(previous) { @followers.remove(previous, (peer, token)) }
   @followers.add(topic, (peer, token), current.version())
-  sequence = @schedule.update(peer, subscriber => subscriber.subscribe(token, topic, current, now))
+  observe_number =
+    @schedule.update(peer, subscriber => subscriber.subscribe(token, topic, current, now))
   prove @schedule.subscription(peer, token)?.topic == topic
   prove every each: net.Peer {
     every its: Token {
@@ -163,7 +164,7 @@ pub fn Registry.subscribe(
     }
   }
 
-  sequence
+  observe_number
 }
 
 // A renewal always fits.
@@ -193,8 +194,12 @@ pub fn Registry.unsubscribe(edit self, registration: Registration) {
   _ = @schedule.update(peer, subscriber => subscriber.unsubscribe(token))
 }
 
-// Returns the sequence number for another response, or none if there's no such subscription.
-pub fn Registry.next_sequence(edit self, registration: Registration, now: SteadyTime) -> Sequence? {
+// Returns the Observe number for another response, or none if there's no such subscription.
+pub fn Registry.next_observe_number(
+  edit self,
+  registration: Registration,
+  now: SteadyTime,
+) -> ObserveNumber? {
   claim (result is not none)
     == (@schedule.subscription(registration.peer, registration.token)?.topic == registration.topic)
 
@@ -207,7 +212,7 @@ pub fn Registry.next_sequence(edit self, registration: Registration, now: Steady
 
   Registration { peer, token, topic } = registration
   if @topic_of(peer, token) != topic { return none }
-  @schedule.update(peer, subscriber => subscriber.next_sequence(now))
+  @schedule.update(peer, subscriber => subscriber.next_observe_number(now))
 }
 
 // What a subscription becomes when a topic's snapshot is published.

@@ -276,7 +276,7 @@ fn Client.follow_weir(self) -> List<u8> {
 
   expect received.count(message => message.kind is :acknowledgment) == 1
   freshest = received.first_where(a => received.all(b => a == b or is_fresher(a, b)))
-  (freshest else panic("the sequence numbers have no order")).payload
+  (freshest else panic("the Observe numbers have no order")).payload
 }
 
 test "wardens who subscribe while reports race each other all end up with the newest reading" {
@@ -346,7 +346,7 @@ const noon = SteadyTime(Moment.from_seconds(1_800_000_000))
 fn snapshot_at(measured_at: Moment) -> Snapshot { :reading(Reading { stage_m: 1, measured_at }) }
 
 // Every new subscriber draws the same "random" ID.
-fn Registry.join(edit self, now: SteadyTime) -> Sequence {
+fn Registry.join(edit self, now: SteadyTime) -> ObserveNumber {
   @subscribe(only_subscription, snapshot_at(now.value), 0, now) else panic("there's room")
 }
 
@@ -357,10 +357,10 @@ fn Registry.catch_up(edit self, now: SteadyTime) -> Notice? {
   sent
 }
 
-test "sequence numbers that copies have run ahead of the clock don't go back after a cancellation" {
+test "Observe numbers that copies have run ahead of the clock don't go back after a cancellation" {
   var registry = Registry.new(Quotas {}), last = registry.join(noon)
   for _ in 0..100 {
-    last = registry.next_sequence(only_subscription, noon) else panic("it's subscribed")
+    last = registry.next_observe_number(only_subscription, noon) else panic("it's subscribed")
   }
 
   registry.unsubscribe(only_subscription)

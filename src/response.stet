@@ -5,8 +5,8 @@ import json
 import ./coap { Code, Format, Kind, Message, MessageId, Option, Token }
 import ./reading { GaugeName, Reading }
 import ./response_ids { ResponseId }
+import ./round { Notice, ObserveNumber }
 import ./topic { Snapshot }
-import ./transmission { Notice, Sequence }
 import ./watch { Watch }
 
 // How long a client may take a reading or a status for the current one.
@@ -62,9 +62,9 @@ pub fn of_snapshot(snapshot: Snapshot) -> Response {
   }
 }
 
-pub fn of_observed(snapshot: Snapshot, sequence: Sequence) -> Response {
+pub fn of_observed(snapshot: Snapshot, observe_number: ObserveNumber) -> Response {
   var response = of_snapshot(snapshot)
-  response.options.push(Option.of_number(:observe, sequence))
+  response.options.push(Option.of_number(:observe, observe_number))
   response
 }
 
@@ -75,7 +75,7 @@ pub fn notification(notice: Notice) -> Message {
     :status(status, _) => json.encode(status.value).bytes
   }
 
-  of_observed(notice.snapshot, notice.sequence).message(:confirmable, notice.id, notice.token)
+  of_observed(notice.snapshot, notice.observe_number).message(:confirmable, notice.id, notice.token)
 }
 
 // The response to a confirmable request travels in its acknowledgment.

@@ -5,9 +5,9 @@ import net
 import sorted { SortedMap }
 import tasks
 import ./coap { Token }
+import ./round { Round }
 import ./steady { SteadyTime }
 import ./subscriber { Subscriber, Subscription }
-import ./transmission { Transmission }
 
 // Woken whenever a subscriber's timer is set.
 pub const timer_set = tasks.Notify.new()
@@ -48,7 +48,7 @@ pub spec fn Schedule.subscription(self, peer: net.Peer, token: Token) -> Subscri
   (try @entries.get(peer)).subscriber.subscriptions.get(token)
 }
 
-pub spec fn Schedule.in_flight(self, peer: net.Peer) -> Transmission? {
+pub spec fn Schedule.in_flight(self, peer: net.Peer) -> Round? {
   (try @entries.get(peer)).subscriber.in_flight
 }
 

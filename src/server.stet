@@ -1,4 +1,4 @@
-// The server's tasks, which answer datagrams, send notifications and notice silent gauges.
+// The server's tasks, which answer datagrams, send notifications and check for silent gauges.
 import net
 import semaphore { Semaphore }
 import tasks
@@ -10,9 +10,9 @@ import ./quotas { Quotas }
 import ./registry { Registry, Subscribers }
 import ./response
 import ./response_ids { RecentIds, ResponseIds }
+import ./round { FirstWait, max_first_wait, min_first_wait }
 import ./schedule { timer_set }
 import ./steady { SteadyClock }
-import ./transmission { FirstWait, max_first_wait, min_first_wait }
 
 const max_datagram_size = 65_535
 
@@ -20,7 +20,8 @@ const max_datagram_size = 65_535
 // acknowledgments would go unread, and subscribers would be dropped as silent.
 const spare_workers = 1000
 
-// Silence goes by the machine's clock, which can be set at any time, so a timer wouldn't do.
+// A gauge's silence goes by the machine's clock, which can be set at any time, so a timer wouldn't
+// do.
 const silence_check_interval = 100ms
 
 data Datagram { sender: net.Peer, bytes: List<u8> }
@@ -38,7 +39,7 @@ pub fn serve(socket: net.Socket, quotas: Quotas) {
       Saves = Semaphore.new(quotas.saves) {
     tasks.cancel_when(
       () => server.answer_datagrams(quotas.saves + spare_workers),
-      () => tasks.cancel_when(() => server.send_notifications(), () => notice_silence()),
+      () => tasks.cancel_when(() => server.send_notifications(), () => check_for_silent_gauges()),
     )
   }
 }
@@ -74,7 +75,7 @@ fn random_first_wait() -> FirstWait {
   FirstWait(min_first_wait + Random.below((max_first_wait - min_first_wait).ms()) * 1ms)
 }
 
-fn notice_silence() {
+fn check_for_silent_gauges() {
   while tasks.sleep(silence_check_interval) is :woke {
     while Statuses.next_stale(Clock.now()) is some(gauge) {
       _ = handlers.publish_status(gauge) else panic("a watch is never removed")

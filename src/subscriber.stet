@@ -3,9 +3,9 @@
 must not panic
 
 import ./coap { MessageId, Token }
+import ./round { FirstWait, Notice, NoticeId, Numbering, ObserveNumber, Round, id_count }
 import ./steady { SteadyTime, end_of_time }
 import ./topic { Snapshot, Topic }
-import ./transmission { FirstWait, Notice, NoticeId, Numbering, Sequence, Transmission }
 
 // A snapshot that hasn't changed for this long is sent again, to find subscribers that have gone.
 const check_interval = 1h
@@ -13,7 +13,7 @@ const check_interval = 1h
 // A message ID mustn't be used again while a copy of its message may be on the way. So the IDs are
 // handed out slowly enough, and a subscriber's numbering is kept after its last subscription ends.
 const min_notice_gap = 10ms
-claim min_notice_gap * transmission.id_count > coap.exchange_lifetime
+claim min_notice_gap * id_count > coap.exchange_lifetime
 
 pub data Subscription {
   topic: Topic,
@@ -41,7 +41,7 @@ fn Subscription.due(self) -> SteadyTime {
 
 pub type Subscriber {
   pub readonly subscriptions: Map<Token, Subscription> = Map(),
-  pub readonly in_flight: Transmission? = none,
+  pub readonly in_flight: Round? = none,
   numbering: Numbering,
   pub readonly last_attempt: SteadyTime = steady.distant_past,
   last_sent: ProofOnly<SpecMap<NoticeId, SteadyTime>> = proof_only(SpecMap<NoticeId, SteadyTime>()),
@@ -59,7 +59,7 @@ pub type Subscriber {
   claim every id: NoticeId {
     if @last_sent.get(id) is some(sent_at) and @last_attempt < end_of_time {
       @last_attempt.since(sent_at).micros()
-        >= min_notice_gap.micros() * (Int(@numbering.last_id) - id).floor_mod(transmission.id_count)
+        >= min_notice_gap.micros() * (Int(@numbering.last_id) - id).floor_mod(id_count)
     }
   }
 
@@ -98,14 +98,14 @@ pub fn Subscriber.new(last_id: NoticeId) -> Subscriber {
 
 // ## What the client and the gauges do
 
-// Adds or renews a subscription, and returns the sequence number for the response.
+// Adds or renews a subscription, and returns the Observe number for the response.
 pub fn Subscriber.subscribe(
   edit self,
   token: Token,
   topic: Topic,
   current: Snapshot,
   now: SteadyTime,
-) -> Sequence {
+) -> ObserveNumber {
   claim @subscriptions.get(token) is some(after)
     and after.topic == topic
     and after.newest == current
@@ -139,13 +139,13 @@ pub fn Subscriber.subscribe(
   }
 
   @subscriptions[token] = subscription
-  @numbering.next_sequence(now)
+  @numbering.next_observe_number(now)
 }
 
-pub fn Subscriber.next_sequence(edit self, now: SteadyTime) -> Sequence {
+pub fn Subscriber.next_observe_number(edit self, now: SteadyTime) -> ObserveNumber {
   claim identical(self, Subscriber { ..old self, numbering: @numbering })
 
-  @numbering.next_sequence(now)
+  @numbering.next_observe_number(now)
 }
 
 pub fn Subscriber.unsubscribe(edit self, token: Token) -> Subscription? {
@@ -245,9 +245,9 @@ pub fn Subscriber.due(self) -> SteadyTime {
   max(@subscriptions[token].due(), @last_attempt.plus(min_notice_gap))
 }
 
-// A burst of responses runs the sequence numbers ahead of the clock, which then has to catch up.
+// A burst of responses runs the Observe numbers ahead of the clock, which then has to catch up.
 fn Subscriber.numbering_kept_until(self) -> SteadyTime {
-  max(@last_attempt.plus(coap.exchange_lifetime), @numbering.last_tick.plus(1ms))
+  max(@last_attempt.plus(coap.exchange_lifetime), @numbering.last_numbered_at.plus(1ms))
 }
 
 fn Subscriber.next_token(self) -> Token? {
@@ -402,7 +402,7 @@ pub fn Subscriber.step(edit self, first_wait: FirstWait, now: SteadyTime) -> Ste
   }
 
   // A client that comes back is numbered from the clock, which has to have passed its last number.
-  claim if result is :forget and now < end_of_time { now.ms() > @numbering.last_tick.ms() }
+  claim if result is :forget and now < end_of_time { now.ms() > @numbering.last_numbered_at.ms() }
 
   if now < @due() { return :not_yet }
 
@@ -415,7 +415,7 @@ pub fn Subscriber.step(edit self, first_wait: FirstWait, now: SteadyTime) -> Ste
   }
 
   token = @next_token() else return :forget
-  sent = transmission.start(token, @subscriptions[token].newest, edit @numbering, first_wait, now)
+  sent = Round.start(token, @subscriptions[token].newest, edit @numbering, first_wait, now)
   @in_flight = sent
   @last_attempt = now
   @last_sent = proof_only(@last_sent.with_entry(sent.notice.id, now))
@@ -424,7 +424,7 @@ pub fn Subscriber.step(edit self, first_wait: FirstWait, now: SteadyTime) -> Ste
 
 // A client that answered late is slow and not silent. It was delivered nothing, so the newest
 // snapshot is still owed, and a later step sends it (RFC 7641, section 4.5.2).
-fn Subscriber.end_round(edit self, round: Transmission, now: SteadyTime) -> Step {
+fn Subscriber.end_round(edit self, round: Round, now: SteadyTime) -> Step {
   if not round.was_answered_late { return :gave_up(@give_up(round)) }
   @in_flight = none
   @send_to_back(round.notice.token, now)
@@ -444,7 +444,7 @@ fn Subscriber.send_to_back(edit self, last: Token, now: SteadyTime) {
 
 // The client's other subscriptions end too, or each would keep a silent client for another round of
 // retries. Those that it registered during this round stay, since it has just been told they stand.
-fn Subscriber.give_up(edit self, failed: Transmission) -> Map<Token, Subscription> {
+fn Subscriber.give_up(edit self, failed: Round) -> Map<Token, Subscription> {
   ended = @subscriptions.filter(
     (token, subscription) => token == failed.notice.token
       or subscription.confirmed <= failed.started

@@ -118,12 +118,12 @@ test "a late answer about one gauge doesn't keep a client that ignores the next 
 
 test "a renewal starts the retries again, and doesn't count as delivery" {
   var (subscriber, first) = notified()
-  sequence = subscriber.subscribe(weir, readings_of("weir"), reading_at(1), at(2))
+  observe_number = subscriber.subscribe(weir, readings_of("weir"), reading_at(1), at(2))
   expect subscriber.token_rejected_by(first.id) is none
 
   again = subscriber.sends(at(2))
   expect again.snapshot == reading_at(1) and again.id != first.id
-  expect first.sequence < sequence < again.sequence
+  expect first.observe_number < observe_number < again.observe_number
 }
 
 test "a subscriber is forgotten only once its messages can no longer be answered" {
@@ -224,7 +224,8 @@ test "once a bad link recovers, a warden who's still subscribed has the newest r
 
   expect link.subscriber.subscriptions.size == if link.has_run_out { 0 } else { 2 }
   for token, _ in link.subscriber.subscriptions {
-    last = link.arrived.filter(notice => notice.token == token).max_by(notice => notice.sequence)
+    last =
+      link.arrived.filter(notice => notice.token == token).max_by(notice => notice.observe_number)
     expect (last?.snapshot else reading_at(0)) == link.river[token]
   }
 }

@@ -11,19 +11,19 @@ test "the waits double and the retries run out, whichever attempts have a new re
   last_id: NoticeId,
 ) {
   var numbering = Numbering(last_id), newest = reading_at(0)
-  var transmission = start([1], newest, edit numbering, 2s, at(0))
-  var ids: List<NoticeId> = [transmission.notice.id]
+  var round = Round.start([1], newest, edit numbering, 2s, at(0))
+  var ids: List<NoticeId> = [round.notice.id]
 
   for attempt, seconds in [2, 6, 14, 30] {
-    expect transmission.can_retry() and transmission.deadline == at(seconds)
-    before = transmission.notice
+    expect round.can_retry() and round.deadline == at(seconds)
+    before = round.notice
     if rises[attempt] { newest = reading_at(seconds) }
-    transmission.retry(newest, edit numbering, at(seconds))
+    round.retry(newest, edit numbering, at(seconds))
 
-    notice = transmission.notice
+    notice = round.notice
     if rises[attempt] {
       expect notice.snapshot == newest and notice.token == [1]
-      expect not ids.has(notice.id) and notice.sequence > before.sequence
+      expect not ids.has(notice.id) and notice.observe_number > before.observe_number
     } else {
       expect notice == before
     }
@@ -31,8 +31,8 @@ test "the waits double and the retries run out, whichever attempts have a new re
     ids.push(notice.id)
   }
 
-  expect not transmission.can_retry() and transmission.deadline == at(62)
-  expect ids.all(id => transmission.has_sent(id)) and not transmission.has_sent(last_id)
+  expect not round.can_retry() and round.deadline == at(62)
+  expect ids.all(id => round.has_sent(id)) and not round.has_sent(last_id)
 }
 
 test "IDs wrap around before they reach those of responses" {
@@ -41,9 +41,9 @@ test "IDs wrap around before they reach those of responses" {
   expect ids == [0x7fff, 0, 1]
 }
 
-test "sequence numbers increase within a millisecond, and wrap around at 24 bits" {
+test "Observe numbers increase within a millisecond, and wrap around at 24 bits" {
   var numbering = Numbering(0)
   now = SteadyTime(Moment.from_ms(0xff_fffe))
-  expect List.filled_by(3, _ => numbering.next_sequence(now)) == [0xff_fffe, 0xff_ffff, 0]
-  expect numbering.next_sequence(now.plus(1s)) == 998
+  expect List.filled_by(3, _ => numbering.next_observe_number(now)) == [0xff_fffe, 0xff_ffff, 0]
+  expect numbering.next_observe_number(now.plus(1s)) == 998
 }

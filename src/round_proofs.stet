@@ -1,31 +1,31 @@
 // Proofs about a whole round of retries. The server doesn't run this.
 import ./coap { MessageId, Token }
+import ./round { FirstWait, Notice }
 import ./steady { SteadyTime, end_of_time }
 import ./subscriber { Subscriber }
 import ./topic { Snapshot }
-import ./transmission { FirstWait, Notice }
 
 // Starts a notification, and leaves it unanswered while the gauge reports after every attempt.
 // Stray acknowledgments arrive too, with any ID that this round hasn't used. Returns how long the
 // subscription lasted, if it ended after exactly five attempts.
 pub fn time_to_drop(
-  take silent: Subscriber,
+  take warden: Subscriber,
   reports: [Snapshot; 5],
   strays: [MessageId; 5],
   first_wait: FirstWait,
   start: SteadyTime,
 ) -> Duration? {
-  require silent.in_flight is none and not silent.subscriptions.is_empty()
-  require silent.due() <= start < end_of_time
+  require warden.in_flight is none and not warden.subscriptions.is_empty()
+  require warden.due() <= start < end_of_time
 
   // Whatever the river does, a warden gets over a minute to answer, and at most 93 seconds.
   claim result is some(time) and 62s <= time <= 93s
 
-  :send(first) = silent.step(first_wait, start) else return none
+  :send(first) = warden.step(first_wait, start) else return none
   var used = Set<MessageId>()
   used.add(first.id)
   for retries, report in reports {
-    invariant silent.in_flight is some(sent)
+    invariant warden.in_flight is some(sent)
       and sent.notice.token == first.token
       and sent.first_wait == first_wait
       and sent.retries == retries
@@ -34,15 +34,15 @@ pub fn time_to_drop(
       and used.has(sent.notice.id)
       and every id in sent.replaced_ids { used.has(id) }
 
-    silent.offer(first.token, report)
-    now = silent.due()
-    if not used.has(strays[retries]) { silent.acknowledge(strays[retries], now) }
-    if silent.step(first_wait, now) is :send(notice) {
+    warden.offer(first.token, report)
+    now = warden.due()
+    if not used.has(strays[retries]) { warden.acknowledge(strays[retries], now) }
+    if warden.step(first_wait, now) is :send(notice) {
       used.add(notice.id)
       continue
     }
 
-    was_dropped = retries == 4 and not silent.subscriptions.has(first.token)
+    was_dropped = retries == 4 and not warden.subscriptions.has(first.token)
     return if was_dropped { now.since(start) } else { none }
   }
 
@@ -55,41 +55,41 @@ type Attempt = Int where 0 <= it < 5
 // attempt, in the wait after that one or a later one. Returns the subscriber when the round is
 // over, and the message that it acknowledged.
 pub fn answer_once(
-  take slow: Subscriber,
+  take warden: Subscriber,
   reports: [Snapshot; 5],
   answered_attempt: Attempt,
   answer_wait: Attempt,
   first_wait: FirstWait,
   start: SteadyTime,
 ) -> (Subscriber, Notice)? {
-  require slow.in_flight is none and not slow.subscriptions.is_empty()
-  require slow.due() <= start and answered_attempt <= answer_wait
+  require warden.in_flight is none and not warden.subscriptions.is_empty()
+  require warden.due() <= start and answered_attempt <= answer_wait
 
   // Whatever the river does, the warden loses no subscription, and is taken to have received
   // nothing but what it acknowledged.
   claim result is some((after, answered))
     and after.in_flight is none
-    and is_intact(after, old slow, answered)
+    and is_intact(after, old warden, answered)
 
-  spec original = slow
-  :send(first) = slow.step(first_wait, start) else return none
+  spec original = warden
+  :send(first) = warden.step(first_wait, start) else return none
   var answered = first
   for retries, report in reports {
     invariant every token: Token {
-      slow.subscriptions.get(token)?.delivered == original.subscriptions.get(token)?.delivered
+      warden.subscriptions.get(token)?.delivered == original.subscriptions.get(token)?.delivered
     }
 
-    invariant slow.in_flight is some(sent)
+    invariant warden.in_flight is some(sent)
       and sent.retries == retries
       and sent.notice.token == first.token
       and (sent.notice == answered or sent.replaced_ids.has(answered.id))
       and (retries <= answer_wait or sent.was_answered_late)
 
-    slow.offer(first.token, report)
-    now = slow.due()
-    if retries == answer_wait { slow.acknowledge(answered.id, now) }
-    if slow.in_flight is none { return (slow, answered) }
-    :send(notice) = slow.step(first_wait, now) else return (slow, answered)
+    warden.offer(first.token, report)
+    now = warden.due()
+    if retries == answer_wait { warden.acknowledge(answered.id, now) }
+    if warden.in_flight is none { return (warden, answered) }
+    :send(notice) = warden.step(first_wait, now) else return (warden, answered)
     if retries < answered_attempt { answered = notice }
   }
 

@@ -1,5 +1,5 @@
-// One notification's attempts to reach a subscriber, from the first until it's acknowledged or the
-// retries run out (RFC 7252, section 4.2, and RFC 7641, section 4.5.2).
+// A round is one notification's attempts to reach a subscriber, from the first until it's
+// acknowledged or the retries run out (RFC 7252, section 4.2, and RFC 7641, section 4.5.2).
 must not panic
 
 import ./coap { MessageId, Token }
@@ -17,24 +17,31 @@ type Retries = Int where 0 <= it <= max_retries
 pub const id_count = Int(coap.first_response_id)
 pub type NoticeId = MessageId where it < id_count
 
-const sequence_count = 1 << 24
-pub type Sequence = u32 where it < sequence_count
+// The value of the Observe option, by which a client puts notifications in order.
+const observe_number_count = 1 << 24
+pub type ObserveNumber = u32 where it < observe_number_count
 
 // Numbers what's sent to one subscriber.
-pub type Numbering { pub readonly last_id: NoticeId, pub readonly last_tick: SteadyTime }
+pub type Numbering {
+  pub readonly last_id: NoticeId,
 
-pub fn Numbering.new(last_id: NoticeId) -> Numbering {
-  Numbering { last_id, last_tick: steady.distant_past }
+  // The time that the last Observe number stands for. Each is at least a millisecond after the one
+  // before, so in a burst this runs ahead of the clock.
+  pub readonly last_numbered_at: SteadyTime,
 }
 
-// Returns the next value of the Observe option, by which a client puts notifications in order. It
-// follows the clock, so that it still increases after a restart (RFC 7641, section 4.4).
-pub fn Numbering.next_sequence(edit self, now: SteadyTime) -> Sequence {
-  claim @last_tick == max((old @last_tick).plus(1ms), now)
-  claim result == @last_tick.ms().floor_mod(1 << 24)
+pub fn Numbering.new(last_id: NoticeId) -> Numbering {
+  Numbering { last_id, last_numbered_at: steady.distant_past }
+}
 
-  @last_tick = max(@last_tick.plus(1ms), now)
-  Sequence(u32(@last_tick.ms().floor_mod(sequence_count)))
+// An Observe number is a time in milliseconds, cut to 24 bits, so that the numbers still increase
+// after a restart (RFC 7641, section 4.4).
+pub fn Numbering.next_observe_number(edit self, now: SteadyTime) -> ObserveNumber {
+  claim @last_numbered_at == max((old @last_numbered_at).plus(1ms), now)
+  claim result == @last_numbered_at.ms().floor_mod(1 << 24)
+
+  @last_numbered_at = max(@last_numbered_at.plus(1ms), now)
+  ObserveNumber(u32(@last_numbered_at.ms().floor_mod(observe_number_count)))
 }
 
 fn Numbering.next_notice(
@@ -44,14 +51,14 @@ fn Numbering.next_notice(
   now: SteadyTime,
 ) -> Notice {
   @last_id = NoticeId(u16((@last_id + 1) % id_count))
-  Notice { id: @last_id, token, sequence: @next_sequence(now), snapshot }
+  Notice { id: @last_id, token, observe_number: @next_observe_number(now), snapshot }
 }
 
 // One message. Every copy of it is the same, so its ID says which snapshot a subscriber has
 // received.
-pub data Notice { id: NoticeId, token: Token, sequence: Sequence, snapshot: Snapshot }
+pub data Notice { id: NoticeId, token: Token, observe_number: ObserveNumber, snapshot: Snapshot }
 
-pub type Transmission {
+pub type Round {
   pub readonly notice: Notice,                     // what the latest attempt carried
   pub readonly replaced_ids: List<NoticeId> = [],  // the messages that carried older snapshots
   pub readonly was_answered_late: Bool = false,    // whether one of those has been acknowledged
@@ -67,21 +74,21 @@ pub type Transmission {
   // IDs count up and wrap around, so the current message never shares one with those it replaced.
   claim every id in @replaced_ids { 1 <= (Int(@notice.id) - id).floor_mod(id_count) <= @retries }
 
-pub fn start(
+pub fn Round.start(
   token: Token,
   snapshot: Snapshot,
   edit numbering: Numbering,
   wait: FirstWait,
   now: SteadyTime,
-) -> Transmission {
+) -> Round {
   notice = numbering.next_notice(token, snapshot, now)
-  Transmission { notice, started: now, first_wait: wait, wait, deadline: now.plus(wait) }
+  Round { notice, started: now, first_wait: wait, wait, deadline: now.plus(wait) }
 }
 
-pub fn Transmission.can_retry(self) -> Bool { @retries < max_retries }
+pub fn Round.can_retry(self) -> Bool { @retries < max_retries }
 
 // Prepares the next attempt.
-pub fn Transmission.retry(edit self, newest: Snapshot, edit numbering: Numbering, now: SteadyTime) {
+pub fn Round.retry(edit self, newest: Snapshot, edit numbering: Numbering, now: SteadyTime) {
   proved require @can_retry() and numbering.last_id == @notice.id
 
   // The attempt carries the newest snapshot, which is a new message exactly if it has changed.
@@ -105,18 +112,16 @@ pub fn Transmission.retry(edit self, newest: Snapshot, edit numbering: Numbering
   @deadline = now.plus(@wait)
 }
 
-fn Transmission.has_replaced(self, id: MessageId) -> Bool {
-  @replaced_ids.any(replaced => replaced == id)
-}
+fn Round.has_replaced(self, id: MessageId) -> Bool { @replaced_ids.any(replaced => replaced == id) }
 
-pub fn Transmission.has_sent(self, id: MessageId) -> Bool { id == @notice.id or @has_replaced(id) }
+pub fn Round.has_sent(self, id: MessageId) -> Bool { id == @notice.id or @has_replaced(id) }
 
 // Whether this is `before` in all but `was_answered_late`.
-pub spec fn Transmission.is_same_attempt(self, before: Transmission) -> Bool {
-  identical(self, Transmission { ..before, was_answered_late: @was_answered_late })
+pub spec fn Round.is_same_attempt(self, before: Round) -> Bool {
+  identical(self, Round { ..before, was_answered_late: @was_answered_late })
 }
 
 // An acknowledgment of a replaced message delivers nothing, but shows that the subscriber is there.
-pub fn Transmission.note_if_late(edit self, id: MessageId) {
+pub fn Round.note_if_late(edit self, id: MessageId) {
   if @has_replaced(id) { @was_answered_late = true }
 }
