@@ -74,7 +74,7 @@ test "a new watch can begin or end a flood, and a copy of an older one does neit
   with_follower((gauge, warden) => {
     gauge.measure(1, "2.9")
     lowering = Message { ..put("gauges/weir/watch", watch_of("2.9", "2.5")), id: 100 }
-    expect gauge.send(lowering).map(reply => clients.status(reply)) == "2.04"
+    expect gauge.send(lowering).map(reply => clients.code_of(reply)) == "2.04"
     expect warden.hear_all() == [flood_status(1, began: 1, peak: ("2.900", 1))]
 
     over = flood_status(1, began: 1, peak: ("2.900", 1), ended: 1)
@@ -145,7 +145,7 @@ test "a status can't be subscribed to before there's a watch" {
   with_follower((gauge, warden) => {
     expect gauge.report("ford", reading_at(0, "5")) == "2.01"
     reply = warden.subscribe("ford/status")
-    expect clients.status(reply) == "4.04" and number_option(reply, 6) is none
+    expect clients.code_of(reply) == "4.04" and number_option(reply, 6) is none
 
     expect gauge.set_watch("ford", watch_of("3", "2.8")) == "2.01"
     gauge.measure(1, "3")

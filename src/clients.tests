@@ -31,17 +31,17 @@ pub fn Client.ask(edit self, request: Message) -> Message {
 }
 
 pub fn Client.report(edit self, gauge: Str, reading: Str) -> Text {
-  status(@ask(put("gauges/{gauge}", reading)))
+  code_of(@ask(put("gauges/{gauge}", reading)))
 }
 
 pub fn Client.set_watch(edit self, gauge: Str, watch: Str) -> Text {
-  status(@ask(put("gauges/{gauge}/watch", watch)))
+  code_of(@ask(put("gauges/{gauge}/watch", watch)))
 }
 
 // Returns what's at that path under /gauges, or else the response's code.
 pub fn Client.read(edit self, path: Str) -> Text {
   reply = @ask(get("gauges/{path}"))
-  if status(reply) == "2.05" { reply.payload.utf8_lossy() } else { status(reply) }
+  if code_of(reply) == "2.05" { reply.payload.utf8_lossy() } else { code_of(reply) }
 }
 
 pub fn Client.subscribe(edit self, path: Str, token: u8 = 1) -> Message {
@@ -53,7 +53,7 @@ pub fn Client.receive(self, limit: Duration) -> Message? { @send_bytes([], limit
 // Returns the next notification, which has to come within the limit.
 pub fn Client.notification(self, limit: Duration = 200ms) -> Message {
   message = @receive(limit) else panic("no notification came")
-  expect message.kind == :confirmable and status(message) == "2.05"
+  expect message.kind == :confirmable and code_of(message) == "2.05"
   message
 }
 
@@ -118,13 +118,14 @@ pub fn watch_of(flood: Str, clear: Str, seconds: Int = 86_400) -> Text {
   "\{\"flood_m\":{flood},\"clear_m\":{clear},\"silent_after_s\":{seconds}}"
 }
 
-pub fn status(message: Message) -> Text {
+// A response's code, such as "2.05".
+pub fn code_of(message: Message) -> Text {
   "{message.code >> 5}.{Int(message.code & 31).zero_pad(2)}"
 }
 
 // A response's code, and then its payload.
 pub fn code_and_text(message: Message) -> Text {
-  "{status(message)} {message.payload.utf8_lossy()}"
+  "{code_of(message)} {message.payload.utf8_lossy()}"
 }
 
 pub fn number_option(message: Message, number: u16) -> Int? {

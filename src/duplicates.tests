@@ -1,7 +1,7 @@
 // Scenes about copies of requests to subscribe or cancel.
 import server/scenarios { wait }
 import ./clients {
-  Client, flood_status, is_fresher, number_option, observe, reading_at, status, watch_of,
+  Client, code_of, flood_status, is_fresher, number_option, observe, reading_at, watch_of,
 }
 import ./coap { Message }
 import ./main
@@ -29,7 +29,7 @@ fn leaving(path: Str) -> Message { Message { ..observe(path, 1, [1]), id: 101 } 
 // Sends the request as it is, with its own ID, and returns the response.
 fn Client.exchange(self, request: Message) -> Message {
   reply = @send(request) else panic("the server didn't respond")
-  expect status(reply) == "2.05" and reply.token == request.token
+  expect code_of(reply) == "2.05" and reply.token == request.token
   reply
 }
 
@@ -105,8 +105,8 @@ test "a copy neither brings back a canceled subscription, nor cancels a later on
 
 test "a copy of a refused request subscribes nobody, even once the gauge has reported" {
   with_clients((gauge, warden) => {
-    expect warden.send(joining("ford")).map(reply => status(reply)) == "4.04"
-    expect warden.send(joining("ford")).map(reply => status(reply)) == "4.04"
+    expect warden.send(joining("ford")).map(reply => code_of(reply)) == "4.04"
+    expect warden.send(joining("ford")).map(reply => code_of(reply)) == "4.04"
     expect gauge.report("ford", reading_at(1, "2")) == "2.01"
     reply = warden.exchange(joining("ford"))
     expect reply.payload == reading_at(1, "2.000") and not is_observed(reply)

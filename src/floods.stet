@@ -37,8 +37,8 @@ pub fn Watched.has_flooded_since(self, before: Watched, earlier: Reading?) -> Bo
     and (earlier is not some(other) or flood.began_at > other.measured_at)
 }
 
-// Takes account of the gauge's latest reading.
-pub fn Watched.judge(edit self, latest: Reading) {
+// Takes account of the gauge's latest reading, which may begin a flood, raise its peak or end it.
+pub fn Watched.track(edit self, latest: Reading) {
   spec stage = latest.stage_m
   spec at = latest.measured_at
   claim @watch == old @watch
@@ -93,10 +93,10 @@ pub spec fn Watched.has_counted(self, high: Reading, before: Watched) -> Bool {
 }
 
 // Takes account of each new reading in turn, since any of them may begin or end a flood.
-pub fn Watched.judge_all(edit self, oldest_first: [Reading]) {
+pub fn Watched.track_all(edit self, oldest_first: [Reading]) {
   proved require is_oldest_first(oldest_first)
   claim @watch == old @watch
-  claim self == judged_in_turn(old self, oldest_first)
+  claim self == tracked_in_turn(old self, oldest_first)
   claim if oldest_first.last() is some(latest) { @agrees_with(latest) }
   claim @keeps_floods_of(old self)
     or (@floods > old @floods
@@ -108,18 +108,18 @@ pub fn Watched.judge_all(edit self, oldest_first: [Reading]) {
     if each.stage_m >= @watch.flood_m { @has_counted(each, old self) }
   }
 
-  for each in oldest_first { @judge(each) }
+  for each in oldest_first { @track(each) }
 }
 
-// This is `Watched.judge` in a form that a claim can call.
-pub fn judged(take watched: Watched, latest: Reading) -> Watched {
-  watched.judge(latest)
+// This is `Watched.track` in a form that a claim can call.
+pub fn tracked(take watched: Watched, latest: Reading) -> Watched {
+  watched.track(latest)
   watched
 }
 
-pub spec fn judged_in_turn(watched: Watched, readings: [Reading]) -> Watched {
+pub spec fn tracked_in_turn(watched: Watched, readings: [Reading]) -> Watched {
   last = readings.last() else return watched
-  judged(judged_in_turn(watched, readings[..readings.size - 1]), last)
+  tracked(tracked_in_turn(watched, readings[..readings.size - 1]), last)
 }
 
 // When the gauge isn't silent. Before that, its reading is far enough ahead to shut out true ones.

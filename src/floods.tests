@@ -7,7 +7,7 @@ fn at(minute: Int) -> Moment { Moment.from_seconds(1_800_000_000 + 60 * minute) 
 // The readings are from minutes 0, 1, 2 and so on.
 fn watched_over(stages: [Stage]) -> Watched {
   var watched = Watched { watch: levels }
-  for minute, stage_m in stages { watched.judge(Reading { stage_m, measured_at: at(minute) }) }
+  for minute, stage_m in stages { watched.track(Reading { stage_m, measured_at: at(minute) }) }
   watched
 }
 

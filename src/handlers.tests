@@ -2,8 +2,8 @@
 import tasks
 import server/scenarios { kill, power_loss, set_disk_fault, start, wait }
 import ./clients {
-  Client, calm, code_and_text, flood_status, get, number_option, observe, put, reading_at, request,
-  status, watch_of, with_option,
+  Client, calm, code_and_text, code_of, flood_status, get, number_option, observe, put, reading_at,
+  request, watch_of, with_option,
 }
 import ./coap { Message }
 import ./main
@@ -66,13 +66,13 @@ test "an invalid watch is refused, and leaves the watch as it was" {
 test "a watch is JSON of at most 1,024 bytes, and can't be removed" {
   with_client(client => {
     path = "gauges/weir/watch"
-    expect status(client.ask(with_option(put(path, usual), 12, [60]))) == "4.15"
+    expect code_of(client.ask(with_option(put(path, usual), 12, [60]))) == "4.15"
     reply = client.ask(put(path, usual.pad_end(1025)))
-    expect status(reply) == "4.13" and number_option(reply, 60) == 1024
+    expect code_of(reply) == "4.13" and number_option(reply, 60) == 1024
 
     expect client.set_watch("weir", usual.pad_end(1024)) == "2.01"
-    expect status(client.ask(with_option(get(path), 17, [40]))) == "4.06"
-    expect status(client.ask(request(4, path))) == "4.05"
+    expect code_of(client.ask(with_option(get(path), 17, [40]))) == "4.06"
+    expect code_of(client.ask(request(4, path))) == "4.05"
   })
 }
 
@@ -130,7 +130,7 @@ test "a copy of a request to set a watch doesn't undo a later one, for 247 secon
     first = Message { ..setting(usual, 100), kind: each<coap.Kind>(:confirmable, :non_confirmable) }
     reply = client.send(first)
     var other = Client("other")
-    expect reply.map(message => status(message)) == "2.01"
+    expect reply.map(message => code_of(message)) == "2.01"
     expect other.set_watch("weir", higher) == "2.04"
 
     wait(245s)
@@ -163,7 +163,7 @@ test "a copy that arrives while the first is waiting for the disk doesn't undo a
     }
 
     var replies = List<(u16, Text)>()
-    while client.receive(1m) is some(reply) { replies.push((reply.id, status(reply))) }
+    while client.receive(1m) is some(reply) { replies.push((reply.id, code_of(reply))) }
     expect replies == [(100, "2.01"), (101, "2.04")] and client.read("weir/watch") == higher
   })
 }
@@ -172,7 +172,7 @@ test "a copy of a request that failed doesn't undo a later one" {
   with_client(client => {
     set_disk_fault(:full)
     reply = client.send(setting(usual, 100))
-    expect reply.map(message => status(message)) == "5.03"
+    expect reply.map(message => code_of(message)) == "5.03"
 
     set_disk_fault(:ok)
     wait(5s)
@@ -197,10 +197,10 @@ test "only a gauge with a watch has a status, which can only be read" {
 
     path = "gauges/weir/status"
     reply = client.ask(get(path))
-    expect status(reply) == "2.05" and reply.payload == calm
+    expect code_of(reply) == "2.05" and reply.payload == calm
     expect number_option(reply, 12) == 50 and number_option(reply, 14) == 60
-    expect status(client.ask(put(path, calm))) == "4.05"
-    expect status(client.ask(with_option(get(path), 17, [40]))) == "4.06"
+    expect code_of(client.ask(put(path, calm))) == "4.05"
+    expect code_of(client.ask(with_option(get(path), 17, [40]))) == "4.06"
   })
 }
 
@@ -237,7 +237,7 @@ test "whatever fails, a confirmed flood is kept, and the status agrees with the 
     if warden.read("weir") == reading_at(1, "4.200") {
       expect warden.read("weir/status") == flood_status(1, began: 1, peak: ("4.200", 1))
     } else {
-      expect reply.map(message => status(message)) != "2.04" and warden.read("weir/status") == calm
+      expect reply.map(message => code_of(message)) != "2.04" and warden.read("weir/status") == calm
     }
   })
 }
@@ -251,7 +251,7 @@ test "whatever fails, a confirmed watch is kept, and the status agrees with the 
     if warden.read("weir/watch") == lower {
       expect warden.read("weir/status") == flood_status(1, began: 0, peak: ("1.000", 0))
     } else {
-      expect reply.map(message => status(message)) != "2.04"
+      expect reply.map(message => code_of(message)) != "2.04"
       expect warden.read("weir/watch") == usual and warden.read("weir/status") == calm
     }
   })

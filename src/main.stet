@@ -1,6 +1,7 @@
 // river-stage --listen HOST:PORT [--data DIR]
 //
-// A CoAP server that keeps the latest reading from each river gauge, and notifies its subscribers.
+// A CoAP server that saves each river gauge's latest reading, watch and floods. Wardens subscribe
+// to a gauge's reading, or to its status, which says whether it's flooding or silent.
 import cli
 import error
 import net
@@ -24,7 +25,7 @@ claim never uses Subscribers.step except [server.Server.send_notifications]
 
 data Options is cli.Cli {
   listen: net.Address,  // where gauges and wardens send their datagrams
-  data: cli.File?,      // the folder that holds the readings (data by default)
+  data: cli.File?,      // the folder that holds the readings, watches and floods (data by default)
 }
 
 fn serve_until_stopped(address: net.Address, quotas: Quotas) {

@@ -1,7 +1,7 @@
 // Scenes about reports and reads.
 import tasks
 import server/scenarios { checkpoint, move_clock, power_loss, send_sigterm, start }
-import ./clients { Client, get, number_option, put, reading_at, request, status }
+import ./clients { Client, code_of, get, number_option, put, reading_at, request }
 
 with scenarios
 
@@ -16,7 +16,7 @@ test "a warden reads a gauge's latest reading as JSON" {
 
     reply = warden.ask(get("gauges/weir"))
     expect reply.payload == `{"stage_m":2.300,"measured_at":"2027-03-01T08:10:00.000Z"}`
-    expect status(reply) == "2.05"
+    expect code_of(reply) == "2.05"
     expect number_option(reply, 12) == 50 and number_option(reply, 14) == 60
   })
 }
@@ -56,7 +56,7 @@ test "whatever fails, a confirmed report is kept" {
     expect gauge.report("weir", reading_at(10, "1.000")) == "2.01"
     reply =
       simulate(() => gauge.send_bytes(put("gauges/weir", reading_at(20, "2.000")).encode(), 10s))
-    was_confirmed = reply is some(message) and status(message) == "2.04"
+    was_confirmed = reply is some(message) and code_of(message) == "2.04"
 
     var warden = Client("warden")
     kept = warden.read("weir")
@@ -113,8 +113,8 @@ test "a report that makes no sense is refused" {
       expect gauge.report(name, reading_at(0, "1")) == "4.00"
     }
 
-    expect status(gauge.ask(put("rivers/weir", reading_at(0, "1")))) == "4.04"
-    expect status(gauge.ask(request(4, "gauges/weir"))) == "4.05"
+    expect code_of(gauge.ask(put("rivers/weir", reading_at(0, "1")))) == "4.04"
+    expect code_of(gauge.ask(request(4, "gauges/weir"))) == "4.05"
     expect gauge.report("weir", reading_at(0, "-1000")) == "2.01"
   })
 }
@@ -126,7 +126,7 @@ test "a number in place of a date is refused in the words that a badly written d
     reading = each(`{"stage_m":1,"measured_at":1700000000}`, `{"stage_m":1,"measured_at":"noon"}`)
     for (payload, path) in [("{reading}", "measured_at"), ("[{reading}]", "[0].measured_at")] {
       reply = gauge.ask(put("gauges/weir", payload))
-      expect status(reply) == "4.00"
+      expect code_of(reply) == "4.00"
       expect reply.payload == "\"{path}\": must be a date and time, such as 2026-01-02T03:04:05Z"
     }
 

@@ -1,7 +1,7 @@
 // Scenes about a server that's full, or whose disk is in trouble.
 import server/scenarios { set_disk_fault, wait }
 import ./clients {
-  Client, acknowledgment, code_and_text, number_option, observe, put, reading_at, status, watch_of,
+  Client, acknowledgment, code_and_text, code_of, number_option, observe, put, reading_at, watch_of,
 }
 import ./main
 
@@ -23,7 +23,7 @@ fn with_gauge(quotas: Quotas, scene: fn(edit Client)) {
 // A warden who's turned away still gets the reading.
 fn Client.is_admitted(edit self, token: u8) -> Bool {
   reply = @subscribe("weir", token)
-  expect status(reply) == "2.05"
+  expect code_of(reply) == "2.05"
   number_option(reply, 6) is not none
 }
 
@@ -71,7 +71,7 @@ test "while the disk is slow, extra reports are turned away and wardens are stil
     expect warden.send(acknowledgment(notification)) is none
     expect warden.read("weir") == reading_at(1, "1.000")
 
-    expect gauge.receive(30s).map(reply => status(reply)) == "2.04"
+    expect gauge.receive(30s).map(reply => code_of(reply)) == "2.04"
     expect warden.notification().payload == reading_at(2, "2.000")
   })
 }
@@ -99,7 +99,7 @@ test "a reading that's saved after a long stall still reaches the wardens" {
     expect warden.receive(25s) is none
 
     // The save takes several syncs, and the gauge doesn't send its report again.
-    expect gauge.receive(5m).map(reply => status(reply)) == "2.04"
+    expect gauge.receive(5m).map(reply => code_of(reply)) == "2.04"
     expect warden.notification().payload == reading_at(1, "1.000")
     expect warden.read("weir") == reading_at(1, "1.000")
   })

@@ -33,19 +33,19 @@ pub table Verdict | is_kept: Bool {
   from_the_future | false
 }
 
-// Decides what becomes of a report, given the reading that's stored for its gauge.
-pub fn judge(report: Reading, stored: Reading?, now: Moment) -> Verdict {
-  // A report is kept exactly when it's the latest, and isn't dated too far ahead.
-  spec is_latest = stored is not some(other) or report.measured_at > other.measured_at
-  claim result.is_kept == (is_latest and report.measured_at <= now + 5m)
+// Decides what becomes of a reading, given the one that's stored for its gauge.
+pub fn judge(candidate: Reading, stored: Reading?, now: Moment) -> Verdict {
+  // It's kept exactly when it's the latest, and isn't dated too far ahead.
+  spec is_latest = stored is not some(other) or candidate.measured_at > other.measured_at
+  claim result.is_kept == (is_latest and candidate.measured_at <= now + 5m)
 
-  if stored == report { return :repeated }
-  if report.measured_at > now + max_clock_lead { return :from_the_future }
+  if stored == candidate { return :repeated }
+  if candidate.measured_at > now + max_clock_lead { return :from_the_future }
   earlier = stored else return :first
-  if report.supersedes(earlier) { :newer } else { :outdated }
+  if candidate.supersedes(earlier) { :newer } else { :outdated }
 }
 
-// Whatever date a report bears, it can't shut out a true one that's measured over 5 minutes later.
+// Whatever date a reading bears, it can't shut out a true one that's measured over 5 minutes later.
 pub proof fn a_wrong_date_is_outlived(
   wrong: Reading,
   stored: Reading?,

@@ -3,7 +3,7 @@ import net { fake_sender }
 import tasks
 import server/scenarios { kill, move_clock, start, wait }
 import ./clients {
-  Client, acknowledgment, is_fresher, number_option, observe, reading_at, reading_from, status,
+  Client, acknowledgment, code_of, is_fresher, number_option, observe, reading_at, reading_from,
 }
 import ./coap { Message }
 import ./main
@@ -49,7 +49,7 @@ test "a subscriber is notified of each newer reading, and of nothing else" {
 test "a gauge that has never reported can't be subscribed to" {
   with_clients((gauge, warden) => {
     reply = warden.subscribe("ford")
-    expect status(reply) == "4.04" and number_option(reply, 6) is none
+    expect code_of(reply) == "4.04" and number_option(reply, 6) is none
     expect gauge.report("ford", reading(1)) == "2.01"
     expect warden.receive(10s) is none
   })
@@ -79,7 +79,7 @@ test "a request whose Observe is missing, or isn't 0 or 1, leaves its token's su
     plain = Message { ..clients.get("gauges/weir"), token: [1] }
     for request in [plain, observe("weir", 1, [2]), observe("weir", 1, [0, 0, 0, 1])] {
       reply = warden.ask(request)
-      expect status(reply) == "2.05" and reply.payload == reading(0)
+      expect code_of(reply) == "2.05" and reply.payload == reading(0)
       expect number_option(reply, 6) is none
     }
 
@@ -327,7 +327,9 @@ test "a warden who keeps leaving and coming back isn't sent one ID twice in 247 
       last = id
 
       match ending {
-        :cancel => { expect status(warden.ask(observe("weir", 1, [1]))) == "2.05" }
+        :cancel => {
+          expect code_of(warden.ask(observe("weir", 1, [1]))) == "2.05"
+        }
         :reset => { expect warden.send(Message.reset(id)) is none }
       }
     }

@@ -1,7 +1,7 @@
 import tasks
 import server/scenarios { kill, move_clock, power_loss, set_disk_fault, start, wait }
 import ./clients {
-  Client, flood_status, get, list_of, number_option, put, reading_at, reading_from, status,
+  Client, code_of, flood_status, get, list_of, number_option, put, reading_at, reading_from,
   watch_of,
 }
 import ./main
@@ -194,7 +194,7 @@ test "one list can end a flood and begin two more" {
   })
 }
 
-test "a watch doesn't judge a refused list, or readings that aren't new" {
+test "a watch passes over a refused list, and readings that aren't new" {
   with_follower("weir/status", (gauge, warden) => {
     expect gauge.send_list([("5", 1), ("1", 2), ("1.1", 2)]) == "4.00"
     too_early = list_of([reading_at(1, "5"), reading_from(Clock.now() + 6m, "1")])
@@ -216,7 +216,7 @@ test "whatever fails, a list takes effect whole or not at all, and can be sent a
 
     var other = Client("other")
     if (other.read("weir"), other.read("weir/status")) != whole {
-      expect reply.map(message => status(message)) != "2.04"
+      expect reply.map(message => code_of(message)) != "2.04"
       expect other.read("weir") == reading_at(0, "1.000")
       expect other.read("weir/status") == clients.calm
     }
@@ -263,7 +263,7 @@ test "a report over 5 minutes ahead is refused, however long it waits for the di
     other = Client("other")
     expect other.send(put("gauges/ford", reading_at(1, "1"))) is none
     report = put("gauges/weir", reading_from(Clock.now() + 305s, "1"))
-    expect gauge.send_bytes(report.encode(), 5m).map(reply => status(reply)) == "4.00"
+    expect gauge.send_bytes(report.encode(), 5m).map(reply => code_of(reply)) == "4.00"
     expect gauge.read("weir") == reading_at(0, "1.000")
   })
 }

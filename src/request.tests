@@ -4,12 +4,12 @@ import ./clients { put, reading_at }
 data Served is json.Json { measured_at: Text }
 
 test "a report is understood exactly when wardens could be sent its time in RFC 3339" (
-  report: Reading,
+  sent: Reading,
 ) {
-  served = json.decode<Served>(response.of_reading(report).payload)
-  message = put("gauges/weir", json.encode(report))
-  if time.parse(served.measured_at) == report.measured_at {
-    expect parse(message) is :report("weir", parsed) and parsed.readings == [report]
+  served = json.decode<Served>(response.of_reading(sent).payload)
+  message = put("gauges/weir", json.encode(sent))
+  if time.parse(served.measured_at) == sent.measured_at {
+    expect parse(message) is :report("weir", parsed) and parsed.readings == [sent]
   } else {
     expect parse(message) fails Response { code: :bad_request, .. }
   }
@@ -19,8 +19,8 @@ fn parsed(payload: Str) -> Request? {
   parse(put("gauges/weir", payload)) catch _ { none }
 }
 
-test "a list of one reading is the same request as that reading alone" (report: Reading) {
-  expect parsed("[{json.encode(report)}]") == parsed(json.encode(report))
+test "a list of one reading is the same request as that reading alone" (sent: Reading) {
+  expect parsed("[{json.encode(sent)}]") == parsed(json.encode(sent))
 }
 
 test "a list may begin with whatever a reading may" {

@@ -1,7 +1,7 @@
 // Scenes about CoAP's rules for messages and options.
 import server/scenarios { wait }
 import ./clients {
-  Client, acknowledgment, code_and_text, get, number_option, put, reading_at, request, status,
+  Client, acknowledgment, code_and_text, code_of, get, number_option, put, reading_at, request,
   with_option,
 }
 import ./main
@@ -116,23 +116,23 @@ test "options are obeyed, ignored or refused as RFC 7252 says" {
       (39, ['x'], "5.05"),        // Proxy-Scheme
     ]
     for (number, value, expected) in cases {
-      expect status(client.ask(with_option(get("gauges/weir"), number, value))) == expected
+      expect code_of(client.ask(with_option(get("gauges/weir"), number, value))) == expected
     }
 
     accepts_twice = with_option(with_option(get("gauges/weir"), 17, [50]), 17, [50])
-    expect status(client.ask(accepts_twice)) == "4.02"
-    expect status(client.ask(request(31, "gauges/weir"))) == "4.05"
+    expect code_of(client.ask(accepts_twice)) == "4.02"
+    expect code_of(client.ask(request(31, "gauges/weir"))) == "4.05"
   })
 }
 
 test "a report is JSON of at most 1,024 bytes" {
   with_client(client => {
     reading = reading_at(20, "2.000")
-    expect status(client.ask(with_option(put("gauges/weir", reading), 12, [60]))) == "4.15"
+    expect code_of(client.ask(with_option(put("gauges/weir", reading), 12, [60]))) == "4.15"
 
     reply = client.ask(put("gauges/weir", reading.pad_end(1025)))
-    expect status(reply) == "4.13" and number_option(reply, 60) == 1024
-    expect status(client.ask(with_option(put("gauges/weir", reading.pad_end(1024)), 12, [50])))
+    expect code_of(reply) == "4.13" and number_option(reply, 60) == 1024
+    expect code_of(client.ask(with_option(put("gauges/weir", reading.pad_end(1024)), 12, [50])))
       == "2.04"
   })
 }
@@ -154,8 +154,8 @@ test "the gauges are listed a page at a time, and a page fits in 1,024 bytes" {
 
     rest = client.ask(with_option(core, 15, "after={names[9]}".into_bytes()))
     expect rest.payload == "</gauges/weir>;ct=50;obs"
-    expect status(client.ask(with_option(core, 17, [50]))) == "4.06"
-    expect status(client.ask(put(".well-known/core", ""))) == "4.05"
+    expect code_of(client.ask(with_option(core, 17, [50]))) == "4.06"
+    expect code_of(client.ask(put(".well-known/core", ""))) == "4.05"
   })
 }
 

@@ -1,7 +1,7 @@
 // The saved data, which is the latest reading from each gauge, and its watch and floods.
 import server/saved_state
 import server/store
-import ./floods { Watched, judged, judged_in_turn }
+import ./floods { Watched, tracked, tracked_in_turn }
 import ./reading { GaugeName, Reading, Verdict }
 import ./report { Report }
 import ./watch { Watch }
@@ -100,10 +100,10 @@ pub fn State.record(edit self, gauge: GaugeName, report: Report, now: Moment) ->
         and every each in report.readings { each == newest or each.measured_at <= now + 5m })
   }
 
-  // The gauge's watch judges just the new readings of the reports that are kept.
+  // The gauge's watch tracks just the new readings of the reports that are kept.
   claim @watches.row(gauge) == match (old @watches).row(gauge) {
     some(before) if succeeds and is_worth_keeping =>
-      judged_in_turn(before, report.new_since(stored))
+      tracked_in_turn(before, report.new_since(stored))
     before => before
   }
 
@@ -124,7 +124,7 @@ pub fn State.record(edit self, gauge: GaugeName, report: Report, now: Moment) ->
   if verdict is :first and @readings.size() >= max_gauges { fail TooManyGauges {} }
   if verdict.is_kept {
     @readings.put(gauge, report.newest())
-    _ = @watches.update(gauge, watched => watched.judge_all(report.new_since(latest)))
+    _ = @watches.update(gauge, watched => watched.track_all(report.new_since(latest)))
   }
 
   verdict
@@ -138,9 +138,9 @@ pub fn State.set_watch(edit self, gauge: GaugeName, watch: Watch) -> Bool {
   claim fails == (@readings.row(gauge) is none)
   claim if succeeds { result == (stored is none) }
 
-  // The latest reading is judged by the new levels, starting from the floods that there have been.
+  // The new levels apply to the latest reading, starting from the floods that there have been.
   claim if @readings.row(gauge) is some(saved) {
-    @watches.row(gauge) == judged(
+    @watches.row(gauge) == tracked(
       Watched { watch, floods: stored?.floods else 0, last_flood: stored?.last_flood },
       saved,
     )
@@ -152,7 +152,7 @@ pub fn State.set_watch(edit self, gauge: GaugeName, watch: Watch) -> Bool {
   earlier = @watches.get(gauge)
   var watched = earlier else Watched { watch }
   watched.watch = watch
-  watched.judge(latest)
+  watched.track(latest)
   @watches.put(gauge, watched)
   earlier is none
 }

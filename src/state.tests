@@ -102,7 +102,7 @@ test "the store lets one change count several floods, but only if they begin aft
     }
     else => {
       after.readings.put("weir", at(20, 5))
-      _ = after.watches.update("weir", watched => watched.judge(at(26, 5)))
+      _ = after.watches.update("weir", watched => watched.track(at(26, 5)))
     }
   }
 
