@@ -12,28 +12,30 @@ pub shared port Statuses = Board { post, next_stale }
 
 type Posted { status: Frozen<Status>, version: Size, lasts: Period }
 
-// The ends of the statuses' periods sort before their starts. So the first timer is the next that
-// the clock will pass, and the last is the next if it's set back.
-type Timer = (Bool, Moment, GaugeName)
+data Timer { at: Moment, gauge: GaugeName }
+Timer is Ordered
 
-fn Posted.end_timer(self, gauge: GaugeName) -> Timer { (false, @lasts.until, gauge) }
-fn Posted.start_timer(self, gauge: GaugeName) -> Timer { (true, @lasts.from, gauge) }
+fn Posted.end_timer(self, gauge: GaugeName) -> Timer { Timer { at: @lasts.until, gauge } }
+fn Posted.start_timer(self, gauge: GaugeName) -> Timer { Timer { at: @lasts.from, gauge } }
 
+// The first of the ends is the next timer that the clock will pass, and the last of the starts is
+// the next if it's set back.
 pub type Board {
   posted: Map<GaugeName, Posted> = Map(),
-  timers: SortedMap<Timer, ()> = SortedMap.new(),
+  ends: SortedMap<Timer, ()> = SortedMap.new(),
+  starts: SortedMap<Timer, ()> = SortedMap.new(),
 }
   // Each posted status has its two timers, and there are no others.
-  claim @timers.is_valid()
+  claim @ends.is_valid() and @starts.is_valid()
   claim every gauge, posted in @posted {
-    @timers.get(posted.end_timer(gauge)) is not none
-      and @timers.get(posted.start_timer(gauge)) is not none
+    @ends.get(posted.end_timer(gauge)) is not none
+      and @starts.get(posted.start_timer(gauge)) is not none
   }
   claim every timer: Timer {
-    if @timers.get(timer) is not none {
-      @posted.get(timer.2) is some(posted)
-        and (timer == posted.end_timer(timer.2) or timer == posted.start_timer(timer.2))
-    }
+    if @ends.get(timer) is not none { @posted.get(timer.gauge)?.lasts.until == timer.at }
+  }
+  claim every timer: Timer {
+    if @starts.get(timer) is not none { @posted.get(timer.gauge)?.lasts.from == timer.at }
   }
 
 pub fn Board.new() -> Board { Board {} }
@@ -57,12 +59,12 @@ pub fn Board.post(edit self, gauge: GaugeName, status: Status, lasts: Period) ->
   if @posted.get(gauge) is some(earlier) {
     posted.version = earlier.version
     if earlier.status != posted.status { posted.version += 1 }
-    _ = @timers.remove(earlier.end_timer(gauge))
-    _ = @timers.remove(earlier.start_timer(gauge))
+    _ = @ends.remove(earlier.end_timer(gauge))
+    _ = @starts.remove(earlier.start_timer(gauge))
   }
 
-  _ = @timers.put(posted.end_timer(gauge), ())
-  _ = @timers.put(posted.start_timer(gauge), ())
+  _ = @ends.put(posted.end_timer(gauge), ())
+  _ = @starts.put(posted.start_timer(gauge), ())
   @posted[gauge] = posted
   :status(posted.status, posted.version)
 }
@@ -78,7 +80,7 @@ pub fn Board.next_stale(self, now: Moment) -> GaugeName? {
     every _, posted in @posted { posted.lasts.has(now) }
   }
 
-  if @timers.first()?.key is some((false, moment, gauge)) and now > moment { return gauge }
-  if @timers.last()?.key is some((true, moment, gauge)) and now < moment { return gauge }
+  if @ends.first()?.key is some(end) and now > end.at { return end.gauge }
+  if @starts.last()?.key is some(start) and now < start.at { return start.gauge }
   none
 }

@@ -5,6 +5,10 @@ must not panic
 const earliest = Moment.epoch() - 1us * (1 << 59)
 const latest = Moment.epoch() + 1us * (1 << 59)
 
+// RFC 3339 has only the years 0 to 9999, and a Moment's JSON has more.
+pub const year_0 = Moment.from_seconds(-62_167_219_200)
+pub const year_10000 = Moment.from_seconds(253_402_300_800)
+
 pub data Period { from: Moment, until: Moment }
 
 pub fn Period.has(self, moment: Moment) -> Bool { @from <= moment <= @until }

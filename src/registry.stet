@@ -276,8 +276,7 @@ pub fn Registry.acknowledge(edit self, peer: net.Peer, id: MessageId, now: Stead
         == Subscription { ..before, delivered: notice.snapshot, confirmed: now, held_place: none }
       and @schedule.in_flight(peer) is none
       and @differs_only_at(old self, peer, notice.token)
-  } else if (old @schedule).in_flight(peer) is some(sent)
-      and sent.replaced_ids.any(older => older == id) {
+  } else if (old @schedule).in_flight(peer) is some(sent) and sent.is_replaced_id(id) {
     @schedule.subscriber(peer) is some(after)
       and (old @schedule).subscriber(peer) is some(before)
       and after.has_only_noted_late_answer(before)
@@ -295,7 +294,7 @@ pub fn Registry.acknowledge(edit self, peer: net.Peer, id: MessageId, now: Stead
 pub fn Registry.reject(edit self, peer: net.Peer, id: MessageId) {
   // It counts only for an attempt at the notification that's in flight to its sender.
   claim if (old @schedule).in_flight(peer) is some(sent)
-      and (sent.notice.id == id or sent.replaced_ids.any(older => older == id)) {
+      and (sent.notice.id == id or sent.is_replaced_id(id)) {
     @schedule.subscription(peer, sent.notice.token) is none
       and @differs_only_at(old self, peer, sent.notice.token)
   } else {

@@ -3,6 +3,7 @@ must not panic
 
 import json
 import ./coap { Code, Format, Message, Option }
+import ./period { year_0, year_10000 }
 import ./reading { GaugeName, Reading }
 import ./report { Report }
 import ./response { Response, refusal }
@@ -13,10 +14,6 @@ import ./watch { Watch }
 const max_payload_size = 1024
 
 const byte_order_mark = "\u{feff}"  // JSON may begin with one.
-
-// RFC 3339 has only the years 0 to 9999, and a Moment's JSON has more.
-const year_0 = Moment.from_seconds(-62_167_219_200)
-const year_10000 = Moment.from_seconds(253_402_300_800)
 
 pub type Request =
   | list(after: GaugeName?)

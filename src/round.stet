@@ -112,6 +112,12 @@ pub fn Round.retry(edit self, newest: Snapshot, edit numbering: Numbering, now: 
   @deadline = now.plus(@wait)
 }
 
+// Whether that's one of this round's replaced messages. Claims use this, and the code that they
+// check uses `has_replaced`, so that one slip can't change both.
+pub spec fn Round.is_replaced_id(self, id: MessageId) -> Bool {
+  @replaced_ids.any(older => older == id)
+}
+
 fn Round.has_replaced(self, id: MessageId) -> Bool { @replaced_ids.any(replaced => replaced == id) }
 
 pub fn Round.has_sent(self, id: MessageId) -> Bool { id == @notice.id or @has_replaced(id) }

@@ -3,6 +3,8 @@
 // A plain Moment is always a time on the machine's clock, or on a gauge's.
 must not panic
 
+import ./period { year_10000 }
+
 pub type SteadyTime = distinct Moment
 
 pub fn SteadyTime.plus(self, time: Duration) -> SteadyTime { SteadyTime(@value + time) }
@@ -13,7 +15,7 @@ pub fn SteadyTime.ms(self) -> Int { @value.ms() }
 pub const distant_past = SteadyTime(Moment.epoch())
 
 // Arithmetic on a time stops at the end of its range, so claims about a wait stop well before.
-pub const end_of_time = SteadyTime(Moment.from_seconds(253_402_300_800))  // the year 10000
+pub const end_of_time = SteadyTime(year_10000)
 
 // A MonotonicTime wouldn't do, since Observe numbers have to go on rising after a restart.
 pub type SteadyClock { started_at: Moment, started_monotonic: MonotonicTime }

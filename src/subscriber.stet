@@ -179,13 +179,13 @@ pub fn Subscriber.offer(edit self, token: Token, snapshot: Snapshot) {
 
 pub fn Subscriber.acknowledge(edit self, id: MessageId, now: SteadyTime) {
   // A late acknowledgment is noted. It delivers nothing, and leaves the count and the waits alone.
-  claim if old @in_flight is some(sent) and sent.replaced_ids.any(older => older == id) {
+  claim if old @in_flight is some(sent) and sent.is_replaced_id(id) {
     @has_only_noted_late_answer(old self)
   }
 
   // One that isn't for a message of this round changes nothing.
   claim if old @in_flight is not some(sent)
-      or (sent.notice.id != id and not sent.replaced_ids.any(older => older == id)) {
+      or (sent.notice.id != id and not sent.is_replaced_id(id)) {
     identical(self, old self)
   }
 
@@ -220,8 +220,7 @@ pub fn Subscriber.acknowledge(edit self, id: MessageId, now: SteadyTime) {
 // has forgotten a token would reject the newer message too.
 pub fn Subscriber.token_rejected_by(self, id: MessageId) -> Token? {
   claim result == match @in_flight {
-    some(sent) if sent.notice.id == id or sent.replaced_ids.any(older => older == id) =>
-      sent.notice.token
+    some(sent) if sent.notice.id == id or sent.is_replaced_id(id) => sent.notice.token
     else => none
   }
 
@@ -406,20 +405,20 @@ pub fn Subscriber.step(edit self, first_wait: FirstWait, now: SteadyTime) -> Ste
 
   if now < @due() { return :not_yet }
 
-  if edit @in_flight is some(sent) {
-    if not sent.can_retry() { return @end_round(copy sent, now) }
-    sent.retry(@subscriptions[sent.notice.token].newest, edit @numbering, now)
-    @last_attempt = now
-    @last_sent = proof_only(@last_sent.with_entry(sent.notice.id, now))
-    return :send(sent.notice)
+  notice = if edit @in_flight is some(round) {
+    if not round.can_retry() { return @end_round(copy round, now) }
+    round.retry(@subscriptions[round.notice.token].newest, edit @numbering, now)
+    copy round.notice
+  } else {
+    token = @next_token() else return :forget
+    round = Round.start(token, @subscriptions[token].newest, edit @numbering, first_wait, now)
+    @in_flight = round
+    round.notice
   }
 
-  token = @next_token() else return :forget
-  sent = Round.start(token, @subscriptions[token].newest, edit @numbering, first_wait, now)
-  @in_flight = sent
   @last_attempt = now
-  @last_sent = proof_only(@last_sent.with_entry(sent.notice.id, now))
-  :send(sent.notice)
+  @last_sent = proof_only(@last_sent.with_entry(notice.id, now))
+  :send(notice)
 }
 
 // A client that answered late is slow and not silent. It was delivered nothing, so the newest
