@@ -3,8 +3,8 @@
 // answers is as good as lost, and one that it answers out of turn is as good as delayed.
 import server/scenarios { wait }
 import ./clients {
-  Client, acknowledgment, flood_status, is_fresher, list_of, number_option, observe, reading_at,
-  watch_of,
+  Client, acknowledgment, flood_status, is_fresher, is_observed, list_of, number_option, observe,
+  reading_at, watch_of,
 }
 import ./coap { Message, OptionValue }
 import ./main
@@ -177,7 +177,7 @@ fn Warden.note_observed(edit self, response: Message) {
 // A client repeats a first request until it's answered, so only a renewal's response can be lost.
 fn Warden.subscribe(edit self, token: u8, topic: Topic, is_response_lost: Bool, river: [Edition]) {
   (response, overtaking) = @ask(token, topic, [])
-  expect response.payload == river[Int(topic)].payload and number_option(response, 6) is not none
+  expect response.payload == river[Int(topic)].payload and is_observed(response)
   @note_observed(response)
 
   var subscription = Subscription {
@@ -202,7 +202,7 @@ fn Warden.subscribe(edit self, token: u8, topic: Topic, is_response_lost: Bool, 
 
 fn Warden.cancel(edit self, token: u8, topic: Topic, river: [Edition]) {
   (response, overtaking) = @ask(token, topic, [1])
-  expect response.payload == river[Int(topic)].payload and number_option(response, 6) is none
+  expect response.payload == river[Int(topic)].payload and not is_observed(response)
   if @subscriptions.get(token)?.topic == topic {
     @end(token)
     @stop_waiting_for(token)
@@ -220,7 +220,7 @@ fn Warden.copy_request(edit self, age: Age, river: [Edition]) {
   (response, overtaking) = @exchange(message)
   stands = number_option(message, 6) == 0 and @subscriptions.get(message.token[0])?.topic == topic
   expect response.payload == river[Int(topic)].payload and overtaking.is_empty()
-  expect (number_option(response, 6) is not none) == stands
+  expect is_observed(response) == stands
   if stands { @note_observed(response) }
 }
 

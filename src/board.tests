@@ -3,42 +3,20 @@ import json { Json }
 import tasks
 import server/scenarios { checkpoint, kill, move_clock, start, wait }
 import ./clients {
-  Client, acknowledgment, calm, flood_status, is_fresher, number_option, observe, put, reading_at,
-  reading_from, watch_of,
+  Client, acknowledgment, calm, code_of, flood_status, is_fresher, is_observed, observe, put,
+  reading_at, reading_from, watch_of,
 }
 import ./coap { Message }
-import ./main
+import ./scenes { with_server, with_status_follower }
 
 with scenarios
 
-fn with_server(scene: fn(edit Client, edit Client)) {
-  scenarios.run(main.main, settings: clients.settings, () => {
-    var gauge = Client("gauge"), warden = Client("warden")
-    scene(edit gauge, edit warden)
-  })
-}
-
-// The weir has reported 1 m at minute 0, and the warden follows its status with the token 1.
-fn with_follower(scene: fn(edit Client, edit Client)) {
-  with_server((gauge, warden) => {
-    expect gauge.report("weir", reading_at(0, "1")) == "2.01"
-    expect gauge.set_watch("weir", watch_of("3", "2.8")) == "2.01"
-    reply = warden.subscribe("weir/status")
-    expect reply.payload == calm and number_option(reply, 6) is not none
-    scene(edit gauge, edit warden)
-  })
-}
-
-fn Client.measure(edit self, minute: Int, stage: Str) {
-  expect @report("weir", reading_at(minute, stage)) == "2.04"
-}
-
 test "a status's subscriber hears of each change, and of no other reading" {
-  with_follower((gauge, warden) => {
+  with_status_follower((gauge, warden) => {
     var other = Client("other"), heard = List<Text>()
     _ = other.subscribe("weir")
     for i, stage in ["2.999", "3.000", "2.900", "3.400", "3.400", "2.800", "2.799", "2.900"] {
-      gauge.measure(i + 1, stage)
+      gauge.measure(reading_at(i + 1, stage))
       heard.append(warden.hear_all())
       expect other.hear_all() == [reading_at(i + 1, stage)]
     }
@@ -49,19 +27,19 @@ test "a status's subscriber hears of each change, and of no other reading" {
       flood_status(1, began: 2, peak: ("3.400", 4), ended: 7),
     ]
 
-    gauge.measure(9, "3.1")
+    gauge.measure(reading_at(9, "3.1"))
     expect warden.hear_all() == [flood_status(2, began: 9, peak: ("3.100", 9))]
   })
 }
 
 test "a warden who misses the start of a flood still learns of its peak" {
-  with_follower((gauge, warden) => {
-    gauge.measure(1, "4.2")
+  with_status_follower((gauge, warden) => {
+    gauge.measure(reading_at(1, "4.2"))
     first = warden.notification()
     expect first.payload == flood_status(1, began: 1, peak: ("4.200", 1))
     heard_at = Clock.monotonic()
     wait(1s)
-    gauge.measure(2, "2.1")
+    gauge.measure(reading_at(2, "2.1"))
 
     second = warden.notification(3s)
     expect 2s - 200ms <= Clock.monotonic() - heard_at <= 3s + 200ms
@@ -71,10 +49,10 @@ test "a warden who misses the start of a flood still learns of its peak" {
 }
 
 test "a new watch can begin or end a flood, and a copy of an older one does neither" {
-  with_follower((gauge, warden) => {
-    gauge.measure(1, "2.9")
+  with_status_follower((gauge, warden) => {
+    gauge.measure(reading_at(1, "2.9"))
     lowering = Message { ..put("gauges/weir/watch", watch_of("2.9", "2.5")), id: 100 }
-    expect gauge.send(lowering).map(reply => clients.code_of(reply)) == "2.04"
+    expect gauge.send(lowering).map(reply => code_of(reply)) == "2.04"
     expect warden.hear_all() == [flood_status(1, began: 1, peak: ("2.900", 1))]
 
     over = flood_status(1, began: 1, peak: ("2.900", 1), ended: 1)
@@ -103,13 +81,13 @@ fn Client.rise_for(edit self, seconds: Int, warden: Client) -> List<Message> {
 }
 
 test "a silent warden who follows both kinds hears one round, and loses both when it runs out" {
-  with_follower((gauge, warden) => {
+  with_status_follower((gauge, warden) => {
     _ = warden.subscribe("weir", token: 2)
     is_in_time = each(true, false)
     attempts = gauge.rise_for(if is_in_time { 61 } else { 94 }, warden)
     expect attempts.size == 5 and attempts.all(attempt => attempt.token == attempts[0].token)
 
-    gauge.measure(10, "5")
+    gauge.measure(reading_at(10, "5"))
     next = warden.send(acknowledgment(attempts[4]))
     if is_in_time {
       expect next is some(other)
@@ -122,47 +100,47 @@ test "a silent warden who follows both kinds hears one round, and loses both whe
 }
 
 test "a token moves between a gauge and its status, and is canceled only for the one it follows" {
-  with_follower((gauge, warden) => {
+  with_status_follower((gauge, warden) => {
     _ = warden.subscribe("weir")
     _ = warden.ask(observe("weir/status", 1, [1]))
-    gauge.measure(1, "3.000")
+    gauge.measure(reading_at(1, "3.000"))
     expect warden.hear_all() == [reading_at(1, "3.000")]
 
     _ = warden.subscribe("weir/status")
     _ = warden.ask(observe("weir", 1, [1]))
-    gauge.measure(2, "4.000")
+    gauge.measure(reading_at(2, "4.000"))
     flooding = flood_status(1, began: 1, peak: ("4.000", 2))
     expect warden.hear_all() == [flooding]
 
     reply = warden.ask(observe("weir/status", 1, [1]))
-    expect reply.payload == flooding and number_option(reply, 6) is none
-    gauge.measure(3, "5.000")
+    expect reply.payload == flooding and not is_observed(reply)
+    gauge.measure(reading_at(3, "5.000"))
     expect warden.hear_all() == []
   })
 }
 
 test "a status can't be subscribed to before there's a watch" {
-  with_follower((gauge, warden) => {
+  with_status_follower((gauge, warden) => {
     expect gauge.report("ford", reading_at(0, "5")) == "2.01"
     reply = warden.subscribe("ford/status")
-    expect clients.code_of(reply) == "4.04" and number_option(reply, 6) is none
+    expect code_of(reply) == "4.04" and not is_observed(reply)
 
     expect gauge.set_watch("ford", watch_of("3", "2.8")) == "2.01"
-    gauge.measure(1, "3")
+    gauge.measure(reading_at(1, "3"))
     expect warden.hear_all() == [flood_status(1, began: 1, peak: ("3.000", 1))]
   })
 }
 
 test "a steady status is sent again after an hour" {
-  with_follower((gauge, warden) => {
+  with_status_follower((gauge, warden) => {
     wait(59m)
-    gauge.measure(1, "2")
+    gauge.measure(reading_at(1, "2"))
     expect warden.receive(50s) is none and warden.notification(20s).payload == calm
   })
 }
 
 test "when reports and a watch race each other, the warden ends up with the current status" {
-  with_follower((gauge, warden) => {
+  with_status_follower((gauge, warden) => {
     simulate(only: [], () => tasks.each_index(3, i => {
       var racer = Client("racer-{i}")
       _ = match i {

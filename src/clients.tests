@@ -1,5 +1,5 @@
-// Gauges and wardens for the scenes, which run the real main on a simulated network, disk and
-// clock. The protocol's numbers are written out here, so that a wrong one in the server shows.
+// Gauges and wardens for the scenes, which begin in one of the ways in scenes.tests.
+// The protocol's numbers are written out here, so that a wrong one in the server shows.
 import server/scenarios { udp_connect_to, write_bytes }
 import ./coap { Message, Option }
 
@@ -33,6 +33,9 @@ pub fn Client.ask(edit self, request: Message) -> Message {
 pub fn Client.report(edit self, gauge: Str, reading: Str) -> Text {
   code_of(@ask(put("gauges/{gauge}", reading)))
 }
+
+// Reports a reading from the weir, which has to be accepted.
+pub fn Client.measure(edit self, reading: Str) { expect @report("weir", reading) == "2.04" }
 
 pub fn Client.set_watch(edit self, gauge: Str, watch: Str) -> Text {
   code_of(@ask(put("gauges/{gauge}/watch", watch)))
@@ -134,6 +137,8 @@ pub fn number_option(message: Message, number: u16) -> Int? {
   for byte in option.value { value = value * 256 + byte }
   value
 }
+
+pub fn is_observed(message: Message) -> Bool { number_option(message, 6) is not none }
 
 // RFC 7641's test of whether a client takes a notification as newer than the last (section 3.4).
 pub fn is_fresher(later: Message, earlier: Message) -> Bool {

@@ -1,26 +1,10 @@
 // Scenes about copies of requests to subscribe or cancel.
 import server/scenarios { wait }
-import ./clients {
-  Client, code_of, flood_status, is_fresher, number_option, observe, reading_at, watch_of,
-}
+import ./clients { Client, code_of, flood_status, is_fresher, is_observed, observe, reading_at }
 import ./coap { Message }
-import ./main
+import ./scenes { with_watched_weir }
 
 with scenarios
-
-// The weir has reported 1 m at minute 0, and floods at 3 m.
-fn with_clients(scene: fn(edit Client, edit Client)) {
-  scenarios.run(main.main, settings: clients.settings, () => {
-    var gauge = Client("gauge"), warden = Client("warden")
-    expect gauge.report("weir", reading_at(0, "1")) == "2.01"
-    expect gauge.set_watch("weir", watch_of("3", "2.8", 7200)) == "2.01"
-    scene(edit gauge, edit warden)
-  })
-}
-
-fn Client.measure(edit self, minute: Int, stage: Str) {
-  expect @report("weir", reading_at(minute, stage)) == "2.04"
-}
 
 fn joining(path: Str) -> Message { Message { ..observe(path, 1, []), id: 100 } }
 
@@ -33,8 +17,6 @@ fn Client.exchange(self, request: Message) -> Message {
   reply
 }
 
-fn is_observed(reply: Message) -> Bool { number_option(reply, 6) is not none }
-
 // What the warden is sent once the weir has risen to that many meters at that minute, from 5 on.
 fn risen_to(meters: Int, path: Str) -> Text {
   stage = "{meters}.000"
@@ -42,11 +24,11 @@ fn risen_to(meters: Int, path: Str) -> Text {
 }
 
 test "a dropped warden's copy shows the river as it is now, and that it isn't subscribed" {
-  with_clients((gauge, warden) => {
+  with_watched_weir((gauge, warden) => {
     path = each("weir", "weir/status")
     request = Message { ..joining(path), kind: each<coap.Kind>(:confirmable, :non_confirmable) }
     expect is_observed(warden.exchange(request))
-    gauge.measure(5, "5")
+    gauge.measure(reading_at(5, "5"))
     _ = warden.notification()
     began = Clock.monotonic()
     for _ in 0..4 { _ = warden.notification(25s) }
@@ -54,20 +36,20 @@ test "a dropped warden's copy shows the river as it is now, and that it isn't su
     wait(began + 100s - Clock.monotonic())
     reply = warden.exchange(request)
     expect reply.payload == risen_to(5, path) and not is_observed(reply)
-    gauge.measure(6, "6")
+    gauge.measure(reading_at(6, "6"))
     expect warden.receive(10s) is none
 
     fresh = warden.subscribe(path)
     expect fresh.payload == risen_to(6, path) and is_observed(fresh)
-    gauge.measure(7, "7")
+    gauge.measure(reading_at(7, "7"))
     expect warden.hear_all() == [risen_to(7, path)]
   })
 }
 
 test "a subscribed warden's copy shows the river as it is now, and leaves its round alone" {
-  with_clients((gauge, warden) => {
+  with_watched_weir((gauge, warden) => {
     _ = warden.exchange(joining("weir"))
-    gauge.measure(5, "5")
+    gauge.measure(reading_at(5, "5"))
     first = warden.notification()
     began = Clock.monotonic()
     wait(1s)
@@ -83,28 +65,28 @@ test "a subscribed warden's copy shows the river as it is now, and leaves its ro
     wait(end - 1s - Clock.monotonic())
     expect is_fresher(warden.exchange(joining("weir")), reply)
     expect warden.receive(2s) is none and not is_observed(warden.exchange(joining("weir")))
-    gauge.measure(6, "6")
+    gauge.measure(reading_at(6, "6"))
     expect warden.receive(1m) is none
   })
 }
 
 test "a copy neither brings back a canceled subscription, nor cancels a later one" {
-  with_clients((gauge, warden) => {
+  with_watched_weir((gauge, warden) => {
     for request in [joining("weir"), leaving("weir")] { _ = warden.exchange(request) }
-    gauge.measure(1, "2")
+    gauge.measure(reading_at(1, "2"))
     rejoining = warden.exchange(joining("weir"))
     expect rejoining.payload == reading_at(1, "2.000") and not is_observed(rejoining)
 
     expect is_observed(warden.subscribe("weir"))
     releaving = warden.exchange(leaving("weir"))
     expect releaving.payload == reading_at(1, "2.000") and not is_observed(releaving)
-    gauge.measure(2, "2.5")
+    gauge.measure(reading_at(2, "2.5"))
     expect warden.hear_all() == [reading_at(2, "2.500")]
   })
 }
 
 test "a copy of a refused request subscribes nobody, even once the gauge has reported" {
-  with_clients((gauge, warden) => {
+  with_watched_weir((gauge, warden) => {
     expect warden.send(joining("ford")).map(reply => code_of(reply)) == "4.04"
     expect warden.send(joining("ford")).map(reply => code_of(reply)) == "4.04"
     expect gauge.report("ford", reading_at(1, "2")) == "2.01"

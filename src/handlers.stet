@@ -37,11 +37,14 @@ fn carry_out(exchange: Exchange, steady_now: SteadyTime) -> Response? {
   }
 
   // Only a request to subscribe gets the Observe option, and only if its subscription stands.
-  claim if asked is :read(_) | :unsubscribe(_) { result is some(reply) and not is_observed(reply) }
+  claim if asked is :read(_) | :unsubscribe(_) {
+    result is some(reply) and not has_observe_option(reply)
+  }
+
   claim if asked is :subscribe(topic) {
     spec own = Registration { peer: exchange.peer, token: exchange.token, topic }
     result is some(reply)
-      and is_observed(reply)
+      and has_observe_option(reply)
         == (Subscribers.subscribe(own, _, _, _) returned some(_)
           or Subscribers.next_observe_number(own, _) returned some(_))
   }
@@ -104,7 +107,9 @@ spec fn shows(reply: Response, found: Snapshot?) -> Bool {
   reply.code == :content and reply.payload == response.of_snapshot(snapshot).payload
 }
 
-spec fn is_observed(reply: Response) -> Bool { reply.options.any(option => option.number == 6) }
+spec fn has_observe_option(reply: Response) -> Bool {
+  reply.options.any(option => option.number == 6)
+}
 
 fn latest_reading(gauge: GaugeName) -> Reading? {
   claim any saved_state.Database<State>.state(_) returned synced {

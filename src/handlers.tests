@@ -2,28 +2,17 @@
 import tasks
 import server/scenarios { kill, power_loss, set_disk_fault, start, wait }
 import ./clients {
-  Client, calm, code_and_text, code_of, flood_status, get, number_option, observe, put, reading_at,
-  request, watch_of, with_option,
+  Client, calm, code_and_text, code_of, flood_status, get, is_observed, number_option, observe, put,
+  reading_at, request, watch_of, with_option,
 }
 import ./coap { Message }
-import ./main
+import ./scenes { usual_watch, with_watched_weir, with_weir }
 
 with scenarios
 
-const usual = watch_of("3.000", "2.800")
-
-// The weir has reported 1 m, at minute 0.
-fn with_client(scene: fn(edit Client)) {
-  scenarios.run(main.main, settings: clients.settings, () => {
-    var client = Client("client")
-    expect client.report("weir", reading_at(0, "1.000")) == "2.01"
-    scene(edit client)
-  })
-}
-
 test "a gauge that has reported can be given a watch, which outlasts a power failure" {
-  with_client(client => {
-    expect client.set_watch("ford", usual) == "4.04" and client.read("ford/watch") == "4.04"
+  with_weir((client, _) => {
+    expect client.set_watch("ford", usual_watch) == "4.04" and client.read("ford/watch") == "4.04"
     expect client.read("weir/watch") == "4.04"
     expect client.set_watch("weir", watch_of("3", "2.8")) == "2.01"
     expect client.set_watch("weir", watch_of("3", "2.8")) == "2.04"
@@ -31,14 +20,14 @@ test "a gauge that has reported can be given a watch, which outlasts a power fai
     power_loss()
     start([])
     reply = client.ask(get("gauges/weir/watch"))
-    expect reply.payload == usual and number_option(reply, 12) == 50
+    expect reply.payload == usual_watch and number_option(reply, 12) == 50
     expect client.ask(get(".well-known/core")).payload == "</gauges/weir>;ct=50;obs"
   })
 }
 
 test "an invalid watch is refused, and leaves the watch as it was" {
-  with_client(client => {
-    expect client.set_watch("weir", usual) == "2.01"
+  with_weir((client, _) => {
+    expect client.set_watch("weir", usual_watch) == "2.01"
     invalid: List<Text> = [
       watch_of("3", "3.001"),
       watch_of("3", "2.8", 0),
@@ -54,7 +43,8 @@ test "an invalid watch is refused, and leaves the watch as it was" {
       "",
     ]
     for watch in invalid { expect client.set_watch("weir", watch) == "4.00" }
-    expect client.set_watch("Weir", usual) == "4.00" and client.read("weir/watch") == usual
+    expect client.set_watch("Weir", usual_watch) == "4.00"
+      and client.read("weir/watch") == usual_watch
     expect client.read("weir/status") == calm
 
     for watch in [watch_of("9000.000", "-1000.000", 604_800), watch_of("3.000", "3.000", 1)] {
@@ -64,25 +54,24 @@ test "an invalid watch is refused, and leaves the watch as it was" {
 }
 
 test "a watch is JSON of at most 1,024 bytes, and can't be removed" {
-  with_client(client => {
+  with_weir((client, _) => {
     path = "gauges/weir/watch"
-    expect code_of(client.ask(with_option(put(path, usual), 12, [60]))) == "4.15"
-    reply = client.ask(put(path, usual.pad_end(1025)))
+    expect code_of(client.ask(with_option(put(path, usual_watch), 12, [60]))) == "4.15"
+    reply = client.ask(put(path, usual_watch.pad_end(1025)))
     expect code_of(reply) == "4.13" and number_option(reply, 60) == 1024
 
-    expect client.set_watch("weir", usual.pad_end(1024)) == "2.01"
+    expect client.set_watch("weir", usual_watch.pad_end(1024)) == "2.01"
     expect code_of(client.ask(with_option(get(path), 17, [40]))) == "4.06"
     expect code_of(client.ask(request(4, path))) == "4.05"
   })
 }
 
 test "asking to observe a watch only reads it, and leaves the token's subscription alone" {
-  with_client(client => {
-    var warden = Client("warden")
+  with_weir((client, warden) => {
     _ = warden.subscribe("weir")
-    expect client.set_watch("weir", usual) == "2.01"
+    expect client.set_watch("weir", usual_watch) == "2.01"
     reply = warden.ask(observe("weir/watch", 1, each<coap.OptionValue>([], [1])))
-    expect reply.payload == usual and number_option(reply, 6) is none
+    expect reply.payload == usual_watch and not is_observed(reply)
 
     expect client.set_watch("weir", watch_of("4", "3")) == "2.04" and warden.receive(5s) is none
     expect client.report("weir", reading_at(1, "2.000")) == "2.04"
@@ -91,8 +80,8 @@ test "asking to observe a watch only reads it, and leaves the token's subscripti
 }
 
 test "a 4.04 says what's missing" {
-  with_client(client => {
-    for request in [get("gauges/ford"), put("gauges/ford/watch", usual)] {
+  with_weir((client, _) => {
+    for request in [get("gauges/ford"), put("gauges/ford/watch", usual_watch)] {
       expect code_and_text(client.ask(request)) == "4.04 that gauge has never reported"
     }
 
@@ -107,12 +96,12 @@ test "a 4.04 says what's missing" {
 }
 
 test "an unknown field in a reading or a watch is ignored, but a repeated one is refused" {
-  with_client(client => {
+  with_weir((client, _) => {
     reading = reading_at(1, "2.000")
     expect client.report("weir", reading.replace("}", `,"battery_v":12.4}`)) == "2.04"
     expect client.read("weir") == reading
-    expect client.set_watch("weir", usual.replace("}", `,"note":"x"}`)) == "2.01"
-    expect client.read("weir/watch") == usual
+    expect client.set_watch("weir", usual_watch.replace("}", `,"note":"x"}`)) == "2.01"
+    expect client.read("weir/watch") == usual_watch
 
     reply = client.ask(put("gauges/weir", reading_at(2, "3").replace("}", `,"stage_m":3}`)))
     expect code_and_text(reply) == `4.00 "stage_m": appears twice`
@@ -126,8 +115,12 @@ const higher = watch_of("4.000", "3.500")
 fn setting(watch: Str, id: u16) -> Message { Message { ..put("gauges/weir/watch", watch), id } }
 
 test "a copy of a request to set a watch doesn't undo a later one, for 247 seconds" {
-  with_client(client => {
-    first = Message { ..setting(usual, 100), kind: each<coap.Kind>(:confirmable, :non_confirmable) }
+  with_weir((client, _) => {
+    first = Message {
+      ..setting(usual_watch, 100),
+      kind: each<coap.Kind>(:confirmable, :non_confirmable),
+    }
+
     reply = client.send(first)
     var other = Client("other")
     expect reply.map(message => code_of(message)) == "2.01"
@@ -136,14 +129,14 @@ test "a copy of a request to set a watch doesn't undo a later one, for 247 secon
     wait(245s)
     expect client.send(first) == reply and client.read("weir/watch") == higher
     wait(2s)
-    expect client.send(first) is not none and client.read("weir/watch") == usual
+    expect client.send(first) is not none and client.read("weir/watch") == usual_watch
   })
 }
 
 test "another request with the same ID, or the same from another sender, isn't a copy" {
-  with_client(client => {
+  with_weir((client, _) => {
     other = Client("other")
-    for (is_other, watch) in [(false, usual), (false, higher), (true, usual)] {
+    for (is_other, watch) in [(false, usual_watch), (false, higher), (true, usual_watch)] {
       reply = if is_other {
         other.send(setting(watch, 100))
       } else {
@@ -156,9 +149,9 @@ test "another request with the same ID, or the same from another sender, isn't a
 }
 
 test "a copy that arrives while the first is waiting for the disk doesn't undo a later one" {
-  with_client(client => {
+  with_weir((client, _) => {
     set_disk_fault(:slow(5s))
-    for message in [setting(usual, 100), setting(higher, 101), setting(usual, 100)] {
+    for message in [setting(usual_watch, 100), setting(higher, 101), setting(usual_watch, 100)] {
       expect client.send(message) is none
     }
 
@@ -169,31 +162,24 @@ test "a copy that arrives while the first is waiting for the disk doesn't undo a
 }
 
 test "a copy of a request that failed doesn't undo a later one" {
-  with_client(client => {
+  with_weir((client, _) => {
     set_disk_fault(:full)
-    reply = client.send(setting(usual, 100))
+    reply = client.send(setting(usual_watch, 100))
     expect reply.map(message => code_of(message)) == "5.03"
 
     set_disk_fault(:ok)
     wait(5s)
     expect client.set_watch("weir", higher) == "2.01"
-    expect client.send(setting(usual, 100)) == reply and client.read("weir/watch") == higher
+    expect client.send(setting(usual_watch, 100)) == reply and client.read("weir/watch") == higher
   })
 }
 
 // ## The status
 
-fn with_watch(scene: fn(edit Client)) {
-  with_client(client => {
-    expect client.set_watch("weir", usual) == "2.01"
-    scene(edit client)
-  })
-}
-
 test "only a gauge with a watch has a status, which can only be read" {
-  with_client(client => {
+  with_weir((client, _) => {
     expect client.read("ford/status") == "4.04" and client.read("weir/status") == "4.04"
-    expect client.set_watch("weir", usual) == "2.01"
+    expect client.set_watch("weir", usual_watch) == "2.01"
 
     path = "gauges/weir/status"
     reply = client.ask(get(path))
@@ -205,12 +191,12 @@ test "only a gauge with a watch has a status, which can only be read" {
 }
 
 test "a flood outlasts a crash, and only a report that becomes the latest reading counts" {
-  with_watch(client => {
+  with_watched_weir((client, _) => {
     expect client.report("weir", reading_at(1, "3.4")) == "2.04"
     kill()
     start([])
     flooding = flood_status(1, began: 1, peak: ("3.400", 1))
-    expect client.read("weir/watch") == usual and client.read("weir/status") == flooding
+    expect client.read("weir/watch") == usual_watch and client.read("weir/status") == flooding
 
     reports = [
       (`{"stage_m":5,"measured_at":"2027-03-01T08:00:30Z"}`, "4.09"),
@@ -229,11 +215,10 @@ test "a flood outlasts a crash, and only a report that becomes the latest readin
 }
 
 test "whatever fails, a confirmed flood is kept, and the status agrees with the saved reading" {
-  with_watch(gauge => {
+  with_watched_weir((gauge, warden) => {
     report = put("gauges/weir", reading_at(1, "4.200"))
     reply = simulate(() => gauge.send_bytes(report.encode(), 10s))
 
-    var warden = Client("warden")
     if warden.read("weir") == reading_at(1, "4.200") {
       expect warden.read("weir/status") == flood_status(1, began: 1, peak: ("4.200", 1))
     } else {
@@ -243,26 +228,25 @@ test "whatever fails, a confirmed flood is kept, and the status agrees with the 
 }
 
 test "whatever fails, a confirmed watch is kept, and the status agrees with the saved watch" {
-  with_watch(client => {
+  with_watched_weir((client, warden) => {
     lower = watch_of("1.000", "0.500")
     reply = simulate(() => client.send_bytes(setting(lower, 100).encode(), 10s))
 
-    var warden = Client("warden")
     if warden.read("weir/watch") == lower {
       expect warden.read("weir/status") == flood_status(1, began: 0, peak: ("1.000", 0))
     } else {
       expect reply.map(message => code_of(message)) != "2.04"
-      expect warden.read("weir/watch") == usual and warden.read("weir/status") == calm
+      expect warden.read("weir/watch") == usual_watch and warden.read("weir/status") == calm
     }
   })
 }
 
 test "a first watch that races a high reading sees it, whichever is saved first" {
-  with_client(client => {
+  with_weir((client, _) => {
     simulate(only: [], () => tasks.each_index(2, i => {
       var racer = Client("racer-{i}")
       if i == 0 {
-        expect racer.set_watch("weir", usual) == "2.01"
+        expect racer.set_watch("weir", usual_watch) == "2.01"
       } else {
         expect racer.report("weir", reading_at(1, "4.2")) == "2.04"
       }

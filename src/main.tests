@@ -2,14 +2,12 @@
 import tasks
 import server/scenarios { checkpoint, move_clock, power_loss, send_sigterm, start }
 import ./clients { Client, code_of, get, number_option, put, reading_at, request }
+import ./scenes { with_server }
 
 with scenarios
 
-fn with_server(scene: fn()) { scenarios.run(main, settings: clients.settings, scene) }
-
 test "a warden reads a gauge's latest reading as JSON" {
-  with_server(() => {
-    var gauge = Client("gauge"), warden = Client("warden")
+  with_server((gauge, warden) => {
     expect warden.read("weir") == "4.04"
     expect gauge.report("weir", `{"stage_m":2.3,"measured_at":"2027-03-01T09:10:00+01:00"}`)
       == "2.01"
@@ -22,8 +20,7 @@ test "a warden reads a gauge's latest reading as JSON" {
 }
 
 test "a delayed or repeated report doesn't replace a later reading, even after a power failure" {
-  with_server(() => {
-    var gauge = Client("gauge")
+  with_server((gauge, _) => {
     expect gauge.report("weir", reading_at(10, "1.000")) == "2.01"
     expect gauge.report("weir", reading_at(30, "3.000")) == "2.04"
 
@@ -39,26 +36,23 @@ test "a delayed or repeated report doesn't replace a later reading, even after a
 }
 
 test "of reports that arrive at once, the one measured last is kept" {
-  with_server(() => {
+  with_server((_, warden) => {
     simulate(only: [], () => tasks.each_index(3, i => {
       var relay = Client("relay-{i}")
       _ = relay.report("weir", reading_at([20, 30, 10][i], "1.000"))
     }))
 
-    var warden = Client("warden")
     expect warden.read("weir") == reading_at(30, "1.000")
   })
 }
 
 test "whatever fails, a confirmed report is kept" {
-  with_server(() => {
-    var gauge = Client("gauge")
+  with_server((gauge, warden) => {
     expect gauge.report("weir", reading_at(10, "1.000")) == "2.01"
     reply =
       simulate(() => gauge.send_bytes(put("gauges/weir", reading_at(20, "2.000")).encode(), 10s))
     was_confirmed = reply is some(message) and code_of(message) == "2.04"
 
-    var warden = Client("warden")
     kept = warden.read("weir")
     expect kept == reading_at(20, "2.000")
       or (kept == reading_at(10, "1.000") and not was_confirmed)
@@ -66,8 +60,7 @@ test "whatever fails, a confirmed report is kept" {
 }
 
 test "a report from the future doesn't shut out true ones" {
-  with_server(() => {
-    var gauge = Client("gauge")
+  with_server((gauge, _) => {
     expect gauge.report("weir", `{"stage_m":1,"measured_at":"9999-12-31T23:59:59Z"}`) == "4.00"
     expect gauge.report("weir", reading_at(10, "2.000")) == "2.01"
     expect gauge.report("weir", `{"stage_m":1,"measured_at":"2027-03-01T09:06:00Z"}`) == "4.00"
@@ -77,8 +70,7 @@ test "a report from the future doesn't shut out true ones" {
 }
 
 test "while the server's clock is slow, fresh reports are refused" {
-  with_server(() => {
-    var gauge = Client("gauge")
+  with_server((gauge, _) => {
     move_clock(-10m)
     expect gauge.report("weir", reading_at(59, "1.000")) == "4.00"
     move_clock(10m)
@@ -87,8 +79,7 @@ test "while the server's clock is slow, fresh reports are refused" {
 }
 
 test "a report that a fast clock lets in shuts out true ones until its date" {
-  with_server(() => {
-    var gauge = Client("gauge")
+  with_server((gauge, _) => {
     move_clock(3h)
     expect gauge.report("weir", `{"stage_m":1,"measured_at":"2027-03-01T12:00:00Z"}`) == "2.01"
     move_clock(-3h)
@@ -99,8 +90,7 @@ test "a report that a fast clock lets in shuts out true ones until its date" {
 }
 
 test "a report that makes no sense is refused" {
-  with_server(() => {
-    var gauge = Client("gauge")
+  with_server((gauge, _) => {
     for payload in ["", "1.5", `{"stage_m":1.5}`, `{"stage_m":1.5,"measured_at":"noon"}`] {
       expect gauge.report("weir", payload) == "4.00"
     }
@@ -120,8 +110,7 @@ test "a report that makes no sense is refused" {
 }
 
 test "a number in place of a date is refused in the words that a badly written date gets" {
-  with_server(() => {
-    var gauge = Client("gauge")
+  with_server((gauge, _) => {
     expect gauge.report("weir", reading_at(0, "1")) == "2.01"
     reading = each(`{"stage_m":1,"measured_at":1700000000}`, `{"stage_m":1,"measured_at":"noon"}`)
     for (payload, path) in [("{reading}", "measured_at"), ("[{reading}]", "[0].measured_at")] {
@@ -135,8 +124,7 @@ test "a number in place of a date is refused in the words that a badly written d
 }
 
 test "a report that's dated before the year 0 in UTC is refused" {
-  with_server(() => {
-    var gauge = Client("gauge")
+  with_server((gauge, _) => {
     for date in ["0000-01-01T00:00:00+01:00", "-000100-01-01T00:00:00Z"] {
       expect gauge.report("weir", "\{\"stage_m\":1,\"measured_at\":\"{date}\"}") == "4.00"
     }
@@ -146,7 +134,7 @@ test "a report that's dated before the year 0 in UTC is refused" {
 }
 
 test "a shutdown is prompt" {
-  with_server(() => {
+  with_server((_, _) => {
     since = checkpoint()
     send_sigterm()
     expect since.exit_codes() == [0] and checkpoint().at - since.at < 1000

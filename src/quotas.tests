@@ -1,7 +1,8 @@
 // Scenes about a server that's full, or whose disk is in trouble.
 import server/scenarios { set_disk_fault, wait }
 import ./clients {
-  Client, acknowledgment, code_and_text, code_of, number_option, observe, put, reading_at, watch_of,
+  Client, acknowledgment, code_and_text, code_of, is_observed, number_option, observe, put,
+  reading_at, watch_of,
 }
 import ./main
 
@@ -24,7 +25,7 @@ fn with_gauge(quotas: Quotas, scene: fn(edit Client)) {
 fn Client.is_admitted(edit self, token: u8) -> Bool {
   reply = @subscribe("weir", token)
   expect code_of(reply) == "2.05"
-  number_option(reply, 6) is not none
+  is_observed(reply)
 }
 
 test "a subscription over a quota is turned away, but a renewal isn't" {

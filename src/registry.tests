@@ -3,117 +3,107 @@ import net { fake_sender }
 import tasks
 import server/scenarios { kill, move_clock, start, wait }
 import ./clients {
-  Client, acknowledgment, code_of, is_fresher, number_option, observe, reading_at, reading_from,
+  Client, acknowledgment, code_of, get, is_fresher, is_observed, number_option, observe, put,
+  reading_at, reading_from,
 }
 import ./coap { Message }
-import ./main
 import ./reading { Reading }
+import ./scenes { with_weir }
 
 with scenarios
 
-// The weir's reading is from minute 0, and the warden hasn't subscribed yet.
-fn with_clients(scene: fn(edit Client, edit Client)) {
-  scenarios.run(main.main, settings: clients.settings, () => {
-    var gauge = Client("gauge"), warden = Client("warden")
-    expect gauge.report("weir", reading(0)) == "2.01"
-    scene(edit gauge, edit warden)
-  })
-}
-
-// The river rises by a meter a minute.
-fn reading(minute: Int) -> Text { reading_at(minute, "{minute}.000") }
-
-fn Client.rise(edit self, minute: Int) { expect @report("weir", reading(minute)) == "2.04" }
+// The river rises from 1 m, by a meter a minute.
+fn rising_at(minute: Int) -> Text { reading_at(minute, "{1 + minute}.000") }
 
 test "a subscriber is notified of each newer reading, and of nothing else" {
-  with_clients((gauge, warden) => {
+  with_weir((gauge, warden) => {
     first = warden.subscribe("weir", token: 7)
-    expect first.payload == reading(0)
+    expect first.payload == rising_at(0)
 
-    gauge.rise(2)
+    gauge.measure(rising_at(2))
     second = warden.notification()
-    expect second.payload == reading(2) and second.token == [7] and is_fresher(second, first)
+    expect second.payload == rising_at(2) and second.token == [7] and is_fresher(second, first)
     expect number_option(second, 12) == 50 and number_option(second, 14) == 60
     expect warden.send(acknowledgment(second)) is none
 
-    gauge.rise(2)
-    expect gauge.report("weir", reading(1)) == "4.09"
-    expect gauge.report("ford", reading(3)) == "2.01"
+    gauge.measure(rising_at(2))
+    expect gauge.report("weir", rising_at(1)) == "4.09"
+    expect gauge.report("ford", rising_at(3)) == "2.01"
     expect warden.receive(2m) is none
 
-    gauge.rise(4)
-    expect warden.notification().payload == reading(4)
+    gauge.measure(rising_at(4))
+    expect warden.notification().payload == rising_at(4)
   })
 }
 
 test "a gauge that has never reported can't be subscribed to" {
-  with_clients((gauge, warden) => {
+  with_weir((gauge, warden) => {
     reply = warden.subscribe("ford")
-    expect code_of(reply) == "4.04" and number_option(reply, 6) is none
-    expect gauge.report("ford", reading(1)) == "2.01"
+    expect code_of(reply) == "4.04" and not is_observed(reply)
+    expect gauge.report("ford", rising_at(1)) == "2.01"
     expect warden.receive(10s) is none
   })
 }
 
 test "unsubscribing or a reset ends a subscription, and its retries" {
-  with_clients((gauge, warden) => {
+  with_weir((gauge, warden) => {
     _ = warden.subscribe("weir")
-    gauge.rise(1)
+    gauge.measure(rising_at(1))
     _ = warden.notification()
     reply = warden.ask(observe("weir", 1, [1]))
-    expect reply.payload == reading(1) and number_option(reply, 6) is none
-    gauge.rise(2)
+    expect reply.payload == rising_at(1) and not is_observed(reply)
+    gauge.measure(rising_at(2))
     expect warden.receive(10s) is none
 
     _ = warden.subscribe("weir")
-    gauge.rise(3)
+    gauge.measure(rising_at(3))
     expect warden.send(Message.reset(warden.notification().id)) is none
-    gauge.rise(4)
+    gauge.measure(rising_at(4))
     expect warden.receive(10s) is none
   })
 }
 
 test "a request whose Observe is missing, or isn't 0 or 1, leaves its token's subscription alone" {
-  with_clients((gauge, warden) => {
+  with_weir((gauge, warden) => {
     _ = warden.subscribe("weir")
-    plain = Message { ..clients.get("gauges/weir"), token: [1] }
+    plain = Message { ..get("gauges/weir"), token: [1] }
     for request in [plain, observe("weir", 1, [2]), observe("weir", 1, [0, 0, 0, 1])] {
       reply = warden.ask(request)
-      expect code_of(reply) == "2.05" and reply.payload == reading(0)
-      expect number_option(reply, 6) is none
+      expect code_of(reply) == "2.05" and reply.payload == rising_at(0)
+      expect not is_observed(reply)
     }
 
-    gauge.rise(1)
-    expect warden.notification().payload == reading(1)
+    gauge.measure(rising_at(1))
+    expect warden.notification().payload == rising_at(1)
   })
 }
 
 test "a reset of a non-confirmable response is ignored, but that of a notification isn't" {
-  with_clients((gauge, warden) => {
+  with_weir((gauge, warden) => {
     request = Message { ..observe("weir", 1, []), kind: :non_confirmable }
     reply = warden.send(request) else panic("the server didn't respond")
-    expect reply.kind == :non_confirmable and number_option(reply, 6) is not none
+    expect reply.kind == :non_confirmable and is_observed(reply)
     expect warden.send(Message.reset(reply.id)) is none
 
-    gauge.rise(1)
+    gauge.measure(rising_at(1))
     notification = warden.notification()
-    expect notification.payload == reading(1)
+    expect notification.payload == rising_at(1)
     expect warden.send(Message.reset(notification.id)) is none
-    gauge.rise(2)
+    gauge.measure(rising_at(2))
     expect warden.receive(10s) is none
   })
 }
 
 test "a token stands for one subscription, to the gauge that it was last registered for" {
-  with_clients((gauge, warden) => {
-    expect gauge.report("ford", reading(0)) == "2.01"
+  with_weir((gauge, warden) => {
+    expect gauge.report("ford", rising_at(0)) == "2.01"
     for name in ["ford", "weir", "weir"] { _ = warden.subscribe(name) }
     _ = warden.ask(observe("ford", 1, [1]))
-    expect gauge.report("ford", reading(5)) == "2.04"
+    expect gauge.report("ford", rising_at(5)) == "2.04"
 
-    gauge.rise(1)
+    gauge.measure(rising_at(1))
     notification = warden.notification()
-    expect notification.payload == reading(1)
+    expect notification.payload == rising_at(1)
     expect warden.send(acknowledgment(notification)) is none and warden.receive(10s) is none
   })
 }
@@ -137,58 +127,58 @@ fn Client.ignore_attempts(self, after_each: fn(Int)) -> List<Message> {
 }
 
 test "an unacknowledged notification is repeated four times, and then its subscriber is dropped" {
-  with_clients((gauge, warden) => {
+  with_weir((gauge, warden) => {
     _ = warden.subscribe("weir")
-    gauge.rise(1)
+    gauge.measure(rising_at(1))
     attempts = warden.ignore_attempts(_ => {})
     expect attempts.all(attempt => attempt == attempts[0])
 
     expect warden.receive(49s) is none
-    gauge.rise(2)
+    gauge.measure(rising_at(2))
     expect warden.receive(1m) is none
   })
 }
 
 test "while the river rises, each attempt is a new message, and the schedule stays the same" {
-  with_clients((gauge, warden) => {
+  with_weir((gauge, warden) => {
     _ = warden.subscribe("weir")
-    gauge.rise(1)
+    gauge.measure(rising_at(1))
     attempts = warden.ignore_attempts(attempt => {
-      gauge.rise(2 * attempt + 2)
-      gauge.rise(2 * attempt + 3)
+      gauge.measure(rising_at(2 * attempt + 2))
+      gauge.measure(rising_at(2 * attempt + 3))
     })
 
-    for i, attempt in attempts { expect attempt.payload == reading(2 * i + 1) }
+    for i, attempt in attempts { expect attempt.payload == rising_at(2 * i + 1) }
     for i in 1..5 { expect is_fresher(attempts[i], attempts[i - 1]) }
     expect Set.of(attempts.map(attempt => attempt.id)).size == 5
 
     for minute in 20..40 {
       expect warden.receive(5s) is none
-      gauge.rise(minute)
+      gauge.measure(rising_at(minute))
     }
   })
 }
 
 test "a subscriber that acknowledges the last attempt is kept, and starts with a short wait again" {
-  with_clients((gauge, warden) => {
+  with_weir((gauge, warden) => {
     _ = warden.subscribe("weir")
-    gauge.rise(1)
+    gauge.measure(rising_at(1))
     attempts = warden.ignore_attempts(_ => {})
-    gauge.rise(2)
+    gauge.measure(rising_at(2))
     wait(30s)
 
     expect warden.send(acknowledgment(attempts[4])) is some(next)
-      and next.payload == reading(2)
+      and next.payload == rising_at(2)
       and warden.notification(3s) == next
   })
 }
 
 test "a late acknowledgment, or a stranger's, doesn't deliver the newer message" {
-  with_clients((gauge, warden) => {
+  with_weir((gauge, warden) => {
     _ = warden.subscribe("weir")
-    gauge.rise(1)
+    gauge.measure(rising_at(1))
     older = warden.notification()
-    gauge.rise(2)
+    gauge.measure(rising_at(2))
     newer = warden.notification(3s)
 
     expect warden.send(acknowledgment(older)) is none
@@ -199,18 +189,18 @@ test "a late acknowledgment, or a stranger's, doesn't deliver the newer message"
 }
 
 test "a late reset still ends the subscription" {
-  with_clients((gauge, warden) => {
+  with_weir((gauge, warden) => {
     _ = warden.subscribe("weir")
-    gauge.rise(1)
+    gauge.measure(rising_at(1))
     older = warden.notification()
-    gauge.rise(2)
+    gauge.measure(rising_at(2))
     _ = warden.notification(3s)
     expect warden.send(Message.reset(older.id)) is none and warden.receive(1m) is none
   })
 }
 
 test "a late copy of a request to subscribe or unsubscribe doesn't undo a later one" {
-  with_clients((gauge, warden) => {
+  with_weir((gauge, warden) => {
     joining = Message { ..observe("weir", 1, []), id: 100 }
     leaving = Message { ..observe("weir", 1, [1]), id: 101 }
     joined = warden.send(joining)
@@ -218,50 +208,50 @@ test "a late copy of a request to subscribe or unsubscribe doesn't undo a later 
     expect joined is not none
       and left is some(read)
       and warden.send(joining) == Message { ..read, id: joining.id }
-    gauge.rise(1)
+    gauge.measure(rising_at(1))
     expect warden.receive(10s) is none
 
     _ = warden.subscribe("weir")
     expect warden.send(leaving)
-      == left.map(read => Message { ..read, payload: reading(1).into_bytes() })
-    gauge.rise(2)
+      == left.map(read => Message { ..read, payload: rising_at(1).into_bytes() })
+    gauge.measure(rising_at(2))
     expect warden.send(acknowledgment(warden.notification())) is none
 
     // By now the client may use the ID again.
     wait(247s)
-    expect warden.send(leaving)?.payload == reading(2).into_bytes()
-    gauge.rise(3)
+    expect warden.send(leaving)?.payload == rising_at(2).into_bytes()
+    gauge.measure(rising_at(3))
     expect warden.receive(10s) is none
   })
 }
 
 test "a steady river's reading is sent again after an hour" {
-  with_clients((_, warden) => {
+  with_weir((_, warden) => {
     _ = warden.subscribe("weir")
     wait(59m)
     expect warden.receive(50s) is none
-    expect warden.notification(20s).payload == reading(0)
+    expect warden.notification(20s).payload == rising_at(0)
   })
 }
 
 test "setting the machine's clock doesn't disturb the retries" {
-  with_clients((gauge, warden) => {
+  with_weir((gauge, warden) => {
     _ = warden.subscribe("weir")
-    gauge.rise(1)
+    gauge.measure(rising_at(1))
     _ = warden.ignore_attempts(attempt => move_clock(if attempt % 2 == 0 { 3h } else { -4h }))
   })
 }
 
 test "after a restart, a warden who subscribes again is told the saved reading, as fresher" {
-  with_clients((gauge, warden) => {
+  with_weir((gauge, warden) => {
     _ = warden.subscribe("weir")
-    gauge.rise(1)
+    gauge.measure(rising_at(1))
     before = warden.notification()
 
     kill()
     start([])
     after = warden.subscribe("weir")
-    expect after.payload == reading(1) and is_fresher(after, before)
+    expect after.payload == rising_at(1) and is_fresher(after, before)
   })
 }
 
@@ -280,28 +270,28 @@ fn Client.follow_weir(self) -> List<u8> {
 }
 
 test "wardens who subscribe while reports race each other all end up with the newest reading" {
-  with_clients((_, _) => {
+  with_weir((_, _) => {
     (_, readings) = simulate(
       only: [],
       () => tasks.all(
         () => tasks.each_index(3, i => {
           var relay = Client("relay-{i}")
-          _ = relay.report("weir", reading([2, 3, 1][i]))
+          _ = relay.report("weir", rising_at([2, 3, 1][i]))
         }),
         () => tasks.map_index(2, i => Client("warden-{i}").follow_weir()),
       ),
     )
-    expect readings.all(last => last == reading(3))
+    expect readings.all(last => last == rising_at(3))
   })
 }
 
 test "whatever fails, a subscriber is never told a reading that isn't saved" {
-  with_clients((gauge, warden) => {
+  with_weir((gauge, warden) => {
     _ = warden.subscribe("weir")
-    _ = simulate(() => gauge.send_bytes(clients.put("gauges/weir", reading(1)).encode(), 1s))
+    _ = simulate(() => gauge.send_bytes(put("gauges/weir", rising_at(1)).encode(), 1s))
     if warden.receive(200ms) is some(notification) {
       var reader = Client("reader")
-      expect notification.payload == reading(1) and reader.read("weir") == reading(1)
+      expect notification.payload == rising_at(1) and reader.read("weir") == rising_at(1)
     }
   })
 }
@@ -312,7 +302,7 @@ type Ending = cancel | reset
 
 test "a warden who keeps leaving and coming back isn't sent one ID twice in 247 seconds" {
   set_time_limit(120s)
-  with_clients((gauge, warden) => {
+  with_weir((gauge, warden) => {
     ending = each(Ending.all)
     end = Clock.monotonic() + 247s
     var used = Set<u16>(), last: u16? = none

@@ -1,10 +1,9 @@
 import tasks
 import server/scenarios { kill, move_clock, power_loss, set_disk_fault, start, wait }
 import ./clients {
-  Client, code_of, flood_status, get, list_of, number_option, put, reading_at, reading_from,
-  watch_of,
+  Client, calm, code_of, flood_status, get, list_of, put, reading_at, reading_from, watch_of,
 }
-import ./main
+import ./scenes { with_reading_follower, with_status_follower }
 
 with scenarios
 
@@ -44,20 +43,6 @@ test "a report fares as its newest reading would, unless any of them is too far 
 
 // ## Scenes
 
-// The weir has reported 1 m at minute 0, which is an hour ago, and the warden follows that path.
-fn with_follower(path: Str, scene: fn(edit Client, edit Client)) {
-  scenarios.run(main.main, settings: clients.settings, () => {
-    var gauge = Client("gauge"), warden = Client("warden")
-    expect gauge.report("weir", reading_at(0, "1")) == "2.01"
-    if path == "weir/status" {
-      expect gauge.set_watch("weir", watch_of("3", "2.8")) == "2.01"
-    }
-
-    expect number_option(warden.subscribe(path), 6) is not none
-    scene(edit gauge, edit warden)
-  })
-}
-
 // Each reading is a height and a minute.
 fn backlog(readings: [(Str, Int)]) -> Text {
   list_of(readings.map(((stage, minute)) => reading_at(minute, stage)))
@@ -68,7 +53,7 @@ fn Client.send_list(edit self, readings: [(Str, Int)]) -> Text {
 }
 
 test "only a list's newest reading is kept and sent, and sending the list again changes nothing" {
-  with_follower("weir", (gauge, warden) => {
+  with_reading_follower((gauge, warden) => {
     newest = reading_at(3, "1.300")
     expect gauge.send_list([("1.1", 1), ("1.3", 3), ("1.2", 2)]) == "2.04"
     expect gauge.read("weir") == newest and warden.hear_all(5s) == [newest]
@@ -82,7 +67,7 @@ test "only a list's newest reading is kept and sent, and sending the list again 
 }
 
 test "a list can be a gauge's first report, unless it's empty" {
-  with_follower("weir", (gauge, _) => {
+  with_reading_follower((gauge, _) => {
     expect gauge.report("ford", "[]") == "4.00" and gauge.read("ford") == "4.04"
     expect gauge.report("ford", backlog([("1.2", 2), ("1.1", 1), ("1.2", 2)])) == "2.01"
     expect gauge.read("ford") == reading_at(2, "1.200")
@@ -92,7 +77,7 @@ test "a list can be a gauge's first report, unless it's empty" {
 }
 
 test "a list gets the answer that its newest reading would" {
-  with_follower("weir", (gauge, warden) => {
+  with_reading_follower((gauge, warden) => {
     expect gauge.report("weir", reading_at(5, "1.5")) == "2.04"
     expect warden.hear_all() == [reading_at(5, "1.500")]
 
@@ -107,7 +92,7 @@ test "a list gets the answer that its newest reading would" {
 }
 
 test "one bad item spoils a list, wherever it stands" {
-  with_follower("weir", (gauge, warden) => {
+  with_reading_follower((gauge, warden) => {
     bad_items: List<Text> = [
       reading_at(2, "9000.001"),
       `{"stage_m":1.2}`,
@@ -133,7 +118,7 @@ test "one bad item spoils a list, wherever it stands" {
 }
 
 test "a list has to fit in 1,024 bytes" {
-  with_follower("weir", (gauge, warden) => {
+  with_reading_follower((gauge, warden) => {
     items = List.filled_by(19, i => reading_at(i + 1, "2.315").replace(".000Z", "Z"))
     too_long = list_of(items)
     expect too_long.size == 1046 and gauge.report("weir", too_long) == "4.13"
@@ -146,7 +131,7 @@ test "a list has to fit in 1,024 bytes" {
 }
 
 test "a retry carries a list's newest reading, on the same schedule" {
-  with_follower("weir", (gauge, warden) => {
+  with_reading_follower((gauge, warden) => {
     expect gauge.report("weir", reading_at(1, "1.1")) == "2.04"
     first = warden.notification()
     heard_at = Clock.monotonic()
@@ -160,20 +145,20 @@ test "a retry carries a list's newest reading, on the same schedule" {
 }
 
 test "a list ends a gauge's silence only if its newest reading is recent" {
-  with_follower("weir/status", (gauge, warden) => {
+  with_status_follower((gauge, warden) => {
     expect gauge.set_watch("weir", watch_of("3", "2.8", 600)) == "2.04"
-    expect warden.hear_all() == [clients.calm.replace(`"silent":false`, `"silent":true`)]
+    expect warden.hear_all() == [calm.replace(`"silent":false`, `"silent":true`)]
 
     expect gauge.send_list([("1.1", 1), ("1.2", 2)]) == "2.04" and warden.hear_all(5s) == []
     recent = list_of([reading_from(Clock.now(), "1.4"), reading_at(3, "1.3")])
-    expect gauge.report("weir", recent) == "2.04" and warden.hear_all(5s) == [clients.calm]
+    expect gauge.report("weir", recent) == "2.04" and warden.hear_all(5s) == [calm]
   })
 }
 
 // ## Floods in a list
 
 test "a flood that's over by the end of a list is counted, with its peak" {
-  with_follower("weir/status", (gauge, warden) => {
+  with_status_follower((gauge, warden) => {
     over = flood_status(1, began: 1, peak: ("4.200", 2), ended: 3)
     expect gauge.send_list([("2", 3), ("4.2", 2), ("3", 1), ("1", 4)]) == "2.04"
     expect warden.hear_all(5s) == [over]
@@ -187,7 +172,7 @@ test "a flood that's over by the end of a list is counted, with its peak" {
 }
 
 test "one list can end a flood and begin two more" {
-  with_follower("weir/status", (gauge, warden) => {
+  with_status_follower((gauge, warden) => {
     expect gauge.report("weir", reading_at(1, "5")) == "2.04" and warden.hear_all().size == 1
     expect gauge.send_list([("2", 2), ("4", 3), ("2", 4), ("3.5", 5), ("2.9", 6)]) == "2.04"
     expect warden.hear_all(5s) == [flood_status(3, began: 5, peak: ("3.500", 5))]
@@ -195,7 +180,7 @@ test "one list can end a flood and begin two more" {
 }
 
 test "a watch passes over a refused list, and readings that aren't new" {
-  with_follower("weir/status", (gauge, warden) => {
+  with_status_follower((gauge, warden) => {
     expect gauge.send_list([("5", 1), ("1", 2), ("1.1", 2)]) == "4.00"
     too_early = list_of([reading_at(1, "5"), reading_from(Clock.now() + 6m, "1")])
     expect gauge.report("weir", too_early) == "4.00"
@@ -204,12 +189,12 @@ test "a watch passes over a refused list, and readings that aren't new" {
     expect gauge.send_list([("5", 3), ("5", 4)]) == "4.09"
     expect gauge.send_list([("5", 4), ("1", 5)]) == "2.04"
     expect gauge.send_list([("5", 4), ("5", 5), ("1", 6)]) == "2.04"
-    expect warden.hear_all(5s) == [] and gauge.read("weir/status") == clients.calm
+    expect warden.hear_all(5s) == [] and gauge.read("weir/status") == calm
   })
 }
 
 test "whatever fails, a list takes effect whole or not at all, and can be sent again" {
-  with_follower("weir/status", (gauge, _) => {
+  with_status_follower((gauge, _) => {
     list = backlog([("4.2", 1), ("2", 2), ("3.5", 3), ("1.5", 4)])
     whole = (reading_at(4, "1.500"), flood_status(2, began: 3, peak: ("3.500", 3), ended: 4))
     reply = simulate(() => gauge.send_bytes(put("gauges/weir", list).encode(), 10s))
@@ -218,7 +203,7 @@ test "whatever fails, a list takes effect whole or not at all, and can be sent a
     if (other.read("weir"), other.read("weir/status")) != whole {
       expect reply.map(message => code_of(message)) != "2.04"
       expect other.read("weir") == reading_at(0, "1.000")
-      expect other.read("weir/status") == clients.calm
+      expect other.read("weir/status") == calm
     }
 
     expect other.report("weir", list) == "2.04"
@@ -227,7 +212,7 @@ test "whatever fails, a list takes effect whole or not at all, and can be sent a
 }
 
 test "overlapping lists that arrive at once count each flood once" {
-  with_follower("weir/status", (gauge, _) => {
+  with_status_follower((gauge, _) => {
     river = [("4.2", 1), ("2", 2), ("3.5", 3), ("1.5", 4)]
     simulate(only: [], () => tasks.each_index(3, i => {
       var relay = Client("relay-{i}")
@@ -243,7 +228,7 @@ test "overlapping lists that arrive at once count each flood once" {
 // ## The clock when a report arrives
 
 test "a report over 5 minutes ahead is refused just after a fast clock is put right" {
-  with_follower("weir/status", (gauge, _) => {
+  with_status_follower((gauge, _) => {
     move_clock(50s)
     expect gauge.report("ford", reading_from(Clock.now(), "1")) == "2.01"
     move_clock(-50s)
@@ -258,7 +243,7 @@ test "a report over 5 minutes ahead is refused just after a fast clock is put ri
 }
 
 test "a report over 5 minutes ahead is refused, however long it waits for the disk" {
-  with_follower("weir", (gauge, _) => {
+  with_reading_follower((gauge, _) => {
     set_disk_fault(:slow(20s))
     other = Client("other")
     expect other.send(put("gauges/ford", reading_at(1, "1"))) is none
@@ -275,7 +260,7 @@ type Trials = List<(ClockStep, Margin)> where it.size <= 6
 test "whatever the clock read earlier, a report is refused exactly when it's over 5 minutes ahead" (
   trials: Trials,
 ) {
-  with_follower("weir", (gauge, _) => {
+  with_reading_follower((gauge, _) => {
     for number, (step, margin) in trials {
       move_clock(1s * step)
       name = "gauge-{number}"

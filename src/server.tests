@@ -1,23 +1,14 @@
 // Scenes about CoAP's rules for messages and options.
 import server/scenarios { wait }
 import ./clients {
-  Client, acknowledgment, code_and_text, code_of, get, number_option, put, reading_at, request,
-  with_option,
+  acknowledgment, code_and_text, code_of, get, number_option, put, reading_at, request, with_option,
 }
-import ./main
+import ./scenes { with_weir }
 
 with scenarios
 
-fn with_client(scene: fn(edit Client)) {
-  scenarios.run(main.main, settings: clients.settings, () => {
-    var client = Client("client")
-    expect client.report("weir", reading_at(10, "1.000")) == "2.01"
-    scene(edit client)
-  })
-}
-
 test "a ping, a malformed message or a stray response is reset only if it's confirmable" {
-  with_client(client => {
+  with_weir((client, _) => {
     rests: List<List<u8>> = [[0, 0, 7], [1, 0, 7, 0xff], [0x45, 0, 7], [0xe1, 0, 7]]
     for rest in rests {
       expect client.send_bytes([u8(0x40)] + rest)?.encode() == [0x70, 0, 0, 7]
@@ -27,28 +18,28 @@ test "a ping, a malformed message or a stray response is reset only if it's conf
 }
 
 test "a request in an acknowledgment or a reset isn't carried out" {
-  with_client(client => {
+  with_weir((client, _) => {
     report = put("gauges/weir", reading_at(20, "2.000"))
     expect client.send(Message { ..report, kind: :acknowledgment }) is none
     expect client.send(Message { ..report, kind: :reset }) is none
-    expect client.read("weir") == reading_at(10, "1.000")
+    expect client.read("weir") == reading_at(0, "1.000")
   })
 }
 
 test "a non-confirmable request gets a non-confirmable response with its token" {
-  with_client(client => {
+  with_weir((client, _) => {
     read = Message { ..get("gauges/weir"), kind: :non_confirmable, id: 5, token: [1, 2] }
     expect client.send(read) is some(reply)
       and reply.kind == :non_confirmable
       and reply.id == 0x8005
       and reply.token == [1, 2]
-      and reply.payload == reading_at(10, "1.000")
+      and reply.payload == reading_at(0, "1.000")
     expect client.send(with_option(read, 9, [])) is none
   })
 }
 
 test "two non-confirmable requests get responses with different IDs" {
-  with_client(client => {
+  with_weir((client, _) => {
     read = Message { ..get("gauges/weir"), kind: :non_confirmable }
     expect client.send(Message { ..read, id: 0x0005, token: [1] }) is some(first)
       and client.send(Message { ..read, id: 0x8005, token: [2] }) is some(second)
@@ -57,7 +48,7 @@ test "two non-confirmable requests get responses with different IDs" {
 }
 
 test "a late copy of a non-confirmable request gets a response that's known for a duplicate" {
-  with_client(client => {
+  with_weir((client, _) => {
     read = Message { ..get("gauges/weir"), kind: :non_confirmable, id: 5 }
     first = client.send(read)
     expect client.send(Message { ..read, id: 9 }) is not none
@@ -67,7 +58,7 @@ test "a late copy of a non-confirmable request gets a response that's known for 
 }
 
 test "the IDs of non-confirmable responses wrap around without meeting those of notifications" {
-  with_client(client => {
+  with_weir((client, _) => {
     read = Message { ..get("gauges/weir"), kind: :non_confirmable }
     expect client.send(Message { ..read, id: 0xffff })?.id == 0xffff
     expect client.send(Message { ..read, id: 7 })?.id == 0x8000
@@ -80,8 +71,8 @@ type RequestIds = List<u16> where it.size <= 4
 test "whatever IDs a client picks, each message that the server numbers has its own" (
   picked: RequestIds,
 ) {
-  with_client(gauge => {
-    var warden = Client("warden"), asked = Set<u16>(), heard = Set<u16>()
+  with_weir((gauge, warden) => {
+    var asked = Set<u16>(), heard = Set<u16>()
     _ = warden.subscribe("weir")
     for round, base in picked {
       // IDs that differ in a single bit are the likeliest to be confused.
@@ -101,7 +92,7 @@ test "whatever IDs a client picks, each message that the server numbers has its 
 }
 
 test "options are obeyed, ignored or refused as RFC 7252 says" {
-  with_client(client => {
+  with_weir((client, _) => {
     cases: List<(u16, coap.OptionValue, Text)> = [
       (3, ['h'], "2.05"),         // Uri-Host
       (3, [], "4.02"),            // one that's too short
@@ -126,7 +117,7 @@ test "options are obeyed, ignored or refused as RFC 7252 says" {
 }
 
 test "a report is JSON of at most 1,024 bytes" {
-  with_client(client => {
+  with_weir((client, _) => {
     reading = reading_at(20, "2.000")
     expect code_of(client.ask(with_option(put("gauges/weir", reading), 12, [60]))) == "4.15"
 
@@ -138,15 +129,13 @@ test "a report is JSON of at most 1,024 bytes" {
 }
 
 test "the gauges are listed a page at a time, and a page fits in 1,024 bytes" {
-  with_client(client => {
+  with_weir((client, _) => {
     core = get(".well-known/core")
     reply = client.ask(core)
     expect reply.payload == "</gauges/weir>;ct=50;obs" and number_option(reply, 12) == 40
 
     names = List.filled_by(10, i => "{i}".repeat(64))
-    for name in names {
-      expect client.report(name, reading_at(10, "1.000")) == "2.01"
-    }
+    for name in names { expect client.report(name, reading_at(0, "1.000")) == "2.01" }
 
     links = names.map(name => "</gauges/{name}>;ct=50;obs").join(",")
     page = client.ask(core).payload
@@ -160,7 +149,7 @@ test "the gauges are listed a page at a time, and a page fits in 1,024 bytes" {
 }
 
 test "a listing starts after any valid name, and ignores other queries" {
-  with_client(client => {
+  with_weir((client, _) => {
     for name in ["ford", "mill"] { expect client.report(name, reading_at(0, "1")) == "2.01" }
     cases: List<(Text, Text)> = [
       ("after=g", "2.05 </gauges/mill>;ct=50;obs,</gauges/weir>;ct=50;obs"),
