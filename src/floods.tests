@@ -1,13 +1,12 @@
 import ./reading { Stage }
+import ./samples { moment_at, sample_at }
 
 const levels = Watch { flood_m: 3, clear_m: 2.8, silent_after_s: 60 }
-
-fn at(minute: Int) -> Moment { Moment.from_seconds(1_800_000_000 + 60 * minute) }
 
 // The readings are from minutes 0, 1, 2 and so on.
 fn watched_over(stages: [Stage]) -> Watched {
   var watched = Watched { watch: levels }
-  for minute, stage_m in stages { watched.track(Reading { stage_m, measured_at: at(minute) }) }
+  for minute, stage_m in stages { watched.track(sample_at(1m * minute, stage_m)) }
   watched
 }
 
@@ -17,7 +16,12 @@ test "a flood begins at the flood level, and ends below the clear level" {
 
   over = watched_over([2.999, 3, 2.9, 3.4, 3.4, 2.8, 2.799, 2.9, 1])
   expect over.floods == 1 and not over.is_flooding()
-  expect over.last_flood == Flood { began_at: at(1), peak_m: 3.4, peak_at: at(3), ended_at: at(6) }
+  expect over.last_flood == Flood {
+    began_at: moment_at(1m),
+    peak_m: 3.4,
+    peak_at: moment_at(3m),
+    ended_at: moment_at(6m),
+  }
 }
 
 const stages_near_levels: [Stage; 6] = [-1000, 2.799, 2.8, 2.999, 3, 9000]
@@ -36,8 +40,13 @@ test "the floods are the stretches between clear readings that reach the flood l
     from = ended else stages.size
     peak_m = stages[began..from].max() else panic("a flood has a reading")
     peak = began + (stages[began..].find(peak_m) else panic("the peak is a reading"))
-    ended_at = ended.map(minute => at(minute))
-    floods.push(Flood { began_at: at(began), peak_m, peak_at: at(peak), ended_at })
+    ended_at = ended.map(minute => moment_at(1m * minute))
+    floods.push(Flood {
+      began_at: moment_at(1m * began),
+      peak_m,
+      peak_at: moment_at(1m * peak),
+      ended_at,
+    })
   }
 
   expect watched_over(stages)
@@ -45,15 +54,18 @@ test "the floods are the stretches between clear readings that reach the flood l
 }
 
 test "a gauge is silent only once it's more than the limit past its reading" {
-  latest = Reading { stage_m: 3, measured_at: at(0) }
-  for now in [at(-5), at(0), at(1)] { expect not watched_over([3]).status(latest, now).silent }
-  expect watched_over([3]).status(latest, at(1) + 1us)
+  latest = sample_at(0m, stage_m: 3)
+  for now in [moment_at(-5m), moment_at(0m), moment_at(1m)] {
+    expect not watched_over([3]).status(latest, now).silent
+  }
+
+  expect watched_over([3]).status(latest, moment_at(1m) + 1us)
     is Status { silent: true, flooding: true, .. }
 }
 
 test "a gauge is silent only while its reading is more than 5 minutes ahead" {
-  latest = Reading { stage_m: 3, measured_at: at(0) }
-  expect not watched_over([3]).status(latest, at(-5)).silent
-  expect watched_over([3]).status(latest, at(-5) - 1us)
+  latest = sample_at(0m, stage_m: 3)
+  expect not watched_over([3]).status(latest, moment_at(-5m)).silent
+  expect watched_over([3]).status(latest, moment_at(-5m) - 1us)
     is Status { silent: true, flooding: true, .. }
 }

@@ -7,7 +7,7 @@ import ./clients {
   reading_at, reading_from,
 }
 import ./coap { Message }
-import ./reading { Reading }
+import ./samples { snapshot_at, steady_at }
 import ./scenes { with_weir }
 
 with scenarios
@@ -333,13 +333,10 @@ const only_subscription = Registration {
   topic: Topic { gauge: "weir", kind: :reading },
 }
 
-const noon = SteadyTime(Moment.from_seconds(1_800_000_000))
-
-fn snapshot_at(measured_at: Moment) -> Snapshot { :reading(Reading { stage_m: 1, measured_at }) }
-
 // Every new subscriber draws the same "random" ID.
-fn Registry.join(edit self, now: SteadyTime) -> ObserveNumber {
-  @subscribe(only_subscription, snapshot_at(now.value), 0, now) else panic("there's room")
+fn Registry.join_at(edit self, offset: Duration) -> ObserveNumber {
+  @subscribe(only_subscription, snapshot_at(offset), 0, steady_at(offset))
+    else panic("there's room")
 }
 
 // Does all that's due, and returns the last notification.
@@ -350,24 +347,25 @@ fn Registry.catch_up(edit self, now: SteadyTime) -> Notice? {
 }
 
 test "Observe numbers that copies have run ahead of the clock don't go back after a cancellation" {
-  var registry = Registry.new(Quotas {}), last = registry.join(noon)
+  var registry = Registry.new(Quotas {}), last = registry.join_at(0s)
   for _ in 0..100 {
-    last = registry.next_observe_number(only_subscription, noon) else panic("it's subscribed")
+    last =
+      registry.next_observe_number(only_subscription, steady_at(0s)) else panic("it's subscribed")
   }
 
   registry.unsubscribe(only_subscription)
-  now = noon.plus(1ms * each(0, 1, 99, 100, 101))
-  expect registry.catch_up(now) is none and registry.join(now) > last
+  offset = 1ms * each(0, 1, 99, 100, 101)
+  expect registry.catch_up(steady_at(offset)) is none and registry.join_at(offset) > last
 }
 
 test "a warden's IDs outlast its last subscription by 247 seconds, however that ends" {
   var registry = Registry.new(Quotas {}), ids = Set<NoticeId>()
   ending = each(Ending.all)
-  for now in [noon, noon.plus(247s - 1ms)] {
-    expect registry.catch_up(now) is none
-    _ = registry.join(now)
-    registry.publish(only_subscription.topic, snapshot_at(now.value + 1s))
-    notice = registry.catch_up(now) else panic("nothing was sent")
+  for offset in [0s, 247s - 1ms] {
+    expect registry.catch_up(steady_at(offset)) is none
+    _ = registry.join_at(offset)
+    registry.publish(only_subscription.topic, snapshot_at(offset + 1s))
+    notice = registry.catch_up(steady_at(offset)) else panic("nothing was sent")
     expect ids.add(notice.id)
 
     match ending {

@@ -1,24 +1,18 @@
-import ./reading { Reading }
-
-fn at(seconds: Int) -> SteadyTime { SteadyTime(Moment.from_seconds(1_800_000_000 + seconds)) }
-
-fn reading_at(seconds: Int) -> Snapshot {
-  :reading(Reading { stage_m: 1.5, measured_at: at(seconds).value })
-}
+import ./samples { snapshot_at, steady_at }
 
 test "the waits double and the retries run out, whichever attempts have a new reading" (
   rises: [Bool; 4],
   last_id: NoticeId,
 ) {
-  var numbering = Numbering(last_id), newest = reading_at(0)
-  var round = Round.start([1], newest, edit numbering, 2s, at(0))
+  var numbering = Numbering(last_id), newest = snapshot_at(0s)
+  var round = Round.start([1], newest, edit numbering, 2s, steady_at(0s))
   var ids: List<NoticeId> = [round.notice.id]
 
-  for attempt, seconds in [2, 6, 14, 30] {
-    expect round.can_retry() and round.deadline == at(seconds)
+  for attempt, offset in [2s, 6s, 14s, 30s] {
+    expect round.can_retry() and round.deadline == steady_at(offset)
     before = round.notice
-    if rises[attempt] { newest = reading_at(seconds) }
-    round.retry(newest, edit numbering, at(seconds))
+    if rises[attempt] { newest = snapshot_at(offset) }
+    round.retry(newest, edit numbering, steady_at(offset))
 
     notice = round.notice
     if rises[attempt] {
@@ -31,13 +25,13 @@ test "the waits double and the retries run out, whichever attempts have a new re
     ids.push(notice.id)
   }
 
-  expect not round.can_retry() and round.deadline == at(62)
+  expect not round.can_retry() and round.deadline == steady_at(62s)
   expect ids.all(id => round.has_sent(id)) and not round.has_sent(last_id)
 }
 
 test "IDs wrap around before they reach those of responses" {
   var numbering = Numbering(0x7ffe)
-  ids = List.filled_by(3, _ => numbering.next_notice([], reading_at(0), at(0)).id)
+  ids = List.filled_by(3, _ => numbering.next_notice([], snapshot_at(0s), steady_at(0s)).id)
   expect ids == [0x7fff, 0, 1]
 }
 

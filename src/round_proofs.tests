@@ -1,12 +1,17 @@
-import ./reading { Reading }
+import ./samples { snapshot_at, steady_at }
 import ./topic { Topic }
 
-fn rise(measured_at: Moment) -> Snapshot { :reading(Reading { stage_m: 2, measured_at }) }
+const start = steady_at(0s)
 
-const start = SteadyTime(Moment.from_seconds(1_800_000_000))
-const at = start.value + 1s
-const rising = [rise(at), rise(at + 2s), rise(at + 6s), rise(at + 14s), rise(at + 30s)]
-const unchanged = Snapshot.reading(Reading { stage_m: 1, measured_at: start.value - 1h })
+const rising = [
+  snapshot_at(1s),
+  snapshot_at(3s),
+  snapshot_at(7s),
+  snapshot_at(15s),
+  snapshot_at(31s),
+]
+
+const unchanged = snapshot_at(-1h)
 
 // Its hourly check is due at `start`, and will have the ID 1.
 fn subscribed() -> Subscriber {

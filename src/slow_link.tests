@@ -1,9 +1,10 @@
 // Scenes about a warden whose acknowledgments come after the river has changed again. It subscribes
 // before the reports begin.
 import server/scenarios
-import ./clients { Client, acknowledgment, is_fresher }
+import ./clients { Client, acknowledgment, is_fresher, reading_from }
 import ./coap { Message }
 import ./main
+import ./samples { moment_at }
 
 with scenarios
 
@@ -52,10 +53,7 @@ fn with_link(gauges: List<Text>, habit: Habit, scene: fn(edit Link)) {
   })
 }
 
-fn reading(meters: Int) -> Text {
-  measured_at = Moment.from_seconds(1_800_000_000 + meters)
-  "\{\"stage_m\":{meters}.000,\"measured_at\":\"{measured_at}\"}"
-}
+fn reading(meters: Int) -> Text { reading_from(moment_at(1s * meters), "{meters}.000") }
 
 fn Link.rise(edit self) {
   @meters += 1

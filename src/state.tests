@@ -1,55 +1,52 @@
 import server/saved_state { fake_tx, run_rules }
+import ./samples { moment_at, sample_at }
 
-fn state_with(stage_m: reading.Stage, seconds: Int) -> State {
+fn state_with(latest: Reading) -> State {
   var state = State {}
-  state.readings.put("weir", Reading { stage_m, measured_at: Moment.from_seconds(seconds) })
+  state.readings.put("weir", latest)
   state
 }
 
 fn is_allowed(before: State, after: State) -> Bool {
-  var tx = fake_tx("", Moment.from_seconds(100))
+  var tx = fake_tx("", moment_at(100s))
   run_rules(before, after, edit tx)
   tx.broken_rule is none
 }
 
 test "the store itself refuses to remove a reading, or to replace it with one that isn't later" {
-  before = state_with(1, 20)
-  expect is_allowed(before, state_with(2, 21))
-  for after in [state_with(2, 19), state_with(2, 20), State {}] {
+  before = state_with(sample_at(20s, 1))
+  expect is_allowed(before, state_with(sample_at(21s, 2)))
+  for after in [state_with(sample_at(19s, 2)), state_with(sample_at(20s, 2)), State {}] {
     expect not is_allowed(before, after)
   }
 }
 
 test "the store itself refuses a reading that's dated over 5 minutes ahead" {
-  for before in [State {}, state_with(1, 20)] {
-    expect is_allowed(before, state_with(2, 100 + 300))
-    expect not is_allowed(before, state_with(2, 100 + 301))
+  for before in [State {}, state_with(sample_at(20s, 1))] {
+    expect is_allowed(before, state_with(sample_at(100s + 300s, 2)))
+    expect not is_allowed(before, state_with(sample_at(100s + 301s, 2)))
   }
 }
 
 const levels = Watch { flood_m: 3, clear_m: 2, silent_after_s: 60 }
 
-fn watched_at(stage_m: reading.Stage, seconds: Int) -> State {
-  var state = state_with(stage_m, seconds)
+fn watched_with(latest: Reading) -> State {
+  var state = state_with(latest)
   _ = state.set_watch("weir", levels) catch _ { panic("the weir has reported") }
   state
 }
 
-fn at(seconds: Int, stage_m: reading.Stage) -> Reading {
-  Reading { stage_m, measured_at: Moment.from_seconds(seconds) }
-}
-
 // Returns none for a list that isn't a valid report.
 fn State.send(edit self, listed: [Reading]) -> Verdict? {
-  @record("weir", try Report.of(listed), Moment.from_seconds(100)) catch _ {
+  @record("weir", try Report.of(listed), moment_at(100s)) catch _ {
     panic("there's room for the weir")
   }
 }
 
 test "the store itself refuses to lose a watch, a flood or its peak" {
-  before = watched_at(5, 20)
+  before = watched_with(sample_at(20s, 5))
   var after = copy before
-  _ = after.send([at(21, 4)])
+  _ = after.send([sample_at(21s, 4)])
   expect is_allowed(before, after)
 
   match each(0..3) {
@@ -70,13 +67,13 @@ test "the store itself refuses to lose a watch, a flood or its peak" {
 test "the store itself refuses a reading or a watch that the floods don't agree with" {
   changes: List<(reading.Stage, reading.Stage)> = [(1, 3), (3, 4), (3, 1)]
   for (stage_m, next) in changes {
-    before = watched_at(stage_m, 20)
+    before = watched_with(sample_at(20s, stage_m))
     var after = copy before
-    after.readings.put("weir", Reading { stage_m: next, measured_at: Moment.from_seconds(21) })
+    after.readings.put("weir", sample_at(21s, next))
     expect not is_allowed(before, after)
   }
 
-  for before in [State {}, state_with(3, 20)] {
+  for before in [State {}, state_with(sample_at(20s, 3))] {
     var after = copy before
     after.watches.put("weir", Watched { watch: levels })
     expect not is_allowed(before, after)
@@ -86,9 +83,15 @@ test "the store itself refuses a reading or a watch that the floods don't agree 
 // ## Lists
 
 test "the store lets one change count several floods, but only if they begin after the old reading" {
-  before = watched_at(5, 20)
+  before = watched_with(sample_at(20s, 5))
   var after = copy before
-  expect after.send([at(21, 1), at(22, 4), at(23, 1), at(24, 3), at(25, 1)]) == :newer
+  expect after.send([
+    sample_at(21s, 1),
+    sample_at(22s, 4),
+    sample_at(23s, 1),
+    sample_at(24s, 3),
+    sample_at(25s, 1),
+  ]) == :newer
   expect after.watches.get("weir")?.floods == 3 and is_allowed(before, after)
 
   match each(0..3) {
@@ -97,20 +100,20 @@ test "the store lets one change count several floods, but only if they begin aft
     }
     1 => {
       _ = after.watches.update("weir", watched => {
-        if edit watched.last_flood is some(flood) { flood.began_at = Moment.from_seconds(20) }
+        if edit watched.last_flood is some(flood) { flood.began_at = moment_at(20s) }
       })
     }
     else => {
-      after.readings.put("weir", at(20, 5))
-      _ = after.watches.update("weir", watched => watched.track(at(26, 5)))
+      after.readings.put("weir", sample_at(20s, 5))
+      _ = after.watches.update("weir", watched => watched.track(sample_at(26s, 5)))
     }
   }
 
   expect not is_allowed(before, after)
 }
 
-// The clock says 100, so the last of these is too far ahead. The levels are 2 m and 3 m.
-const times: [Int; 10] = [18, 19, 20, 21, 22, 23, 24, 25, 400, 401]
+// The clock says 100s, so the last of these is too far ahead. The levels are 2 m and 3 m.
+const times = [18s, 19s, 20s, 21s, 22s, 23s, 24s, 25s, 400s, 401s]
 const stages: [reading.Stage; 5] = [1, 2, 3, 4, 5]
 
 type TimePick = Int where 0 <= it < 10
@@ -123,9 +126,14 @@ test "a list does what its new readings would do one at a time, in whatever orde
   first: StagePick?,
   lists: List<Picks>,
 ) {
-  var state = if first is some(pick) { watched_at(stages[pick], 20) } else { State {} }
+  var state = if first is some(pick) {
+    watched_with(sample_at(20s, stages[pick]))
+  } else {
+    State {}
+  }
+
   for picks in lists {
-    listed = picks.map(((time, stage)) => at(times[time], stages[stage]))
+    listed = picks.map(((time, stage)) => sample_at(times[time], stages[stage]))
     before = copy state
     var model = copy state, backward = copy state
     verdict = state.send(listed)

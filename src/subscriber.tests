@@ -1,13 +1,8 @@
 import ./reading { GaugeName, Reading }
+import ./samples { snapshot_at, steady_at }
 
 const weir: Token = [1]
 const ford: Token = [2]
-
-fn at(seconds: Int) -> SteadyTime { SteadyTime(Moment.from_seconds(1_800_000_000 + seconds)) }
-
-fn reading_at(seconds: Int) -> Snapshot {
-  :reading(Reading { stage_m: 1.5, measured_at: at(seconds).value })
-}
 
 fn a_second_after(snapshot: Snapshot) -> Snapshot {
   :reading(earlier) = snapshot else panic("it isn't a reading")
@@ -19,10 +14,10 @@ fn readings_of(gauge: GaugeName) -> Topic { Topic { gauge, kind: :reading } }
 // A subscriber to two gauges, whose first notification about the weir went out at second 1.
 fn notified() -> (Subscriber, Notice) {
   var subscriber = Subscriber(0)
-  _ = subscriber.subscribe(weir, readings_of("weir"), reading_at(0), at(0))
-  _ = subscriber.subscribe(ford, readings_of("ford"), reading_at(0), at(0))
-  subscriber.offer(weir, reading_at(1))
-  first = subscriber.sends(at(1))
+  _ = subscriber.subscribe(weir, readings_of("weir"), snapshot_at(0s), steady_at(0s))
+  _ = subscriber.subscribe(ford, readings_of("ford"), snapshot_at(0s), steady_at(0s))
+  subscriber.offer(weir, snapshot_at(1s))
+  first = subscriber.sends(steady_at(1s))
   (subscriber, first)
 }
 
@@ -33,44 +28,44 @@ fn Subscriber.sends(edit self, now: SteadyTime) -> Notice {
 
 test "an acknowledgment delivers only the reading that its message carried" {
   var (subscriber, first) = notified()
-  subscriber.offer(weir, reading_at(2))
-  subscriber.acknowledge(first.id, at(2))
-  second = subscriber.sends(at(2))
-  expect second.snapshot == reading_at(2) and subscriber.due() == at(4)
+  subscriber.offer(weir, snapshot_at(2s))
+  subscriber.acknowledge(first.id, steady_at(2s))
+  second = subscriber.sends(steady_at(2s))
+  expect second.snapshot == snapshot_at(2s) and subscriber.due() == steady_at(4s)
 
-  subscriber.offer(weir, reading_at(3))
-  third = subscriber.sends(at(4))
-  for late in [first, second] { subscriber.acknowledge(late.id, at(5)) }
-  expect subscriber.step(2s, at(7)) is :not_yet
-  expect subscriber.sends(at(8)) == third
+  subscriber.offer(weir, snapshot_at(3s))
+  third = subscriber.sends(steady_at(4s))
+  for late in [first, second] { subscriber.acknowledge(late.id, steady_at(5s)) }
+  expect subscriber.step(2s, steady_at(7s)) is :not_yet
+  expect subscriber.sends(steady_at(8s)) == third
 
-  subscriber.acknowledge(third.id, at(9))
-  expect subscriber.due() == at(3600)
+  subscriber.acknowledge(third.id, steady_at(9s))
+  expect subscriber.due() == steady_at(3600s)
 }
 
 test "a reading that's offered out of order is ignored" {
   var (subscriber, _) = notified()
-  for seconds in [3, 2] { subscriber.offer(weir, reading_at(seconds)) }
-  expect subscriber.sends(at(3)).snapshot == reading_at(3)
+  for offset in [3s, 2s] { subscriber.offer(weir, snapshot_at(offset)) }
+  expect subscriber.sends(steady_at(3s)).snapshot == snapshot_at(3s)
 }
 
 test "gauges take turns, one notification at a time" {
   var (subscriber, first) = notified()
-  for token in [weir, ford] { subscriber.offer(token, reading_at(2)) }
-  expect subscriber.step(2s, at(1)) is :not_yet
+  for token in [weir, ford] { subscriber.offer(token, snapshot_at(2s)) }
+  expect subscriber.step(2s, steady_at(1s)) is :not_yet
 
-  subscriber.acknowledge(first.id, at(1))
-  expect subscriber.due() == at(1).plus(10ms)
-  expect subscriber.sends(at(2)).token == ford
+  subscriber.acknowledge(first.id, steady_at(1s))
+  expect subscriber.due() == steady_at(1s).plus(10ms)
+  expect subscriber.sends(steady_at(2s)).token == ford
 }
 
 test "a silent client loses every subscription but those that it registered meanwhile" {
   var (subscriber, _) = notified()
-  _ = subscriber.subscribe([3], readings_of("mill"), reading_at(0), at(2))
-  for seconds in [3, 7, 15, 31] { _ = subscriber.sends(at(seconds)) }
+  _ = subscriber.subscribe([3], readings_of("mill"), snapshot_at(0s), steady_at(2s))
+  for offset in [3s, 7s, 15s, 31s] { _ = subscriber.sends(steady_at(offset)) }
 
-  expect subscriber.step(2s, at(62)) is :not_yet
-  expect subscriber.step(2s, at(63)) is :gave_up(ended) and ended.keys() == [weir, ford]
+  expect subscriber.step(2s, steady_at(62s)) is :not_yet
+  expect subscriber.step(2s, steady_at(63s)) is :gave_up(ended) and ended.keys() == [weir, ford]
   expect subscriber.subscriptions.keys() == [[3]]
 }
 
@@ -83,63 +78,67 @@ fn Subscriber.answer_late(edit self, first: Notice) {
 
 test "a gauge that's renewed just as another's round runs out still goes first" {
   var (subscriber, first) = notified()
-  subscriber.offer(ford, reading_at(2))
+  subscriber.offer(ford, snapshot_at(2s))
   subscriber.answer_late(first)
-  _ = subscriber.subscribe(ford, readings_of("ford"), reading_at(2), at(63))
-  expect subscriber.step(2s, at(63)) is :kept and subscriber.sends(at(63)).token == ford
+  _ = subscriber.subscribe(ford, readings_of("ford"), snapshot_at(2s), steady_at(63s))
+  expect subscriber.step(2s, steady_at(63s)) is :kept
+    and subscriber.sends(steady_at(63s)).token == ford
 }
 
 test "a gauge's turn ends however it's answered, so it can't keep a slow warden from the rest" {
   var (subscriber, first) = notified()
-  subscriber.offer(ford, reading_at(2))
+  subscriber.offer(ford, snapshot_at(2s))
   subscriber.answer_late(first)
-  expect subscriber.step(2s, at(63)) is :kept
+  expect subscriber.step(2s, steady_at(63s)) is :kept
 
-  turn = subscriber.sends(at(63))
-  subscriber.offer(ford, reading_at(3))
+  turn = subscriber.sends(steady_at(63s))
+  subscriber.offer(ford, snapshot_at(3s))
   if each(true, false) {
-    subscriber.acknowledge(turn.id, at(64))
+    subscriber.acknowledge(turn.id, steady_at(64s))
   } else {
-    _ = subscriber.subscribe(ford, readings_of("ford"), reading_at(3), at(64))
+    _ = subscriber.subscribe(ford, readings_of("ford"), snapshot_at(3s), steady_at(64s))
   }
 
-  expect turn.token == ford and subscriber.sends(at(64)).token == weir
+  expect turn.token == ford and subscriber.sends(steady_at(64s)).token == weir
 }
 
 test "a late answer about one gauge doesn't keep a client that ignores the next one's round" {
   var (subscriber, first) = notified()
-  subscriber.offer(ford, reading_at(2))
+  subscriber.offer(ford, snapshot_at(2s))
   subscriber.answer_late(first)
-  expect subscriber.step(2s, at(63)) is :kept
+  expect subscriber.step(2s, steady_at(63s)) is :kept
 
-  for seconds in [63, 65, 69, 77, 93] { expect subscriber.sends(at(seconds)).token == ford }
-  expect subscriber.step(2s, at(125)) is :gave_up(ended) and ended.keys() == [weir, ford]
+  for offset in [63s, 65s, 69s, 77s, 93s] {
+    expect subscriber.sends(steady_at(offset)).token == ford
+  }
+
+  expect subscriber.step(2s, steady_at(125s)) is :gave_up(ended) and ended.keys() == [weir, ford]
 }
 
 test "a renewal starts the retries again, and doesn't count as delivery" {
   var (subscriber, first) = notified()
-  observe_number = subscriber.subscribe(weir, readings_of("weir"), reading_at(1), at(2))
+  observe_number = subscriber.subscribe(weir, readings_of("weir"), snapshot_at(1s), steady_at(2s))
   expect subscriber.token_rejected_by(first.id) is none
 
-  again = subscriber.sends(at(2))
-  expect again.snapshot == reading_at(1) and again.id != first.id
+  again = subscriber.sends(steady_at(2s))
+  expect again.snapshot == snapshot_at(1s) and again.id != first.id
   expect first.observe_number < observe_number < again.observe_number
 }
 
 test "a subscriber is forgotten only once its messages can no longer be answered" {
   var (subscriber, _) = notified()
   for token in [weir, ford] { _ = subscriber.unsubscribe(token) }
-  expect subscriber.step(2s, at(247)) is :not_yet
-  expect subscriber.step(2s, at(248)) is :forget
+  expect subscriber.step(2s, steady_at(247s)) is :not_yet
+  expect subscriber.step(2s, steady_at(248s)) is :forget
 }
 
 test "however fast the river changes, a message ID rests for 247 seconds before it's used again" {
   var (subscriber, notice) = notified()
-  var now = at(1), last_used = Map<NoticeId, SteadyTime>()
+  var now = steady_at(1s), last_used = Map<NoticeId, SteadyTime>()
   for change in 2..40_000 {
     if last_used.put(notice.id, now) is some(earlier) { expect now.since(earlier) > 247s }
     subscriber.acknowledge(notice.id, now)
-    subscriber.offer(weir, reading_at(change))
+    subscriber.offer(weir, snapshot_at(1s * change))
     now = max(now, subscriber.due())
     notice = subscriber.sends(now)
   }
@@ -211,10 +210,10 @@ test "once a bad link recovers, a warden who's still subscribed has the newest r
   events: List<Event>,
   last_id: NoticeId,
 ) {
-  var link = Link { subscriber: Subscriber(last_id), now: at(0) }
+  var link = Link { subscriber: Subscriber(last_id), now: steady_at(0s) }
   for token in [weir, ford] {
-    link.river[token] = reading_at(0)
-    _ = link.subscriber.subscribe(token, readings_of("gauge"), reading_at(0), at(0))
+    link.river[token] = snapshot_at(0s)
+    _ = link.subscriber.subscribe(token, readings_of("gauge"), snapshot_at(0s), steady_at(0s))
   }
 
   for event in events { link.happen(event) }
@@ -226,6 +225,6 @@ test "once a bad link recovers, a warden who's still subscribed has the newest r
   for token, _ in link.subscriber.subscriptions {
     last =
       link.arrived.filter(notice => notice.token == token).max_by(notice => notice.observe_number)
-    expect (last?.snapshot else reading_at(0)) == link.river[token]
+    expect (last?.snapshot else snapshot_at(0s)) == link.river[token]
   }
 }
