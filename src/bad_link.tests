@@ -368,7 +368,7 @@ test "over a bad link, each warden hears what it should, and is dropped only whe
   _ = play(events)
 }
 
-test "the same holds for wardens who begin by following a status that has changed back" (
+test "over a bad link, each warden hears what it should of a status that has changed back" (
   events: Events,
 ) {
   set_time_limit(120s)

@@ -399,7 +399,7 @@ test "however the clock is set, a warden hears within a second which gauges are 
   follow_through(events)
 }
 
-test "the same holds for a gauge that reports just as it falls silent" {
+test "when a gauge reports just as it falls silent, a warden hears its status within a second" {
   follow_through([
     :pause,
     :set_limit(0, 1),

@@ -1,10 +1,15 @@
-// Scenes about copies of requests to subscribe or cancel.
-import server/scenarios { wait }
-import ./clients { Client, code_of, flood_status, is_fresher, is_observed, observe, reading_at }
+// Scenes about copies of requests to subscribe, cancel or set a watch.
+import server/scenarios { set_disk_fault, wait }
+import ./clients {
+  Client, acknowledgment, code_of, flood_status, is_fresher, is_observed, observe, put, reading_at,
+  watch_of,
+}
 import ./coap { Message }
-import ./scenes { with_watched_weir }
+import ./scenes { usual_watch, with_watched_weir, with_weir }
 
 with scenarios
+
+// ## Subscribing and canceling
 
 fn joining(path: Str) -> Message { Message { ..observe(path, 1, []), id: 100 } }
 
@@ -85,6 +90,30 @@ test "a copy neither brings back a canceled subscription, nor cancels a later on
   })
 }
 
+test "a late copy of a request to subscribe or unsubscribe doesn't undo a later one" {
+  with_weir((gauge, warden) => {
+    joined = warden.send(joining("weir"))
+    left = warden.send(leaving("weir"))
+    expect joined is not none
+      and left is some(read)
+      and warden.send(joining("weir")) == Message { ..read, id: 100 }
+    gauge.measure(reading_at(1, "2.000"))
+    expect warden.receive(10s) is none
+
+    _ = warden.subscribe("weir")
+    expect warden.send(leaving("weir"))
+      == left.map(read => Message { ..read, payload: reading_at(1, "2.000").into_bytes() })
+    gauge.measure(reading_at(2, "3.000"))
+    expect warden.send(acknowledgment(warden.notification())) is none
+
+    // By now the client may use the ID again.
+    wait(247s)
+    expect warden.send(leaving("weir"))?.payload == reading_at(2, "3.000").into_bytes()
+    gauge.measure(reading_at(3, "4.000"))
+    expect warden.receive(10s) is none
+  })
+}
+
 test "a copy of a refused request subscribes nobody, even once the gauge has reported" {
   with_watched_weir((gauge, warden) => {
     expect warden.send(joining("ford")).map(reply => code_of(reply)) == "4.04"
@@ -93,5 +122,71 @@ test "a copy of a refused request subscribes nobody, even once the gauge has rep
     reply = warden.exchange(joining("ford"))
     expect reply.payload == reading_at(1, "2.000") and not is_observed(reply)
     expect gauge.report("ford", reading_at(2, "3")) == "2.04" and warden.receive(10s) is none
+  })
+}
+
+// ## Setting a watch
+
+const higher = watch_of("4.000", "3.500")
+
+fn setting(watch: Str, id: u16) -> Message { Message { ..put("gauges/weir/watch", watch), id } }
+
+test "a copy of a request to set a watch doesn't undo a later one, for 247 seconds" {
+  with_weir((client, _) => {
+    first = Message {
+      ..setting(usual_watch, 100),
+      kind: each<coap.Kind>(:confirmable, :non_confirmable),
+    }
+
+    reply = client.send(first)
+    var other = Client("other")
+    expect reply.map(message => code_of(message)) == "2.01"
+    expect other.set_watch("weir", higher) == "2.04"
+
+    wait(245s)
+    expect client.send(first) == reply and client.read("weir/watch") == higher
+    wait(2s)
+    expect client.send(first) is not none and client.read("weir/watch") == usual_watch
+  })
+}
+
+test "another request with the same ID, or the same from another sender, isn't a copy" {
+  with_weir((client, _) => {
+    other = Client("other")
+    for (is_other, watch) in [(false, usual_watch), (false, higher), (true, usual_watch)] {
+      reply = if is_other {
+        other.send(setting(watch, 100))
+      } else {
+        client.send(setting(watch, 100))
+      }
+
+      expect reply is not none and client.read("weir/watch") == watch
+    }
+  })
+}
+
+test "a copy that arrives while the first is waiting for the disk doesn't undo a later one" {
+  with_weir((client, _) => {
+    set_disk_fault(:slow(5s))
+    for message in [setting(usual_watch, 100), setting(higher, 101), setting(usual_watch, 100)] {
+      expect client.send(message) is none
+    }
+
+    var replies = List<(u16, Text)>()
+    while client.receive(1m) is some(reply) { replies.push((reply.id, code_of(reply))) }
+    expect replies == [(100, "2.01"), (101, "2.04")] and client.read("weir/watch") == higher
+  })
+}
+
+test "a copy of a request that failed doesn't undo a later one" {
+  with_weir((client, _) => {
+    set_disk_fault(:full)
+    reply = client.send(setting(usual_watch, 100))
+    expect reply.map(message => code_of(message)) == "5.03"
+
+    set_disk_fault(:ok)
+    wait(5s)
+    expect client.set_watch("weir", higher) == "2.01"
+    expect client.send(setting(usual_watch, 100)) == reply and client.read("weir/watch") == higher
   })
 }

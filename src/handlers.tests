@@ -108,72 +108,6 @@ test "an unknown field in a reading or a watch is ignored, but a repeated one is
   })
 }
 
-// ## Delayed copies
-
-const higher = watch_of("4.000", "3.500")
-
-fn setting(watch: Str, id: u16) -> Message { Message { ..put("gauges/weir/watch", watch), id } }
-
-test "a copy of a request to set a watch doesn't undo a later one, for 247 seconds" {
-  with_weir((client, _) => {
-    first = Message {
-      ..setting(usual_watch, 100),
-      kind: each<coap.Kind>(:confirmable, :non_confirmable),
-    }
-
-    reply = client.send(first)
-    var other = Client("other")
-    expect reply.map(message => code_of(message)) == "2.01"
-    expect other.set_watch("weir", higher) == "2.04"
-
-    wait(245s)
-    expect client.send(first) == reply and client.read("weir/watch") == higher
-    wait(2s)
-    expect client.send(first) is not none and client.read("weir/watch") == usual_watch
-  })
-}
-
-test "another request with the same ID, or the same from another sender, isn't a copy" {
-  with_weir((client, _) => {
-    other = Client("other")
-    for (is_other, watch) in [(false, usual_watch), (false, higher), (true, usual_watch)] {
-      reply = if is_other {
-        other.send(setting(watch, 100))
-      } else {
-        client.send(setting(watch, 100))
-      }
-
-      expect reply is not none and client.read("weir/watch") == watch
-    }
-  })
-}
-
-test "a copy that arrives while the first is waiting for the disk doesn't undo a later one" {
-  with_weir((client, _) => {
-    set_disk_fault(:slow(5s))
-    for message in [setting(usual_watch, 100), setting(higher, 101), setting(usual_watch, 100)] {
-      expect client.send(message) is none
-    }
-
-    var replies = List<(u16, Text)>()
-    while client.receive(1m) is some(reply) { replies.push((reply.id, code_of(reply))) }
-    expect replies == [(100, "2.01"), (101, "2.04")] and client.read("weir/watch") == higher
-  })
-}
-
-test "a copy of a request that failed doesn't undo a later one" {
-  with_weir((client, _) => {
-    set_disk_fault(:full)
-    reply = client.send(setting(usual_watch, 100))
-    expect reply.map(message => code_of(message)) == "5.03"
-
-    set_disk_fault(:ok)
-    wait(5s)
-    expect client.set_watch("weir", higher) == "2.01"
-    expect client.send(setting(usual_watch, 100)) == reply and client.read("weir/watch") == higher
-  })
-}
-
 // ## The status
 
 test "only a gauge with a watch has a status, which can only be read" {
@@ -230,7 +164,8 @@ test "whatever fails, a confirmed flood is kept, and the status agrees with the 
 test "whatever fails, a confirmed watch is kept, and the status agrees with the saved watch" {
   with_watched_weir((client, warden) => {
     lower = watch_of("1.000", "0.500")
-    reply = simulate(() => client.send_bytes(setting(lower, 100).encode(), 10s))
+    setting = Message { ..put("gauges/weir/watch", lower), id: 100 }
+    reply = simulate(() => client.send_bytes(setting.encode(), 10s))
 
     if warden.read("weir/watch") == lower {
       expect warden.read("weir/status") == flood_status(1, began: 0, peak: ("1.000", 0))

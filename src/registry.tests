@@ -199,32 +199,6 @@ test "a late reset still ends the subscription" {
   })
 }
 
-test "a late copy of a request to subscribe or unsubscribe doesn't undo a later one" {
-  with_weir((gauge, warden) => {
-    joining = Message { ..observe("weir", 1, []), id: 100 }
-    leaving = Message { ..observe("weir", 1, [1]), id: 101 }
-    joined = warden.send(joining)
-    left = warden.send(leaving)
-    expect joined is not none
-      and left is some(read)
-      and warden.send(joining) == Message { ..read, id: joining.id }
-    gauge.measure(rising_at(1))
-    expect warden.receive(10s) is none
-
-    _ = warden.subscribe("weir")
-    expect warden.send(leaving)
-      == left.map(read => Message { ..read, payload: rising_at(1).into_bytes() })
-    gauge.measure(rising_at(2))
-    expect warden.send(acknowledgment(warden.notification())) is none
-
-    // By now the client may use the ID again.
-    wait(247s)
-    expect warden.send(leaving)?.payload == rising_at(2).into_bytes()
-    gauge.measure(rising_at(3))
-    expect warden.receive(10s) is none
-  })
-}
-
 test "a steady river's reading is sent again after an hour" {
   with_weir((_, warden) => {
     _ = warden.subscribe("weir")
@@ -346,7 +320,7 @@ fn Registry.catch_up(edit self, now: SteadyTime) -> Notice? {
   sent
 }
 
-test "Observe numbers that copies have run ahead of the clock don't go back after a cancellation" {
+test "Observe numbers that have run ahead of the clock don't go back after a cancellation" {
   var registry = Registry.new(Quotas {}), last = registry.join_at(0s)
   for _ in 0..100 {
     last =
