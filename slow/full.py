@@ -9,7 +9,7 @@ import sys
 import time
 
 sys.path.insert(0, str(pathlib.Path(__file__).resolve().parent.parent / "test"))
-from wire import Client, running_server, stage, status
+from wire import Client, minute, reading, running_server, stage, status
 
 began = time.monotonic()
 
@@ -31,9 +31,9 @@ def loopback(number):
 def fill_gauges(gauge):
     for first in range(0, 100_000, 100):
         for number in range(first, first + 100):
-            gauge.send_report(name(number), 1)
+            gauge.send_report(name(number), reading(1, minute(1)))
         assert all(gauge.receive().code == "2.01" for _ in range(100))
-    assert gauge.report("extra", 1) == "5.03"
+    assert gauge.report("extra", reading(1, minute(1))) == "5.03"
 
 
 def fill_watches(gauge):
@@ -60,18 +60,18 @@ def fill_subscriptions():
 
 
 def ignore_attempts(gauge, warden):
-    assert gauge.report(name(0), 2) == "2.04"
+    assert gauge.report(name(0), reading(2, minute(2))) == "2.04"
     times = []
-    for meters in range(2, 7):
-        assert stage(warden.receive(30)) == meters
+    for attempt in range(5):
+        assert stage(warden.receive(30)) == 2 + attempt
         times.append(time.monotonic())
-        assert gauge.report(name(0), meters + 1) == "2.04"
+        assert gauge.report(name(0), reading(3 + attempt, minute(3 + attempt))) == "2.04"
 
     waits = [later - earlier for earlier, later in zip(times, times[1:])]
     print("waits:", *(f"{wait:.2f}" for wait in waits))
     assert all(2 * 2**i - 0.5 <= wait <= 3 * 2**i + 1 for i, wait in enumerate(waits))
     assert warden.receive(52) is None
-    assert gauge.report(name(0), 10) == "2.04" and warden.receive(3) is None
+    assert gauge.report(name(0), reading(10, minute(10))) == "2.04" and warden.receive(3) is None
 
 
 with running_server() as server:

@@ -10,7 +10,7 @@ import sys
 import time
 
 sys.path.insert(0, str(pathlib.Path(__file__).resolve().parent.parent / "test"))
-from wire import Client, running_server, stage
+from wire import Client, minute, reading, running_server, stage
 
 
 def listen(gauge, wardens):
@@ -29,23 +29,23 @@ def listen(gauge, wardens):
             if len(attempts) == 2:
                 warden.acknowledge(attempts[0][0])
             if len(attempts) == 1 and all(heard.values()):
-                assert gauge.report("weir", 3) == "2.04"
+                assert gauge.report("weir", reading(3, minute(3))) == "2.04"
     return heard.values()
 
 
 with running_server():
     gauge, wardens = Client(), [Client() for _ in range(200)]
-    assert gauge.report("weir", 1) == "2.01"
+    assert gauge.report("weir", reading(1, minute(1))) == "2.01"
     for warden in wardens:
         assert all(warden.subscribe("weir", b"%d" % token) for token in range(1000))
 
-    assert gauge.report("weir", 2) == "2.04"
+    assert gauge.report("weir", reading(2, minute(2))) == "2.04"
     for attempts in listen(gauge, wardens):
         messages, times = zip(*attempts)
         assert [stage(message) for message in messages] == [2] + [3] * 9
         assert [message.token for message in messages] == [b"0"] * 5 + [b"1"] * 5
         assert 61 <= times[5] - times[0] <= 95 and 1.5 <= times[6] - times[5] <= 3.5
 
-    assert gauge.report("weir", 4) == "2.04"
+    assert gauge.report("weir", reading(4, minute(4))) == "2.04"
     time.sleep(3)
     assert all(warden.receive(0.01) is None for warden in wardens)

@@ -9,7 +9,7 @@ import sys
 import time
 
 sys.path.insert(0, str(pathlib.Path(__file__).resolve().parent.parent / "test"))
-from wire import Client, running_server, status
+from wire import Client, reading, running_server, status
 
 SILENT_AFTER_S = 50
 
@@ -19,7 +19,7 @@ with running_server():
     gauge, began = Client(), time.time()
     for first in range(0, len(names), 100):
         for name in names[first : first + 100]:
-            gauge.send_report_at(name, 1, began)
+            gauge.send_report(name, reading(1, began))
         assert all(gauge.receive().code == "2.01" for _ in range(100))
         for name in names[first : first + 100]:
             gauge.send_watch(name, 3, SILENT_AFTER_S)

@@ -11,7 +11,7 @@ import pathlib
 import random
 import signal
 
-from wire import Client, running_server
+from wire import Client, minute, reading, running_server
 
 BACKLOG_SIZE = 200  # few enough to fit in the server's socket
 
@@ -22,28 +22,29 @@ def cpu_seconds(server):
 
 
 def deliver(server, gauge, times):
-    """Has a report from each time arrive at once. Returns their codes, and the CPU time taken."""
+    """Has a report from each time arrive at once. Returns their codes, and the CPU time taken.
+
+    The times are microseconds after minute 0.
+    """
     before = cpu_seconds(server)
     server.send_signal(signal.SIGSTOP)
     for time in times:
-        reading = {"stage_m": 1, "measured_at": "2020-01-01T00:00:00.%06dZ" % time}
-        gauge.send_request(3, "weir", payload=json.dumps(reading).encode())
+        gauge.send_report("weir", reading(1, minute(0) + time / 1e6))
     server.send_signal(signal.SIGCONT)
     replies = sorted((gauge.receive(60) for _ in times), key=lambda reply: reply.id)
     codes = [reply.code for reply in replies]
     return codes, cpu_seconds(server) - before
 
 
-with running_server() as server:
-    gauge, wardens = Client(), [Client() for _ in range(500)]
-    assert deliver(server, gauge, [0])[0] == ["2.01"]
+def crowd_of_wardens(path):
+    """Makes 100,000 subscriptions. The caller has to keep the wardens, or their ports close."""
+    wardens = [Client() for _ in range(500)]
     for warden in wardens:
-        assert all(warden.subscribe("weir", b"%d" % token) for token in range(200))
+        assert all(warden.subscribe(path, b"%d" % token) for token in range(200))
+    return wardens
 
-    latest = BACKLOG_SIZE + 1
-    codes, cost_of_one = deliver(server, gauge, [latest])
-    assert codes == ["2.04"]
 
+def only_new_readings_cost_much(server, gauge, latest, cost_of_one):
     # These are times after the gauge's latest reading.
     rng = random.Random(1)
     backlogs = {
@@ -73,22 +74,43 @@ with running_server() as server:
 
     assert not too_costly, f"one report took {cost_of_one:.2f} s, and backlogs took {too_costly}"
 
-    # However many new readings a list has, it costs as much as one, and its copies cost nothing.
+
+def a_list_costs_as_much_as_one_reading(server, gauge, cost_of_one):
+    """That's however many new readings it has, and its copies cost nothing."""
+    backlog = [reading(1, minute(number)) for number in range(1, 21)]
     before = cpu_seconds(server)
     for _ in range(BACKLOG_SIZE):
-        assert gauge.report_list("weir", [(1, minute) for minute in range(1, 21)]) == "2.04"
+        assert gauge.report("weir", backlog) == "2.04"
     cost = cpu_seconds(server) - before
     assert cost <= 6 * cost_of_one + 0.2, f"one report took {cost_of_one:.2f} s, a list {cost:.2f} s"
 
-with running_server() as server:
-    gauge, wardens = Client(), [Client() for _ in range(500)]
-    assert gauge.set_watch("weir", 3) == "2.01"
-    for warden in wardens:
-        assert all(warden.subscribe("weir/status", b"%d" % token) for token in range(200))
+
+def readings_that_leave_a_status_alone_cost_little(server, gauge, cost_of_one):
+    assert gauge.report("ford", reading(1, minute(0))) == "2.01"
+    assert gauge.set_watch("ford", 3) == "2.01"
+    _wardens = crowd_of_wardens("ford/status")
 
     before = cpu_seconds(server)
-    for second in range(BACKLOG_SIZE):
-        gauge.send_report_at("weir", 1, 1_600_000_000 + second)
-        assert gauge.receive().code == "2.04"
+    for number in range(1, BACKLOG_SIZE + 1):
+        assert gauge.report("ford", reading(1, minute(number))) == "2.04"
     cost = cpu_seconds(server) - before
     assert cost <= 20 * cost_of_one + 0.1, f"readings that left the status alone took {cost:.2f} s"
+
+
+def main():
+    with running_server() as server:
+        gauge, latest = Client(), BACKLOG_SIZE + 1
+        assert deliver(server, gauge, [0])[0] == ["2.01"]
+        _wardens = crowd_of_wardens("weir")
+
+        # Each check goes by what one new reading costs here.
+        codes, cost_of_one = deliver(server, gauge, [latest])
+        assert codes == ["2.04"]
+        only_new_readings_cost_much(server, gauge, latest, cost_of_one)
+        a_list_costs_as_much_as_one_reading(server, gauge, cost_of_one)
+
+    with running_server() as server:
+        readings_that_leave_a_status_alone_cost_little(server, Client(), cost_of_one)
+
+
+main()

@@ -3,16 +3,17 @@
 import os
 import subprocess
 
-from wire import ADDRESS, Client, running_server, stage
+from wire import ADDRESS, Client, minute, reading, running_server, stage
 
 
 def exit_code(*options):
-    return subprocess.run([os.environ["PROGRAM"], *options], capture_output=True, timeout=60).returncode
+    command = [os.environ["PROGRAM"], *options]
+    return subprocess.run(command, capture_output=True, timeout=60).returncode
 
 
 def a_second_server_leaves_the_first_alone(gauge):
     host, port = ADDRESS
-    assert gauge.report("mill", 1) == "2.01"
+    assert gauge.report("mill", reading(1, minute(1))) == "2.01"
     assert exit_code("--data", "other") == 2
     assert exit_code("--listen", f"{host}:{port}", "--data", "other") == 1
     assert exit_code("--listen", f"{host}:{port + 1}", "--data", "data") == 3
@@ -23,14 +24,15 @@ def a_full_server_refuses_only_new_gauges(gauge):
     names = ["weir", *(str(number) for number in range(99_999))]
     for first in range(0, len(names), 100):
         for name in names[first : first + 100]:
-            gauge.send_report(name, 1)
+            gauge.send_report(name, reading(1, minute(1)))
         assert all(gauge.receive().code == "2.01" for _ in range(100))
 
-    gauge.send_report("ford", 1)
+    gauge.send_report("ford", reading(1, minute(1)))
     refusal = gauge.receive()
     assert (refusal.code, refusal.payload) == ("5.03", b"there's no room for another gauge")
     assert refusal.options == {}
-    assert gauge.report("weir", 2) == "2.04" and gauge.set_watch("weir", 3) == "2.01"
+    assert gauge.report("weir", reading(2, minute(2))) == "2.04"
+    assert gauge.set_watch("weir", 3) == "2.01"
 
 
 with running_server():

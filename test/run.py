@@ -3,16 +3,18 @@
 import random
 import time
 
-from wire import ACK, CON, Client, encode, running_server, stage, status
+from wire import (
+    ACK, CON, Client, encode, is_observed, minute, reading, running_server, stage, status,
+)
 
 
 def retry_carries_the_newest_reading(gauge):
     warden = Client()
-    assert gauge.report("weir", 1) == "2.01" and warden.subscribe("weir")
+    assert gauge.report("weir", reading(1, minute(1))) == "2.01" and warden.subscribe("weir")
     began = time.monotonic()
-    assert gauge.report("weir", 2) == "2.04"
+    assert gauge.report("weir", reading(2, minute(2))) == "2.04"
     older = warden.receive()
-    assert gauge.report("weir", 3) == "2.04"
+    assert gauge.report("weir", reading(3, minute(3))) == "2.04"
     newer = warden.receive()
     assert time.monotonic() - began >= 2
     assert (stage(older), stage(newer)) == (2, 3) and newer.kind == CON and newer.id != older.id
@@ -24,9 +26,9 @@ def retry_carries_the_newest_reading(gauge):
 
 def many_wardens_are_notified(gauge):
     wardens = [Client() for _ in range(500)]
-    assert gauge.report("ford", 1) == "2.01"
+    assert gauge.report("ford", reading(1, minute(1))) == "2.01"
     assert all(warden.subscribe("ford") for warden in wardens)
-    assert gauge.report("ford", 2) == "2.04"
+    assert gauge.report("ford", reading(2, minute(2))) == "2.04"
     for warden in wardens:
         notification = warden.receive()
         assert stage(notification) == 2
@@ -35,11 +37,11 @@ def many_wardens_are_notified(gauge):
 
 def a_flood_and_a_silence_are_sent(gauge):
     warden = Client()
-    assert gauge.report("mill", 1) == "2.01" and gauge.set_watch("mill", 3, 3) == "2.01"
+    assert gauge.report("mill", reading(1, minute(1))) == "2.01"
+    assert gauge.set_watch("mill", 3, 3) == "2.01"
     assert warden.subscribe("mill/status")
     began = time.time()
-    gauge.send_report_at("mill", 3.4, began)
-    assert gauge.receive().code == "2.04"
+    assert gauge.report("mill", reading(3.4, began)) == "2.04"
     for is_silent in [False, True]:
         notification = warden.receive()
         warden.acknowledge(notification)
@@ -50,11 +52,12 @@ def a_flood_and_a_silence_are_sent(gauge):
 
 def the_longest_list_loses_no_flood(gauge):
     warden = Client()
-    assert gauge.report("lock", 1) == "2.01" and gauge.set_watch("lock", 3) == "2.01"
+    assert gauge.report("lock", reading(1, minute(1))) == "2.01"
+    assert gauge.set_watch("lock", 3) == "2.01"
     assert warden.subscribe("lock")
-    newest_first = [(2 if minute % 2 else 4, minute) for minute in range(22, 1, -1)]
-    assert gauge.report_list("lock", newest_first) == "4.13"
-    assert gauge.report_list("lock", newest_first[1:]) == "2.04"
+    newest_first = [reading(2 if n % 2 else 4, minute(n)) for n in range(22, 1, -1)]
+    assert gauge.report("lock", newest_first) == "4.13"
+    assert gauge.report("lock", newest_first[1:]) == "2.04"
     notification = warden.receive()
     warden.acknowledge(notification)
     assert stage(notification) == 2 and warden.receive(0.5) is None
@@ -68,20 +71,22 @@ def a_burst_of_copies_shows_the_river_in_order(gauge):
         warden.socket.send(joining)
         return warden.receive()
 
-    assert gauge.report("pool", 1) == "2.01"
+    assert gauge.report("pool", reading(1, minute(1))) == "2.01"
     numbers = [join().options[6] for _ in range(1000)]
     warden.send_request(1, "pool", b"t", [(6, b"\1")])
-    assert warden.receive().code == "2.05" and gauge.report("pool", 2) == "2.04"
+    assert warden.receive().code == "2.05"
+    assert gauge.report("pool", reading(2, minute(2))) == "2.04"
     late = join()
-    assert stage(late) == 2 and 6 not in late.options
+    assert stage(late) == 2 and not is_observed(late)
 
     assert warden.subscribe("pool")
     numbers.append(join().options[6])
     assert all(0 < (b - a) % 2**24 < 2**23 for a, b in zip(numbers, numbers[1:]))
 
 
-def hostile_datagrams_do_no_harm():
+def hostile_datagrams_do_no_harm(gauge):
     stranger, reader = Client(), Client()
+    assert gauge.report("dock", reading(3, minute(1))) == "2.01"
     largest = 65_507
     many_segments = encode(CON, 1, 1, options=[(11, b"")]).ljust(largest, b"\0")
     long_report = encode(CON, 3, 2, b"", [(11, b"gauges"), (11, b"a")], b"[").ljust(largest, b"[")
@@ -95,14 +100,21 @@ def hostile_datagrams_do_no_harm():
         assert stranger.receive().code == "4.00"
 
     rng = random.Random(1)
-    valid = encode(CON, 1, 3, b"t", [(6, b""), (11, b"gauges"), (11, b"weir"), (17, b"\x32")])
+    valid = encode(CON, 1, 3, b"t", [(6, b""), (11, b"gauges"), (11, b"dock"), (17, b"\x32")])
     for _ in range(200):
         for _ in range(50):
             damaged = bytearray(valid)
             for _ in range(rng.randint(1, 3)):
                 damaged[rng.randrange(len(damaged))] = rng.randrange(256)
             stranger.socket.send(damaged[: rng.randint(0, 2 * len(damaged))])
-        assert stage(reader.read("weir")) == 3
+        assert stage(reader.read("dock")) == 3
+
+
+def what_those_saved_outlasts_a_kill(gauge, mill_status):
+    """This reads back the weir, the mill and the lock, as the checks above left them."""
+    assert gauge.report("weir", reading(2, minute(2))) == "4.09" and stage(gauge.read("weir")) == 3
+    assert status(gauge.read("mill/status")) == mill_status
+    assert stage(gauge.read("lock")) == 2 and status(gauge.read("lock/status"))["floods"] == 10
 
 
 with running_server():
@@ -111,13 +123,9 @@ with running_server():
     flooded = a_flood_and_a_silence_are_sent(Client())
     the_longest_list_loses_no_flood(Client())
     a_burst_of_copies_shows_the_river_in_order(Client())
-    hostile_datagrams_do_no_harm()
+    hostile_datagrams_do_no_harm(Client())
 
-# That server was killed.
 with running_server() as server:
-    gauge = Client()
-    assert gauge.report("weir", 2) == "4.09" and stage(gauge.read("weir")) == 3
-    assert status(gauge.read("mill/status")) == flooded
-    assert stage(gauge.read("lock")) == 2 and status(gauge.read("lock/status"))["floods"] == 10
+    what_those_saved_outlasts_a_kill(Client(), flooded)
     server.terminate()
     assert server.wait(20) == 0

@@ -15,6 +15,7 @@ Message = collections.namedtuple("Message", "kind code id token options payload"
 
 @contextlib.contextmanager
 def running_server(data="data"):
+    """Starts the server on that data folder, and kills it afterward."""
     command = [os.environ["PROGRAM"], "--listen", "%s:%d" % ADDRESS, "--data", data]
     server = subprocess.Popen(command, stdout=subprocess.PIPE)
     try:
@@ -51,6 +52,20 @@ def decode(data):
     return Message(data[0] >> 4 & 3, code, message_id, data[4:token_end], options, data[at + 1 :])
 
 
+def minute(number):
+    """A time long ago, in seconds since 1970 as time.time() is. Minute 0 begins the year 2020."""
+    return 1_577_836_800 + 60 * number
+
+
+def reading(meters, measured_at):
+    date = datetime.datetime.fromtimestamp(measured_at, datetime.timezone.utc)
+    return {"stage_m": meters, "measured_at": date.isoformat().replace("+00:00", "Z")}
+
+
+def is_observed(message):
+    return 6 in message.options
+
+
 def stage(message):
     return json.loads(message.payload)["stage_m"]
 
@@ -78,19 +93,12 @@ class Client:
         segments = [(11, segment.encode()) for segment in f"gauges/{path}".split("/")]
         self.socket.send(encode(CON, code, self.last_id, token, [*options, *segments], payload))
 
-    def send_report(self, gauge, meters):
-        """Higher readings are dated later."""
-        reading = {"stage_m": meters, "measured_at": "2020-01-01T00:%02d:00Z" % meters}
-        self.send_request(3, gauge, payload=json.dumps(reading).encode())
+    def send_report(self, gauge, report):
+        """A report is a reading, or a list of them."""
+        self.send_request(3, gauge, payload=json.dumps(report, separators=(",", ":")).encode())
 
-    def report(self, gauge, meters):
-        self.send_report(gauge, meters)
-        return self.receive().code
-
-    def report_list(self, gauge, readings):
-        """Each reading is a height and a minute."""
-        items = [{"stage_m": m, "measured_at": "2020-01-01T00:%02d:00Z" % at} for m, at in readings]
-        self.send_request(3, gauge, payload=json.dumps(items, separators=(",", ":")).encode())
+    def report(self, gauge, report):
+        self.send_report(gauge, report)
         return self.receive().code
 
     def send_watch(self, gauge, flood_m, silent_after_s=604_800):
@@ -101,18 +109,13 @@ class Client:
         self.send_watch(gauge, flood_m, silent_after_s)
         return self.receive().code
 
-    def send_report_at(self, gauge, meters, timestamp):
-        measured_at = datetime.datetime.fromtimestamp(timestamp, datetime.timezone.utc).isoformat()
-        reading = {"stage_m": meters, "measured_at": measured_at}
-        self.send_request(3, gauge, payload=json.dumps(reading).encode())
-
     def read(self, path):
         self.send_request(1, path)
         return self.receive()
 
     def subscribe(self, path, token=b"t"):
         self.send_request(1, path, token, [(6, b"")])
-        return 6 in self.receive().options
+        return is_observed(self.receive())
 
     def acknowledge(self, message):
         self.socket.send(encode(ACK, 0, message.id))
