@@ -22,6 +22,10 @@ pub shared port Saves = Semaphore
 
 // Returns none for a copy of a request that's still being carried out.
 pub fn respond(peer: net.Peer, message: Message, steady_now: SteadyTime) -> Response? {
+  claim before carry_out(exchange, _) {
+    exchange.peer == peer and exchange.id == message.id and exchange.token == message.token
+  }
+
   asked = request.parse(message) catch refused { return refused }
   carry_out(Exchange { peer, id: message.id, token: message.token, request: asked }, steady_now)
 }

@@ -7,10 +7,31 @@ import ./period { year_10000 }
 
 pub type SteadyTime = distinct Moment
 
-pub fn SteadyTime.plus(self, time: Duration) -> SteadyTime { SteadyTime(@value + time) }
-pub fn SteadyTime.minus(self, time: Duration) -> SteadyTime { SteadyTime(@value - time) }
-pub fn SteadyTime.since(self, earlier: SteadyTime) -> Duration { @value - earlier.value }
-pub fn SteadyTime.ms(self) -> Int { @value.ms() }
+// The claims about waits use these as the code does, so each has a claim that says what it means.
+
+pub fn SteadyTime.plus(self, time: Duration) -> SteadyTime {
+  claim result.value == @value + time
+
+  SteadyTime(@value + time)
+}
+
+pub fn SteadyTime.minus(self, time: Duration) -> SteadyTime {
+  claim result.value == @value - time
+
+  SteadyTime(@value - time)
+}
+
+pub fn SteadyTime.since(self, earlier: SteadyTime) -> Duration {
+  claim result == @value - earlier.value
+
+  @value - earlier.value
+}
+
+pub fn SteadyTime.ms(self) -> Int {
+  claim result == @value.ms()
+
+  @value.ms()
+}
 
 pub const distant_past = SteadyTime(Moment.epoch())
 
