@@ -1,13 +1,86 @@
 # River stage server
 
-A CoAP server (RFC 7252) on UDP, with Observe (RFC 7641). Gauges report the river's height, and
-flood wardens read it or subscribe to it. A gauge can also be given a watch, and then has a status that
-says when it floods or goes silent. Each gauge's latest reading, watch and floods are saved on disk.
+This server tells flood wardens how high a river is, over radio links that lose and delay messages.
+Gauges report the water's height, which is called its stage. A warden subscribes to a gauge, and the
+server notifies it of each new reading, and tries again until the warden acknowledges it. A gauge can
+also be given a watch, and then has a status that says when it floods or goes silent.
 
-A notification is tried five times, which with the wait after the last makes a round. The first wait
-is 2 to 3 seconds and each one doubles, so a silent subscriber is dropped after 62 to 93 seconds. If a
-newer reading has arrived, the next attempt carries it as a new message, and the count and the wait go
-on from where they were.
+It speaks CoAP (RFC 7252) over UDP, with the Observe extension (RFC 7641). Each gauge's latest reading,
+watch and floods are saved on disk.
+
+## Starting the server
+
+    stet build
+    tmp/main --listen 127.0.0.1:5683 --data data
+
+It's ready when it prints `listening on 127.0.0.1:5683`, and Ctrl-C or SIGTERM stops it. A first start
+also logs three lines, and none of them is a failure.
+- `app: WARNING: the data folder has no store` means that it's starting with no gauges. On later starts,
+  set `DATA_THERE=1` in the environment, and it will refuse to start if its data has gone missing.
+- `journal: state wasn't in data` means that it has made its empty data files.
+- `backup: the server doesn't know of any backup` comes at every start, until you set `BACKUP_SENT`. Set
+  that to the folder where your backups leave their receipts, or to `none` if you need no backup.
+
+| Exit code | Meaning |
+|-|-|
+| 0 | It was told to stop. |
+| 1 | Something else failed, such as listening on a port that's taken. |
+| 2 | An option is missing or wrong, or `DATA_THERE=1` is set and there's no data. |
+| 3 | Another server is using the data folder. |
+| 4 | The data is damaged. |
+
+There's no sign-in or encryption, and a sender's address can be forged, so **keep it on a closed
+network.** Anyone who can reach the port can report for any gauge, fill the quotas, or change a watch
+and so end a flood.
+
+On a machine with several addresses, listen on the one that wardens send to, and not on 0.0.0.0. With
+over 16,384 clients, a notification could otherwise come from another address, and be ignored.
+
+## Following a river
+
+Any CoAP client will do, but this example needs only bash. Start the server with no data, and paste all
+of this into another terminal at once.
+
+    exec {gauge}<> /dev/udp/127.0.0.1/5683 {warden}<> /dev/udp/127.0.0.1/5683
+    send() { dd obs=2048 status=none >&"$1"; }
+    receive() { dd bs=2048 count=1 status=none <&"$1"; }
+    header() { od -An -tx1 -N4; }
+    json() { LC_ALL=C grep -ao '{"[a-z_]*":.*'; }
+
+    # A gauge has to report before anyone can subscribe to it. This is PUT /gauges/weir.
+    reading='{"stage_m":1.2,"measured_at":"2027-01-06T04:45:00Z"}'
+    printf '\x40\x03\x00\x01\xb6gauges\x04weir\xff%s' "$reading" | send $gauge; receive $gauge | header
+
+    # The warden subscribes, by GET /gauges/weir with Observe 0 and the token "w".
+    printf '\x41\x01\x00\x01w\x60\x56gauges\x04weir' | send $warden; receive $warden | json
+
+    # The river rises, and the gauge reports again.
+    reading='{"stage_m":2.315,"measured_at":"2027-01-06T05:00:00Z"}'
+    printf '\x40\x03\x00\x02\xb6gauges\x04weir\xff%s' "$reading" | send $gauge; receive $gauge | header
+
+    # The warden is notified, and acknowledges with the message ID, which is the third and fourth bytes.
+    notification=$(mktemp); receive $warden > $notification; json < $notification
+    { printf '\x60\x00'; head -c4 $notification | tail -c2; } | send $warden; rm $notification
+
+It prints this:
+
+     60 41 00 01
+    {"stage_m":1.200,"measured_at":"2027-01-06T04:45:00.000Z"}
+     60 44 00 02
+    {"stage_m":2.315,"measured_at":"2027-01-06T05:00:00.000Z"}
+
+The gauge's reports get 2.01 Created (`41`) and 2.04 Changed (`44`). The warden gets the first reading in
+the response to its request, and the second as a notification.
+
+**A warden's client should subscribe again when it has heard nothing for Max-Age, which is 60
+seconds.** It isn't told when it's dropped, and subscriptions don't outlast a restart.
+
+### When a warden doesn't answer
+
+A notification is tried five times, and those attempts and the wait after the last make a round. The
+first wait is 2 to 3 seconds and each one doubles, so a warden who never answers is dropped after 62 to
+93 seconds. If a newer reading has arrived, the next attempt carries it as a new message, and the count
+and the wait go on from where they were.
 
 A warden on a slow link may acknowledge a message after a newer one has replaced it. That delivers
 nothing, and the round goes on, but the warden isn't dropped when it runs out. Its other gauges that
@@ -15,35 +88,14 @@ have news each get a turn, and then the newest reading goes out in a new round. 
 counts only during its own message's round, so a warden is dropped at the end of the first round that
 it leaves wholly unanswered.
 
-## Running it
-
-    stet build
-    tmp/main --listen 127.0.0.1:5683 --data data
-
-On a machine with several addresses, listen on the one that wardens send to, and not on 0.0.0.0. With
-over 16,384 clients, a notification could otherwise come from another address, and be ignored.
-
-There's no sign-in or encryption, and a sender's address can be forged, so keep it on a closed
-network. Anyone who can reach the port can report for any gauge, or change its watch and so end a flood.
-
-Any CoAP client will do. Without one, this reports a reading and reads it back, in bash:
-
-    exec 3<> /dev/udp/127.0.0.1/5683
-    reply() { dd bs=2048 count=1 status=none <&3; }
-    reading='{"stage_m":2.315,"measured_at":"2027-01-06T05:00:00Z"}'
-    printf '\x40\x03\x00\x01\xb6gauges\x04weir\xff%s' "$reading" >&3; reply | od -An -tx1
-    printf '\x40\x01\x00\x02\xb6gauges\x04weir' >&3; reply | tail -c +10
-
-It prints `60 41 00 01`, which is 2.01 Created, and then
-`{"stage_m":2.315,"measured_at":"2027-01-06T05:00:00.000Z"}`.
-
 ### Floods and silence
 
-This goes on to set a watch on that gauge, and to read its status:
+The example goes on to set a watch on that gauge, and to read its status.
 
     watch='{"flood_m":2.3,"clear_m":2.1,"silent_after_s":1800}'
-    printf '\x40\x03\x00\x03\xb6gauges\x04weir\x05watch\xff%s' "$watch" >&3; reply | od -An -tx1
-    printf '\x40\x01\x00\x04\xb6gauges\x04weir\x06status' >&3; reply | tail -c +10
+    printf '\x40\x03\x00\x03\xb6gauges\x04weir\x05watch\xff%s' "$watch" | send $gauge
+    receive $gauge | header
+    printf '\x40\x01\x00\x04\xb6gauges\x04weir\x06status' | send $gauge; receive $gauge | json
 
 It prints `60 41 00 03`, and then this, on one line:
 
@@ -56,17 +108,18 @@ It prints `60 41 00 03`, and then this, on one line:
 - A gauge is silent while the server's clock is more than `silent_after_s` past its latest reading,
   or that reading is dated more than 5 minutes ahead of the clock.
 - Only a new reading counts, which is one measured later than the gauge's latest before its report came.
-  **So a peak that's reported after a later reading is missed.**
+  **So a peak that's reported after a later reading is missed,** even if that one's date was only a
+  few minutes ahead of the truth.
 
 A warden who subscribes to a status is notified only when it changes. What this page says of
 subscriptions holds for those too, with the newest status in place of the newest reading.
 
 ### Sending a backlog
 
-A report can also be a list of readings, in any order. This goes on to send one:
+A report can also be a list of readings, in any order. The example goes on to send one.
 
     list='[{"stage_m":2.6,"measured_at":"2027-01-06T05:15:00Z"},{"stage_m":2,"measured_at":"2027-01-06T05:30:00Z"}]'
-    printf '\x40\x03\x00\x05\xb6gauges\x04weir\xff%s' "$list" >&3; reply | od -An -tx1
+    printf '\x40\x03\x00\x05\xb6gauges\x04weir\xff%s' "$list" | send $gauge; receive $gauge | header
 
 It prints `60 44 00 05`, which is 2.04 Changed. The weir now reads 2 m, and its status shows a flood
 that peaked at 2.6 m and is over.
@@ -74,13 +127,15 @@ that peaked at 2.6 m and is over.
 - A list gets 4.00 if it's empty, if any item is invalid, or if two have the same time and different
   heights. Exact repeats count as one. Otherwise it gets the answer that its newest reading would alone.
 - A list takes effect whole or not at all. 2.01 or 2.04 confirms all its new readings, so the gauge can
-  discard them. Those that aren't new are passed over, and **are never judged for floods,** even if the
+  discard them. Those that aren't new are passed over, and **never count toward a flood,** even if the
   list gets 2.04.
-- Only the newest is kept, and sent to wardens. A watch judges all the new ones, oldest first, and
+- Only the newest is kept, and sent to wardens. A watch tracks all the new ones, oldest first, and
   wardens are sent the status after the last. Of several floods in a list, all are counted and only the
   last is shown.
 - About 18 readings fit in a report. Reports that wait for the disk together may be saved in any order,
   so **a gauge should send its oldest readings first, and wait for each response.**
+
+## Looking after it
 
 ### Keep the clock right
 
@@ -123,9 +178,6 @@ A watch is also JSON of at most 1,024 bytes, and needs all three fields. Its hei
 `stage_m`, and `clear_m` can't exceed `flood_m`. `silent_after_s` is a whole number from 1 to 604,800.
 The server writes every height with three decimals, such as `3.400`.
 
-**A warden's client should subscribe again when it has heard nothing for Max-Age, which is 60
-seconds.** It isn't told when it's dropped, and subscriptions don't outlast a restart.
-
 There's room for 100,000 gauges, 100,000 subscribers and 200,000 subscriptions, of which one
 subscriber may have 1,000. All that takes about 400 MB, with a watch on every gauge. A new reading or
 status holds up the server for about 50 ms per 100,000 subscriptions to it, or up to 0.6 seconds if
@@ -137,6 +189,7 @@ and then a new gauge gets 5.03.
 
 ## What's left out
 
+The server does without these parts of the standards.
 - DTLS, multicast, proxying (5.05) and block-wise transfer.
 - ETags, which are ignored, and If-Match and If-None-Match, which get 4.02.
 - Separate responses. A response always travels in the request's acknowledgment.
@@ -152,96 +205,38 @@ and then a new gauge gets 5.03.
 - Remembering any request across a restart. A copy of a request to set a watch that arrives after one
   is carried out again, and can undo a later watch.
 
-## What's proved, and what isn't
+## What's proved, and what's only tested
 
-`stet prove --list-claims` prints the claims behind these sentences.
+### What you can rely on
 
-### Proved
+These are proved for all inputs, and `stet prove --list-claims` prints the claims behind them. What's
+said of a subscription to a reading also holds for one to a status.
 
-**Saving a report** (src/reading.stet, src/report.stet, src/state.stet and src/handlers.stet)
-- A list needs at least one reading, and only one height for each time. Once its JSON has been read, no
-  reading is dropped or made up, and their order and repeats don't matter.
-- A report's newest reading is stored exactly when it was measured later than the stored reading, isn't
-  dated over 5 minutes ahead, and isn't from a new gauge when there's no room. Otherwise the gauge's
-  reading and floods stay as they were, so a confirmed list that's sent again changes neither. Other
-  gauges are left alone. So a wrong date can't shut out true readings for longer than 5 minutes, if the
-  server's clock is right.
-- A report is never judged by a later time than its arrival. That this time is read from the clock is
-  only tested.
-- No change to the store removes a reading, replaces it with one that isn't later, or saves one that's
-  dated over 5 minutes ahead of the store's own time, which can be up to a minute ahead of a clock that
-  has been set back. That's also checked on every save.
-- A report is accepted exactly when its newest reading ends up as the stored one, and none of its others
-  is dated over 5 minutes ahead. Saving a report or a watch gives 2.01 or 2.04 only once the store has
-  confirmed a save. That this save really holds that report or watch is only tested.
+- **An old report never replaces a newer reading.** A report's newest reading is saved exactly when it's
+  later than the saved one, isn't dated over 5 minutes ahead, and isn't from a new gauge when there's no
+  room. A list's order and repeats don't matter. A report or a watch gets 2.01 or 2.04 only once the
+  store has confirmed a save.
+- **No flood in a watched gauge's new readings goes uncounted,** and the last flood's peak is no lower
+  than any of its readings that reached the flood level. A status is silent exactly when its reading is
+  too old or too far ahead.
+- **Wardens are told only of saved readings,** and of the statuses that are worked out from saved data.
+  A new one is passed to every subscription to it, and every attempt carries the newest that was passed.
+- **A warden who doesn't answer is dropped on schedule, and no sooner.** An unanswered round lasts 62 to
+  93 seconds whatever the river does, if its retries are made on time. A warden who acknowledges any of
+  a round's messages during that round loses no subscription at its end.
+- **An acknowledgment delivers only the reading that its message carried,** and a late one delivers
+  nothing. No two different notifications to a warden share an ID within 247 seconds.
+- **A request to read, subscribe or cancel shows the river as it is then.** It gets Observe exactly when
+  it asks to subscribe and its subscription stands. One that's recognized as a copy neither subscribes
+  nor cancels.
+- **A warden can cancel, acknowledge or reset only its own subscriptions.**
+- **The quotas on subscribers and subscriptions are never exceeded.** Only a new subscription is turned
+  away for lack of room, and only when a quota is full.
+- **No datagram can make the code that parses it panic.**
 
-**Floods and silence** (src/floods.stet, src/state.stet, src/board.stet and src/handlers.stet)
-- A flood begins, peaks and ends as described above. A gauge's watch judges exactly the new readings of
-  the reports that are kept, oldest first. Setting one judges the saved reading, starting from the
-  floods that there have been.
-- Every flood in a watched gauge's new readings is counted. If a reading at or above the flood level
-  belongs to the last flood, that flood's peak is no lower than it. Earlier floods are only counted, and
-  their peaks aren't kept.
-- While a watched gauge's saved reading is at or above the flood level, it has a flood that hasn't ended,
-  with a peak no lower. Below the clear level, it has none going on. A watch is never removed, and the
-  last flood is never replaced or given a lower peak unless the count goes up. These rules are also
-  checked on every save.
-- A status shows the count and the last flood, and is silent exactly when the reading is older than the
-  watch allows, or is dated over 5 minutes ahead. So the reading of a gauge that looks alive can't shut
-  out one that's measured over 5 minutes from now.
-- A status counts as news exactly when it differs from the one before, even if it has changed back.
-- The check for gauges that have fallen silent, or are no longer silent, overlooks no status that has been
-  worked out since the server started.
-
-**One subscriber** (src/round.stet, src/subscriber.stet and src/round_proofs.stet)
-
-Here and in the next part, what's said of a gauge's readings also holds for its statuses.
-- Every attempt carries the newest reading that the subscription has been given. A retry with the same
-  reading is an exact copy. Any other attempt is a new message, with an ID that the subscriber hasn't
-  been sent in the last 247 seconds. The server remembers the subscriber for that long (see below).
-- A new reading doesn't change the retry count or the deadline. There are four retries, each with twice
-  the wait. If each is made on time, silence ends the subscription after 62 to 93 seconds, whatever
-  is reported meanwhile, and whatever is acknowledged that isn't one of the round's messages. Nobody is
-  dropped as silent without such a round.
-- The other subscriptions that end then are exactly those that weren't registered or renewed after the
-  round's first attempt.
-- A subscriber who acknowledges any message of a round while it lasts loses no subscription at its end.
-- An acknowledgment of the latest message delivers only the reading that it carried. A late one
-  delivers nothing, and doesn't change the count or the deadline. Any other changes nothing.
-- A subscriber who's still owed a reading gets another notification, with a full round. Of those owed,
-  the subscription that was last acknowledged or renewed longest ago goes first. But when a round runs
-  out after a late acknowledgment, its subscription goes behind all the others, and each of those keeps
-  its place, even through a renewal, until it has had a turn.
-- The response to a new subscription counts as delivery, but the response to a renewal doesn't. A
-  renewal or a cancellation ends its own token's retries, and touches no other subscription or its
-  retries.
-
-**All the subscribers** (src/registry.stet, src/schedule.stet and src/followers.stet)
-- The lists of followers, the timers and the count always agree with the subscriptions.
-- Publishing a reading gives it to every subscription to that gauge that has an older one, and to no
-  other. Publishing it again straight away costs nothing per subscriber.
-- Subscribing, canceling, an acknowledgment or a reset affects only its sender. A reset ends a
-  subscription exactly when it names an attempt at that subscription's notification in flight.
-- However its subscriptions end, a subscriber is kept with its message IDs until 247 seconds after its
-  last notification, and until the clock has passed its last Observe number.
-- Giving a copy's response its Observe number delivers nothing, and changes no subscription or round.
-- The subscriber that's due first is attended to first, and nobody else is changed by that.
-- The three quotas on subscribers and subscriptions are never exceeded. Only a new subscription is
-  turned away for lack of room, and only when one of them is full.
-
-**Between those** (src/handlers.stet, src/server.stet and src/main.stet)
-- After every attempt to save a report, the gauge's saved reading is published. Every status that's
-  worked out is published too. Nothing else ever is, and a subscription starts from a saved reading or
-  such a status.
-- A request to read, subscribe or cancel gets the reading or status as it is then, copy or not. Only one to
-  subscribe gets Observe, and exactly when its subscription stands. One that's taken for a copy neither
-  subscribes nor cancels. Recognizing a copy is only tested.
-- Every empty acknowledgment or reset that's decoded is passed on, with its own sender and ID, and
-  nothing else is taken for one.
-- A notification goes to the subscriber that it's for, and is confirmable, with its ID, its token and
-  its reading or status.
-
-No datagram can make the code that parses it panic.
+The store also checks on every save that no reading goes back in time, that no watch or flood is lost,
+and that no reading is dated over 5 minutes ahead of the store's own time. That time can be up to a
+minute ahead of a clock that has been set back.
 
 ### Where the proofs stop
 
@@ -251,34 +246,22 @@ No datagram can make the code that parses it panic.
   247 seconds and the whole round hold until the year 10000.
 - They're about the time that a function is given, and not about the clock.
 - That a warden ends up with the newest reading or status is proved a step at a time. That the steps
-  all get their turn is only tested.
-- A round that runs out after a late acknowledgment is proved to leave the newest and the delivered
-  readings as they were. That they then differ, so that a new round follows, is only tested.
+  all get their turn is only tested, and so is that a new round follows one that was answered late.
 
-### Only tested
+### What's only tested
 
-This is mostly on a simulated network, disk and clock.
-- The wire format, which handler a request goes to and with what sender and token, and its response,
-  including the ID of a non-confirmable one.
-- Running the timers on time, noticing silence within a second, and sending every notification that's
-  due.
-- That a report is made from the readings in its JSON, with their limits, and that a list of one is
-  the same request as that reading alone.
-- That a watched gauge's status is worked out after each report or watch, from the latest saved data.
-- Races between reports, watches and subscriptions, recognizing copies of requests, that a warden's
-  Observe numbers always go up, and the limit on changes that wait for the disk.
-- The words of a refusal.
-- That a confirmed report or watch survives a crash with its floods, that a crash leaves a list whole
-  or not at all, and what happens while the clock is wrong.
-- That delayed and repeated reports cost little, as do those that leave a status the same, and that a
-  list costs about as much as one reading, which test/backlog.py measures.
+Most of the tests run the whole server on a simulated network, disk and clock. They cover:
+- the wire format, reading JSON, which handler a request goes to and with what sender, and the words of
+  a refusal.
+- that a confirmed save really holds its report or watch, that it survives a crash, and that a crash
+  leaves a list whole or not at all.
+- running the timers on time, working out a status after each change, noticing silence within a second,
+  and what happens while the clock is wrong.
+- races, recognizing copies of requests, that a warden's Observe numbers always go up, and the limit on
+  changes that wait for the disk.
+- that delayed and repeated reports cost little, as do lists, and readings that leave a status the same.
 
-src/bad_link.tests draws reports, lists, changes of status, renewals, cancellations, copies of requests,
-resets, and lost or late answers for two wardens, and holds the whole server to a model of what each
-should hear and when it should be dropped. Its events keep clear of the moments when a retry may be due.
-src/slow_link.tests times a slow warden's rounds, and the moment when it's dropped. src/board.tests and
-src/report.tests draw steps of the clock, and check silence and the 5-minute limit after each.
-
-test/run.py tries the built server with a separate client, slow/full.py fills every quota,
-slow/late.py has wardens with 200,000 subscriptions answer late, and slow/silent.py has every gauge
-fall silent at once. It hasn't been tried against anyone else's CoAP software.
+src/bad_link.tests holds the server to a model of what two wardens on a bad link should hear. Its events
+keep clear of the moments when a retry may be due. `stet test --scripts` runs all the tests, and the
+scripts in test/, which try the built server with a separate client. Those in slow/ try it at its
+quotas, and are run by hand. **It hasn't been tried against anyone else's CoAP software.**
